@@ -1,0 +1,95 @@
+// Which legs are insured. A policy only counts on a leg if whoever bears the risk there can claim
+// on it.
+import json { Json }
+import ./bands { Stretch }
+import ./journey { Handover, Leg, Party, Point }
+
+// The Institute Cargo Clauses.
+pub table Clause | letter: Str | label: Str {
+  basic          | "C"         | "Major accidents"
+  all_risks      | "A"         | "All risks"
+}
+
+pub Clause is Json
+
+pub fn Clause.is_at_least(self, required: Clause) -> Bool {
+  self == :all_risks or required == :basic
+}
+
+// How far a policy runs. Each end that reaches inland adds to its premium.
+pub table Reach | label: Str     | start: Point | end: Point | inland_ends: Int {
+  nowhere       | "No policy"    | :works       | :works     | 0
+  port_to_port  | "Port to port" | :alongside   | :landed    | 0
+  door_to_port  | "Door to port" | :works       | :landed    | 1
+  port_to_door  | "Port to door" | :alongside   | :unloaded  | 1
+  door_to_door  | "Door to door" | :works       | :unloaded  | 2
+}
+
+pub Reach is Json
+
+pub data Policy { reach: Reach = :nowhere, clause: Clause = :all_risks }
+
+pub Policy is Json
+
+pub fn Policy.is_taken_out(self) -> Bool { @reach != :nowhere }
+
+pub fn Policy.runs_over(self, leg: Leg) -> Bool {
+  claim result == (Int(@reach.start) <= Int(leg.start) and Int(leg.end) <= Int(@reach.end))
+
+  Int(@reach.start) <= Int(leg) < Int(@reach.end)
+}
+
+// Under a term that has the seller insure for the buyer, the seller's policy is assigned to them.
+pub data Insurance { seller: Policy, buyer: Policy, is_assigned: Bool }
+
+pub type Cover = insured(Clause, bought_by: Party) | uninsured
+
+pub fn Insurance.policy_of(self, party: Party) -> Policy {
+  if party == :seller { @seller } else { @buyer }
+}
+
+fn Insurance.pays(self, holder: Party, claimant: Party, leg: Leg) -> Bool {
+  @policy_of(holder).runs_over(leg) and (holder == claimant or (holder == :seller and @is_assigned))
+}
+
+// Whether anyone would make good a loss on this leg, said from the side of whoever would suffer it.
+spec fn is_protected(insurance: Insurance, handover: Handover, leg: Leg) -> Bool {
+  match handover.risk_bearer(leg) {
+    :seller => insurance.seller.runs_over(leg)
+    :buyer =>
+      insurance.buyer.runs_over(leg) or (insurance.is_assigned and insurance.seller.runs_over(leg))
+  }
+}
+
+// Where two policies would pay, this gives the wider one.
+pub fn Insurance.cover_on(self, leg: Leg, handover: Handover) -> Cover {
+  claim (result != :uninsured) == is_protected(self, handover, leg)
+  claim if result is :insured(clause, holder) {
+    @policy_of(holder).runs_over(leg) and @policy_of(holder).clause == clause
+  }
+
+  bearer = handover.risk_bearer(leg)
+  by_seller = @pays(:seller, bearer, leg)
+  by_buyer = @pays(:buyer, bearer, leg)
+  if by_seller and (not by_buyer or @seller.clause.is_at_least(@buyer.clause)) {
+    :insured(@seller.clause, :seller)
+  } else if by_buyer {
+    :insured(@buyer.clause, :buyer)
+  } else {
+    :uninsured
+  }
+}
+
+pub fn Insurance.band(self, handover: Handover) -> List<Stretch<Cover>> {
+  // Each leg is in one stretch, which says "uninsured" exactly when a loss there wouldn't be paid.
+  claim every leg: Leg { result.count(stretch => stretch.has(Int(leg))) == 1 }
+  claim every leg: Leg {
+    every stretch in result {
+      if stretch.has(Int(leg)) {
+        (stretch.value != :uninsured) == is_protected(self, handover, leg)
+      }
+    }
+  }
+
+  bands.stretches(Leg.all.map(leg => @cover_on(leg, handover)))
+}
