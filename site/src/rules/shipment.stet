@@ -1,0 +1,97 @@
+// Everything that the clerk chooses about one shipment.
+import json { Json }
+import time
+import ./cover { Clause, Policy, Reach }
+import ./journey { Handover, Point }
+import ./terms { Term, TermRule }
+
+pub type Sgd = Decimal(2)
+
+// These limits are far above any real shipment, and keep the sums well inside an Int.
+pub type Value = Sgd where 0 <= it <= 1_000_000_000, "Enter an amount from 0 to 1,000,000,000."
+pub type Quantity = Int where 1 <= it <= 999, "Enter a whole number from 1 to 999."
+
+pub table Load | label: Str         | code: Str {
+  full         | "Full container"   | "FCL"
+  shared       | "Shared container" | "LCL"
+}
+
+pub table Payment | label: Str         | hint: Str {
+  advance         | "Cash in advance"  | "The cargo stays put until the buyer has paid."
+  open_account    | "Open account"     | "The seller sends the papers on trust, and is paid later."
+  collection      | "Bank collection"  | "The banks hand over the papers once the buyer pays."
+  credit          | "Letter of credit" | "Both banks check the papers before anyone pays."
+}
+
+pub table Release | label: Str   | hint: Str {
+  paper           | "Paper"      | "The original bill of lading travels by courier."
+  electronic      | "Electronic" | "An electronic bill changes hands online."
+}
+
+pub Load is Json
+pub Payment is Json
+pub Release is Json
+
+pub fn Payment.goes_through_banks(self) -> Bool { self is :collection | :credit }
+
+pub data Shipment {
+  agreed_on: time.Date,
+  route_id: Int = 1,
+  load: Load = :full,
+  containers: Quantity = 1,
+  cubic_meters: Quantity = 6,
+  value: Value = 80_000,
+  term: Term = :cif,
+  handover: Handover = Handover { cost: :arrived, risk: :on_board },
+  seller_policy: Policy = Policy { reach: :port_to_port, clause: :basic },
+  buyer_policy: Policy = Policy {},
+  payment: Payment = :credit,
+  release: Release = :paper,
+}
+
+pub Shipment is Json
+
+// What the charges are counted in: containers if they're full, and cubic meters of a shared one.
+pub fn Shipment.units(self) -> Quantity {
+  if @load == :full { @containers } else { @cubic_meters }
+}
+
+// The shortest policy that runs from where the risk passes to where the seller stops paying.
+pub fn least_policy(handover: Handover, clause: Clause) -> Policy {
+  claim result.clause == clause and meets_duty(result, handover, clause)
+
+  starts_inland = Int(handover.risk) < Int(Point.alongside)
+  ends_inland = Int(handover.cost) > Int(Point.landed)
+  Policy { reach: reach_for(starts_inland, ends_inland), clause }
+}
+
+table reach_for(starts_inland: Bool, ends_inland: Bool) -> Reach {
+  false | false => :port_to_port
+  true  | false => :door_to_port
+  false | true  => :port_to_door
+  true  | true  => :door_to_door
+}
+
+pub fn meets_duty(policy: Policy, handover: Handover, required: Clause) -> Bool {
+  policy.is_taken_out()
+    and policy.clause.is_at_least(required)
+    and Int(policy.reach.start) <= Int(handover.risk)
+    and Int(policy.reach.end) >= Int(handover.cost)
+}
+
+// Moves the handovers to the new term's points, and buys any policy that it requires. A policy that
+// only met the old term's duty goes with that term, and one that the clerk chose stays.
+pub fn Shipment.change_term(edit self, term: Term, from: TermRule, to: TermRule) {
+  claim @term == term and @handover == to.handover
+  claim if to.required_cover is some(clause) { meets_duty(@seller_policy, @handover, clause) }
+
+  if from.required_cover is some(clause) and @seller_policy == least_policy(@handover, clause) {
+    @seller_policy = Policy {}
+  }
+
+  @term = term
+  @handover = to.handover
+  if to.required_cover is some(clause) and not meets_duty(@seller_policy, @handover, clause) {
+    @seller_policy = least_policy(@handover, clause)
+  }
+}
