@@ -1,0 +1,23 @@
+// The sea routes that the desk quotes.
+import json { Json }
+import ./shipment { Sgd }
+
+pub type Days = Int where 0 <= it <= 365, "Enter a whole number of days from 0 to 365."
+pub type SeaDays = Int where 1 <= it <= 365, "Enter a whole number of days from 1 to 365."
+pub type Price = Sgd where 0 <= it <= 1_000_000, "Enter an amount from 0 to 1,000,000."
+pub type Percent = Decimal(2) where 0 <= it <= 1000, "Enter a percentage from 0 to 1,000."
+
+pub data Route {
+  key id: Int,
+  origin: Text,
+  destination: Text,
+  sea_days: SeaDays,
+  courier_days: Days,
+  per_container: Price,
+  per_cubic_meter: Price,
+  import_tax: Percent,
+}
+
+pub Route is Json
+
+pub fn Route.title(self) -> Text { "{@origin} → {@destination}" }

@@ -1,0 +1,125 @@
+// Gives each step its day, counted from the day that the sale is agreed.
+import ./journey { Leg, Point }
+import ./route { Days, Route }
+import ./shipment { Shipment }
+import ./steps { Step, Timings }
+
+// A step can start once all that it needs is done, and is itself done on `day`.
+pub data Slot { start: Int, day: Int }
+
+// There's a slot for every step, though those of steps that don't happen mean nothing.
+pub type Schedule { slots: List<Slot> }
+  claim @slots.size == Step.all.size
+
+pub fn Schedule.slot(self, step: Step) -> Slot { @slots[Int(step)] }
+
+pub fn Schedule.day(self, step: Step) -> Int { @slots[Int(step)].day }
+
+pub fn Schedule.day_at(self, point: Point) -> Int { @day(steps.step_at(point)) }
+
+pub fn waits_for(step: Step, earlier: Step, shipment: Shipment, timings: Timings) -> Bool {
+  earlier.happens_in(shipment) and timings.needs(step, earlier)
+}
+
+fn days_taken(step: Step, route: Route, timings: Timings) -> Days {
+  match step {
+    :arrived => route.sea_days
+    :couriered => route.courier_days
+    else => timings.days_for(step)
+  }
+}
+
+// The first day on which all that the step waits for is done. `slots` has the steps above it.
+fn first_start(step: Step, slots: [Slot], shipment: Shipment, timings: Timings) -> Int {
+  proved require slots.size == Int(step)
+  claim result >= 0
+  claim every earlier: Step {
+    if waits_for(step, earlier, shipment, timings) { slots[Int(earlier)].day <= result }
+  }
+
+  var start = 0
+  for at, slot in slots {
+    invariant start >= 0
+    invariant every earlier: Step {
+      if Int(earlier) < at and waits_for(step, earlier, shipment, timings) {
+        slots[Int(earlier)].day <= start
+      }
+    }
+
+    if waits_for(step, Step.all[at], shipment, timings) { start = max(start, slot.day) }
+  }
+
+  start
+}
+
+pub fn plan(shipment: Shipment, route: Route, timings: Timings) -> Schedule {
+  // Nothing starts until every event and paper that it depends on is done.
+  claim every step: Step {
+    every earlier: Step {
+      if waits_for(step, earlier, shipment, timings) {
+        result.day(earlier) <= result.slot(step).start
+      }
+    }
+  }
+
+  claim every step: Step {
+    result.slot(step).start >= 0
+      and result.day(step) == result.slot(step).start + days_taken(step, route, timings)
+  }
+
+  var slots = List<Slot>()
+  for at, step in Step.all {
+    invariant slots.size == at
+    invariant every done: Step {
+      every earlier: Step {
+        if Int(done) < at and waits_for(done, earlier, shipment, timings) {
+          slots[Int(earlier)].day <= slots[Int(done)].start
+        }
+      }
+    }
+
+    invariant every done: Step {
+      if Int(done) < at {
+        slots[Int(done)].start >= 0
+          and slots[Int(done)].day == slots[Int(done)].start + days_taken(done, route, timings)
+      }
+    }
+
+    start = first_start(step, slots, shipment, timings)
+    slots.push(Slot { start, day: start + days_taken(step, route, timings) })
+  }
+
+  Schedule { slots }
+}
+
+// Whatever a desk does to its rules, it can't plan any of these.
+pub proof fn nothing_is_backdated(shipment: Shipment, route: Route, timings: Timings) {
+  spec days = plan(shipment, route, timings)
+
+  // A bill of lading for cargo that isn't on board, or a ship that takes cargo with no permit.
+  claim days.day(:export_permit) <= days.day(:on_board) <= days.day(:bill)
+
+  // Cargo that leaves the terminal before the buyer has the bill, or before customs allows it.
+  claim days.day(:bill) <= days.day(:received) < days.day(:released)
+  claim days.day(:import_permit) < days.day(:released)
+
+  // A buyer who gets the papers from a bank without paying.
+  claim if shipment.payment.goes_through_banks() { days.day(:paid) <= days.day(:received) }
+
+  // Cargo that finishes a leg before it has begun it.
+  claim every leg: Leg { days.day_at(leg.start) < days.day_at(leg.end) }
+}
+
+// How many days after the ship the papers reach the buyer. It's negative if they get there first.
+pub fn Schedule.days_late(self) -> Int { @day(:received) - @day(:arrived) }
+
+pub fn Schedule.are_papers_late(self) -> Bool {
+  claim result == (@day(:received) > @day(:arrived))
+
+  @days_late() > 0
+}
+
+// How long the cargo sits in the terminal with nothing to wait for but paperwork.
+pub fn Schedule.days_held(self, shipment: Shipment) -> Int {
+  @slot(:released).start - @day(if shipment.load == :shared { :unpacked } else { :landed })
+}

@@ -1,0 +1,56 @@
+import time
+import ./steps { Wait }
+
+const sample = Shipment { agreed_on: time.Date { year: 2027, month: 3, day: 1 } }
+
+fn route_of(sea_days: Int, courier_days: Days) -> Route {
+  Route {
+    id: 1,
+    origin: "Here",
+    destination: "There",
+    sea_days,
+    courier_days,
+    per_container: 0,
+    per_cubic_meter: 0,
+    import_tax: 0,
+  }
+}
+
+test "on a long voyage, the papers wait for the ship" {
+  days = plan(sample, route_of(26, 3), Timings())
+  expect Point.all.map(point => days.day_at(point)) == [4, 5, 6, 8, 9, 35, 36, 37, 38, 39]
+  expect (days.day(:bill), days.day(:sent), days.day(:received)) == (11, 13, 23)
+  expect days.days_late() == -12 and days.days_held(sample) == 0
+}
+
+test "on a short one, the cargo waits for the papers" {
+  days = plan(sample, route_of(2, 1), Timings())
+  expect (days.day(:arrived), days.day(:received), days.day(:released)) == (11, 21, 23)
+  expect days.days_late() == 10 and days.days_held(sample) == 10
+}
+
+test "papers that come on the ship's own day aren't late" {
+  expect not plan(sample, route_of(14, 3), Timings()).are_papers_late()
+  expect plan(sample, route_of(13, 3), Timings()).are_papers_late()
+}
+
+test "a wait that the desk adds moves the step and all that follows it" {
+  var timings = Timings()
+  timings.waits.push(Wait { step: :booking, earlier: :credit })
+  days = plan(sample, route_of(26, 3), timings)
+  expect (days.day(:booking), days.day(:seller_cover), days.day(:collected)) == (5, 6, 7)
+}
+
+test "the cargo can't be told to move in no time" {
+  var timings = Timings()
+  expect not timings.set_days(:on_board, 0) and timings.days_for(:on_board) == 1
+  expect timings.set_days(:bill, 0) and timings.days_for(:bill) == 0
+}
+
+test "no step starts later than it has to" (shipment: Shipment, route: Route, timings: Timings) {
+  days = plan(shipment, route, timings)
+  for step in Step.all {
+    needed = Step.all.filter(earlier => waits_for(step, earlier, shipment, timings))
+    expect days.slot(step).start == (needed.map(earlier => days.day(earlier)).max() else 0)
+  }
+}
