@@ -5,7 +5,8 @@ import ./shipment { Sgd }
 pub type Days = Int where 0 <= it <= 365, "Enter a whole number of days from 0 to 365."
 pub type SeaDays = Int where 1 <= it <= 365, "Enter a whole number of days from 1 to 365."
 pub type Price = Sgd where 0 <= it <= 1_000_000, "Enter an amount from 0 to 1,000,000."
-pub type Percent = Decimal(2) where 0 <= it <= 1000, "Enter a percentage from 0 to 1,000."
+pub type Rate = Decimal(2)
+pub type Percent = Rate where 0 <= it <= 1000, "Enter a percentage from 0 to 1,000."
 
 pub data Route {
   key id: Int,

@@ -1,0 +1,86 @@
+// The desk's price list, and what decides who pays each item on it.
+import json { Json }
+import ./cover { Clause }
+import ./journey { Leg, Party }
+import ./route { Days, Percent, Price }
+import ./shipment { Shipment }
+
+pub table Condition | label: Str {
+  always            | "Always"
+  full              | "Full container"
+  shared            | "Shared container"
+  paper             | "Paper release"
+  electronic        | "Electronic release"
+  collection        | "Bank collection"
+  credit            | "Letter of credit"
+}
+
+pub fn Condition.holds_for(self, shipment: Shipment) -> Bool {
+  match self {
+    :always => true
+    :full => shipment.load == :full
+    :shared => shipment.load == :shared
+    :paper => shipment.release == :paper
+    :electronic => shipment.release == :electronic
+    :collection => shipment.payment == :collection
+    :credit => shipment.payment == :credit
+  }
+}
+
+pub table Basis | label: Str {
+  shipment      | "Shipment"
+  unit          | "Container or m³"
+  unit_day      | "Container or m³, a day"
+}
+
+// A charge follows one thing, such as a leg, and falls on whoever has that thing.
+pub type Follows = leg(Leg) | export_clearance | import_clearance | party(Party)
+
+// These are in the order of the journey.
+pub const all_follows: List<Follows> = [
+  :leg(:loading), :leg(:haulage), :export_clearance, :leg(:origin_port), :leg(:lifting_on),
+  :leg(:voyage), :leg(:lifting_off), :leg(:arrival_port), :import_clearance, :leg(:delivery),
+  :leg(:unloading), :party(:seller), :party(:buyer),
+]
+
+pub fn Follows.label(self) -> Text {
+  match self {
+    :leg(leg) => leg.label
+    :export_clearance => "Export clearance"
+    :import_clearance => "Import clearance"
+    :party(party) => "{party.label}'s own"
+  }
+}
+
+pub data Fee {
+  key id: Int,
+  name: Text,
+  condition: Condition = :always,
+  follows: Follows,
+  price: Price,
+  basis: Basis = :shipment,
+}
+
+// The rates are percentages of the insured sum. Daily fees begin after `free_days` in the terminal.
+pub data Tariff {
+  fees: List<Fee>,
+  free_days: Days = 5,
+  basic_rate: Percent = 0.1,
+  all_risks_rate: Percent = 0.25,
+  inland_rate: Percent = 0.04,
+  least_premium: Price = 40,
+}
+
+pub Condition is Json
+pub Basis is Json
+pub Follows is Json
+pub Fee is Json
+pub Tariff is Json
+
+pub fn Tariff.rate_for(self, clause: Clause) -> Percent {
+  if clause == :basic { @basic_rate } else { @all_risks_rate }
+}
+
+test "whatever a charge can follow is in the list once" (follows: Follows) {
+  expect all_follows.count(other => other == follows) == 1
+}
