@@ -1,0 +1,38 @@
+// Who holds the bill of lading, and the papers that travel with it, on each day.
+import ./bands { Stretch }
+import ./schedule { Schedule }
+import ./shipment { Shipment }
+import ./steps { Step }
+
+pub table Holder | label: Str {
+  not_issued     | "Not yet issued"
+  seller         | "Seller"
+  sellers_bank   | "Seller's bank"
+  in_transit     | "On the way"
+  buyers_bank    | "Buyer's bank"
+  buyer          | "Buyer"
+  carrier        | "Surrendered"
+}
+
+// On a day when the papers change hands, this gives whoever has them at the end of it.
+pub fn holder_on(day: Int, days: Schedule, shipment: Shipment) -> Holder {
+  claim (result == :not_issued) == (day < days.day(:bill))
+  claim if result is :buyer | :carrier { day >= days.day(:received) }
+  claim if result is :sellers_bank | :buyers_bank { shipment.payment is :collection | :credit }
+
+  has_banks = shipment.payment.goes_through_banks()
+  crossing: Step = if shipment.release == :paper { :couriered } else { :transferred }
+  if day < days.day(:bill) { return :not_issued }
+  if day < days.day(:sent) { return :seller }
+  if has_banks and day < days.day(:forwarded) { return :sellers_bank }
+  if day < days.day(:received) {
+    return if has_banks and day >= days.day(crossing) { :buyers_bank } else { :in_transit }
+  }
+
+  if day < days.day(:delivery_order) { :buyer } else { :carrier }
+}
+
+// The stretches count days, from the sale to the day that the cargo is unloaded.
+pub fn band(days: Schedule, shipment: Shipment) -> List<Stretch<Holder>> {
+  bands.stretches(List.filled_by(days.day(:unloaded), day => holder_on(day, days, shipment)))
+}

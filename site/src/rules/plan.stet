@@ -1,0 +1,102 @@
+// Applies the desk's rules to a shipment. Everything that the page shows is read from a Plan.
+import ./bands { Stretch }
+import ./charges { Accounts }
+import ./cover { Cover, Insurance }
+import ./custody { Holder }
+import ./desk { Desk }
+import ./journey { Leg, Party, Point }
+import ./route { Route }
+import ./schedule { Schedule }
+import ./shipment { Shipment }
+import ./steps { Step }
+import ./terms { Term, TermRule }
+
+// The bands for cost, risk and cover count legs, and the one for papers counts days.
+pub type Plan {
+  pub readonly shipment: Shipment,
+  pub readonly route: Route,
+  pub readonly rule: TermRule,
+  pub readonly insurance: Insurance,
+  pub readonly days: Schedule,
+  pub readonly accounts: Accounts,
+  pub readonly cost: List<Stretch<Party>>,
+  pub readonly risk: List<Stretch<Party>>,
+  pub readonly cover: List<Stretch<Cover>>,
+  pub readonly papers: List<Stretch<Holder>>,
+}
+
+pub fn Plan.new(shipment: Shipment, desk: Desk) -> Plan {
+  route = desk.route(shipment.route_id)
+  rule = desk.rule_for(shipment.term)
+  days = schedule.plan(shipment, route, desk.timings)
+  priced = charges.price(shipment, route, desk.tariff, days.day(:released) - days.day(:landed))
+  insurance = Insurance {
+    seller: shipment.seller_policy,
+    buyer: shipment.buyer_policy,
+    is_assigned: rule.required_cover is not none,
+  }
+
+  Plan {
+    shipment,
+    route,
+    rule,
+    insurance,
+    days,
+    accounts: charges.share_out(priced, shipment.handover, rule),
+    cost: party_band(shipment.handover.cost),
+    risk: party_band(shipment.handover.risk),
+    cover: insurance.band(shipment.handover),
+    papers: custody.band(days, shipment),
+  }
+}
+
+fn party_band(handover: Point) -> List<Stretch<Party>> {
+  // Each leg is in exactly one stretch, which is the seller's if it's before the handover.
+  claim every leg: Leg { result.count(stretch => stretch.has(Int(leg))) == 1 }
+  claim every leg: Leg {
+    every stretch in result {
+      if stretch.has(Int(leg)) {
+        (stretch.value == :seller) == (Int(leg.end) <= Int(handover))
+      }
+    }
+  }
+
+  bands.stretches(Leg.all.map(leg => journey.party_for(leg, handover)))
+}
+
+// The same shipment as it would be if the clerk chose another term.
+pub fn under_term(take shipment: Shipment, term: Term, desk: Desk) -> Shipment {
+  shipment.change_term(term, desk.rule_for(shipment.term), desk.rule_for(term))
+  shipment
+}
+
+// Who has to obtain a document. It's none for a step that doesn't make one.
+pub fn Plan.owner(self, step: Step) -> Party? {
+  claim (result is not none) == (step.kind == :document)
+
+  match step {
+    :invoice | :packing_list | :seller_cover | :bill | :origin_proof => :seller
+    :prepayment | :credit | :buyer_cover | :delivery_order => :buyer
+    :export_permit | :weighing => @rule.exporter
+    :import_permit => @rule.importer
+    :receipt => @shipment.handover.payer(:haulage)
+    :booking => @shipment.handover.payer(:voyage)
+    :arrival_notice => @shipment.handover.payer(:arrival_port)
+    else => none
+  }
+}
+
+// The steps that happen, by date. Within a day, a step comes after those that it waits for.
+pub fn Plan.steps(self) -> List<Step> {
+  Step.all.filter(step => step.happens_in(@shipment)).sorted_by(step => @days.day(step))
+}
+
+pub fn Plan.documents(self, party: Party) -> List<Step> {
+  @steps().filter(step => @owner(step) == party)
+}
+
+// Everyone who holds the papers during a leg, in turn.
+pub fn Plan.holders(self, leg: Leg) -> List<Holder> {
+  (first, last) = (@days.day_at(leg.start), @days.day_at(leg.end))
+  @papers.filter(spell => spell.start < last and spell.end > first).map(spell => spell.value)
+}

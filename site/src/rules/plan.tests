@@ -1,0 +1,51 @@
+import time
+import ./sample { sample_desk }
+
+const to_rotterdam = Shipment { agreed_on: time.Date { year: 2027, month: 3, day: 1 } }
+
+fn spells(shipment: Shipment) -> List<Text> {
+  Plan(shipment, sample_desk).papers.map(spell => "{spell.start} {spell.value.name}")
+}
+
+test "under a credit, the papers pass through both banks" {
+  expect spells(to_rotterdam) == [
+    "0 not_issued", "11 seller", "13 sellers_bank", "16 in_transit", "19 buyers_bank", "23 buyer",
+    "36 carrier",
+  ]
+}
+
+test "an electronic bill on open account goes straight to the buyer" {
+  direct = Shipment { ..to_rotterdam, payment: :open_account, release: :electronic }
+  expect spells(direct) == ["0 not_issued", "11 seller", "13 buyer", "36 carrier"]
+}
+
+test "late papers are still with the banks while the cargo is in the terminal" {
+  plan = Plan(Shipment { ..to_rotterdam, route_id: 2 }, sample_desk)
+  expect plan.holders(:voyage) == [Holder.not_issued]
+  expect plan.holders(:lifting_off) == [Holder.seller]
+  expect plan.holders(:delivery) == [Holder.carrier]
+  expect plan.holders(:arrival_port).has(:buyers_bank)
+}
+
+test "the permits follow the term" {
+  ex_works = Plan(under_term(to_rotterdam, :exw, sample_desk), sample_desk)
+  expect ex_works.documents(:seller)
+    == [Step.invoice, Step.packing_list, Step.bill, Step.origin_proof]
+  duty_paid = Plan(under_term(to_rotterdam, :ddp, sample_desk), sample_desk)
+  expect duty_paid.documents(:buyer) == [Step.credit, Step.delivery_order]
+}
+
+test "any shipment can be planned on any desk" (shipment: Shipment, desk: Desk) {
+  plan = Plan(shipment, desk)
+  for leg in Leg.all { expect not plan.holders(leg).is_empty() }
+
+  // The papers never go back to someone who has had them.
+  for i in 1..plan.papers.size {
+    expect Int(plan.papers[i - 1].value) < Int(plan.papers[i].value)
+  }
+
+  listed = plan.steps()
+  for at, step in listed {
+    expect not listed[at..].any(later => desk.timings.needs(step, later))
+  }
+}
