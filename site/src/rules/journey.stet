@@ -12,14 +12,14 @@ pub Party is Json
 // `phrase` finishes a sentence such as "The seller pays until the cargo is …".
 pub table Point | label: Str      | phrase: Str {
   works         | "Seller's door" | "ready at the seller's door"
-  on_truck      | "On the truck"  | "loaded on the seller's forecourt"
+  on_truck      | "On the truck"  | "on the truck at the seller's door"
   depot         | "Origin depot"  | "handed in at the origin depot"
   alongside     | "Alongside"     | "alongside the ship"
   on_board      | "On board"      | "on board"
-  arrived       | "Ship arrives"  | "in port, still on the ship"
+  arrived       | "Ship arrives"  | "on the ship at its berth"
   landed        | "Landed"        | "landed on the quay"
   released      | "Released"      | "released from the terminal"
-  buyer_door    | "Buyer's door"  | "at the buyer's door, still on the truck"
+  buyer_door    | "Buyer's door"  | "on the truck at the buyer's door"
   unloaded      | "Unloaded"      | "unloaded at the buyer's door"
 }
 

@@ -1,0 +1,15 @@
+header {
+  display: flex;
+  flex-wrap: wrap;
+  align-items: center;
+  gap: 0.5rem 1rem;
+  padding: 0.6rem 1.25rem;
+  background: var(--navy);
+  color: #fff;
+}
+
+h1 { display: flex; align-items: center; gap: 0.6rem; margin: 0 auto 0 0; color: inherit; font-size: 1.35rem }
+
+main { display: grid; grid-template-columns: minmax(0, 1fr); gap: 1rem; padding: 1rem }
+
+.journey { display: grid; grid-template-columns: minmax(0, 1fr); gap: 0.8rem }

@@ -1,0 +1,20 @@
+// The page's state: one shipment and the desk's rules, both of which are kept in the browser.
+import locale
+import storage
+import time
+import ./rules/desk { Desk }
+import ./rules/plan { Plan, under_term }
+import ./rules/sample { sample_desk }
+import ./rules/shipment { Shipment }
+import ./rules/terms { Term }
+
+var today = locale.local_date(Clock.now()) else time.date(Clock.now())
+
+live saved_shipment = storage.slot("shipment", Shipment { agreed_on: @today })
+live saved_desk = storage.slot("desk", sample_desk)
+
+pub live rules: Desk = @saved_desk.value
+pub live chosen: Shipment = @saved_shipment.value
+pub live current = Plan(@chosen, @rules)
+
+pub fn choose_term(term: Term) { @saved_shipment.set(under_term(@chosen, term, @rules)) }

@@ -1,0 +1,29 @@
+.terms { display: grid; grid-template-columns: repeat(11, 1fr); gap: 0.3rem }
+
+.terms button { min-width: 0; padding-inline: 0; font-weight: 700; letter-spacing: 0.04em }
+
+.terms button[aria-pressed="true"] {
+  border-color: var(--foreground);
+  background: var(--foreground);
+  color: var(--card);
+}
+
+h2 { margin: 0; font-size: 2rem; line-height: 1.15 }
+
+h2 small {
+  margin-left: 0.35rem;
+  color: var(--muted-foreground);
+  font: 400 1rem var(--font-sans);
+  letter-spacing: 0;
+}
+
+/* Two lines are always set aside, so that the strip stays still as the words change. */
+.headline p { min-height: 2lh; margin: 0.25rem 0 0; color: var(--foreground); font-size: 1.1rem; line-height: 1.4 }
+
+strong { font-weight: 600 }
+
+@media (max-width: 640px) {
+  .terms { grid-template-columns: repeat(6, 1fr) }
+  h2 small { display: block; margin: 0 }
+  .headline p { min-height: 4lh; font-size: 1rem }
+}

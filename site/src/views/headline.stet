@@ -1,0 +1,26 @@
+// The choice of term, and what it comes to in a sentence or two.
+import ../rules/plan { Plan }
+import ../rules/terms { Term }
+import ../store
+import ../words
+
+pub view TermPicker(chosen: Term) {
+  <div class="terms" role="group" aria-label="Trade term">
+    for term in Term.all {
+      <button
+        aria-pressed={term == chosen}
+        data-tip={term.title}
+        on.click={store.choose_term(term)}
+      >
+        {term.code}
+      </button>
+    }
+  </div>
+}
+
+pub view Headline(plan: Plan) {
+  <hgroup class="headline">
+    <h2>{words.contract(plan)} " " <small>{plan.shipment.term.title}</small></h2>
+    <p>{words.cost_sentence(plan)} " " <strong>{words.risk_sentence(plan)}</strong></p>
+  </hgroup>
+}

@@ -1,0 +1,58 @@
+// The journey strip, with its points along the top and a band for each question.
+import ../rules/journey { Point }
+import ../rules/plan { Plan }
+import ../words
+import ./band { CoverBand, PapersBand, PartyBand }
+import ./scale
+
+pub view Strip(plan: Plan) {
+  <div class="strip">
+    <Ruler plan={plan}/>
+    <Row title="Cost" hint="Who pays">
+      <PartyBand label="Cost" stretches={plan.cost} role=" pays"/>
+    </Row>
+    <Split plan={plan}/>
+    <Row title="Risk" hint="Who loses">
+      <PartyBand label="Risk" stretches={plan.risk} role="'s risk"/>
+    </Row>
+    <Row title="Cover" hint="Who insures"><CoverBand stretches={plan.cover}/></Row>
+    <Row title="Papers" hint="Who holds"><PapersBand plan={plan}/></Row>
+  </div>
+}
+
+view Row(title: Str, hint: Str, children: view()) {
+  <div class="lane">
+    <p class="title"><b>{title}</b><small>{hint}</small></p>
+    children()
+  </div>
+}
+
+view Ruler(plan: Plan) {
+  <ol class="ruler" aria-label="The cargo's dates">
+    for point in Point.all {
+      <li style.left="{scale.at_point(point)}%">
+        <b>{point.label}</b>" "<small>{words.date(plan, plan.days.day_at(point))}</small>
+      </li>
+    }
+  </ol>
+}
+
+// Brackets the legs that one party pays for while the other bears their risk.
+view Split(plan: Plan) {
+  cost = scale.at_point(plan.shipment.handover.cost)
+  risk = scale.at_point(plan.shipment.handover.risk)
+
+  <div class="split-row">
+    if cost != risk {
+      <p style.left="{min(cost, risk)}%" style.width="{(cost - risk).abs()}%">
+        <span>
+          if cost > risk {
+            "Seller pays, at the buyer's risk"
+          } else {
+            "Buyer pays, at the seller's risk"
+          }
+        </span>
+      </p>
+    }
+  </div>
+}

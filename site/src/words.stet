@@ -1,0 +1,46 @@
+// Puts a plan into the words that the clerk would use.
+import time
+import ./rules/cover { Cover }
+import ./rules/journey { Point }
+import ./rules/plan { Plan }
+
+pub fn days(count: Int) -> Text { count.with_noun("day", "days") }
+
+// Writes a day of the schedule as in "12 Mar". Past the year 9999, it can only be counted.
+pub fn date(plan: Plan, day: Int) -> Text {
+  found = plan.shipment.agreed_on.plus_days(day) else return "day {day}"
+  "{found.day} {time.month_names[found.month - 1].first_bytes(3)}"
+}
+
+pub fn city_at(plan: Plan, point: Point) -> Text {
+  if Int(point) <= Int(Point.on_board) { plan.route.origin } else { plan.route.destination }
+}
+
+// A term is named with the place where the seller stops paying, as in "CIF Rotterdam".
+pub fn contract(plan: Plan) -> Text {
+  "{plan.shipment.term.code} {city_at(plan, plan.shipment.handover.cost)}"
+}
+
+fn place(plan: Plan, point: Point) -> Text { "{point.phrase} in {city_at(plan, point)}" }
+
+pub fn cost_sentence(plan: Plan) -> Text {
+  "The seller pays until the cargo is {place(plan, plan.shipment.handover.cost)}."
+}
+
+pub fn risk_sentence(plan: Plan) -> Text {
+  handover = plan.shipment.handover
+  if handover.risk == handover.cost { return "The risk passes to the buyer at the same place." }
+  gap = plan.days.day_at(handover.cost) - plan.days.day_at(handover.risk)
+  when = if gap > 0 { "{days(gap)} earlier" } else { "{days(-gap)} later" }
+  "But the risk passes to the buyer {when}, once it's {place(plan, handover.risk)}."
+}
+
+pub fn cover(value: Cover) -> Text {
+  match value {
+    :insured(clause, party) => "{clause.label} ({clause.letter}), {party.name}'s policy"
+    :uninsured => "Uninsured"
+  }
+}
+
+// Names the legs from `start` up to `end` by the points at their two ends.
+pub fn span(start: Int, end: Int) -> Text { "{Point.all[start].label} to {Point.all[end].label}" }
