@@ -13,3 +13,19 @@ h1 { display: flex; align-items: center; gap: 0.6rem; margin: 0 auto 0 0; color:
 main { display: grid; grid-template-columns: minmax(0, 1fr); gap: 1rem; padding: 1rem }
 
 .journey { display: grid; grid-template-columns: minmax(0, 1fr); gap: 0.8rem }
+
+aside { padding: 1rem; border-bottom: 1px solid var(--border); background: var(--card) }
+
+@media screen and (min-width: 1180px) {
+  .app { display: grid; grid-template-columns: 21.5rem minmax(0, 1fr); align-items: start }
+  header { grid-column: 1 / -1 }
+
+  aside {
+    position: sticky;
+    top: 0;
+    height: 100dvh;
+    overflow-y: auto;
+    border-right: 1px solid var(--border);
+    border-bottom: 0;
+  }
+}

@@ -2,6 +2,7 @@
 import icons { Icon }
 import widgets/tooltips
 import ./store
+import ./views/choices { Choices }
 import ./views/headline { Headline, TermPicker }
 import ./views/strip { Strip }
 
@@ -10,6 +11,7 @@ view Page() {
     <header>
       <h1><Icon name={icons.ship}/>"Shipment Terms and Papers"</h1>
     </header>
+    <aside aria-label="The shipment"><Choices plan={store.current}/></aside>
     <main>
       <section class="sheet journey" aria-label="The journey">
         <TermPicker chosen={store.chosen.term}/>

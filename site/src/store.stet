@@ -3,7 +3,8 @@ import locale
 import storage
 import time
 import ./rules/desk { Desk }
-import ./rules/plan { Plan, under_term }
+import ./rules/journey { Handover }
+import ./rules/plan { Plan, under_term, with_handover }
 import ./rules/sample { sample_desk }
 import ./rules/shipment { Shipment }
 import ./rules/terms { Term }
@@ -18,3 +19,7 @@ pub live chosen: Shipment = @saved_shipment.value
 pub live current = Plan(@chosen, @rules)
 
 pub fn choose_term(term: Term) { @saved_shipment.set(under_term(@chosen, term, @rules)) }
+
+pub fn choose(shipment: Shipment) { @saved_shipment.set(shipment) }
+
+pub fn move_handover(handover: Handover) { choose(with_handover(@chosen, handover, @rules)) }

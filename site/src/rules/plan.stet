@@ -4,7 +4,7 @@ import ./charges { Accounts }
 import ./cover { Cover, Insurance }
 import ./custody { Holder }
 import ./desk { Desk }
-import ./journey { Leg, Party, Point }
+import ./journey { Handover, Leg, Party, Point }
 import ./route { Route }
 import ./schedule { Schedule }
 import ./shipment { Shipment }
@@ -67,6 +67,11 @@ fn party_band(handover: Point) -> List<Stretch<Party>> {
 // The same shipment as it would be if the clerk chose another term.
 pub fn under_term(take shipment: Shipment, term: Term, desk: Desk) -> Shipment {
   shipment.change_term(term, desk.rule_for(shipment.term), desk.rule_for(term))
+  shipment
+}
+
+pub fn with_handover(take shipment: Shipment, handover: Handover, desk: Desk) -> Shipment {
+  shipment.move_handover(handover, desk.rule_for(shipment.term))
   shipment
 }
 

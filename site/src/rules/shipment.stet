@@ -79,15 +79,26 @@ pub fn meets_duty(policy: Policy, handover: Handover, required: Clause) -> Bool 
     and Int(policy.reach.end) >= Int(handover.cost)
 }
 
+fn Shipment.has_least_policy(self, rule: TermRule) -> Bool {
+  rule.required_cover is some(clause) and @seller_policy == least_policy(@handover, clause)
+}
+
+// A policy that just meets the term's duty grows or shrinks to go on meeting it.
+pub fn Shipment.move_handover(edit self, handover: Handover, rule: TermRule) {
+  if @has_least_policy(rule) {
+    @seller_policy = least_policy(handover, @seller_policy.clause)
+  }
+
+  @handover = handover
+}
+
 // Moves the handovers to the new term's points, and buys any policy that it requires. A policy that
 // only met the old term's duty goes with that term, and one that the clerk chose stays.
 pub fn Shipment.change_term(edit self, term: Term, from: TermRule, to: TermRule) {
   claim @term == term and @handover == to.handover
   claim if to.required_cover is some(clause) { meets_duty(@seller_policy, @handover, clause) }
 
-  if from.required_cover is some(clause) and @seller_policy == least_policy(@handover, clause) {
-    @seller_policy = Policy {}
-  }
+  if @has_least_policy(from) { @seller_policy = Policy {} }
 
   @term = term
   @handover = to.handover

@@ -1,0 +1,16 @@
+.choices { display: grid; grid-template-columns: repeat(auto-fit, minmax(17rem, 1fr)); gap: 1.15rem 2rem; align-items: start }
+
+fieldset { display: grid; grid-template-columns: 1fr 1fr; gap: 0.5rem; min-width: 0; margin: 0; padding: 0; border: 0 }
+
+legend { margin-bottom: 0.35rem; padding: 0; font: 700 1.1rem var(--font-heading) }
+
+label { min-width: 0; gap: 0.15rem; color: var(--muted-foreground); font-size: 0.86rem; font-weight: 400 }
+
+select, input { width: 100%; min-width: 0; color: var(--foreground); font-size: 0.93rem }
+
+.whole { grid-column: 1 / -1 }
+
+.beside { grid-template-columns: 1fr 1fr; align-items: center; gap: 0.5rem }
+
+.segmented { display: flex; width: 100% }
+.segmented button { flex: 1 }

@@ -1,0 +1,164 @@
+// The form in which the clerk describes the shipment.
+import ../rules/cover { Clause, Policy, Reach }
+import ../rules/journey { Handover, Point }
+import ../rules/plan { Plan }
+import ../rules/shipment { Load, Payment, Release, Shipment }
+import ../store { choose }
+import ../words
+
+pub view Choices(plan: Plan) {
+  <div class="choices">
+    <Cargo shipment={plan.shipment} route_id={plan.route.id}/>
+    <Handovers handover={plan.shipment.handover}/>
+    <Policies shipment={plan.shipment}/>
+    <Settlement shipment={plan.shipment}/>
+  </div>
+}
+
+view Cargo(shipment: Shipment, route_id: Int) {
+  <fieldset>
+    <legend>"Cargo"</legend>
+    <label class="whole">
+      "Route"
+      <select value={route_id} on.change={choose(Shipment { ..store.chosen, route_id: value })}>
+        for route in store.rules.routes {
+          <option value={route.id}>"{route.title()}, {words.days(route.sea_days)}"</option>
+        }
+      </select>
+    </label>
+    <div class="segmented whole" role="group" aria-label="Container">
+      for load in Load.all {
+        <button
+          aria-pressed={load == shipment.load}
+          on.click={choose(Shipment { ..store.chosen, load })}
+        >
+          {load.label}
+        </button>
+      }
+    </div>
+    <Quantity shipment={shipment}/>
+    <label>
+      "Value in S$"
+      <input
+        inputmode="decimal"
+        value={shipment.value}
+        on.change={choose(Shipment { ..store.chosen, value })}
+      />
+    </label>
+    <label class="whole beside">
+      "Sale agreed"
+      <input
+        type="date"
+        value={shipment.agreed_on}
+        on.change={choose(Shipment { ..store.chosen, agreed_on: value })}
+      />
+    </label>
+  </fieldset>
+}
+
+view Quantity(shipment: Shipment) {
+  match shipment.load {
+    :full => <label>
+      "Containers"
+      <input
+        inputmode="numeric"
+        value={shipment.containers}
+        on.change={choose(Shipment { ..store.chosen, containers: value })}
+      />
+    </label>
+    :shared => <label>
+      "Volume in m³"
+      <input
+        inputmode="numeric"
+        value={shipment.cubic_meters}
+        on.change={choose(Shipment { ..store.chosen, cubic_meters: value })}
+      />
+    </label>
+  }
+}
+
+view Handovers(handover: Handover) {
+  <fieldset>
+    <legend>"Handover points"</legend>
+    <label>
+      "Cost passes"
+      <PointSelect
+        point={handover.cost}
+        on.pick={store.move_handover(Handover { ..store.chosen.handover, cost: value })}
+      />
+    </label>
+    <label>
+      "Risk passes"
+      <PointSelect
+        point={handover.risk}
+        on.pick={store.move_handover(Handover { ..store.chosen.handover, risk: value })}
+      />
+    </label>
+  </fieldset>
+}
+
+pub view PointSelect(point: Point, on.pick: Point, ...select) {
+  <select value={point} on.change={on.pick(value)} ...>
+    for option in Point.all { <option value={option.name}>{option.label}</option> }
+  </select>
+}
+
+view Policies(shipment: Shipment) {
+  <fieldset>
+    <legend>"Insurance"</legend>
+    <PolicyFields
+      holder="Seller"
+      policy={shipment.seller_policy}
+      on.pick={choose(Shipment { ..store.chosen, seller_policy: value })}
+    />
+    <PolicyFields
+      holder="Buyer"
+      policy={shipment.buyer_policy}
+      on.pick={choose(Shipment { ..store.chosen, buyer_policy: value })}
+    />
+  </fieldset>
+}
+
+view PolicyFields(holder: Str, policy: Policy, on.pick: Policy) {
+  <label>
+    "{holder}'s policy"
+    <select value={policy.reach} on.change={on.pick(Policy { ..policy, reach: value })}>
+      for reach in Reach.all { <option value={reach.name}>{reach.label}</option> }
+    </select>
+  </label>
+  <label>
+    "{holder}'s clauses"
+    <select
+      disabled={not policy.is_taken_out()}
+      value={policy.clause}
+      on.change={on.pick(Policy { ..policy, clause: value })}
+    >
+      for clause in Clause.all { <option value={clause.name}>{clause.label}</option> }
+    </select>
+  </label>
+}
+
+view Settlement(shipment: Shipment) {
+  <fieldset>
+    <legend>"Payment and release"</legend>
+    <select
+      class="whole"
+      aria-label="Payment"
+      value={shipment.payment}
+      on.change={choose(Shipment { ..store.chosen, payment: value })}
+    >
+      for payment in Payment.all { <option value={payment.name}>{payment.label}</option> }
+    </select>
+    <div class="segmented whole" role="group" aria-label="Release">
+      for release in Release.all {
+        <button
+          aria-pressed={release == shipment.release}
+          on.click={choose(Shipment { ..store.chosen, release })}
+        >
+          {release.label}
+        </button>
+      }
+    </div>
+    <small class="whole muted">"{shipment.payment.hint} {shipment.release.hint}"</small>
+  </fieldset>
+}
