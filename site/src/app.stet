@@ -4,6 +4,7 @@ import widgets/tooltips
 import ./store
 import ./views/choices { Choices }
 import ./views/headline { Headline, TermPicker }
+import ./views/stage { Stage }
 import ./views/strip { Strip }
 
 view Page() {
@@ -17,6 +18,7 @@ view Page() {
         <TermPicker chosen={store.chosen.term}/>
         <Headline plan={store.current}/>
         <Strip plan={store.current}/>
+        <Stage plan={store.current}/>
       </section>
     </main>
     <tooltips.Tooltips/>

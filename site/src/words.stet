@@ -1,8 +1,10 @@
 // Puts a plan into the words that the clerk would use.
 import time
+import ./rules/charges
 import ./rules/cover { Cover }
-import ./rules/journey { Point }
+import ./rules/journey { Leg, Point }
 import ./rules/plan { Plan }
+import ./rules/shipment { Sgd }
 
 pub fn days(count: Int) -> Text { count.with_noun("day", "days") }
 
@@ -11,6 +13,12 @@ pub fn date(plan: Plan, day: Int) -> Text {
   found = plan.shipment.agreed_on.plus_days(day) else return "day {day}"
   "{found.day} {time.month_names[found.month - 1].first_bytes(3)}"
 }
+
+pub fn leg_dates(plan: Plan, leg: Leg) -> Text {
+  "{date(plan, plan.days.day_at(leg.start))} to {date(plan, plan.days.day_at(leg.end))}"
+}
+
+pub fn sgd(amount: Sgd) -> Text { "S${charges.money(amount)}" }
 
 pub fn city_at(plan: Plan, point: Point) -> Text {
   if Int(point) <= Int(Point.on_board) { plan.route.origin } else { plan.route.destination }

@@ -12,7 +12,7 @@ pub Party is Json
 // `phrase` finishes a sentence such as "The seller pays until the cargo is …".
 pub table Point | label: Str      | phrase: Str {
   works         | "Seller's door" | "ready at the seller's door"
-  on_truck      | "On the truck"  | "on the truck at the seller's door"
+  on_truck      | "On truck"      | "on the truck at the seller's door"
   depot         | "Origin depot"  | "handed in at the origin depot"
   alongside     | "Alongside"     | "alongside the ship"
   on_board      | "On board"      | "on board"
@@ -25,16 +25,16 @@ pub table Point | label: Str      | phrase: Str {
 
 pub Point is Json
 
-pub table Leg  | label: Str         | start: Point | end: Point {
-  loading      | "Loading"          | :works       | :on_truck
-  haulage      | "Haulage"          | :on_truck    | :depot
-  origin_port  | "Origin terminal"  | :depot       | :alongside
-  lifting_on   | "Lifting on"       | :alongside   | :on_board
-  voyage       | "Voyage"           | :on_board    | :arrived
-  lifting_off  | "Lifting off"      | :arrived     | :landed
-  arrival_port | "Arrival terminal" | :landed      | :released
-  delivery     | "Delivery"         | :released    | :buyer_door
-  unloading    | "Unloading"        | :buyer_door  | :unloaded
+pub table Leg  | label: Str     | start: Point | end: Point {
+  loading      | "Loading"      | :works       | :on_truck
+  haulage      | "Haulage"      | :on_truck    | :depot
+  origin_port  | "Origin port"  | :depot       | :alongside
+  lifting_on   | "Lifting on"   | :alongside   | :on_board
+  voyage       | "Voyage"       | :on_board    | :arrived
+  lifting_off  | "Lifting off"  | :arrived     | :landed
+  arrival_port | "Arrival port" | :landed      | :released
+  delivery     | "Delivery"     | :released    | :buyer_door
+  unloading    | "Unloading"    | :buyer_door  | :unloaded
 }
 
 pub Leg is Json

@@ -1,6 +1,6 @@
 // Applies the desk's rules to a shipment. Everything that the page shows is read from a Plan.
 import ./bands { Stretch }
-import ./charges { Accounts }
+import ./charges { Accounts, Charge }
 import ./cover { Cover, Insurance }
 import ./custody { Holder }
 import ./desk { Desk }
@@ -73,6 +73,10 @@ pub fn under_term(take shipment: Shipment, term: Term, desk: Desk) -> Shipment {
 pub fn with_handover(take shipment: Shipment, handover: Handover, desk: Desk) -> Shipment {
   shipment.move_handover(handover, desk.rule_for(shipment.term))
   shipment
+}
+
+pub fn Plan.charges_on(self, leg: Leg) -> List<Charge> {
+  (@accounts.seller + @accounts.buyer).filter(charge => charge.follows == :leg(leg))
 }
 
 // Who has to obtain a document. It's none for a step that doesn't make one.

@@ -10,7 +10,5 @@ select, input { width: 100%; min-width: 0; color: var(--foreground); font-size: 
 
 .whole { grid-column: 1 / -1 }
 
-.beside { grid-template-columns: 1fr 1fr; align-items: center; gap: 0.5rem }
-
 .segmented { display: flex; width: 100% }
 .segmented button { flex: 1 }

@@ -45,7 +45,7 @@ view Cargo(shipment: Shipment, route_id: Int) {
         on.change={choose(Shipment { ..store.chosen, value })}
       />
     </label>
-    <label class="whole beside">
+    <label class="whole">
       "Sale agreed"
       <input
         type="date"

@@ -18,7 +18,7 @@ test "the handover points can be chosen one at a time, and a required policy fol
   expect band(tab, "Risk") == ["Seller's risk 0% +18%", "Buyer's risk 18% +82%"]
   expect band(tab, "Cost") == ["Seller pays 0% +64%", "Buyer pays 64% +36%"]
   expect tab.value("Seller's policy") == "door_to_port"
-  tab.type("Cost passes", "On the truck")
+  tab.type("Cost passes", "On truck")
   expect tab.is_visible("Buyer pays, at the seller's risk")
 }
 

@@ -1,7 +1,7 @@
 /* The margins leave room for the bands' titles, and for the labels of the first and last points. */
 .strip { position: relative; margin: 0 1.25rem 0 5.25rem }
 
-.lane { position: relative }
+.picture, .lane { position: relative }
 .lane + .lane { margin-top: 0.45rem }
 
 .title { position: absolute; top: 0; right: 100%; display: grid; width: 5.25rem; margin: 0; line-height: 1.2 }

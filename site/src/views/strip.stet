@@ -4,9 +4,12 @@ import ../rules/plan { Plan }
 import ../words
 import ./band { CoverBand, PapersBand, PartyBand }
 import ./scale
+import ./scene { Scene }
+import ./stage
 
 pub view Strip(plan: Plan) {
   <div class="strip">
+    <div class="picture"><Scene plan={plan} leg={stage.shown}/><stage.LegButtons/></div>
     <Ruler plan={plan}/>
     <Row title="Cost" hint="Who pays">
       <PartyBand label="Cost" stretches={plan.cost} role=" pays"/>
