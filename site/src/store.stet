@@ -16,10 +16,22 @@ live saved_desk = storage.slot("desk", sample_desk)
 
 pub live rules: Desk = @saved_desk.value
 pub live chosen: Shipment = @saved_shipment.value
-pub live current = Plan(@chosen, @rules)
+
+// A drag is drawn as it goes, but isn't saved until it's dropped.
+var dragged: Handover? = none
+
+live drawn = if @dragged is some(handover) {
+  with_handover(@chosen, handover, @rules)
+} else {
+  @chosen
+}
+
+pub live current = Plan(@drawn, @rules)
 
 pub fn choose_term(term: Term) { @saved_shipment.set(under_term(@chosen, term, @rules)) }
 
 pub fn choose(shipment: Shipment) { @saved_shipment.set(shipment) }
+
+pub fn preview_handover(handover: Handover?) { @dragged = handover }
 
 pub fn move_handover(handover: Handover) { choose(with_handover(@chosen, handover, @rules)) }

@@ -17,3 +17,11 @@ pub fn at_day(days: Schedule, day: Int) -> F64 {
   (first, last) = (days.day_at(leg.start), days.day_at(leg.end))
   at_point(leg.start) + width_of(leg) * F64(max(day - first, 0)) / F64(last - first)
 }
+
+pub fn nearest_point(percent: F64) -> Point {
+  leg = Leg.all.first_where(it => percent < at_point(it.start) + width_of(it) / 2.0)
+  leg?.start else Point.unloaded
+}
+
+expect [-20.0, 4.0, 4.5, 49.0, 51.0, 130.0].map(nearest_point)
+  == [Point.works, Point.works, Point.on_truck, Point.on_board, Point.arrived, Point.unloaded]

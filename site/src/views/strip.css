@@ -1,10 +1,10 @@
 /* The margins leave room for the bands' titles, and for the labels of the first and last points. */
-.strip { position: relative; margin: 0 1.25rem 0 5.25rem }
+.strip { position: relative; margin: 0 1.25rem 0 5.5rem }
 
 .picture, .lane { position: relative }
 .lane + .lane { margin-top: 0.45rem }
 
-.title { position: absolute; top: 0; right: 100%; display: grid; width: 5.25rem; margin: 0; line-height: 1.2 }
+.title { position: absolute; top: 0; right: 100%; display: grid; width: 5.5rem; margin: 0; line-height: 1.2 }
 .title small { color: var(--muted-foreground); font-size: 0.78rem }
 
 .ruler { position: relative; height: 3.1rem; margin: 0; padding: 0; list-style: none }

@@ -1,22 +1,42 @@
 // The journey strip, with its points along the top and a band for each question.
-import ../rules/journey { Point }
+import ../rules/journey { Handover, Point }
 import ../rules/plan { Plan }
+import ../store
 import ../words
 import ./band { CoverBand, PapersBand, PartyBand }
+import ./handle { Handle }
 import ./scale
 import ./scene { Scene }
 import ./stage
 
 pub view Strip(plan: Plan) {
-  <div class="strip">
+  <div class="strip" id="strip">
     <div class="picture"><Scene plan={plan} leg={stage.shown}/><stage.LegButtons/></div>
     <Ruler plan={plan}/>
     <Row title="Cost" hint="Who pays">
       <PartyBand label="Cost" stretches={plan.cost} role=" pays"/>
+      <Handle
+        label="Cost handover"
+        point={plan.shipment.handover.cost}
+        on.preview={store.preview_handover(value.map(cost => Handover {
+          ..store.chosen.handover,
+          cost,
+        }))}
+        on.pick={store.move_handover(Handover { ..store.chosen.handover, cost: value })}
+      />
     </Row>
     <Split plan={plan}/>
     <Row title="Risk" hint="Who loses">
       <PartyBand label="Risk" stretches={plan.risk} role="'s risk"/>
+      <Handle
+        label="Risk handover"
+        point={plan.shipment.handover.risk}
+        on.preview={store.preview_handover(value.map(risk => Handover {
+          ..store.chosen.handover,
+          risk,
+        }))}
+        on.pick={store.move_handover(Handover { ..store.chosen.handover, risk: value })}
+      />
     </Row>
     <Row title="Cover" hint="Who insures"><CoverBand stretches={plan.cover}/></Row>
     <Row title="Papers" hint="Who holds"><PapersBand plan={plan}/></Row>
