@@ -26,8 +26,8 @@ h1, h2, h3 { font-family: var(--font-heading) }
 [data-tone] { --tone: var(--idle); --wash: color-mix(in srgb, var(--tone) 13%, var(--card)) }
 [data-tone="seller"] { --tone: var(--seller) }
 [data-tone="buyer"] { --tone: var(--buyer) }
-[data-tone="insured"] { --tone: var(--safe) }
-[data-tone="uninsured"] { --tone: var(--exposed) }
+[data-tone="insured"], [data-tone="in_time"] { --tone: var(--safe) }
+[data-tone="uninsured"], [data-tone="late"] { --tone: var(--exposed) }
 [data-tone$="_bank"] { --tone: var(--bank) }
 
 .sheet {

@@ -4,6 +4,7 @@ import widgets/tooltips
 import ./store
 import ./views/choices { Choices }
 import ./views/headline { Headline, TermPicker }
+import ./views/notices { Notices }
 import ./views/stage { Stage }
 import ./views/strip { Strip }
 
@@ -15,11 +16,12 @@ view Page() {
     <aside aria-label="The shipment"><Choices plan={store.current}/></aside>
     <main>
       <section class="sheet journey" aria-label="The journey">
-        <TermPicker chosen={store.chosen.term}/>
+        <TermPicker plan={store.current}/>
         <Headline plan={store.current}/>
         <Strip plan={store.current}/>
         <Stage plan={store.current}/>
       </section>
+      <Notices plan={store.current}/>
     </main>
     <tooltips.Tooltips/>
   </div>

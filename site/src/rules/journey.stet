@@ -9,6 +9,10 @@ pub table Party | label: Str {
 
 pub Party is Json
 
+pub fn Party.other(self) -> Party {
+  if self == :seller { :buyer } else { :seller }
+}
+
 // `phrase` finishes a sentence such as "The seller pays until the cargo is …".
 pub table Point | label: Str      | phrase: Str {
   works         | "Seller's door" | "ready at the seller's door"

@@ -64,9 +64,15 @@ fn party_band(handover: Point) -> List<Stretch<Party>> {
   bands.stretches(Leg.all.map(leg => journey.party_for(leg, handover)))
 }
 
-// The same shipment as it would be if the clerk chose another term.
+pub fn Plan.is_varied(self) -> Bool { not @shipment.term.allows(@shipment.handover) }
+
+// The same shipment as it would be if the clerk chose this term. If she has moved the handovers out
+// of their own term and into this one, they stay where she put them.
 pub fn under_term(take shipment: Shipment, term: Term, desk: Desk) -> Shipment {
-  shipment.change_term(term, desk.rule_for(shipment.term), desk.rule_for(term))
+  var rule = desk.rule_for(term)
+  moved_to = shipment.handover
+  if term.allows(moved_to) and not shipment.term.allows(moved_to) { rule.handover = moved_to }
+  shipment.change_term(term, desk.rule_for(shipment.term), rule)
   shipment
 }
 

@@ -3,19 +3,18 @@ import json { Json }
 import ./cover { Clause }
 import ./journey { Handover, Party, Point }
 
-// A term that's `for_quayside` hands the risk over at the ship, which suits loose cargo.
-pub table Term | code: Str | title: Str                       | for_quayside: Bool {
-  exw          | "EXW"     | "Ex Works"                       | false
-  fca          | "FCA"     | "Free Carrier"                   | false
-  fas          | "FAS"     | "Free Alongside Ship"            | true
-  fob          | "FOB"     | "Free on Board"                  | true
-  cfr          | "CFR"     | "Cost and Freight"               | true
-  cif          | "CIF"     | "Cost, Insurance and Freight"    | true
-  cpt          | "CPT"     | "Carriage Paid To"               | false
-  cip          | "CIP"     | "Carriage and Insurance Paid To" | false
-  dap          | "DAP"     | "Delivered at Place"             | false
-  dpu          | "DPU"     | "Delivered at Place Unloaded"    | false
-  ddp          | "DDP"     | "Delivered Duty Paid"            | false
+pub table Term | code: Str | title: Str {
+  exw          | "EXW"     | "Ex Works"
+  fca          | "FCA"     | "Free Carrier"
+  fas          | "FAS"     | "Free Alongside Ship"
+  fob          | "FOB"     | "Free on Board"
+  cfr          | "CFR"     | "Cost and Freight"
+  cif          | "CIF"     | "Cost, Insurance and Freight"
+  cpt          | "CPT"     | "Carriage Paid To"
+  cip          | "CIP"     | "Carriage and Insurance Paid To"
+  dap          | "DAP"     | "Delivered at Place"
+  dpu          | "DPU"     | "Delivered at Place Unloaded"
+  ddp          | "DDP"     | "Delivered Duty Paid"
 }
 
 pub Term is Json
@@ -73,6 +72,17 @@ pub fn Term.allows(self, handover: Handover) -> Bool {
     :cpt | :cip => (risk is :on_truck | :depot) and Int(cost) >= Int(Point.arrived)
     :dap | :ddp => cost == risk and risk is :arrived | :buyer_door
     :dpu => cost == risk and risk is :landed | :released | :unloaded
+  }
+}
+
+// Four terms hand the risk over at the ship, which suits loose cargo. This gives their
+// counterparts.
+pub fn Term.for_containers(self) -> Term? {
+  match self {
+    :fas | :fob => :fca
+    :cfr => :cpt
+    :cif => :cip
+    else => none
   }
 }
 

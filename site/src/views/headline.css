@@ -8,6 +8,11 @@
   color: var(--card);
 }
 
+/* This marks a term that the moved handovers would fit. */
+.terms .fits { box-shadow: inset 0 0 0 2px var(--safe); color: var(--safe) }
+
+.badge { font-family: var(--font-sans); letter-spacing: 0; vertical-align: middle }
+
 h2 { margin: 0; font-size: 2rem; line-height: 1.15 }
 
 h2 small {

@@ -4,11 +4,12 @@ import ../rules/terms { Term }
 import ../store
 import ../words
 
-pub view TermPicker(chosen: Term) {
+pub view TermPicker(plan: Plan) {
   <div class="terms" role="group" aria-label="Trade term">
     for term in Term.all {
       <button
-        aria-pressed={term == chosen}
+        aria-pressed={term == plan.shipment.term}
+        class.fits={plan.is_varied() and term.allows(plan.shipment.handover)}
         data-tip={term.title}
         on.click={store.choose_term(term)}
       >
@@ -20,7 +21,10 @@ pub view TermPicker(chosen: Term) {
 
 pub view Headline(plan: Plan) {
   <hgroup class="headline">
-    <h2>{words.contract(plan)} " " <small>{plan.shipment.term.title}</small></h2>
+    <h2>
+      {words.contract(plan)} " " <small>{plan.shipment.term.title}</small>
+      if plan.is_varied() { " " <span class="badge warning">"Varied"</span> }
+    </h2>
     <p>{words.cost_sentence(plan)} " " <strong>{words.risk_sentence(plan)}</strong></p>
   </hgroup>
 }

@@ -1,0 +1,99 @@
+// The warnings under the strip, each with the changes that would help.
+import icons { Icon }
+import ../rules/advice { Gap, Notice }
+import ../rules/journey { Leg, Point }
+import ../rules/plan { Plan }
+import ../rules/terms
+import ../store
+import ../words
+
+pub view Notices(plan: Plan) {
+  <ul class="sheet notices" aria-label="Things to point out" tabindex="-1">
+    for notice in advice.notices(plan) key title(notice, plan) {
+      (tone, icon) = look(notice)
+      <li data-tone={tone} class.urgent={notice is :papers_late(_)}>
+        <Icon name={icon}/>
+        <p role={if notice is :papers_late(_) { "alert" }}>
+          <b>{title(notice, plan)}</b>" "<span>{detail(notice, plan)}</span>
+        </p>
+        <div class="remedies">
+          for remedy in advice.remedies(notice, plan.shipment, store.rules) key remedy.label {
+            <button class="small" on.click={store.choose(remedy.shipment)}>{remedy.label}</button>
+          }
+        </div>
+      </li>
+    }
+  </ul>
+}
+
+table look(notice: Notice) -> (Literal, icons.Drawing) {
+  :papers_late(_) or :cargo_held(_) => ("late", icons.clock_alert)
+  :papers_in_time(_)                => ("in_time", icons.circle_check)
+  :uninsured(_) or :duty_unmet(_)   => ("uninsured", icons.shield_off)
+  :varied                           => ("note", icons.pen_line)
+  :better_for_containers(_)         => ("note", icons.lightbulb)
+}
+
+pub fn title(notice: Notice, plan: Plan) -> Text {
+  code = plan.shipment.term.code
+  match notice {
+    :papers_late(days) => "The papers would arrive {words.days(days)} after the cargo."
+    :papers_in_time(0) => "The papers arrive on the same day as the cargo."
+    :papers_in_time(days) => "The papers arrive {words.days(days)} before the cargo."
+    :cargo_held(days) => "The cargo waits {words.days(days)} to be released."
+    :varied => "These handovers aren't standard {code}."
+    :duty_unmet(_) => "The seller's policy falls short of {code}."
+    :uninsured(gap) => "Uninsured: {words.span(gap.start, gap.end)}."
+    :better_for_containers(term) => "{term.code} suits a container better."
+  }
+}
+
+pub fn detail(notice: Notice, plan: Plan) -> Text {
+  match notice {
+    :papers_late(_) => "{race(plan)} {holdup(plan)}"
+    :papers_in_time(_) => race(plan)
+    :cargo_held(_) => "The import permit and the delivery order aren't both ready until {words.date(plan, plan.days.slot(:released).start)}."
+    :varied => other_terms(plan)
+    :duty_unmet(clause) => "It has to run from where the risk passes to where the cost does, on at least clauses {clause.letter}."
+    :uninsured(gap) => exposure(gap, plan)
+    :better_for_containers(_) => "Under {plan.shipment.term.code}, the seller still bears the risk after handing the cargo in at the depot."
+  }
+}
+
+fn race(plan: Plan) -> Text {
+  ship = words.date(plan, plan.days.day(:arrived))
+  papers = words.date(plan, plan.days.day(:received))
+  "The ship is in on {ship}, and the buyer has the bill of lading on {papers}."
+}
+
+fn holdup(plan: Plan) -> Text {
+  held = plan.days.days_held(plan.shipment)
+  if held == 0 {
+    return "That's still soon enough not to hold up its release."
+  }
+
+  "The cargo sits for {words.days(held)}, at the {plan.shipment.handover.risk_bearer(:arrival_port).name}'s risk."
+}
+
+fn other_terms(plan: Plan) -> Text {
+  codes = terms.matching(plan.shipment.handover).map(term => term.code)
+  if codes.is_empty() {
+    return "No standard term has them, so the contract has to spell them out."
+  }
+
+  "They fit {codes.join(" or ")}."
+}
+
+fn exposure(gap: Gap, plan: Plan) -> Text {
+  days = plan.days.day_at(Point.all[gap.end]) - plan.days.day_at(Point.all[gap.start])
+  loss =
+    "For {words.days(days)}, the {gap.party.name} stands to lose {words.sgd(plan.shipment.value)}."
+  other = gap.party.other()
+  has_idle_policy =
+    Leg.all[gap.start..gap.end].any(leg => plan.insurance.policy_of(other).runs_over(leg))
+  if has_idle_policy {
+    "{loss} The {other.name}'s policy won't pay the {gap.party.name}."
+  } else {
+    loss
+  }
+}
