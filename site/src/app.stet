@@ -5,6 +5,7 @@ import ./store
 import ./views/choices { Choices }
 import ./views/headline { Headline, TermPicker }
 import ./views/notices { Notices }
+import ./views/parties { Parties }
 import ./views/stage { Stage }
 import ./views/strip { Strip }
 
@@ -22,6 +23,7 @@ view Page() {
         <Stage plan={store.current}/>
       </section>
       <Notices plan={store.current}/>
+      <section class="sheet"><Parties plan={store.current}/></section>
     </main>
     <tooltips.Tooltips/>
   </div>

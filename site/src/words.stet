@@ -5,6 +5,7 @@ import ./rules/cover { Cover }
 import ./rules/journey { Leg, Point }
 import ./rules/plan { Plan }
 import ./rules/shipment { Sgd }
+import ./rules/steps { Step }
 
 pub fn days(count: Int) -> Text { count.with_noun("day", "days") }
 
@@ -48,6 +49,11 @@ pub fn cover(value: Cover) -> Text {
     :insured(clause, party) => "{clause.label} ({clause.letter}), {party.name}'s policy"
     :uninsured => "Uninsured"
   }
+}
+
+pub fn prerequisites(plan: Plan, step: Step) -> Text {
+  labels = plan.prerequisites(step).map(earlier => earlier.label)
+  if labels.is_empty() { "Once the sale is agreed" } else { "After: {labels.join(", ")}" }
 }
 
 // Names the legs from `start` up to `end` by the points at their two ends.

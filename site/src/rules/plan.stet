@@ -8,7 +8,7 @@ import ./journey { Handover, Leg, Party, Point }
 import ./route { Route }
 import ./schedule { Schedule }
 import ./shipment { Shipment }
-import ./steps { Step }
+import ./steps { Step, Timings }
 import ./terms { Term, TermRule }
 
 // The bands for cost, risk and cover count legs, and the one for papers counts days.
@@ -16,6 +16,7 @@ pub type Plan {
   pub readonly shipment: Shipment,
   pub readonly route: Route,
   pub readonly rule: TermRule,
+  pub readonly timings: Timings,
   pub readonly insurance: Insurance,
   pub readonly days: Schedule,
   pub readonly accounts: Accounts,
@@ -40,6 +41,7 @@ pub fn Plan.new(shipment: Shipment, desk: Desk) -> Plan {
     shipment,
     route,
     rule,
+    timings: desk.timings,
     insurance,
     days,
     accounts: charges.share_out(priced, shipment.handover, rule),
@@ -104,6 +106,10 @@ pub fn Plan.owner(self, step: Step) -> Party? {
 // The steps that happen, by date. Within a day, a step comes after those that it waits for.
 pub fn Plan.steps(self) -> List<Step> {
   Step.all.filter(step => step.happens_in(@shipment)).sorted_by(step => @days.day(step))
+}
+
+pub fn Plan.prerequisites(self, step: Step) -> List<Step> {
+  Step.all.filter(earlier => schedule.waits_for(step, earlier, @shipment, @timings))
 }
 
 pub fn Plan.documents(self, party: Party) -> List<Step> {
