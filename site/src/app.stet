@@ -3,9 +3,9 @@ import icons { Icon }
 import widgets/tooltips
 import ./store
 import ./views/choices { Choices }
+import ./views/details { Details }
 import ./views/headline { Headline, TermPicker }
 import ./views/notices { Notices }
-import ./views/parties { Parties }
 import ./views/stage { Stage }
 import ./views/strip { Strip }
 
@@ -23,7 +23,7 @@ view Page() {
         <Stage plan={store.current}/>
       </section>
       <Notices plan={store.current}/>
-      <section class="sheet"><Parties plan={store.current}/></section>
+      <Details plan={store.current}/>
     </main>
     <tooltips.Tooltips/>
   </div>

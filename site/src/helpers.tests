@@ -14,15 +14,15 @@ pub fn open_with(shipment: Shipment) -> BrowserTab {
   tab
 }
 
-// Reads a band back as it's drawn: each piece's words, and where it begins and how wide it is.
+// Where a piece of a drawing begins and how wide it is, as in "36% +28%".
+pub fn place(tab: BrowserTab, selector: Str) -> Text {
+  style = tab.attribute(css(selector), "style") else panic("a piece is placed by its style")
+  style.replace(";", " ").words().list().filter(word => word.ends_with("%")).join(" +")
+}
+
+// Reads a band back as it's drawn, with each piece's words and its place.
 pub fn band(tab: BrowserTab, name: Str) -> List<Text> {
   pieces = "ol[aria-label='{name}'] li"
-  var found = List<Text>()
-  for i, text in tab.texts(css(pieces)) {
-    style = tab.attribute(css("{pieces}:nth-of-type({i + 1})"), "style") else ""
-    sizes = style.replace(";", " ").words().list().filter(word => word.ends_with("%"))
-    found.push("{text} {sizes.join(" +")}")
-  }
-
-  found
+  texts = tab.texts(css(pieces))
+  List.filled_by(texts.size, i => "{texts[i]} {place(tab, "{pieces}:nth-of-type({i + 1})")}")
 }

@@ -1,0 +1,32 @@
+// The tabs below the strip.
+import widgets/tabs
+import ../rules/plan { Plan }
+import ./parties { Parties }
+import ./timeline { Timeline }
+
+table Detail | label: Str {
+  parties    | "Charges and documents"
+  timeline   | "Timeline"
+}
+
+pub view Details(plan: Plan) {
+  var open = Detail.parties
+
+  <section class="sheet details">
+    <tabs.Tabs
+      id="details"
+      aria-label="Details"
+      items={Detail.all}
+      selected={@open}
+      on.select={@open = value}
+    >
+      view label(detail) { {detail.label} }
+    </tabs.Tabs>
+    <tabs.Panel id="details">
+      match @open {
+        :parties => <Parties plan={plan}/>
+        :timeline => <Timeline plan={plan}/>
+      }
+    </tabs.Panel>
+  </section>
+}
