@@ -83,6 +83,11 @@ pub fn with_handover(take shipment: Shipment, handover: Handover, desk: Desk) ->
   shipment
 }
 
+// How long the cargo takes over the legs from `start` up to `end`.
+pub fn Plan.days_between(self, start: Int, end: Int) -> Int {
+  @days.day_at(Point.all[end]) - @days.day_at(Point.all[start])
+}
+
 pub fn Plan.charges_on(self, leg: Leg) -> List<Charge> {
   (@accounts.seller + @accounts.buyer).filter(charge => charge.follows == :leg(leg))
 }

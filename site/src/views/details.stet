@@ -1,12 +1,14 @@
 // The tabs below the strip.
 import widgets/tabs
 import ../rules/plan { Plan }
+import ./compare { Compare }
 import ./parties { Parties }
 import ./timeline { Timeline }
 
 table Detail | label: Str {
   parties    | "Charges and documents"
   timeline   | "Timeline"
+  compare | "Compare terms"
 }
 
 pub view Details(plan: Plan) {
@@ -26,6 +28,7 @@ pub view Details(plan: Plan) {
       match @open {
         :parties => <Parties plan={plan}/>
         :timeline => <Timeline plan={plan}/>
+        :compare => <Compare plan={plan}/>
       }
     </tabs.Panel>
   </section>

@@ -1,7 +1,7 @@
 // The warnings under the strip, each with the changes that would help.
 import icons { Icon }
 import ../rules/advice { Gap, Notice }
-import ../rules/journey { Leg, Point }
+import ../rules/journey { Leg }
 import ../rules/plan { Plan }
 import ../rules/terms
 import ../store
@@ -85,7 +85,7 @@ fn other_terms(plan: Plan) -> Text {
 }
 
 fn exposure(gap: Gap, plan: Plan) -> Text {
-  days = plan.days.day_at(Point.all[gap.end]) - plan.days.day_at(Point.all[gap.start])
+  days = plan.days_between(gap.start, gap.end)
   loss =
     "For {words.days(days)}, the {gap.party.name} stands to lose {words.sgd(plan.shipment.value)}."
   other = gap.party.other()
