@@ -26,3 +26,21 @@ pub fn band(tab: BrowserTab, name: Str) -> List<Text> {
   texts = tab.texts(css(pieces))
   List.filled_by(texts.size, i => "{texts[i]} {place(tab, "{pieces}:nth-of-type({i + 1})")}")
 }
+
+pub fn open_rules(part: Str) -> BrowserTab {
+  tab = open_with(on_1_march)
+  tab.click("Desk rules")
+  tab.click(part)
+  tab
+}
+
+pub fn enter(tab: BrowserTab, field: Str, text: Str) {
+  tab.type(field, text)
+  tab.press("enter")
+}
+
+// The seller's total and the buyer's.
+pub fn totals(tab: BrowserTab) -> List<Text> {
+  tab.click("Charges and documents")
+  tab.texts(css(".total"))
+}

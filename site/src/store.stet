@@ -2,9 +2,10 @@
 import locale
 import storage
 import time
+import extra/undo
 import ./rules/desk { Desk }
 import ./rules/journey { Handover }
-import ./rules/plan { Plan, under_term, with_handover }
+import ./rules/plan { Plan, under_new_rules, under_term, with_handover }
 import ./rules/sample { sample_desk }
 import ./rules/shipment { Shipment }
 import ./rules/terms { Term }
@@ -12,7 +13,11 @@ import ./rules/terms { Term }
 var today = locale.local_date(Clock.now()) else time.date(Clock.now())
 
 live saved_shipment = storage.slot("shipment", Shipment { agreed_on: @today })
-live saved_desk = storage.slot("desk", sample_desk)
+live saved_desk = storage.slot("desk", sample_desk, on.outside_change: @history.clear())
+
+// The earlier versions of the rules. They're forgotten if another tab edits, so as not to undo its
+// work.
+pub var history = undo.History<Desk>.new()
 
 pub live rules: Desk = @saved_desk.value
 pub live chosen: Shipment = @saved_shipment.value
@@ -35,3 +40,24 @@ pub fn choose(shipment: Shipment) { @saved_shipment.set(shipment) }
 pub fn preview_handover(handover: Handover?) { @dragged = handover }
 
 pub fn move_handover(handover: Handover) { choose(with_handover(@chosen, handover, @rules)) }
+
+pub fn edit_rules(change: fn(edit Desk)) {
+  var edited = copy @rules
+  @history.change(edit edited, it => change(edit it))
+  adopt(edited)
+}
+
+pub fn undo_edit() {
+  var edited = copy @rules
+  if @history.undo(edit edited) { adopt(edited) }
+}
+
+pub fn redo_edit() {
+  var edited = copy @rules
+  if @history.redo(edit edited) { adopt(edited) }
+}
+
+fn adopt(edited: Desk) {
+  choose(under_new_rules(@chosen, @rules, edited))
+  @saved_desk.set(edited)
+}

@@ -21,3 +21,23 @@ pub fn Desk.rule_for(self, term: Term) -> TermRule { @terms.get(term) else term.
 pub fn Desk.route(self, id: Int) -> Route {
   @routes.first_where(route => route.id == id) else @routes[0]
 }
+
+pub fn Desk.set_rule(edit self, term: Term, rule: TermRule) {
+  if rule == term.standard_rule() { _ = @terms.swap_remove(term) } else { @terms[term] = rule }
+}
+
+// A new route goes first, with the figures of the one that was there.
+pub fn Desk.add_route(edit self) {
+  id = @routes.map(route => route.id).max() else panic("there's always a route")
+  @routes.insert(0, Route { ..@routes[0], id: id + 1, destination: "New port" })
+}
+
+pub fn Desk.set_route(edit self, changed: Route) {
+  if @routes.find_where(route => route.id == changed.id) is some(at) { @routes[at] = changed }
+}
+
+// The last route stays, since a shipment has to go somewhere.
+pub fn Desk.remove_route(edit self, id: Int) {
+  others = @routes.filter(route => route.id != id)
+  if not others.is_empty() { @routes = others }
+}

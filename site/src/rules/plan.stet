@@ -78,6 +78,17 @@ pub fn under_term(take shipment: Shipment, term: Term, desk: Desk) -> Shipment {
   shipment
 }
 
+// Carries a shipment over to a new reading of its term, apart from what the clerk chose herself.
+pub fn under_new_rules(take shipment: Shipment, before: Desk, after: Desk) -> Shipment {
+  (was, now) = (before.rule_for(shipment.term), after.rule_for(shipment.term))
+  if shipment.handover == was.handover { shipment.move_handover(now.handover, was) }
+  if now.required_cover != was.required_cover {
+    shipment.change_term(shipment.term, was, TermRule { ..now, handover: shipment.handover })
+  }
+
+  shipment
+}
+
 pub fn with_handover(take shipment: Shipment, handover: Handover, desk: Desk) -> Shipment {
   shipment.move_handover(handover, desk.rule_for(shipment.term))
   shipment

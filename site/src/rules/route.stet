@@ -1,7 +1,9 @@
 // The sea routes that the desk quotes.
+import fields
 import json { Json }
 import ./shipment { Sgd }
 
+pub type Name = Text where not it.is_blank(), "Enter a name."
 pub type Days = Int where 0 <= it <= 365, "Enter a whole number of days from 0 to 365."
 pub type SeaDays = Int where 1 <= it <= 365, "Enter a whole number of days from 1 to 365."
 pub type Price = Sgd where 0 <= it <= 1_000_000, "Enter an amount from 0 to 1,000,000."
@@ -10,8 +12,8 @@ pub type Percent = Rate where 0 <= it <= 1000, "Enter a percentage from 0 to 1,0
 
 pub data Route {
   key id: Int,
-  origin: Text,
-  destination: Text,
+  origin: Name,
+  destination: Name,
   sea_days: SeaDays,
   courier_days: Days,
   per_container: Price,
@@ -20,5 +22,6 @@ pub data Route {
 }
 
 pub Route is Json
+pub Route is fields.Fields
 
 pub fn Route.title(self) -> Text { "{@origin} → {@destination}" }

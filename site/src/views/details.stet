@@ -1,5 +1,6 @@
 // The tabs below the strip.
 import widgets/tabs
+import ../editor/editor { Editor }
 import ../rules/plan { Plan }
 import ./compare { Compare }
 import ./parties { Parties }
@@ -8,7 +9,8 @@ import ./timeline { Timeline }
 table Detail | label: Str {
   parties    | "Charges and documents"
   timeline   | "Timeline"
-  compare | "Compare terms"
+  compare    | "Compare terms"
+  rules      | "Desk rules"
 }
 
 pub view Details(plan: Plan) {
@@ -29,6 +31,7 @@ pub view Details(plan: Plan) {
         :parties => <Parties plan={plan}/>
         :timeline => <Timeline plan={plan}/>
         :compare => <Compare plan={plan}/>
+        :rules => <Editor/>
       }
     </tabs.Panel>
   </section>

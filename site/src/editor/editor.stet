@@ -1,0 +1,56 @@
+// Where the clerk edits the desk's rules. Each change is saved, and redraws the page, at once.
+import icons { Icon }
+import ../rules/sample { sample_desk }
+import ../store
+import ./route_rules { RouteRules }
+import ./term_rules { TermRules }
+
+table Part | label: Str {
+  terms    | "Terms"
+  routes   | "Routes"
+}
+
+pub view Editor() {
+  var open = Part.terms
+
+  <div class="stack">
+    <div class="row">
+      <div class="segmented" role="group" aria-label="Which rules">
+        for part in Part.all {
+          <button aria-pressed={part == @open} on.click={@open = part}>{part.label}</button>
+        }
+      </div>
+      <Tools/>
+    </div>
+    match @open {
+      :terms => <TermRules/>
+      :routes => <RouteRules/>
+    }
+  </div>
+}
+
+view Tools() {
+  <div class="row end tools">
+    <button
+      class="ghost small"
+      disabled={not store.history.can_undo()}
+      on.click={store.undo_edit()}
+    >
+      <Icon name={icons.undo_2}/>"Undo"
+    </button>
+    <button
+      class="ghost small"
+      disabled={not store.history.can_redo()}
+      on.click={store.redo_edit()}
+    >
+      <Icon name={icons.redo_2}/>"Redo"
+    </button>
+    <button
+      class="ghost small"
+      disabled={store.rules == sample_desk}
+      on.click={store.edit_rules(it => it = sample_desk)}
+    >
+      <Icon name={icons.rotate_ccw}/>"Restore the samples"
+    </button>
+  </div>
+}

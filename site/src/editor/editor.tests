@@ -1,0 +1,69 @@
+import test_tabs { css, open_tab }
+import ../helpers { enter, open_rules, totals }
+
+with test_tabs
+
+const heading = css(".headline h2")
+
+test "a shipment on a term's own handovers moves with the rule, and back with Undo" {
+  tab = open_rules("Terms")
+  expect tab.is_disabled("Undo") and tab.is_disabled("Restore the samples")
+  tab.type("CIF cost passes", "Landed")
+  expect tab.value("Cost passes") == "landed"
+  tab.click("Undo")
+  expect tab.value("Cost passes") == "arrived" and tab.value("CIF cost passes") == "arrived"
+  tab.click("Redo")
+  tab.reload()
+  expect totals(tab) == ["S$3,588.00", "S$18,020.00"]
+}
+
+test "handovers that the clerk moved herself stay put" {
+  tab = open_rules("Terms")
+  tab.type("Cost passes", "Released")
+  tab.type("CIF risk passes", "Alongside")
+  expect tab.value("Cost passes") == "released" and tab.value("Risk passes") == "on_board"
+}
+
+test "the desk decides who clears customs, and what cover is owed" {
+  tab = open_rules("Terms")
+  tab.type("CIF clears import", "Seller")
+  tab.type("CIF clears export", "Buyer")
+  tab.type("CIF required cover", "No")
+  expect tab.value("Seller's policy") == "nowhere"
+  expect totals(tab) == ["S$20,270.00", "S$1,250.00"]
+}
+
+test "a new route is taken at once, and its figures are used" {
+  tab = open_rules("Routes")
+  tab.click("Add a route")
+  enter(tab, "Singapore → New port: to", "Busan")
+  enter(tab, "Singapore → Busan: to", "  ")
+  enter(tab, "Singapore → Busan: days at sea", "7")
+  enter(tab, "Singapore → Busan: days at sea", "0")
+  enter(tab, "Singapore → Busan: days by courier", "2")
+  enter(tab, "Singapore → Busan: a container", "850.5")
+  enter(tab, "Singapore → Busan: duty and tax", "10")
+  expect tab.has_text(heading, "CIF Busan")
+  expect tab.is_visible("The papers would arrive 6 days after the cargo.")
+  expect totals(tab) == ["S$2,013.50", "S$9,515.00"]
+}
+
+test "removing the route in use falls back to the first, and the last one stays" {
+  tab = open_rules("Routes")
+  tab.click("Remove Singapore → Rotterdam")
+  expect tab.has_text(heading, "CIF Jakarta") and tab.value("Route") == "2"
+  for _ in 0..6 { tab.click(css("tbody tr:first-child button")) }
+  expect tab.is_disabled("Remove Hamburg → Singapore")
+  tab.click("Restore the samples")
+  expect tab.has_text(heading, "CIF Rotterdam")
+}
+
+test "an edit in one tab reaches another, whose Undo can't then erase it" {
+  first = open_rules("Terms")
+  first.type("FOB clears export", "Buyer")
+  second = open_tab("/")
+  second.click("Desk rules")
+  second.type("DAP clears import", "Seller")
+  expect first.value("DAP clears import") == "seller" and first.is_disabled("Undo")
+  expect second.value("FOB clears export") == "buyer"
+}
