@@ -3,11 +3,14 @@ import icons { Icon }
 import ../rules/sample { sample_desk }
 import ../store
 import ./route_rules { RouteRules }
+import ./tariff_rules { FeeRules, RateRules }
 import ./term_rules { TermRules }
 
 table Part | label: Str {
   terms    | "Terms"
   routes   | "Routes"
+  fees     | "Charges"
+  rates    | "Insurance and storage"
 }
 
 pub view Editor() {
@@ -25,6 +28,8 @@ pub view Editor() {
     match @open {
       :terms => <TermRules/>
       :routes => <RouteRules/>
+      :fees => <FeeRules/>
+      :rates => <RateRules/>
     }
   </div>
 }

@@ -71,7 +71,7 @@ pub fn price(shipment: Shipment, route: Route, prices: Tariff, days_stored: Int)
     if policy.is_taken_out() { charges.push(premium(party, policy, shipment, prices)) }
   }
 
-  charges.sorted_by(charge => tariff.all_follows.find(charge.follows) else panic("all are listed"))
+  charges.sorted_by(charge => charge.follows.position())
 }
 
 fn freight(shipment: Shipment, route: Route) -> Charge {

@@ -1,8 +1,9 @@
 // The desk's price list, and what decides who pays each item on it.
+import fields
 import json { Json }
 import ./cover { Clause }
 import ./journey { Leg, Party }
-import ./route { Days, Percent, Price }
+import ./route { Days, Name, Percent, Price }
 import ./shipment { Shipment }
 
 pub table Condition | label: Str {
@@ -43,6 +44,8 @@ pub const all_follows: List<Follows> = [
   :leg(:unloading), :party(:seller), :party(:buyer),
 ]
 
+pub fn Follows.position(self) -> Int { all_follows.find(self) else panic("all of them are listed") }
+
 pub fn Follows.label(self) -> Text {
   match self {
     :leg(leg) => leg.label
@@ -54,7 +57,7 @@ pub fn Follows.label(self) -> Text {
 
 pub data Fee {
   key id: Int,
-  name: Text,
+  name: Name,
   condition: Condition = :always,
   follows: Follows,
   price: Price,
@@ -75,10 +78,20 @@ pub Condition is Json
 pub Basis is Json
 pub Follows is Json
 pub Fee is Json
+pub Fee is fields.Fields
 pub Tariff is Json
 
 pub fn Tariff.rate_for(self, clause: Clause) -> Percent {
   if clause == :basic { @basic_rate } else { @all_risks_rate }
+}
+
+pub fn Tariff.add_fee(edit self) {
+  last_id = @fees.map(fee => fee.id).max() else 0
+  @fees.insert(0, Fee { id: last_id + 1, name: "New charge", follows: :leg(:voyage), price: 0 })
+}
+
+pub fn Tariff.set_fee(edit self, changed: Fee) {
+  if @fees.find_where(fee => fee.id == changed.id) is some(at) { @fees[at] = changed }
 }
 
 test "whatever a charge can follow is in the list once" (follows: Follows) {
