@@ -1,5 +1,6 @@
 // Shows who pays, who bears the risk and who holds the papers at every stage of a shipment.
 import icons { Icon }
+import widgets/toasts
 import widgets/tooltips
 import ./store
 import ./views/choices { Choices }
@@ -25,6 +26,7 @@ view Page() {
       <Notices plan={store.current}/>
       <Details plan={store.current}/>
     </main>
+    <toasts.ToastList/>
     <tooltips.Tooltips/>
   </div>
 }

@@ -5,11 +5,13 @@ import ../store
 import ./route_rules { RouteRules }
 import ./tariff_rules { FeeRules, RateRules }
 import ./term_rules { TermRules }
+import ./timing_rules { TimingRules }
 
 table Part | label: Str {
   terms    | "Terms"
   routes   | "Routes"
   fees     | "Charges"
+  timings  | "Timings"
   rates    | "Insurance and storage"
 }
 
@@ -29,6 +31,7 @@ pub view Editor() {
       :terms => <TermRules/>
       :routes => <RouteRules/>
       :fees => <FeeRules/>
+      :timings => <TimingRules/>
       :rates => <RateRules/>
     }
   </div>

@@ -1,5 +1,4 @@
 import time
-import ./steps { Wait }
 
 const sample = Shipment { agreed_on: time.Date { year: 2027, month: 3, day: 1 } }
 
@@ -36,7 +35,7 @@ test "papers that come on the ship's own day aren't late" {
 
 test "a wait that the desk adds moves the step and all that follows it" {
   var timings = Timings()
-  timings.waits.push(Wait { step: :booking, earlier: :credit })
+  timings.set_waits(:booking, [Step.credit, Step.bill])
   days = plan(sample, route_of(26, 3), timings)
   expect (days.day(:booking), days.day(:seller_cover), days.day(:collected)) == (5, 6, 7)
 }

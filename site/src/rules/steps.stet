@@ -123,12 +123,12 @@ pub table step_at(point: Point) -> Step {
 }
 
 // Something more that this desk has a step wait for.
-pub data Wait { step: Step, earlier: Step } where Int(earlier) < Int(step)
+data Wait { step: Step, earlier: Step } where Int(earlier) < Int(step)
 
-pub Wait is Json
+Wait is Json
 
 // The desk's changes to the usual days, and the waits that it has added.
-pub type Timings { days: Map<Step, Days> = Map(), pub waits: List<Wait> = [] }
+pub type Timings { days: Map<Step, Days> = Map(), waits: List<Wait> = [] }
   claim every step, taken in @days { taken >= step.least_days() }
 
 pub Timings is Json
@@ -146,6 +146,14 @@ pub fn Timings.set_days(edit self, step: Step, days: Days) -> Bool {
   if days < step.least_days() { return false }
   @days[step] = days
   true
+}
+
+// Replaces the waits that the desk has added to a step, leaving out any that isn't above it.
+pub fn Timings.set_waits(edit self, step: Step, wanted: [Step]) {
+  @waits.retain(wait => wait.step != step)
+  for earlier in wanted {
+    if Int(earlier) < Int(step) { @waits.push(Wait { step, earlier }) }
+  }
 }
 
 pub fn Timings.needs(self, step: Step, earlier: Step) -> Bool {

@@ -1,0 +1,1 @@
+.wraps { white-space: normal }
