@@ -6,4 +6,5 @@
 .stack :global(td input[inputmode]) { max-width: 6.5rem; text-align: right }
 .stack :global(td) { padding-inline: 0.3rem }
 .stack :global(th) { padding-inline: 0.3rem; white-space: normal }
-.stack :global(p.muted) { flex: 1 1 20rem; margin: 0 }
+.stack :global(p.muted) { margin: 0 }
+.stack :global(.row > p) { flex: 1 1 20rem }
