@@ -3,6 +3,7 @@ import icons { Icon }
 import widgets/toasts
 import widgets/tooltips
 import ./store
+import ./views/case_list { CaseList }
 import ./views/choices { Choices }
 import ./views/details { Details }
 import ./views/headline { Headline, TermPicker }
@@ -15,9 +16,9 @@ view Page() {
     <header>
       <h1><Icon name={icons.ship}/>"Shipment Terms and Papers"</h1>
     </header>
-    <aside aria-label="The shipment"><Choices plan={store.current}/></aside>
+    <aside aria-label="The shipment"><Choices plan={store.current}/><CaseList/></aside>
     <main>
-      <section class="sheet journey" aria-label="The journey">
+      <section class="sheet journey" id="journey" aria-label="The journey">
         <TermPicker plan={store.current}/>
         <Headline plan={store.current}/>
         <Strip plan={store.current}/>
