@@ -40,3 +40,7 @@ h1, h2, h3 { font-family: var(--font-heading) }
 @media (prefers-reduced-motion: reduce) {
   *, *::before, *::after { transition: none !important; animation: none !important }
 }
+
+@media print {
+  :root { --desk: #fff; --font-size: 11px }
+}

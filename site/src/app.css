@@ -29,3 +29,12 @@ aside { padding: 1rem; border-bottom: 1px solid var(--border); background: var(-
     border-bottom: 0;
   }
 }
+
+.facts { display: none; margin: 0 }
+
+@media print {
+  header { padding: 0; background: none; color: inherit }
+  aside { display: none }
+  main { padding: 0.5rem 0 0 }
+  .facts { display: block }
+}

@@ -6,20 +6,24 @@ import ./store
 import ./views/case_list { CaseList }
 import ./views/choices { Choices }
 import ./views/details { Details }
+import ./views/handout { HandoutButtons }
 import ./views/headline { Headline, TermPicker }
 import ./views/notices { Notices }
 import ./views/stage { Stage }
 import ./views/strip { Strip }
+import ./words
 
 view Page() {
   <div class="app">
     <header>
       <h1><Icon name={icons.ship}/>"Shipment Terms and Papers"</h1>
+      <HandoutButtons/>
     </header>
     <aside aria-label="The shipment"><Choices plan={store.current}/><CaseList/></aside>
     <main>
       <section class="sheet journey" id="journey" aria-label="The journey">
         <TermPicker plan={store.current}/>
+        <p class="facts">{words.facts(store.current)}</p>
         <Headline plan={store.current}/>
         <Strip plan={store.current}/>
         <Stage plan={store.current}/>

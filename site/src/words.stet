@@ -30,6 +30,19 @@ pub fn contract(plan: Plan) -> Text {
   "{plan.shipment.term.code} {city_at(plan, plan.shipment.handover.cost)}"
 }
 
+pub fn facts(plan: Plan) -> Text {
+  shipment = plan.shipment
+  parts: List<Text> = [
+    plan.route.title(),
+    "{charges.units_text(shipment)} ({shipment.load.code})",
+    "Goods worth {sgd(shipment.value)}",
+    shipment.payment.label,
+    "{shipment.release.label} release",
+    "Agreed {date(plan, 0)} {shipment.agreed_on.year}",
+  ]
+  parts.join(" · ")
+}
+
 fn place(plan: Plan, point: Point) -> Text { "{point.phrase} in {city_at(plan, point)}" }
 
 pub fn cost_sentence(plan: Plan) -> Text {

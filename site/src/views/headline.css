@@ -32,3 +32,7 @@ strong { font-weight: 600 }
   h2 small { display: block; margin: 0 }
   .headline p { min-height: 4lh; font-size: 1rem }
 }
+
+@media print {
+  .terms { display: none }
+}

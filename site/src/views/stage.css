@@ -36,3 +36,7 @@ dd { min-height: 2lh; margin: 0; font-size: 0.92rem; font-weight: 600; line-heig
 @media (max-width: 640px) {
   dl { grid-template-columns: 1fr 1fr }
 }
+
+@media print {
+  .stage { display: none }
+}
