@@ -37,10 +37,14 @@ h1, h2, h3 { font-family: var(--font-heading) }
   background: var(--card);
 }
 
+@media screen and (max-width: 640px) {
+  .sheet { padding: 0.85rem 0.75rem }
+}
+
 @media (prefers-reduced-motion: reduce) {
   *, *::before, *::after { transition: none !important; animation: none !important }
 }
 
 @media print {
-  :root { --desk: #fff; --font-size: 11px }
+  :root { --desk: #fff; font-size: 12px; --font-size: 11px }
 }

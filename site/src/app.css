@@ -14,7 +14,16 @@ main { display: grid; grid-template-columns: minmax(0, 1fr); gap: 1rem; padding:
 
 .journey { display: grid; grid-template-columns: minmax(0, 1fr); gap: 0.8rem }
 
-aside { padding: 1rem; border-bottom: 1px solid var(--border); background: var(--card) }
+aside { padding: 1rem; background: var(--card) }
+
+/* In one column, the strip comes first, and the form follows its notices. */
+@media screen and (max-width: 1179.9px) {
+  .app { display: grid; grid-template-columns: minmax(0, 1fr); gap: 0.75rem; padding: 0 0.6rem 1rem }
+  header { margin-inline: -0.6rem }
+  main { display: contents }
+  main > :global(:last-child) { order: 2 }
+  aside { order: 1; border: 1px solid var(--border); border-radius: 12px }
+}
 
 @media screen and (min-width: 1180px) {
   .app { display: grid; grid-template-columns: 21.5rem minmax(0, 1fr); align-items: start }
@@ -26,7 +35,6 @@ aside { padding: 1rem; border-bottom: 1px solid var(--border); background: var(-
     height: 100dvh;
     overflow-y: auto;
     border-right: 1px solid var(--border);
-    border-bottom: 0;
   }
 }
 
@@ -35,6 +43,6 @@ aside { padding: 1rem; border-bottom: 1px solid var(--border); background: var(-
 @media print {
   header { padding: 0; background: none; color: inherit }
   aside { display: none }
-  main { padding: 0.5rem 0 0 }
+  main { padding: 0.5rem 1rem 0 }
   .facts { display: block }
 }

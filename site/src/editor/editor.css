@@ -1,6 +1,6 @@
 .tools { --gap: 0.15rem }
 
-.segmented { flex-wrap: wrap }
+.segmented { max-width: 100%; flex-wrap: wrap }
 
 .stack :global(td input), .stack :global(td select) { width: 100%; min-width: 4.5rem; font-size: 0.93rem }
 .stack :global(td input[inputmode]) { max-width: 6.5rem; text-align: right }

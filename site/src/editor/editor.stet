@@ -12,7 +12,7 @@ table Part | label: Str {
   routes   | "Routes"
   fees     | "Charges"
   timings  | "Timings"
-  rates    | "Insurance and storage"
+  rates    | "Rates"
 }
 
 pub view Editor() {

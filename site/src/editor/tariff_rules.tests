@@ -27,7 +27,7 @@ test "a charge can be moved to the other party, limited to a case, or removed" {
 
 // The seller's premium becomes the minimum, the buyer's is 0.6% of 88,000, and one day is charged.
 test "the rates and the free days are the desk's own" {
-  tab = open_rules("Insurance and storage")
+  tab = open_rules("Rates")
   enter(tab, "Major accidents (C), %", "0.05")
   enter(tab, "Minimum premium, S$", "50")
   enter(tab, "All risks (A), %", "0.5")

@@ -83,6 +83,7 @@ view WaitsField(step: Step) {
       options={@candidates
         .filter(earlier => text_search.contains(earlier.label, @typed))
         .map(option)}
+      placeholder="Add a step"
       no_options="No earlier step has that name."
       on.search={@typed = value}
       on.change={store.edit_rules(

@@ -35,8 +35,12 @@ li[data-tone="uninsured"] {
 
 li[data-tone="not_issued"] { background: none }
 
+@media screen and (max-width: 640px) {
+  li { font-size: 0.68rem }
+}
+
 /* A narrow piece keeps its icon, and its words are left to the tooltip and to screen readers. */
-@container (max-width: 104px) {
+@container (max-width: 7.4em) {
   span { position: absolute; width: 1px; clip-path: inset(50%) }
 }
 

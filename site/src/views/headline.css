@@ -11,7 +11,7 @@
 /* This marks a term that the moved handovers would fit. */
 .terms .fits { box-shadow: inset 0 0 0 2px var(--safe); color: var(--safe) }
 
-.badge { font-family: var(--font-sans); letter-spacing: 0; vertical-align: middle }
+.badge { margin-left: 0.3rem; font-family: var(--font-sans); letter-spacing: 0; vertical-align: middle }
 
 h2 { margin: 0; font-size: 2rem; line-height: 1.15 }
 
@@ -29,7 +29,8 @@ strong { font-weight: 600 }
 
 @media (max-width: 640px) {
   .terms { grid-template-columns: repeat(6, 1fr) }
-  h2 small { display: block; margin: 0 }
+  h2 { display: flex; flex-wrap: wrap; align-items: center; font-size: 1.6rem }
+  h2 small { flex-basis: 100%; order: 1; margin: 0 }
   .headline p { min-height: 4lh; font-size: 1rem }
 }
 

@@ -9,7 +9,7 @@ const titles = css(".notices b")
 
 test "the first shipment has papers in time, and a gap for each party" {
   tab = open_with(on_1_march)
-  expect tab.count(role(:alert)) == 0
+  expect tab.count(role(:alert)) == 0 and not tab.is_visible("Papers late")
   expect tab.texts(notice)[..3] == [
     "The papers arrive 12 days before the cargo. The ship is in on 5 Apr, and the buyer has the bill of lading on 24 Mar.",
     "Uninsured: Seller's door to Alongside. For 4 days, the seller stands to lose S$80,000.00.",
@@ -21,6 +21,7 @@ test "a short voyage warns of late papers, and each remedy does what it says" {
   tab = open_with(Shipment { ..on_1_march, route_id: 3 })
   expect tab.texts(titles)[0] == "The papers would arrive 9 days after the cargo."
   expect tab.has_text(role(:alert), "The cargo sits for 9 days, at the buyer's risk.")
+  expect tab.is_visible("Papers late")
   tab.click("Release electronically: 8 days late")
   expect tab.texts(titles)[0] == "The papers would arrive 8 days after the cargo."
   tab.click("Cash in advance, electronic release: 1 day late")

@@ -19,6 +19,8 @@ h4 { margin: 1.25rem 0 0.35rem; font: 700 1.1rem var(--font-heading) }
 
 .total { margin: 0; font-size: 1.3rem; font-weight: 700; font-variant-numeric: tabular-nums }
 
+article :global(td) { height: auto; padding-block: 0.35rem }
+
 .charge { white-space: normal }
 small { color: var(--muted-foreground) }
 

@@ -11,6 +11,7 @@ import ./stage
 
 pub view Strip(plan: Plan) {
   <div class="strip" id="strip">
+    <p class="hint">"Pick a stage, or drag a knob to move a handover."</p>
     <div class="picture"><Scene plan={plan} leg={stage.shown}/><stage.LegButtons/></div>
     <Ruler plan={plan}/>
     <Row title="Cost" hint="Who pays">
@@ -67,7 +68,12 @@ view Split(plan: Plan) {
 
   <div class="split-row">
     if cost != risk {
-      <p style.left="{min(cost, risk)}%" style.width="{(cost - risk).abs()}%">
+      <p
+        class.near-start={max(cost, risk) < 40.0}
+        class.near-end={min(cost, risk) > 60.0}
+        style.left="{min(cost, risk)}%"
+        style.width="{(cost - risk).abs()}%"
+      >
         <span>
           if cost > risk {
             "Seller pays, at the buyer's risk"

@@ -43,7 +43,7 @@ button:hover { background: color-mix(in srgb, var(--idle) 9%, transparent) }
 button[aria-pressed="true"] { background: color-mix(in srgb, var(--idle) 18%, transparent); font-weight: 700 }
 .needed button { background: color-mix(in srgb, gold 26%, transparent) }
 
-.name { padding-left: 0.5rem }
+.name { padding-inline: 0.5rem 0.3rem }
 time { color: var(--muted-foreground); font-variant-numeric: tabular-nums }
 
 .track { position: relative; height: 0.75rem }
@@ -53,7 +53,7 @@ i { position: absolute; inset-block: 0; border-radius: 3px; background: color-mi
 i::after { content: ""; position: absolute; right: -0.375rem; width: 0.75rem; height: 0.75rem; border-radius: 50%; background: var(--tone) }
 
 @media (max-width: 640px) {
-  .timeline { --names: 7.5rem; --dates: 3.2rem }
+  .timeline { --names: 8.5rem; --dates: 3.2rem }
   button { font-size: 0.8rem; line-height: 1.15 }
   .backdrop small:nth-child(even) { display: none }
 }
