@@ -6,6 +6,7 @@ import ./route_rules { RouteRules }
 import ./tariff_rules { FeeRules, RateRules }
 import ./term_rules { TermRules }
 import ./timing_rules { TimingRules }
+import ./transfer { TransferButtons }
 
 table Part | label: Str {
   terms    | "Terms"
@@ -53,6 +54,7 @@ view Tools() {
     >
       <Icon name={icons.redo_2}/>"Redo"
     </button>
+    <TransferButtons/>
     <button
       class="ghost small"
       disabled={store.rules == sample_desk}

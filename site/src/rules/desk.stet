@@ -11,7 +11,7 @@ pub data Desk {
   tariff: Tariff,
   terms: Map<Term, TermRule> = Map(),
   timings: Timings = Timings(),
-} where not routes.is_empty()
+} where not routes.is_empty() and Set.of(routes.map(route => route.id)).size == routes.size
 
 pub Desk is Json
 

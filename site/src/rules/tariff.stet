@@ -72,7 +72,7 @@ pub data Tariff {
   all_risks_rate: Percent = 0.25,
   inland_rate: Percent = 0.04,
   least_premium: Price = 40,
-}
+} where Set.of(fees.map(fee => fee.id)).size == fees.size
 
 pub Condition is Json
 pub Basis is Json
