@@ -13,7 +13,7 @@ import ./rules/terms { Term }
 var today = locale.local_date(Clock.now()) else time.date(Clock.now())
 
 live saved_shipment = storage.slot("shipment", Shipment { agreed_on: @today })
-live saved_desk = storage.slot("desk", sample_desk, on.outside_change: @history.clear())
+live saved_desk = storage.slot("desk", sample_desk(), on.outside_change: @history.clear())
 
 // The earlier versions of the rules. They're forgotten if another tab edits, so as not to undo its
 // work.

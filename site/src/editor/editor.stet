@@ -57,8 +57,8 @@ view Tools() {
     <TransferButtons/>
     <button
       class="ghost small"
-      disabled={store.rules == sample_desk}
-      on.click={store.edit_rules(it => it = sample_desk)}
+      disabled={store.rules == sample_desk()}
+      on.click={store.edit_rules(it => it = sample_desk())}
     >
       <Icon name={icons.rotate_ccw}/>"Restore the samples"
     </button>

@@ -28,7 +28,7 @@ test "rules that one clerk saves can be loaded by another, and undone" {
 }
 
 test "a file that would break a rule is refused" {
-  good = json.encode(sample_desk)
+  good = json.encode(sample_desk())
   tab = open_rules("Terms")
   for (from, to) in [
     (`"routes"`, `"roads"`),

@@ -20,6 +20,9 @@ pub type Notice =
   | better_for_containers(Term)
 
 pub fn notices(plan: Plan) -> List<Notice> {
+  // The first notice is a warning exactly when the papers would come after the ship.
+  claim (result[0] is :papers_late(_)) == (plan.days.day(:received) > plan.days.day(:arrived))
+
   var found: List<Notice> = [papers_notice(plan)]
   held = plan.days.days_held(plan.shipment)
   if held > 0 and not plan.days.are_papers_late() { found.push(:cargo_held(held)) }
@@ -42,8 +45,6 @@ pub fn notices(plan: Plan) -> List<Notice> {
 }
 
 fn papers_notice(plan: Plan) -> Notice {
-  claim (result is :papers_late(_)) == (plan.days.day(:received) > plan.days.day(:arrived))
-
   late = plan.days.days_late()
   if plan.days.are_papers_late() { :papers_late(late) } else { :papers_in_time(-late) }
 }

@@ -18,9 +18,9 @@ test "every uninsured leg has one notice, which names who would lose" (
 }
 
 test "each remedy makes its notice go away or change" (shipment: Shipment) {
-  for notice in notices(Plan(shipment, sample_desk)) {
-    for remedy in remedies(notice, shipment, sample_desk) {
-      expect not notices(Plan(remedy.shipment, sample_desk)).has(notice)
+  for notice in notices(Plan(shipment, sample_desk())) {
+    for remedy in remedies(notice, shipment, sample_desk()) {
+      expect not notices(Plan(remedy.shipment, sample_desk())).has(notice)
     }
   }
 }

@@ -54,11 +54,8 @@ fn Insurance.pays(self, holder: Party, claimant: Party, leg: Leg) -> Bool {
 
 // Whether anyone would make good a loss on this leg, said from the side of whoever would suffer it.
 spec fn is_protected(insurance: Insurance, handover: Handover, leg: Leg) -> Bool {
-  match handover.risk_bearer(leg) {
-    :seller => insurance.seller.runs_over(leg)
-    :buyer =>
-      insurance.buyer.runs_over(leg) or (insurance.is_assigned and insurance.seller.runs_over(leg))
-  }
+  if Int(leg.end) <= Int(handover.risk) { return insurance.seller.runs_over(leg) }
+  insurance.buyer.runs_over(leg) or (insurance.is_assigned and insurance.seller.runs_over(leg))
 }
 
 // Where two policies would pay, this gives the wider one.
@@ -80,16 +77,19 @@ pub fn Insurance.cover_on(self, leg: Leg, handover: Handover) -> Cover {
   }
 }
 
-pub fn Insurance.band(self, handover: Handover) -> List<Stretch<Cover>> {
-  // Each leg is in one stretch, which says "uninsured" exactly when a loss there wouldn't be paid.
-  claim every leg: Leg { result.count(stretch => stretch.has(Int(leg))) == 1 }
-  claim every leg: Leg {
-    every stretch in result {
+// Each leg is in one stretch, which says "uninsured" exactly when a loss there wouldn't be paid.
+pub spec fn Insurance.has_every_gap_in(self, band: [Stretch<Cover>], handover: Handover) -> Bool {
+  every leg: Leg {
+    band.count(stretch => stretch.has(Int(leg))) == 1 and every stretch in band {
       if stretch.has(Int(leg)) {
         (stretch.value != :uninsured) == is_protected(self, handover, leg)
       }
     }
   }
+}
+
+pub fn Insurance.band(self, handover: Handover) -> List<Stretch<Cover>> {
+  claim @has_every_gap_in(result, handover)
 
   bands.stretches(Leg.all.map(leg => @cover_on(leg, handover)))
 }

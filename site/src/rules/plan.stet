@@ -27,6 +27,34 @@ pub type Plan {
 }
 
 pub fn Plan.new(shipment: Shipment, desk: Desk) -> Plan {
+  claim result.shipment == shipment
+
+  // Every leg has one payer and one bearer of risk.
+  claim changes_hands_at(result.cost, shipment.handover.cost)
+  claim changes_hands_at(result.risk, shipment.handover.risk)
+
+  // Every uninsured leg is in the cover band.
+  claim result.insurance.seller == shipment.seller_policy
+    and result.insurance.buyer == shipment.buyer_policy
+  claim result.insurance.is_assigned == (desk.rule_for(shipment.term).required_cover is not none)
+  claim result.insurance.has_every_gap_in(result.cover, shipment.handover)
+
+  // Every charge is on one account.
+  spec days_stored = result.days.day(:released) - result.days.day(:landed)
+  claim is_permutation(
+    result.accounts.seller + result.accounts.buyer,
+    charges.price(shipment, result.route, desk.tariff, days_stored),
+  )
+
+  // Nothing is dated before something that it needs.
+  claim every step: Step {
+    every earlier: Step {
+      if earlier.happens_in(shipment) and desk.timings.needs(step, earlier) {
+        result.days.day(earlier) <= result.days.day(step)
+      }
+    }
+  }
+
   route = desk.route(shipment.route_id)
   rule = desk.rule_for(shipment.term)
   days = schedule.plan(shipment, route, desk.timings)
@@ -52,16 +80,19 @@ pub fn Plan.new(shipment: Shipment, desk: Desk) -> Plan {
   }
 }
 
-fn party_band(handover: Point) -> List<Stretch<Party>> {
-  // Each leg is in exactly one stretch, which is the seller's if it's before the handover.
-  claim every leg: Leg { result.count(stretch => stretch.has(Int(leg))) == 1 }
-  claim every leg: Leg {
-    every stretch in result {
+// Each leg is in exactly one stretch, which is the seller's if the leg is over by the handover.
+spec fn changes_hands_at(band: [Stretch<Party>], handover: Point) -> Bool {
+  every leg: Leg {
+    band.count(stretch => stretch.has(Int(leg))) == 1 and every stretch in band {
       if stretch.has(Int(leg)) {
         (stretch.value == :seller) == (Int(leg.end) <= Int(handover))
       }
     }
   }
+}
+
+fn party_band(handover: Point) -> List<Stretch<Party>> {
+  claim changes_hands_at(result, handover)
 
   bands.stretches(Leg.all.map(leg => journey.party_for(leg, handover)))
 }

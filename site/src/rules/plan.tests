@@ -4,7 +4,7 @@ import ./sample { sample_desk }
 const to_rotterdam = Shipment { agreed_on: time.Date { year: 2027, month: 3, day: 1 } }
 
 fn spells(shipment: Shipment) -> List<Text> {
-  Plan(shipment, sample_desk).papers.map(spell => "{spell.start} {spell.value.name}")
+  Plan(shipment, sample_desk()).papers.map(spell => "{spell.start} {spell.value.name}")
 }
 
 test "under a credit, the papers pass through both banks" {
@@ -20,7 +20,7 @@ test "an electronic bill on open account goes straight to the buyer" {
 }
 
 test "late papers are still with the banks while the cargo is in the terminal" {
-  plan = Plan(Shipment { ..to_rotterdam, route_id: 2 }, sample_desk)
+  plan = Plan(Shipment { ..to_rotterdam, route_id: 2 }, sample_desk())
   expect plan.holders(:voyage) == [Holder.not_issued]
   expect plan.holders(:lifting_off) == [Holder.seller]
   expect plan.holders(:delivery) == [Holder.carrier]
@@ -28,10 +28,10 @@ test "late papers are still with the banks while the cargo is in the terminal" {
 }
 
 test "the permits follow the term" {
-  ex_works = Plan(under_term(to_rotterdam, :exw, sample_desk), sample_desk)
+  ex_works = Plan(under_term(to_rotterdam, :exw, sample_desk()), sample_desk())
   expect ex_works.documents(:seller)
     == [Step.invoice, Step.packing_list, Step.bill, Step.origin_proof]
-  duty_paid = Plan(under_term(to_rotterdam, :ddp, sample_desk), sample_desk)
+  duty_paid = Plan(under_term(to_rotterdam, :ddp, sample_desk()), sample_desk())
   expect duty_paid.documents(:buyer) == [Step.credit, Step.delivery_order]
 }
 

@@ -44,9 +44,11 @@ const fees: List<(Text, Condition, Follows, Price, Basis)> = [
   ("Opening the credit", :credit, :party(:buyer), 350, :shipment),
 ]
 
-pub const sample_desk = Desk {
-  routes: List.filled_by(routes.size, route_at),
-  tariff: Tariff { fees: List.filled_by(fees.size, fee_at) },
+pub fn sample_desk() -> Desk {
+  Desk {
+    routes: List.filled_by(routes.size, route_at),
+    tariff: Tariff { fees: List.filled_by(fees.size, fee_at) },
+  }
 }
 
 fn route_at(index: Int) -> Route {

@@ -159,6 +159,9 @@ pub fn Timings.set_waits(edit self, step: Step, wanted: [Step]) {
 pub fn Timings.needs(self, step: Step, earlier: Step) -> Bool {
   claim if result { Int(earlier) < Int(step) }
   claim if always_needs(step, earlier) { result }
+  claim every wait in @waits {
+    if wait.step == step and wait.earlier == earlier { result }
+  }
 
   always_needs(step, earlier) or @waits.any(wait => wait.step == step and wait.earlier == earlier)
 }
