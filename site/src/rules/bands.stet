@@ -22,6 +22,8 @@ pub fn stretches<T: Equal + Copy + Owned>(values: [T]) -> List<Stretch<T>> {
   var band = List<Stretch<T>>(), start = 0
   for at, value in values {
     invariant 0 <= start <= at
+
+    // The stretch that's still open has had the same value all along.
     invariant every open in start..at { at < values.size and values[open] == values[at] }
     invariant every stretch in band { stretch.end <= start and is_true_to(stretch, values) }
     invariant every done in 0..start { band.count(stretch => stretch.has(done)) == 1 }

@@ -39,7 +39,6 @@ fn first_start(step: Step, slots: [Slot], shipment: Shipment, timings: Timings) 
 
   var start = 0
   for at, slot in slots {
-    invariant start >= 0
     invariant every earlier: Step {
       if Int(earlier) < at and waits_for(step, earlier, shipment, timings) {
         slots[Int(earlier)].day <= start
@@ -75,13 +74,6 @@ pub fn plan(shipment: Shipment, route: Route, timings: Timings) -> Schedule {
         if Int(done) < at and waits_for(done, earlier, shipment, timings) {
           slots[Int(earlier)].day <= slots[Int(done)].start
         }
-      }
-    }
-
-    invariant every done: Step {
-      if Int(done) < at {
-        slots[Int(done)].start >= 0
-          and slots[Int(done)].day == slots[Int(done)].start + days_taken(done, route, timings)
       }
     }
 
