@@ -8,7 +8,7 @@ test "the route and the day of the sale set the dates" {
   tab.type("Route", "Shanghai → Singapore, 6 days")
   tab.type("Sale agreed", "2027-12-20")
   tab.press("tab")
-  expect tab.texts(css(".headline h2")) == ["CIF Singapore Cost, Insurance and Freight"]
+  expect tab.texts(css(".headline h2")) == ["CIF Singapore Cost, Insurance and Freight Papers late"]
   expect tab.texts(css(".ruler small"))[4..6] == ["29 Dec", "4 Jan"]
 }
 
@@ -62,4 +62,11 @@ test "the page still works when nothing can be saved" {
   tab.click("DDP")
   tab.click("Shared container")
   expect band(tab, "Risk") == ["Seller's risk 0% +91.5%", "Buyer's risk 91.5% +8.5%"]
+}
+
+test "a date can be typed a key at a time" {
+  tab = open_with(on_1_march)
+  tab.focus("Sale agreed")
+  for key in ["1", "1", "1", "1", "2", "0", "2", "8", "tab"] { tab.press(key) }
+  expect tab.value("Sale agreed") == "2028-11-11" and tab.texts(css(".ruler small"))[0] == "15 Nov"
 }
