@@ -67,3 +67,14 @@ test "an edit in one tab reaches another, whose Undo can't then erase it" {
   expect first.value("DAP clears import") == "seller" and first.is_disabled("Undo")
   expect second.value("FOB clears export") == "buyer"
 }
+
+test "a shared container goes by the route's rate for a cubic meter" {
+  tab = open_rules("Routes")
+  enter(tab, "Singapore → Rotterdam: a m³", "70")
+  enter(tab, "Singapore → Rotterdam: from", "Port Klang")
+  tab.click("Shared container")
+  enter(tab, "Volume in m³", "10")
+  enter(tab, "Value in S$", "10000")
+  expect tab.has_text(css(".headline"), "on board in Port Klang")
+  expect totals(tab) == ["S$1,715.00", "S$3,240.00"]
+}

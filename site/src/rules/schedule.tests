@@ -53,3 +53,32 @@ test "no step starts later than it has to" (shipment: Shipment, route: Route, ti
     expect days.slot(step).start == (needed.map(earlier => days.day(earlier)).max() else 0)
   }
 }
+
+test "the cargo isn't collected until it's paid for, or the credit is open, and it's insured" {
+  insured = Shipment { ..sample, buyer_policy: sample.seller_policy }
+  prepaid = Shipment { ..insured, payment: :advance }
+  for (step, shipment) in [
+    (Step.prepayment, prepaid),
+    (Step.credit, insured),
+    (Step.seller_cover, insured),
+    (Step.buyer_cover, insured),
+  ] {
+    var timings = Timings()
+    expect timings.set_days(step, 30)
+    days = plan(shipment, route_of(26, 3), timings)
+    expect days.day(:collected) == days.day(step) + 1
+  }
+}
+
+test "a shared container takes two days longer at each end, which isn't a holdup" {
+  shared = Shipment { ..sample, load: :shared }
+  days = plan(shared, route_of(26, 3), Timings())
+  expect Point.all.map(point => days.day_at(point)) == [4, 5, 6, 10, 11, 37, 38, 41, 42, 43]
+  expect days.days_held(shared) == 0
+}
+
+test "a collection goes through the banks without their checks" {
+  expect plan(Shipment { ..sample, payment: :collection }, route_of(26, 3), Timings())
+      .day(:received)
+    == 18
+}
