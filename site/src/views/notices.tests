@@ -66,3 +66,12 @@ test "a seller who drops the policy under CIF is told" {
   tab.click("Buy that policy")
   expect tab.value("Seller's policy") == "port_to_port"
 }
+
+test "held cargo is at the risk of whoever bears it, and not of whoever pays" {
+  tab = open_with(Shipment { ..on_1_march, route_id: 3 })
+  tab.type("Cost passes", "Buyer's door")
+  expect tab.has_text(role(:alert), "at the buyer's risk")
+  tab.type("Risk passes", "Unloaded")
+  expect tab.has_text(role(:alert), "at the seller's risk")
+  expect tab.has_text(css(".headline"), "But the risk passes to the buyer 1 day later")
+}
