@@ -18,6 +18,8 @@ pub fn Accounts.of(self, party: Party) -> read List<Charge> {
 pub fn total(charges: [Charge]) -> Sgd { charges.sum(charge => charge.amount) }
 
 pub fn payer(follows: Follows, handover: Handover, rule: TermRule) -> Party {
+  claim if follows is :leg(leg) { (result == :seller) == (Int(leg.end) <= Int(handover.cost)) }
+
   match follows {
     :leg(leg) => handover.payer(leg)
     :export_clearance => rule.exporter

@@ -46,6 +46,13 @@ pub fn Plan.new(shipment: Shipment, desk: Desk) -> Plan {
     charges.price(shipment, result.route, desk.tariff, days_stored),
   )
 
+  // It's the account of the party that the shipment's own handover and term point to.
+  claim every party: Party {
+    every charge in result.accounts.of(party) {
+      charges.payer(charge.follows, shipment.handover, desk.rule_for(shipment.term)) == party
+    }
+  }
+
   // Nothing is dated before something that it needs.
   claim every step: Step {
     every earlier: Step {
