@@ -44,3 +44,8 @@ pub fn totals(tab: BrowserTab) -> List<Text> {
   tab.click("Charges and documents")
   tab.texts(css(".total"))
 }
+
+// What the seller's two fields show, as in "door_to_port, all_risks".
+pub fn seller_fields(tab: BrowserTab) -> Text {
+  "{tab.value("Seller's policy")}, {tab.value("Seller's clauses")}"
+}
