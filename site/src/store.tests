@@ -1,6 +1,9 @@
 // What becomes of the seller's policy as the clerk tries other terms, handovers and rules.
-import test_tabs { BrowserTab, css, open_tab }
+import test_tabs { BrowserTab, css, in_row, open_tab, role }
 import ./helpers { seller_fields, totals }
+import ./rules/cover { Clause, Policy, Reach }
+import ./rules/journey { Point }
+import ./rules/terms { Term }
 
 with test_tabs
 
@@ -119,4 +122,131 @@ test "a shipment that she goes back to follows the rules as they now are" {
   tab.type("CIF required cover", "No")
   tab.click("Go back")
   expect tab.has_text(css(".headline h2"), "CIF") and tab.value("Seller's policy") == "nowhere"
+}
+
+// Whatever the clerk can do that bears on the seller's policy. The desk's edits are to the term
+// that she's on.
+type Move =
+  | choose_term(Term)
+  | choose_row(Term)
+  | pick_reach(Reach)
+  | pick_clause(Clause)
+  | insure_door_to_door
+  | buy_required_policy
+  | move_cost(Point)
+  | move_risk(Point)
+  | edit_required_cover(Clause?)
+  | edit_cost(Point)
+  | edit_risk(Point)
+  | reload
+
+// A plain model of the seller's policy, which shares no rule with the page.
+type Model {
+  hers: Policy = Policy {},
+  was_picked_short: Bool = false,
+  term: Term = :cif,
+  required: Map<Term, Clause?> = Map.of([Term.cif, Term.cip], term => {
+    (term, some(if term == :cif { Clause.basic } else { Clause.all_risks }))
+  }),
+}
+
+fn point_in(tab: BrowserTab, field: Str) -> Int {
+  Int(Point.from_name(tab.value(field)) else panic("the field lists the points"))
+}
+
+fn provides(policy: Policy, start: Int, end: Int, clause: Clause) -> Bool {
+  policy.reach != :nowhere
+    and Int(policy.reach.start) <= start
+    and Int(policy.reach.end) >= end
+    and Int(policy.clause) >= Int(clause)
+}
+
+fn Model.is_met_by(self, policy: Policy, tab: BrowserTab) -> Bool {
+  some(some(clause)) = @required.get(@term) else return true
+  provides(policy, point_in(tab, "Risk passes"), point_in(tab, "Cost passes"), clause)
+}
+
+// Looks through every policy for the smallest that will do and has all of hers.
+fn Model.policy(self, tab: BrowserTab) -> Policy {
+  if @was_picked_short or @is_met_by(@hers, tab) { return @hers }
+  (start, end) = (Int(@hers.reach.start), Int(@hers.reach.end))
+  enough = Reach.all
+    .flat_map(reach => Clause.all.map(clause => Policy { reach, clause }))
+    .filter(policy => @hers.reach == :nowhere or provides(policy, start, end, @hers.clause))
+    .filter(policy => @is_met_by(policy, tab))
+  enough.min_by(policy => (policy.reach.inland_ends, Int(policy.clause)))
+    else panic("door to door on all risks will always do")
+}
+
+fn Model.pick(edit self, policy: Policy, tab: BrowserTab) {
+  @hers = policy
+  @was_picked_short = not @is_met_by(policy, tab)
+}
+
+fn Model.choose(edit self, term: Term) {
+  @term = term
+  @was_picked_short = false
+}
+
+fn edit_term(tab: BrowserTab, field: Str, option: Str) {
+  tab.click("Desk rules")
+  tab.type(field, option)
+}
+
+// Makes the move on the page and in the model, unless the page doesn't offer it.
+fn Model.follow(edit self, move: Move, tab: BrowserTab) {
+  shown = @policy(tab)
+  match move {
+    :choose_term(term) => {
+      tab.click(css(".terms button", text: term.code))
+      @choose(term)
+    }
+    :choose_row(term) => {
+      tab.click("Compare terms")
+      promised = tab.texts(css(".compare tr:nth-child({Int(term) + 1}) td"))
+      tab.click("{term.code} {term.title}")
+      expect totals(tab) == promised[2..4]
+      if term != @term { @choose(term) }
+    }
+    :pick_reach(reach) => if reach != shown.reach {
+      tab.type("Seller's policy", reach.label)
+      @pick(Policy { ..shown, reach }, tab)
+    }
+    :pick_clause(clause) => if clause != shown.clause and shown.reach != :nowhere {
+      tab.type("Seller's clauses", clause.label)
+      @pick(Policy { ..shown, clause }, tab)
+    }
+    :insure_door_to_door => if tab.count(role(:button, "Insure the seller door to door")) > 0 {
+      tab.click(in_row(gaps(tab)[0], "Insure the seller door to door"))
+      @pick(Policy { ..shown, reach: :door_to_door }, tab)
+    }
+    :buy_required_policy => if not @is_met_by(shown, tab) {
+      tab.click("Buy that policy")
+      @was_picked_short = false
+    }
+    :move_cost(point) => tab.type("Cost passes", point.label)
+    :move_risk(point) => tab.type("Risk passes", point.label)
+    :edit_required_cover(clause) => {
+      option = clause.map(it => "{it.label} ({it.letter})") else "No"
+      edit_term(tab, "{@term.code} required cover", option)
+      @required[@term] = clause
+    }
+    :edit_cost(point) => edit_term(tab, "{@term.code} cost passes", point.label)
+    :edit_risk(point) => edit_term(tab, "{@term.code} risk passes", point.label)
+    :reload => tab.reload()
+  }
+}
+
+test "after any moves, the seller has her policy, and just what the term adds to it" (
+  moves: [Move; 16],
+) {
+  set_time_limit(240s)
+  tab = open_tab("/")
+  var model = Model {}
+  for move in moves {
+    model.follow(move, tab)
+    policy = model.policy(tab)
+    expect seller_fields(tab) == "{policy.reach.name}, {policy.clause.name}"
+    expect tab.is_visible("Buy that policy") == not model.is_met_by(policy, tab)
+  }
 }
