@@ -26,6 +26,22 @@ written in Stet, whose pages are experimental.
 - **Desk rules** edits the terms, routes, charges, timings and rates. Edits can be undone, and the
   rules can be saved to a file for a colleague.
 
+## The seller's policy
+
+The clerk's own policy is what the seller's two fields show right after she changes either one, or
+presses "Insure the seller door to door". At first she has none.
+
+- Under a term that requires no cover, the seller has exactly her policy.
+- A term that requires cover widens her policy just enough, in reach and in clauses, or buys the
+  least that will do if she has none. The widening follows the handovers and the desk's rules, and
+  goes when the term does.
+- A policy that she picks short of the term stays as picked, with a notice, until she chooses a term
+  or presses "Buy that policy".
+- Each row of "Compare terms" shows what choosing it would give. The current term's row shows the
+  shipment as it is, and choosing that row changes nothing.
+- A shipment that was saved without a record of her choice opens as it was. Its policy is hers,
+  unless it's exactly the least that its term requires.
+
 ## The rules that it keeps
 
 These are proved for every shipment and every set of desk rules, of the plan that the page draws
@@ -55,8 +71,9 @@ The brief leaves these open, so a forwarder should check them.
 - Under every term, the bill of lading goes from the seller to the buyer, who surrenders it.
   Electronic release means an electronic bill, which skips the courier but not the banks.
 - Duty and tax are one percentage of the goods' value, and volume is in whole cubic meters.
-- Choosing a term that requires cover buys the least policy that will do. That policy follows the
-  handovers and goes when the term does. Any other policy stays as the clerk chose it.
+- A seller's policy that met the term when the clerk picked it is widened if a handover or a desk
+  rule later asks for more. Only one that she picked short is left short.
+- Opening a case replaces her policy with the case's, and "Go back" restores hers.
 
 ## The code
 

@@ -3,16 +3,19 @@ import locale
 import storage
 import time
 import extra/undo
+import ./rules/cover { Policy }
 import ./rules/desk { Desk }
 import ./rules/journey { Handover }
-import ./rules/plan { Plan, under_new_rules, under_term, with_handover }
+import ./rules/plan {
+  Plan, under_new_rules, under_rules, under_term, with_handover, with_seller_policy,
+}
 import ./rules/sample { sample_desk }
-import ./rules/shipment { Shipment }
+import ./rules/shipment { Pick, Shipment }
 import ./rules/terms { Term }
 
 var today = locale.local_date(Clock.now()) else time.date(Clock.now())
 
-live saved_shipment = storage.slot("shipment", Shipment { agreed_on: @today })
+live saved_shipment = storage.slot("shipment", Shipment { agreed_on: @today, seller_pick: Pick {} })
 live saved_desk = storage.slot("desk", sample_desk(), on.outside_change: @history.clear())
 
 // The earlier versions of the rules. They're forgotten if another tab edits, so as not to undo its
@@ -20,7 +23,7 @@ live saved_desk = storage.slot("desk", sample_desk(), on.outside_change: @histor
 pub var history = undo.History<Desk>.new()
 
 pub live rules: Desk = @saved_desk.value
-pub live chosen: Shipment = @saved_shipment.value
+pub live chosen: Shipment = under_rules(@saved_shipment.value, @rules)
 
 // A drag is drawn as it goes, but isn't saved until it's dropped.
 var dragged: Handover? = none
@@ -36,6 +39,8 @@ pub live current = Plan(@drawn, @rules)
 pub fn choose_term(term: Term) { @saved_shipment.set(under_term(@chosen, term, @rules)) }
 
 pub fn choose(shipment: Shipment) { @saved_shipment.set(shipment) }
+
+pub fn pick_seller_policy(policy: Policy) { choose(with_seller_policy(@chosen, policy, @rules)) }
 
 pub fn preview_handover(handover: Handover?) { @dragged = handover }
 

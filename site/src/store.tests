@@ -1,4 +1,6 @@
 // What becomes of the seller's policy as the clerk tries other terms, handovers and rules.
+import json
+import random
 import test_tabs { BrowserTab, css, in_row, open_tab, role }
 import ./helpers { seller_fields, totals }
 import ./rules/cover { Clause, Policy, Reach }
@@ -124,6 +126,92 @@ test "a shipment that she goes back to follows the rules as they now are" {
   expect tab.has_text(css(".headline h2"), "CIF") and tab.value("Seller's policy") == "nowhere"
 }
 
+test "a policy that she picked short stays as picked until she chooses a term" {
+  tab = open_tab("/")
+  tab.click("CIP")
+  tab.type("Seller's clauses", "Major accidents")
+  tab.type("Cost passes", "Buyer's door")
+  tab.reload()
+  tab.click("Desk rules")
+  tab.type("CIP required cover", "No")
+  tab.click("Undo")
+  expect seller_fields(tab) == "door_to_port, basic" and tab.is_visible(short_of_cip)
+  tab.click(css(".terms button", text: "CIP"))
+  expect seller_fields(tab) == "door_to_port, all_risks" and not tab.is_visible(short_of_cip)
+}
+
+test "a policy that met the term when she picked it is widened to go on meeting it" {
+  tab = open_tab("/")
+  tab.type("Seller's clauses", "All risks")
+  tab.type("Cost passes", "Buyer's door")
+  expect seller_fields(tab) == "port_to_door, all_risks"
+  tab.click("FOB")
+  expect seller_fields(tab) == "port_to_port, all_risks"
+}
+
+test "a case's policy is hers, and going back restores her own" {
+  tab = open_tab("/")
+  tab.type("Seller's policy", "Port to door")
+  tab.click("CIP")
+  tab.click("Nothing left to chance")
+  tab.click("FOB")
+  expect seller_fields(tab) == "door_to_door, all_risks"
+  tab.click("Go back")
+  tab.click("FOB")
+  expect seller_fields(tab) == "port_to_door, basic"
+}
+
+// Puts a shipment in storage as the page wrote it before it kept the clerk's pick.
+fn save_without_pick(tab: BrowserTab, term: Str, reach: Str, clause: Str) {
+  saved = json.fill(
+    `{"agreed_on":"2027-03-01","route_id":1,"load":"full","containers":1,"cubic_meters":6,"value":80000.00,"term":?,"handover":{"cost":"arrived","risk":"on_board"},"seller_policy":{"reach":?,"clause":?},"buyer_policy":{"reach":"nowhere","clause":"all_risks"},"payment":"credit","release":"paper"}`,
+    term,
+    reach,
+    clause,
+  )
+  tab.store(:local, "shipment", saved)
+  tab.reload()
+}
+
+test "a policy that was saved earlier looks the same, and is hers unless it's the term's least" {
+  set_time_limit(120s)
+  tab = open_tab("/")
+  for (term, reach, clause, under_fob) in [
+    ("cif", "port_to_port", "basic", "nowhere, all_risks"),
+    ("cif", "port_to_port", "all_risks", "port_to_port, all_risks"),
+    ("cif", "nowhere", "basic", "nowhere, basic"),
+    ("cip", "port_to_port", "all_risks", "nowhere, all_risks"),
+    ("cip", "door_to_door", "basic", "door_to_door, basic"),
+    ("cfr", "port_to_port", "basic", "port_to_port, basic"),
+  ] {
+    save_without_pick(tab, term, reach, clause)
+    expect seller_fields(tab) == "{reach}, {clause}"
+    tab.click("CIP")
+    tab.click("FOB")
+    expect seller_fields(tab) == under_fob
+  }
+}
+
+test "the least for a policy that was saved earlier is the desk's, as it was before any edit" {
+  tab = open_tab("/")
+  tab.click("Desk rules")
+  tab.type("CIF required cover", "All risks (A)")
+  save_without_pick(tab, "cif", "port_to_port", "all_risks")
+  tab.click("Desk rules")
+  tab.type("CIF required cover", "No")
+  expect tab.value("Seller's policy") == "nowhere"
+}
+
+test "her policy is the same in a second tab, whichever of them changes the term or the rules" {
+  (first, second) = (open_tab("/"), open_tab("/"))
+  first.type("Seller's policy", "Port to door")
+  second.click("CIP")
+  expect seller_fields(first) == "door_to_door, all_risks"
+  first.click("Desk rules")
+  first.type("CIP required cover", "No")
+  expect seller_fields(second) == "port_to_door, basic"
+}
+
 // Whatever the clerk can do that bears on the seller's policy. The desk's edits are to the term
 // that she's on.
 type Move =
@@ -237,16 +325,55 @@ fn Model.follow(edit self, move: Move, tab: BrowserTab) {
   }
 }
 
-test "after any moves, the seller has her policy, and just what the term adds to it" (
-  moves: [Move; 16],
-) {
-  set_time_limit(240s)
+fn draw_move(edit rng: random.Rng) -> Move {
+  term = Term.all[rng.below(Term.all.size)]
+  point = Point.all[rng.below(Point.all.size)]
+  clause = Clause.all[rng.below(Clause.all.size)]
+  moves: List<Move> = [
+    :choose_term(term),
+    :choose_term(:cif),
+    :choose_term(:cip),
+    :choose_row(term),
+    :pick_reach(Reach.all[rng.below(Reach.all.size)]),
+    :pick_clause(clause),
+    :insure_door_to_door,
+    :buy_required_policy,
+    :move_cost(point),
+    :move_risk(point),
+    :edit_required_cover(clause),
+    :edit_required_cover(none),
+    :edit_cost(point),
+    :edit_risk(point),
+    :reload,
+  ]
+  moves[rng.below(moves.size)]
+}
+
+fn check_moves(moves: [Move]) {
   tab = open_tab("/")
   var model = Model {}
   for move in moves {
     model.follow(move, tab)
     policy = model.policy(tab)
-    expect seller_fields(tab) == "{policy.reach.name}, {policy.clause.name}"
+    expect (move, seller_fields(tab)) == (move, "{policy.reach.name}, {policy.clause.name}")
     expect tab.is_visible("Buy that policy") == not model.is_met_by(policy, tab)
   }
+}
+
+// Each run takes some seconds in Chromium, so there's a fixed number of them.
+test "after any moves, the seller has her policy, and just what the term adds to it" {
+  set_time_limit(240s)
+  var rng = random.new(each(0..8)), moves = List<Move>()
+  for _ in 0..30 { moves.push(draw_move(edit rng)) }
+  check_moves(moves)
+}
+
+test "a choice of no policy outlasts the one that she then bought for the term" {
+  check_moves([
+    :insure_door_to_door,
+    :pick_reach(:nowhere),
+    :edit_cost(:works),
+    :buy_required_policy,
+    :edit_required_cover(none),
+  ])
 }

@@ -4,7 +4,7 @@ import ./cover { Clause, Policy }
 import ./desk { Desk }
 import ./journey { Leg, Party, Point }
 import ./plan { Plan }
-import ./shipment { Shipment, least_policy, meets_duty }
+import ./shipment { Shipment, meets_duty }
 import ./terms { Term }
 
 // These legs are uninsured, and a loss on them would fall on `party`.
@@ -74,13 +74,10 @@ pub fn remedies(notice: Notice, now: Shipment, desk: Desk) -> List<Remedy> {
   match notice {
     :papers_late(days) => faster_papers(now, days, desk)
     :varied => (terms.matching(now.handover) + [now.term]).map(term => switch_to(term, now, desk))
-    :duty_unmet(clause) => [
-      Remedy {
-        label: "Buy that policy",
-        shipment: Shipment { ..now, seller_policy: least_policy(now.handover, clause) },
-      },
+    :duty_unmet(_) => [
+      Remedy { label: "Buy that policy", shipment: plan.with_required_cover(now, desk) },
     ]
-    :uninsured(gap) => [insure(gap.party, now)]
+    :uninsured(gap) => [insure(gap.party, now, desk)]
     :better_for_containers(term) => [switch_to(term, now, desk)]
     :papers_in_time(_) | :cargo_held(_) => []
   }
@@ -93,14 +90,12 @@ fn switch_to(term: Term, now: Shipment, desk: Desk) -> Remedy {
   }
 }
 
-fn insure(party: Party, now: Shipment) -> Remedy {
+fn insure(party: Party, now: Shipment, desk: Desk) -> Remedy {
   Remedy {
     label: "Insure the {party.name} door to door",
     shipment: match party {
-      :seller => Shipment {
-        ..now,
-        seller_policy: Policy { ..now.seller_policy, reach: :door_to_door },
-      }
+      :seller =>
+        plan.with_seller_policy(now, Policy { ..now.seller_policy, reach: :door_to_door }, desk)
       :buyer => Shipment {
         ..now,
         buyer_policy: Policy { ..now.buyer_policy, reach: :door_to_door },

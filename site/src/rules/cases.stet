@@ -3,7 +3,7 @@ import time
 import ./cover { Policy }
 import ./desk { Desk }
 import ./plan { under_term }
-import ./shipment { Shipment }
+import ./shipment { Pick, Shipment }
 
 pub table Case | title: Str                  | lesson: Str {
   paid_voyage  | "Paid for, but not at risk" | "The seller buys the voyage that the buyer risks."
@@ -16,14 +16,16 @@ pub table Case | title: Str                  | lesson: Str {
 pub fn Case.shipment(self, desk: Desk, agreed_on: time.Date) -> Shipment {
   by_length = desk.routes.sorted_by(route => route.sea_days)
   route = if self == :late_papers { by_length[0] } else { by_length[by_length.size - 1] }
-  plain = Shipment { agreed_on, route_id: route.id, seller_policy: Policy {} }
+  plain = Shipment { agreed_on, route_id: route.id, seller_pick: Pick {} }
   everywhere = Policy { reach: :door_to_door }
   match self {
     :paid_voyage => under_term(plain, :cpt, desk)
     :late_papers => under_term(plain, :cif, desk)
     :idle_policy =>
       under_term(Shipment { ..plain, load: :shared, buyer_policy: everywhere }, :fob, desk)
-    :no_gaps =>
-      under_term(Shipment { ..plain, seller_policy: everywhere, release: :electronic }, :cip, desk)
+    :no_gaps => {
+      seller_pick = Pick { policy: everywhere }
+      under_term(Shipment { ..plain, seller_pick, release: :electronic }, :cip, desk)
+    }
   }
 }

@@ -1,13 +1,13 @@
 // Applies the desk's rules to a shipment. Everything that the page shows is read from a Plan.
 import ./bands { Stretch }
 import ./charges { Accounts, Charge }
-import ./cover { Cover, Insurance }
+import ./cover { Cover, Insurance, Policy }
 import ./custody { Holder }
 import ./desk { Desk }
 import ./journey { Handover, Leg, Party, Point }
 import ./route { Route }
 import ./schedule { Schedule }
-import ./shipment { Shipment }
+import ./shipment { Pick, Shipment, falls_short }
 import ./steps { Step, Timings }
 import ./terms { Term, TermRule }
 
@@ -119,16 +119,39 @@ pub fn under_term(take shipment: Shipment, term: Term, desk: Desk) -> Shipment {
 // Carries a shipment over to a new reading of its term, apart from what the clerk chose herself.
 pub fn under_new_rules(take shipment: Shipment, before: Desk, after: Desk) -> Shipment {
   (was, now) = (before.rule_for(shipment.term), after.rule_for(shipment.term))
-  if shipment.handover == was.handover { shipment.move_handover(now.handover, was) }
-  if now.required_cover != was.required_cover {
-    shipment.change_term(shipment.term, was, TermRule { ..now, handover: shipment.handover })
-  }
+  pick = shipment.clerks_pick(was)
+  if shipment.handover == was.handover { shipment.handover = now.handover }
+  shipment.insure_seller(pick, now)
+  shipment
+}
 
+// Brings the seller's policy into line with the desk, for a shipment that was saved or set aside.
+pub fn under_rules(take shipment: Shipment, desk: Desk) -> Shipment {
+  rule = desk.rule_for(shipment.term)
+  shipment.insure_seller(shipment.clerks_pick(rule), rule)
   shipment
 }
 
 pub fn with_handover(take shipment: Shipment, handover: Handover, desk: Desk) -> Shipment {
-  shipment.move_handover(handover, desk.rule_for(shipment.term))
+  rule = desk.rule_for(shipment.term)
+  pick = shipment.clerks_pick(rule)
+  shipment.handover = handover
+  shipment.insure_seller(pick, rule)
+  shipment
+}
+
+// The clerk picks the seller's policy, which may fall short of the term.
+pub fn with_seller_policy(take shipment: Shipment, policy: Policy, desk: Desk) -> Shipment {
+  rule = desk.rule_for(shipment.term)
+  stays_short = falls_short(policy, shipment.handover, rule)
+  shipment.insure_seller(Pick { policy, stays_short }, rule)
+  shipment
+}
+
+// Widens a policy that she picked short, as choosing the term would, but moves no handover.
+pub fn with_required_cover(take shipment: Shipment, desk: Desk) -> Shipment {
+  rule = desk.rule_for(shipment.term)
+  shipment.insure_seller(Pick { policy: shipment.clerks_pick(rule).policy }, rule)
   shipment
 }
 

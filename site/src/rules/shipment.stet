@@ -34,6 +34,14 @@ pub Release is Json
 
 pub fn Payment.goes_through_banks(self) -> Bool { self is :collection | :credit }
 
+// The seller's policy as the clerk chose it. One that fell short of the term when she picked it
+// `stays_short`, and isn't widened until she asks.
+pub data Pick { policy: Policy = Policy {}, stays_short: Bool = false }
+
+pub Pick is Json
+
+// `seller_policy` is the one in force, which `insure_seller` works out from `seller_pick`. A
+// shipment that an earlier version saved has no pick, so read that by `clerks_pick`.
 pub data Shipment {
   agreed_on: time.Date,
   route_id: Int = 1,
@@ -44,6 +52,7 @@ pub data Shipment {
   term: Term = :cif,
   handover: Handover = Handover { cost: :arrived, risk: :on_board },
   seller_policy: Policy = Policy { reach: :port_to_port, clause: :basic },
+  seller_pick: Pick? = none,
   buyer_policy: Policy = Policy {},
   payment: Payment = :credit,
   release: Release = :paper,
@@ -57,7 +66,7 @@ pub fn Shipment.units(self) -> Quantity {
 }
 
 // The shortest policy that runs from where the risk passes to where the seller stops paying.
-pub fn least_policy(handover: Handover, clause: Clause) -> Policy {
+fn least_policy(handover: Handover, clause: Clause) -> Policy {
   claim result.clause == clause and meets_duty(result, handover, clause)
 
   starts_inland = Int(handover.risk) < Int(Point.alongside)
@@ -79,30 +88,52 @@ pub fn meets_duty(policy: Policy, handover: Handover, required: Clause) -> Bool 
     and Int(policy.reach.end) >= Int(handover.cost)
 }
 
-fn Shipment.has_least_policy(self, rule: TermRule) -> Bool {
-  rule.required_cover is some(clause) and @seller_policy == least_policy(@handover, clause)
+pub fn falls_short(policy: Policy, handover: Handover, rule: TermRule) -> Bool {
+  rule.required_cover is some(clause) and not meets_duty(policy, handover, clause)
 }
 
-// A policy that just meets the term's duty grows or shrinks to go on meeting it.
-pub fn Shipment.move_handover(edit self, handover: Handover, rule: TermRule) {
-  if @has_least_policy(rule) {
-    @seller_policy = least_policy(handover, @seller_policy.clause)
+// Adds to a policy just what it lacks of the duty.
+fn widened(policy: Policy, handover: Handover, required: Clause) -> Policy {
+  least = least_policy(handover, required)
+  if not policy.is_taken_out() { return least }
+
+  starts_inland = policy.reach.start == :works or least.reach.start == :works
+  ends_inland = policy.reach.end == :unloaded or least.reach.end == :unloaded
+  Policy {
+    reach: reach_for(starts_inland, ends_inland),
+    clause: if policy.clause.is_at_least(required) { policy.clause } else { required },
+  }
+}
+
+// Where no pick was saved, the policy in force is hers, unless it's the least that the term
+// requires.
+pub fn Shipment.clerks_pick(self, rule: TermRule) -> Pick {
+  if @seller_pick is some(pick) { return pick }
+  if rule.required_cover is some(clause) and @seller_policy == least_policy(@handover, clause) {
+    return Pick {}
   }
 
-  @handover = handover
+  Pick { policy: @seller_policy, stays_short: falls_short(@seller_policy, @handover, rule) }
 }
 
-// Moves the handovers to the new term's points, and buys any policy that it requires. A policy that
-// only met the old term's duty goes with that term, and one that the clerk chose stays.
+// Gives the seller the clerk's policy, with whatever the term adds to it.
+pub fn Shipment.insure_seller(edit self, pick: Pick, rule: TermRule) {
+  @seller_pick = pick
+  @seller_policy = if rule.required_cover is some(clause) and not pick.stays_short {
+    widened(pick.policy, @handover, clause)
+  } else {
+    pick.policy
+  }
+}
+
+// Moves the handovers to the new term's points, and widens the clerk's policy as far as it
+// requires.
 pub fn Shipment.change_term(edit self, term: Term, from: TermRule, to: TermRule) {
   claim @term == term and @handover == to.handover
   claim if to.required_cover is some(clause) { meets_duty(@seller_policy, @handover, clause) }
 
-  if @has_least_policy(from) { @seller_policy = Policy {} }
-
+  hers = @clerks_pick(from).policy
   @term = term
   @handover = to.handover
-  if to.required_cover is some(clause) and not meets_duty(@seller_policy, @handover, clause) {
-    @seller_policy = least_policy(@handover, clause)
-  }
+  @insure_seller(Pick { policy: hers }, to)
 }

@@ -109,7 +109,7 @@ view Policies(shipment: Shipment) {
     <PolicyFields
       holder="Seller"
       policy={shipment.seller_policy}
-      on.pick={choose(Shipment { ..store.chosen, seller_policy: value })}
+      on.pick={store.pick_seller_policy(value)}
     />
     <PolicyFields
       holder="Buyer"
