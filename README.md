@@ -55,8 +55,19 @@ These are proved for every shipment and every set of desk rules, of the plan tha
 | No document is scheduled before what it depends on. | No step is dated before one that it needs, whether that need is built in or added by the desk. On any desk, the bill of lading isn't dated before the cargo is on board, and the cargo isn't released before the buyer has the bill and there's an import permit. | The rest of the table of what needs what, and that nothing starts later than it has to. |
 | Late papers get a warning. | The first notice is a warning exactly when the buyer gets the papers on a later day than the ship arrives. | The number of days in it, and its remedies. |
 
+These are proved in the same way, of the functions that change a shipment (`under_term` and those
+below it in the same file).
+
+| Rule | What's proved | What's only tested |
+|-|-|-|
+| No change of term, handover or desk rule takes any reach or clause from the clerk's policy. | A policy is in force exactly as she picks it. Each of those changes, and "Buy that policy", keeps it on record and leaves the seller with all of it. | That each control makes its change, and that her policy survives a reload. |
+| After any tour of the terms, one that requires no cover shows exactly her policy. | That, for a tour of any length. It also holds after each of the other changes. | The rows of "Compare terms". |
+| A term widens her policy just enough. | Unless her pick is marked to stay short, the seller has the smallest policy that has all of hers and meets the term. One that meets it is on the required clauses or wider, and runs over each leg that the seller pays for at the buyer's risk. | Which picks are marked, and that a term asks for no more than it should. |
+| A shipment that was saved without her choice opens as it was. | Working out her choice changes nothing else in it. | Reading it, and whether its policy counts as hers. |
+
 Nothing about the drawing, the words, the handlers or saving is proved. Page tests read back the
-bands, dates, lists and totals, and compare them with answers that were worked out by hand.
+bands, dates, lists and totals, and compare them with answers that were worked out by hand. Drawn
+runs of the clerk's moves compare the seller's fields with a plain model (site/src/store.tests).
 
 ## What it assumes
 

@@ -39,6 +39,15 @@ pub fn Policy.runs_over(self, leg: Leg) -> Bool {
   Int(@reach.start) <= Int(leg) < Int(@reach.end)
 }
 
+// Wherever the other policy runs, this one does too, and on clauses that are no narrower.
+pub spec fn Policy.has_all_of(self, other: Policy) -> Bool {
+  every leg: Leg {
+    if other.runs_over(leg) {
+      @runs_over(leg) and (@clause == other.clause or @clause == :all_risks)
+    }
+  }
+}
+
 // Under a term that has the seller insure for the buyer, the seller's policy is assigned to them.
 pub data Insurance { seller: Policy, buyer: Policy, is_assigned: Bool }
 

@@ -109,6 +109,9 @@ pub fn Plan.is_varied(self) -> Bool { not @shipment.term.allows(@shipment.handov
 // The same shipment as it would be if the clerk chose this term. If she has moved the handovers out
 // of their own term and into this one, they stay where she put them.
 pub fn under_term(take shipment: Shipment, term: Term, desk: Desk) -> Shipment {
+  spec hers = (old shipment).clerks_pick(desk.rule_for(old shipment.term)).policy
+  claim result.term == term and result.honors(Pick { policy: hers }, desk.rule_for(term))
+
   var rule = desk.rule_for(term)
   moved_to = shipment.handover
   if term.allows(moved_to) and not shipment.term.allows(moved_to) { rule.handover = moved_to }
@@ -116,8 +119,16 @@ pub fn under_term(take shipment: Shipment, term: Term, desk: Desk) -> Shipment {
   shipment
 }
 
+// The term and the clerk's pick are as they were, and the seller's policy follows from them.
+spec fn keeps_pick(was: Shipment, old_desk: Desk, now: Shipment, desk: Desk) -> Bool {
+  now.term == was.term
+    and now.honors(was.clerks_pick(old_desk.rule_for(was.term)), desk.rule_for(now.term))
+}
+
 // Carries a shipment over to a new reading of its term, apart from what the clerk chose herself.
 pub fn under_new_rules(take shipment: Shipment, before: Desk, after: Desk) -> Shipment {
+  claim keeps_pick(old shipment, before, result, after)
+
   (was, now) = (before.rule_for(shipment.term), after.rule_for(shipment.term))
   pick = shipment.clerks_pick(was)
   if shipment.handover == was.handover { shipment.handover = now.handover }
@@ -127,12 +138,21 @@ pub fn under_new_rules(take shipment: Shipment, before: Desk, after: Desk) -> Sh
 
 // Brings the seller's policy into line with the desk, for a shipment that was saved or set aside.
 pub fn under_rules(take shipment: Shipment, desk: Desk) -> Shipment {
+  claim keeps_pick(old shipment, desk, result, desk)
+
+  // One that was saved without a pick opens as it was.
+  claim if old shipment.seller_pick is none {
+    result == Shipment { ..old shipment, seller_pick: result.seller_pick }
+  }
+
   rule = desk.rule_for(shipment.term)
   shipment.insure_seller(shipment.clerks_pick(rule), rule)
   shipment
 }
 
 pub fn with_handover(take shipment: Shipment, handover: Handover, desk: Desk) -> Shipment {
+  claim result.handover == handover and keeps_pick(old shipment, desk, result, desk)
+
   rule = desk.rule_for(shipment.term)
   pick = shipment.clerks_pick(rule)
   shipment.handover = handover
@@ -142,6 +162,9 @@ pub fn with_handover(take shipment: Shipment, handover: Handover, desk: Desk) ->
 
 // The clerk picks the seller's policy, which may fall short of the term.
 pub fn with_seller_policy(take shipment: Shipment, policy: Policy, desk: Desk) -> Shipment {
+  claim result.seller_policy == policy
+  claim result.seller_pick is some(pick) and pick.policy == policy
+
   rule = desk.rule_for(shipment.term)
   stays_short = falls_short(policy, shipment.handover, rule)
   shipment.insure_seller(Pick { policy, stays_short }, rule)
@@ -150,9 +173,30 @@ pub fn with_seller_policy(take shipment: Shipment, policy: Policy, desk: Desk) -
 
 // Widens a policy that she picked short, as choosing the term would, but moves no handover.
 pub fn with_required_cover(take shipment: Shipment, desk: Desk) -> Shipment {
+  spec hers = (old shipment).clerks_pick(desk.rule_for(old shipment.term)).policy
+  claim result.honors(Pick { policy: hers }, desk.rule_for(result.term))
+
   rule = desk.rule_for(shipment.term)
   shipment.insure_seller(Pick { policy: shipment.clerks_pick(rule).policy }, rule)
   shipment
+}
+
+spec fn after_tour(start: Shipment, tour: [Term], desk: Desk) -> Shipment {
+  term = tour.last() else return start
+  under_term(after_tour(start, tour[..tour.size - 1], desk), term, desk)
+}
+
+// However many terms she tries, the customer is never quoted less than the policy that she picked,
+// and is quoted no other unless the term requires cover.
+pub proof fn outlasts_any_tour(shipment: Shipment, hers: Policy, tour: [Term], desk: Desk) {
+  spec end = after_tour(with_seller_policy(shipment, hers, desk), tour, desk)
+  claim end.seller_policy.has_all_of(hers)
+  claim if desk.rule_for(end.term).required_cover is none { end.seller_policy == hers }
+  claim end.seller_pick is some(pick) and pick.policy == hers
+
+  if tour.size > 0 {
+    outlasts_any_tour(shipment, hers, tour[..tour.size - 1], desk)
+  }
 }
 
 // How long the cargo takes over the legs from `start` up to `end`.

@@ -2,7 +2,7 @@
 import json { Json }
 import time
 import ./cover { Clause, Policy, Reach }
-import ./journey { Handover, Point }
+import ./journey { Handover, Leg, Point }
 import ./terms { Term, TermRule }
 
 pub type Sgd = Decimal(2)
@@ -82,6 +82,14 @@ table reach_for(starts_inland: Bool, ends_inland: Bool) -> Reach {
 }
 
 pub fn meets_duty(policy: Policy, handover: Handover, required: Clause) -> Bool {
+  claim if result { policy.clause == required or policy.clause == :all_risks }
+
+  claim every leg: Leg {
+    if result and handover.payer(leg) == :seller and handover.risk_bearer(leg) == :buyer {
+      policy.runs_over(leg)
+    }
+  }
+
   policy.is_taken_out()
     and policy.clause.is_at_least(required)
     and Int(policy.reach.start) <= Int(handover.risk)
@@ -108,6 +116,8 @@ fn widened(policy: Policy, handover: Handover, required: Clause) -> Policy {
 // Where no pick was saved, the policy in force is hers, unless it's the least that the term
 // requires.
 pub fn Shipment.clerks_pick(self, rule: TermRule) -> Pick {
+  claim if @seller_pick is some(pick) { result == pick }
+
   if @seller_pick is some(pick) { return pick }
   if rule.required_cover is some(clause) and @seller_policy == least_policy(@handover, clause) {
     return Pick {}
@@ -116,8 +126,24 @@ pub fn Shipment.clerks_pick(self, rule: TermRule) -> Pick {
   Pick { policy: @seller_policy, stays_short: falls_short(@seller_policy, @handover, rule) }
 }
 
+// The pick is on record, and the seller has all of its policy. That's all that the seller has,
+// unless the term widens it, to the smallest policy that meets the duty.
+pub spec fn Shipment.honors(self, pick: Pick, rule: TermRule) -> Bool {
+  if @seller_pick != some(pick) or not @seller_policy.has_all_of(pick.policy) { return false }
+  clause = rule.required_cover else return @seller_policy == pick.policy
+  if pick.stays_short { return @seller_policy == pick.policy }
+
+  meets_duty(@seller_policy, @handover, clause) and every other: Policy {
+    if other.has_all_of(pick.policy) and meets_duty(other, @handover, clause) {
+      other.has_all_of(@seller_policy)
+    }
+  }
+}
+
 // Gives the seller the clerk's policy, with whatever the term adds to it.
 pub fn Shipment.insure_seller(edit self, pick: Pick, rule: TermRule) {
+  claim @honors(pick, rule)
+
   @seller_pick = pick
   @seller_policy = if rule.required_cover is some(clause) and not pick.stays_short {
     widened(pick.policy, @handover, clause)
