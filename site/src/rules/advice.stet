@@ -70,7 +70,22 @@ fn gaps(plan: Plan) -> List<Gap> {
 // A change that the page can offer, and the shipment that it would lead to.
 pub data Remedy { label: Text, shipment: Shipment }
 
+// A notice's button changes only the part of the shipment that the notice is about.
+spec fn keeps_to(notice: Notice, was: Shipment, now: Shipment) -> Bool {
+  match notice {
+    :papers_late(_) => now == Shipment { ..was, release: now.release, payment: now.payment }
+    :varied | :better_for_containers(_) =>
+      now.is_otherwise(Shipment { ..was, term: now.term, handover: now.handover })
+    :uninsured(gap) if gap.party == :buyer => now
+      == Shipment { ..was, buyer_policy: now.buyer_policy }
+    :uninsured(_) | :duty_unmet(_) => now.is_otherwise(was)
+    :papers_in_time(_) | :cargo_held(_) => now == was
+  }
+}
+
 pub fn remedies(notice: Notice, now: Shipment, desk: Desk) -> List<Remedy> {
+  claim every remedy in result { keeps_to(notice, now, remedy.shipment) }
+
   match notice {
     :papers_late(days) => faster_papers(now, days, desk)
     :varied => (terms.matching(now.handover) + [now.term]).map(term => switch_to(term, now, desk))

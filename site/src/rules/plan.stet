@@ -112,6 +112,11 @@ pub fn under_term(take shipment: Shipment, term: Term, desk: Desk) -> Shipment {
   spec hers = (old shipment).clerks_pick(desk.rule_for(old shipment.term)).policy
   claim result.term == term and result.honors(Pick { policy: hers }, desk.rule_for(term))
 
+  spec were_moved_here =
+    term.allows(old shipment.handover) and not (old shipment.term).allows(old shipment.handover)
+  spec handover = if were_moved_here { old shipment.handover } else { desk.rule_for(term).handover }
+  claim result.is_otherwise(Shipment { ..old shipment, term, handover })
+
   var rule = desk.rule_for(term)
   moved_to = shipment.handover
   if term.allows(moved_to) and not shipment.term.allows(moved_to) { rule.handover = moved_to }
@@ -129,6 +134,16 @@ spec fn keeps_pick(was: Shipment, old_desk: Desk, now: Shipment, desk: Desk) -> 
 pub fn under_new_rules(take shipment: Shipment, before: Desk, after: Desk) -> Shipment {
   claim keeps_pick(old shipment, before, result, after)
 
+  // Handovers that were the term's own move with it, and those that she had moved stay put.
+  spec were_usual = old shipment.handover == before.rule_for(old shipment.term).handover
+  spec handover = if were_usual {
+    after.rule_for(old shipment.term).handover
+  } else {
+    old shipment.handover
+  }
+
+  claim result.is_otherwise(Shipment { ..old shipment, handover })
+
   (was, now) = (before.rule_for(shipment.term), after.rule_for(shipment.term))
   pick = shipment.clerks_pick(was)
   if shipment.handover == was.handover { shipment.handover = now.handover }
@@ -138,7 +153,7 @@ pub fn under_new_rules(take shipment: Shipment, before: Desk, after: Desk) -> Sh
 
 // Brings the seller's policy into line with the desk, for a shipment that was saved or set aside.
 pub fn under_rules(take shipment: Shipment, desk: Desk) -> Shipment {
-  claim keeps_pick(old shipment, desk, result, desk)
+  claim keeps_pick(old shipment, desk, result, desk) and result.is_otherwise(old shipment)
 
   // One that was saved without a pick opens as it was.
   claim if old shipment.seller_pick is none {
@@ -152,6 +167,7 @@ pub fn under_rules(take shipment: Shipment, desk: Desk) -> Shipment {
 
 pub fn with_handover(take shipment: Shipment, handover: Handover, desk: Desk) -> Shipment {
   claim result.handover == handover and keeps_pick(old shipment, desk, result, desk)
+  claim result.is_otherwise(Shipment { ..old shipment, handover })
 
   rule = desk.rule_for(shipment.term)
   pick = shipment.clerks_pick(rule)
@@ -162,7 +178,7 @@ pub fn with_handover(take shipment: Shipment, handover: Handover, desk: Desk) ->
 
 // The clerk picks the seller's policy, which may fall short of the term.
 pub fn with_seller_policy(take shipment: Shipment, policy: Policy, desk: Desk) -> Shipment {
-  claim result.seller_policy == policy
+  claim result.seller_policy == policy and result.is_otherwise(old shipment)
   claim result.seller_pick is some(pick) and pick.policy == policy
 
   rule = desk.rule_for(shipment.term)
@@ -175,6 +191,7 @@ pub fn with_seller_policy(take shipment: Shipment, policy: Policy, desk: Desk) -
 pub fn with_required_cover(take shipment: Shipment, desk: Desk) -> Shipment {
   spec hers = (old shipment).clerks_pick(desk.rule_for(old shipment.term)).policy
   claim result.honors(Pick { policy: hers }, desk.rule_for(result.term))
+  claim result.is_otherwise(old shipment)
 
   rule = desk.rule_for(shipment.term)
   shipment.insure_seller(Pick { policy: shipment.clerks_pick(rule).policy }, rule)
@@ -193,6 +210,9 @@ pub proof fn outlasts_any_tour(shipment: Shipment, hers: Policy, tour: [Term], d
   claim end.seller_policy.has_all_of(hers)
   claim if desk.rule_for(end.term).required_cover is none { end.seller_policy == hers }
   claim end.seller_pick is some(pick) and pick.policy == hers
+
+  // Nor does the tour touch the cargo, the route, the payment, the release or the buyer's policy.
+  claim end.is_otherwise(Shipment { ..shipment, term: end.term, handover: end.handover })
 
   if tour.size > 0 {
     outlasts_any_tour(shipment, hers, tour[..tour.size - 1], desk)

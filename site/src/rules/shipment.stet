@@ -140,9 +140,14 @@ pub spec fn Shipment.honors(self, pick: Pick, rule: TermRule) -> Bool {
   }
 }
 
+// Everything but the seller's policy, and the record of who chose it, is as in the other shipment.
+pub spec fn Shipment.is_otherwise(self, other: Shipment) -> Bool {
+  self == Shipment { ..other, seller_policy: @seller_policy, seller_pick: @seller_pick }
+}
+
 // Gives the seller the clerk's policy, with whatever the term adds to it.
 pub fn Shipment.insure_seller(edit self, pick: Pick, rule: TermRule) {
-  claim @honors(pick, rule)
+  claim @honors(pick, rule) and @is_otherwise(old self)
 
   @seller_pick = pick
   @seller_policy = if rule.required_cover is some(clause) and not pick.stays_short {
@@ -155,7 +160,7 @@ pub fn Shipment.insure_seller(edit self, pick: Pick, rule: TermRule) {
 // Moves the handovers to the new term's points, and widens the clerk's policy as far as it
 // requires.
 pub fn Shipment.change_term(edit self, term: Term, from: TermRule, to: TermRule) {
-  claim @term == term and @handover == to.handover
+  claim @is_otherwise(Shipment { ..old self, term, handover: to.handover })
   claim if to.required_cover is some(clause) { meets_duty(@seller_policy, @handover, clause) }
 
   hers = @clerks_pick(from).policy

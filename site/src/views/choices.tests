@@ -1,5 +1,8 @@
-import test_tabs { css, open_tab }
-import ../helpers { band, on_1_march, open_with }
+import json
+import test_tabs { BrowserTab, css, open_tab }
+import time
+import ../helpers { band, enter, on_1_march, open_with }
+import ../rules/shipment { Pick }
 
 with test_tabs
 
@@ -69,4 +72,79 @@ test "a date can be typed a key at a time" {
   tab.focus("Sale agreed")
   for key in ["1", "1", "1", "1", "2", "0", "2", "8", "tab"] { tab.press(key) }
   expect tab.value("Sale agreed") == "2028-11-11" and tab.texts(css(".ruler small"))[0] == "15 Nov"
+}
+
+const her_policy = Policy { reach: :port_to_door, clause: :basic }
+
+// Nothing here is as the page first has it, so a field that's reset would show.
+const unusual = Shipment {
+  ..on_1_march,
+  route_id: 4,
+  load: :shared,
+  containers: 3,
+  cubic_meters: 17,
+  value: 1234.56,
+  term: :dap,
+  handover: Handover { cost: :arrived, risk: :arrived },
+  seller_policy: her_policy,
+  seller_pick: Pick { policy: her_policy },
+  buyer_policy: Policy { reach: :door_to_port, clause: :basic },
+  payment: :collection,
+  release: :electronic,
+}
+
+// Uses one control on the unusual shipment, and gives the shipment that's then saved.
+fn saved_after(tab: BrowserTab, use: fn()) -> Shipment {
+  tab.store(:local, "shipment", json.encode(unusual))
+  use()
+  json.decode<Shipment>(tab.stored(:local, "shipment") else "")
+}
+
+fn with_hers(policy: Policy) -> Shipment {
+  Shipment { ..unusual, seller_policy: policy, seller_pick: Pick { policy } }
+}
+
+test "a term, a handover or the seller's policy is changed alone" {
+  tab = open_with(unusual)
+  fob = Shipment { ..unusual, term: :fob, handover: Handover { cost: :on_board, risk: :on_board } }
+  expect saved_after(tab, () => tab.click("FOB")) == fob
+  tab.click("Compare terms")
+  expect saved_after(tab, () => tab.click("FOB Free on Board")) == fob
+
+  cost_moved = Shipment { ..unusual, handover: Handover { cost: :landed, risk: :arrived } }
+  expect saved_after(tab, () => tab.type("Cost passes", "Landed")) == cost_moved
+  expect saved_after(tab, () => tab.press_in("Cost handover", "right")) == cost_moved
+  risk_moved = Shipment { ..unusual, handover: Handover { cost: :arrived, risk: :on_board } }
+  expect saved_after(tab, () => tab.type("Risk passes", "On board")) == risk_moved
+  expect saved_after(tab, () => tab.press_in("Risk handover", "left")) == risk_moved
+
+  everywhere = with_hers(Policy { reach: :door_to_door, clause: :basic })
+  expect saved_after(tab, () => tab.type("Seller's policy", "Door to door")) == everywhere
+  expect saved_after(tab, () => tab.click("Insure the seller door to door")) == everywhere
+  expect saved_after(tab, () => tab.type("Seller's clauses", "All risks"))
+    == with_hers(Policy { reach: :port_to_door, clause: :all_risks })
+}
+
+test "every other control changes just its own field" {
+  tab = open_with(unusual)
+  expect saved_after(tab, () => tab.type("Route", "Singapore → Sydney, 14 days"))
+    == Shipment { ..unusual, route_id: 5 }
+  expect saved_after(tab, () => enter(tab, "Volume in m³", "9"))
+    == Shipment { ..unusual, cubic_meters: 9 }
+  expect saved_after(tab, () => enter(tab, "Value in S$", "70"))
+    == Shipment { ..unusual, value: 70 }
+  expect saved_after(tab, () => {
+    tab.click("Full container")
+    enter(tab, "Containers", "8")
+  }) == Shipment { ..unusual, load: :full, containers: 8 }
+
+  expect saved_after(tab, () => enter(tab, "Sale agreed", "2027-03-02"))
+    == Shipment { ..unusual, agreed_on: time.Date { year: 2027, month: 3, day: 2 } }
+  expect saved_after(tab, () => tab.type("Buyer's policy", "Port to port"))
+    == Shipment { ..unusual, buyer_policy: Policy { reach: :port_to_port, clause: :basic } }
+  expect saved_after(tab, () => tab.type("Buyer's clauses", "All risks"))
+    == Shipment { ..unusual, buyer_policy: Policy { reach: :door_to_port, clause: :all_risks } }
+  expect saved_after(tab, () => tab.type("Payment", "Open account"))
+    == Shipment { ..unusual, payment: :open_account }
+  expect saved_after(tab, () => tab.click("Paper")) == Shipment { ..unusual, release: :paper }
 }
