@@ -1,5 +1,6 @@
 // Prices a shipment, and shares its charges out between the seller and the buyer.
 import ./cover { Policy }
+import ./due { item_of }
 import ./journey { Handover, Party }
 import ./route { Rate, Route }
 import ./shipment { Sgd, Shipment }
@@ -19,6 +20,9 @@ pub fn total(charges: [Charge]) -> Sgd { charges.sum(charge => charge.amount) }
 
 pub fn payer(follows: Follows, handover: Handover, rule: TermRule) -> Party {
   claim if follows is :leg(leg) { (result == :seller) == (Int(leg.end) <= Int(handover.cost)) }
+  claim if follows == :export_clearance { result == rule.exporter }
+  claim if follows == :import_clearance { result == rule.importer }
+  claim if follows is :party(party) { result == party }
 
   match follows {
     :leg(leg) => handover.payer(leg)
@@ -59,24 +63,35 @@ pub fn share_out(charges: [Charge], handover: Handover, rule: TermRule) -> Accou
 
 // Lists the charges in the order of the journey. `days_stored` runs from landing to release.
 pub fn price(shipment: Shipment, route: Route, prices: Tariff, days_stored: Int) -> List<Charge> {
+  // Everything that's due is charged once, at its own amount, and nothing else is.
+  claim is_permutation(result.map(item_of), due.items(shipment, route, prices, days_stored))
+
+  // No charge is ever a credit, which would hide part of the others in a total.
+  claim every charge in result { charge.amount >= 0 }
+
   extra_days = max(days_stored - prices.free_days, 0)
   var charges: List<Charge> = [freight(shipment, route), import_tax(shipment, route)]
-  for fee in prices.fees {
+  for at, fee in prices.fees {
+    invariant charges.map(item_of)
+      == [due.freight(shipment, route), due.import_tax(shipment, route)]
+        + due.fee_items(prices.fees[..at], shipment, extra_days)
+    invariant every charge in charges { charge.amount >= 0 }
+
     is_due = fee.condition.holds_for(shipment) and (fee.basis != :unit_day or extra_days > 0)
     if is_due { charges.push(fee_charge(fee, shipment, extra_days)) }
   }
 
-  for (party, policy) in [
-    (Party.seller, shipment.seller_policy),
-    (Party.buyer, shipment.buyer_policy),
-  ] {
-    if policy.is_taken_out() { charges.push(premium(party, policy, shipment, prices)) }
-  }
+  (sellers, buyers) = (shipment.seller_policy, shipment.buyer_policy)
+  if sellers.is_taken_out() { charges.push(premium(:seller, sellers, shipment, prices)) }
+  if buyers.is_taken_out() { charges.push(premium(:buyer, buyers, shipment, prices)) }
 
+  prove charges.map(item_of) == due.items(shipment, route, prices, days_stored)
   charges.sorted_by(charge => charge.follows.position())
 }
 
 fn freight(shipment: Shipment, route: Route) -> Charge {
+  claim item_of(result) == due.freight(shipment, route)
+
   rate = if shipment.load == :full { route.per_container } else { route.per_cubic_meter }
   Charge {
     name: "Ocean freight",
@@ -87,6 +102,8 @@ fn freight(shipment: Shipment, route: Route) -> Charge {
 }
 
 fn import_tax(shipment: Shipment, route: Route) -> Charge {
+  claim item_of(result) == due.import_tax(shipment, route)
+
   Charge {
     name: "Import duty and tax",
     working: "{route.import_tax}% of the goods' value",
@@ -98,6 +115,10 @@ fn import_tax(shipment: Shipment, route: Route) -> Charge {
 
 // It's the custom to insure 110% of the goods' value.
 fn premium(party: Party, policy: Policy, shipment: Shipment, prices: Tariff) -> Charge {
+  claim if policy.is_taken_out() {
+    [item_of(result)] == due.premiums(party, policy, shipment, prices)
+  }
+
   rate: Rate = prices.rate_for(policy.clause) + prices.inland_rate * policy.reach.inland_ends
   by_rate =
     shipment.value.mul_div(rate.units * 110, 1_000_000, :half_up) else panic("both are bounded")
@@ -111,6 +132,8 @@ fn premium(party: Party, policy: Policy, shipment: Shipment, prices: Tariff) -> 
 }
 
 fn fee_charge(fee: Fee, shipment: Shipment, extra_days: Int) -> Charge {
+  claim item_of(result) == due.fee_item(fee, shipment, extra_days)
+
   per_unit = "{units_text(shipment)} × {money(fee.price)}"
   (times, working) = match fee.basis {
     :shipment => (1, "")

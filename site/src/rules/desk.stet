@@ -19,6 +19,9 @@ pub fn Desk.rule_for(self, term: Term) -> TermRule { @terms.get(term) else term.
 
 // A shipment whose route has been removed goes by the first one.
 pub fn Desk.route(self, id: Int) -> Route {
+  claim @routes.has(result)
+  claim if @routes.any(route => route.id == id) { result.id == id } else { result == @routes[0] }
+
   @routes.first_where(route => route.id == id) else @routes[0]
 }
 

@@ -4,6 +4,7 @@ import ./charges { Accounts, Charge }
 import ./cover { Cover, Insurance, Policy }
 import ./custody { Holder }
 import ./desk { Desk }
+import ./due { item_of }
 import ./journey { Handover, Leg, Party, Point }
 import ./route { Route }
 import ./schedule { Schedule }
@@ -27,7 +28,8 @@ pub type Plan {
 }
 
 pub fn Plan.new(shipment: Shipment, desk: Desk) -> Plan {
-  claim result.shipment == shipment
+  claim result.shipment == shipment and result.route == desk.route(shipment.route_id)
+  claim result.rule == desk.rule_for(shipment.term) and result.timings == desk.timings
 
   // Every leg has one payer and one bearer of risk.
   claim changes_hands_at(result.cost, shipment.handover.cost)
@@ -44,6 +46,12 @@ pub fn Plan.new(shipment: Shipment, desk: Desk) -> Plan {
   claim is_permutation(
     result.accounts.seller + result.accounts.buyer,
     charges.price(shipment, result.route, desk.tariff, days_stored),
+  )
+
+  // Those are the charges that are due, with none dropped, doubled or made up.
+  claim is_permutation(
+    (result.accounts.seller + result.accounts.buyer).map(item_of),
+    due.items(shipment, result.route, desk.tariff, days_stored),
   )
 
   // It's the account of the party that the shipment's own handover and term point to.
