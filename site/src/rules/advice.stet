@@ -19,9 +19,45 @@ pub type Notice =
   | uninsured(Gap)
   | better_for_containers(Term)
 
+// Who would be out of pocket after a loss on this leg, if anyone would.
+spec fn loser_on(plan: Plan, leg: Leg) -> Party? {
+  handover = plan.shipment.handover
+  if cover.is_protected(plan.insurance, handover, leg) { return none }
+  if Int(leg.end) <= Int(handover.risk) { :seller } else { :buyer }
+}
+
+spec fn Gap.has(self, leg: Leg) -> Bool { @start <= Int(leg) < @end }
+
+spec fn Gap.is_true_of(self, plan: Plan) -> Bool {
+  0 <= @start < @end <= Leg.all.size and every leg: Leg {
+    if @has(leg) { loser_on(plan, leg) == @party }
+  }
+}
+
+spec fn Notice.warns_of(self, leg: Leg) -> Bool { self is :uninsured(gap) and gap.has(leg) }
+
 pub fn notices(plan: Plan) -> List<Notice> {
   // The first notice is a warning exactly when the papers would come after the ship.
   claim (result[0] is :papers_late(_)) == (plan.days.day(:received) > plan.days.day(:arrived))
+  claim if result[0] is :papers_late(days) {
+    days == plan.days.day(:received) - plan.days.day(:arrived)
+  }
+
+  // Each uninsured leg is in one notice, which names who would lose and takes in no insured leg.
+  claim every leg: Leg {
+    if loser_on(plan, leg) is not none { result.count(notice => notice.warns_of(leg)) == 1 }
+  }
+
+  claim every notice in result {
+    if notice is :uninsured(gap) { gap.is_true_of(plan) }
+  }
+
+  // A seller is told whenever the policy falls short of what the term requires.
+  claim every clause: Clause {
+    result.has(:duty_unmet(clause))
+      == (plan.rule.required_cover == clause
+        and not meets_duty(plan.shipment.seller_policy, plan.shipment.handover, clause))
+  }
 
   var found: List<Notice> = [papers_notice(plan)]
   held = plan.days.days_held(plan.shipment)
@@ -34,7 +70,15 @@ pub fn notices(plan: Plan) -> List<Notice> {
     found.push(:duty_unmet(clause))
   }
 
-  for gap in gaps(plan) { found.push(:uninsured(gap)) }
+  open = gaps(plan)
+  for at, gap in open {
+    invariant every leg: Leg {
+      found.count(notice => notice.warns_of(leg)) == open[..at].count(it => it.has(leg))
+    }
+
+    found.push(:uninsured(gap))
+  }
+
   if term.for_containers() is some(other)
       and Int(handover.risk) > Int(Point.depot)
       and not plan.is_varied() {
@@ -50,6 +94,8 @@ fn papers_notice(plan: Plan) -> Notice {
 }
 
 fn exposed_party(plan: Plan, leg: Leg) -> Party? {
+  claim result == loser_on(plan, leg)
+
   handover = plan.shipment.handover
   if plan.insurance.cover_on(leg, handover) == :uninsured {
     handover.risk_bearer(leg)
@@ -59,12 +105,40 @@ fn exposed_party(plan: Plan, leg: Leg) -> Party? {
 }
 
 fn gaps(plan: Plan) -> List<Gap> {
+  claim every leg: Leg {
+    if loser_on(plan, leg) is not none { result.count(gap => gap.has(leg)) == 1 }
+  }
+
+  claim every gap in result { gap.is_true_of(plan) }
+
   exposure = bands.stretches(Leg.all.map(leg => exposed_party(plan, leg)))
-  exposure.filter_map(stretch => Gap {
-    party: try stretch.value,
-    start: stretch.start,
-    end: stretch.end,
-  })
+  prove every leg: Leg { bands.depth_at(exposure, Int(leg)) == 1 }
+  var found = List<Gap>()
+  for at, stretch in exposure {
+    invariant every leg: Leg {
+      if loser_on(plan, leg) is not none {
+        found.count(gap => gap.has(leg)) == bands.depth_at(exposure[..at], Int(leg))
+      }
+    }
+
+    party = stretch.value else continue
+    found.push(Gap { party, start: stretch.start, end: stretch.end })
+  }
+
+  found
+}
+
+// A customer who reads only the notices, as in an email, hears of every gap that the strip shows.
+pub proof fn no_gap_goes_unsaid(shipment: Shipment, desk: Desk, leg: Leg) {
+  spec drawn = Plan(shipment, desk)
+  spec is_told = notices(drawn).any(notice => notice.warns_of(leg))
+  claim every stretch in drawn.cover {
+    if stretch.has(Int(leg)) { is_told == (stretch.value == :uninsured) }
+  }
+
+  claim if not shipment.seller_policy.runs_over(leg) and not shipment.buyer_policy.runs_over(leg) {
+    is_told
+  }
 }
 
 // A change that the page can offer, and the shipment that it would lead to.

@@ -10,10 +10,15 @@ spec fn is_true_to<T: Equal>(stretch: Stretch<T>, values: [T]) -> Bool {
     and every at in stretch.start..stretch.end { values[at] == stretch.value }
 }
 
+// How many of the stretches take in this position.
+pub spec fn depth_at<T>(band: [Stretch<T>], at: Int) -> Int {
+  band.count(stretch => stretch.has(at))
+}
+
 // Every position is in exactly one stretch, which has that position's value.
 pub spec fn is_band_of<T: Equal>(band: [Stretch<T>], values: [T]) -> Bool {
   (every stretch in band { is_true_to(stretch, values) })
-    and (every at in 0..values.size { band.count(stretch => stretch.has(at)) == 1 })
+    and (every at in 0..values.size { depth_at(band, at) == 1 })
 }
 
 pub fn stretches<T: Equal + Copy + Owned>(values: [T]) -> List<Stretch<T>> {
@@ -26,7 +31,7 @@ pub fn stretches<T: Equal + Copy + Owned>(values: [T]) -> List<Stretch<T>> {
     // The stretch that's still open has had the same value all along.
     invariant every open in start..at { at < values.size and values[open] == values[at] }
     invariant every stretch in band { stretch.end <= start and is_true_to(stretch, values) }
-    invariant every done in 0..start { band.count(stretch => stretch.has(done)) == 1 }
+    invariant every done in 0..start { depth_at(band, done) == 1 }
 
     if at + 1 == values.size or values[at + 1] != value {
       band.push(Stretch { start, end: at + 1, value })

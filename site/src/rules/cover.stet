@@ -62,7 +62,7 @@ fn Insurance.pays(self, holder: Party, claimant: Party, leg: Leg) -> Bool {
 }
 
 // Whether anyone would make good a loss on this leg, said from the side of whoever would suffer it.
-spec fn is_protected(insurance: Insurance, handover: Handover, leg: Leg) -> Bool {
+pub spec fn is_protected(insurance: Insurance, handover: Handover, leg: Leg) -> Bool {
   if Int(leg.end) <= Int(handover.risk) { return insurance.seller.runs_over(leg) }
   insurance.buyer.runs_over(leg) or (insurance.is_assigned and insurance.seller.runs_over(leg))
 }
@@ -89,7 +89,7 @@ pub fn Insurance.cover_on(self, leg: Leg, handover: Handover) -> Cover {
 // Each leg is in one stretch, which says "uninsured" exactly when a loss there wouldn't be paid.
 pub spec fn Insurance.has_every_gap_in(self, band: [Stretch<Cover>], handover: Handover) -> Bool {
   every leg: Leg {
-    band.count(stretch => stretch.has(Int(leg))) == 1 and every stretch in band {
+    bands.depth_at(band, Int(leg)) == 1 and every stretch in band {
       if stretch.has(Int(leg)) {
         (stretch.value != :uninsured) == is_protected(self, handover, leg)
       }

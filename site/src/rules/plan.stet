@@ -98,7 +98,7 @@ pub fn Plan.new(shipment: Shipment, desk: Desk) -> Plan {
 // Each leg is in exactly one stretch, which is the seller's if the leg is over by the handover.
 spec fn changes_hands_at(band: [Stretch<Party>], handover: Point) -> Bool {
   every leg: Leg {
-    band.count(stretch => stretch.has(Int(leg))) == 1 and every stretch in band {
+    bands.depth_at(band, Int(leg)) == 1 and every stretch in band {
       if stretch.has(Int(leg)) {
         (stretch.value == :seller) == (Int(leg.end) <= Int(handover))
       }
