@@ -26,6 +26,12 @@ pub type Plan {
   pub readonly cover: List<Stretch<Cover>>,
   pub readonly papers: List<Stretch<Holder>>,
 }
+  // dependencies.stet spells out what this comes to for each document.
+  claim every step: Step {
+    every earlier: Step {
+      if schedule.waits_for(step, earlier, @shipment, @timings) { @days.follows(step, earlier) }
+    }
+  }
 
 pub fn Plan.new(shipment: Shipment, desk: Desk) -> Plan {
   claim result.shipment == shipment and result.route == desk.route(shipment.route_id)

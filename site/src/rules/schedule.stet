@@ -17,6 +17,11 @@ pub fn Schedule.day(self, step: Step) -> Int { @slots[Int(step)].day }
 
 pub fn Schedule.day_at(self, point: Point) -> Int { @day(steps.step_at(point)) }
 
+// The step isn't begun, let alone dated, until the earlier one is done.
+pub spec fn Schedule.follows(self, step: Step, earlier: Step) -> Bool {
+  @day(earlier) <= @slot(step).start <= @day(step)
+}
+
 pub fn waits_for(step: Step, earlier: Step, shipment: Shipment, timings: Timings) -> Bool {
   earlier.happens_in(shipment) and timings.needs(step, earlier)
 }

@@ -150,6 +150,20 @@ pub fn Timings.set_days(edit self, step: Step, days: Days) -> Bool {
 
 // Replaces the waits that the desk has added to a step, leaving out any that isn't above it.
 pub fn Timings.set_waits(edit self, step: Step, wanted: [Step]) {
+  claim every earlier: Step {
+    @needs(step, earlier)
+      == (always_needs(step, earlier) or (wanted.has(earlier) and Int(earlier) < Int(step)))
+  }
+
+  // No other step gains or loses a wait.
+  claim every other: Step {
+    every earlier: Step {
+      other == step or @needs(other, earlier) == (old self).needs(other, earlier)
+    }
+  }
+
+  claim identical(@days, old @days)
+
   @waits.retain(wait => wait.step != step)
   for earlier in wanted {
     if Int(earlier) < Int(step) { @waits.push(Wait { step, earlier }) }
