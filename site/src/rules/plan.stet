@@ -258,9 +258,25 @@ pub fn Plan.owner(self, step: Step) -> Party? {
   }
 }
 
+// No step is listed above one with an earlier date, or above one that it waits for.
+spec fn Plan.is_in_order(self, listed: [Step]) -> Bool {
+  every below in 0..listed.size {
+    every above in 0..below {
+      @days.day(listed[above]) <= @days.day(listed[below])
+        and not schedule.waits_for(listed[above], listed[below], @shipment, @timings)
+    }
+  }
+}
+
 // The steps that happen, by date. Within a day, a step comes after those that it waits for.
 pub fn Plan.steps(self) -> List<Step> {
-  Step.all.filter(step => step.happens_in(@shipment)).sorted_by(step => @days.day(step))
+  claim every step: Step { result.count_of(step) == Int(step.happens_in(@shipment)) }
+  claim @is_in_order(result)
+
+  prove every step: Step { Step.all.count_of(step) == 1 } by { cases step }
+  happening = Step.all.filter(step => step.happens_in(@shipment))
+  prove every step: Step { happening.count_of(step) == Int(step.happens_in(@shipment)) }
+  happening.sorted_by(step => (@days.day(step), Int(step)))
 }
 
 pub fn Plan.prerequisites(self, step: Step) -> List<Step> {
@@ -268,7 +284,39 @@ pub fn Plan.prerequisites(self, step: Step) -> List<Step> {
 }
 
 pub fn Plan.documents(self, party: Party) -> List<Step> {
+  claim every step: Step {
+    result.count_of(step) == Int(step.happens_in(@shipment) and @owner(step) == party)
+  }
+
+  claim @is_in_order(result)
+
   @steps().filter(step => @owner(step) == party)
+}
+
+// The documents that a shipment calls for, said apart from the tables in steps.stet.
+spec fn is_called_for(step: Step, shipment: Shipment) -> Bool {
+  match step {
+    :invoice | :booking | :packing_list | :export_permit | :bill | :origin_proof => true
+    :arrival_notice | :import_permit | :delivery_order => true
+    :prepayment => shipment.payment == :advance
+    :credit => shipment.payment == :credit
+    :seller_cover => shipment.seller_policy.reach != :nowhere
+    :buyer_cover => shipment.buyer_policy.reach != :nowhere
+    :weighing => shipment.load == :full
+    :receipt => shipment.load == :shared
+    else => false
+  }
+}
+
+// No document is left for nobody to get, none is got twice, and nobody is sent for a needless one.
+pub proof fn each_document_is_listed_once(plan: Plan, step: Step) {
+  claim plan.documents(:seller).count_of(step) + plan.documents(:buyer).count_of(step)
+    == Int(is_called_for(step, plan.shipment))
+
+  // Whoever clears customs gets the permit, and whoever pays for the voyage books it.
+  claim plan.documents(plan.rule.exporter).has(:export_permit)
+  claim plan.documents(plan.rule.importer).has(:import_permit)
+  claim plan.documents(plan.shipment.handover.payer(:voyage)).has(:booking)
 }
 
 // Everyone who holds the papers during a leg, in turn.
