@@ -32,7 +32,22 @@ pub fn holder_on(day: Int, days: Schedule, shipment: Shipment) -> Holder {
   if day < days.day(:delivery_order) { :buyer } else { :carrier }
 }
 
+// The bill has one holder on each day. Nobody has it before it's issued, and the buyer doesn't have
+// it, or surrender it, before it has come.
+pub spec fn has_one_holder_a_day(spells: [Stretch<Holder>], days: Schedule) -> Bool {
+  every day in 0..days.day(:unloaded) {
+    bands.depth_at(spells, day) == 1 and every spell in spells {
+      if spell.has(day) {
+        (spell.value == :not_issued) == (day < days.day(:bill))
+          and (spell.value is not :buyer | :carrier or day >= days.day(:received))
+      }
+    }
+  }
+}
+
 // The stretches count days, from the sale to the day that the cargo is unloaded.
 pub fn band(days: Schedule, shipment: Shipment) -> List<Stretch<Holder>> {
+  claim has_one_holder_a_day(result, days)
+
   bands.stretches(List.filled_by(days.day(:unloaded), day => holder_on(day, days, shipment)))
 }

@@ -26,6 +26,12 @@ pub fn Desk.route(self, id: Int) -> Route {
 }
 
 pub fn Desk.set_rule(edit self, term: Term, rule: TermRule) {
+  claim every other: Term {
+    @rule_for(other) == if other == term { rule } else { (old self).rule_for(other) }
+  }
+
+  claim identical(self, Desk { ..old self, terms: @terms })
+
   if rule == term.standard_rule() { _ = @terms.swap_remove(term) } else { @terms[term] = rule }
 }
 

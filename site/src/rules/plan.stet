@@ -41,6 +41,9 @@ pub fn Plan.new(shipment: Shipment, desk: Desk) -> Plan {
   claim changes_hands_at(result.cost, shipment.handover.cost)
   claim changes_hands_at(result.risk, shipment.handover.risk)
 
+  // On every day, the bill of lading has one holder.
+  claim custody.has_one_holder_a_day(result.papers, result.days)
+
   // Every uninsured leg is in the cover band.
   claim result.insurance.seller == shipment.seller_policy
     and result.insurance.buyer == shipment.buyer_policy

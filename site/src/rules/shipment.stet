@@ -90,6 +90,15 @@ pub fn meets_duty(policy: Policy, handover: Handover, required: Clause) -> Bool 
     }
   }
 
+  // Where the seller pays for legs at the buyer's risk, nothing more than that is asked.
+  spec runs_far_enough = every leg: Leg {
+    if Int(handover.risk) <= Int(leg) < Int(handover.cost) { policy.runs_over(leg) }
+  }
+
+  claim if Int(handover.risk) < Int(handover.cost) and runs_far_enough {
+    result == (policy.clause == required or policy.clause == :all_risks)
+  }
+
   policy.is_taken_out()
     and policy.clause.is_at_least(required)
     and Int(policy.reach.start) <= Int(handover.risk)

@@ -86,11 +86,17 @@ pub fn Tariff.rate_for(self, clause: Clause) -> Percent {
 }
 
 pub fn Tariff.add_fee(edit self) {
+  claim @fees.size > 0 and @fees[1..] == old @fees and @fees[0].price == 0
+  claim self == Tariff { ..old self, fees: @fees }
+
   last_id = @fees.map(fee => fee.id).max() else 0
   @fees.insert(0, Fee { id: last_id + 1, name: "New charge", follows: :leg(:voyage), price: 0 })
 }
 
 pub fn Tariff.set_fee(edit self, changed: Fee) {
+  claim @fees == (old @fees).map(fee => if fee.id == changed.id { changed } else { fee })
+  claim self == Tariff { ..old self, fees: @fees }
+
   if @fees.find_where(fee => fee.id == changed.id) is some(at) { @fees[at] = changed }
 }
 
