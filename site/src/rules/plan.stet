@@ -34,6 +34,9 @@ pub type Plan {
   }
 
 pub fn Plan.new(shipment: Shipment, desk: Desk) -> Plan {
+  // Whatever rules are typed or loaded, there's a plan to draw.
+  claim never panics
+
   claim result.shipment == shipment and result.route == desk.route(shipment.route_id)
   claim result.rule == desk.rule_for(shipment.term) and result.timings == desk.timings
 

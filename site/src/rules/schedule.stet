@@ -9,7 +9,12 @@ pub data Slot { start: Int, day: Int }
 
 // There's a slot for every step, though those of steps that don't happen mean nothing.
 pub type Schedule { slots: List<Slot> }
-  claim @slots.size == Step.all.size
+  claim @slots.size == Step.all.size and are_within_limit(@slots)
+
+// No step takes over a year, which keeps the dates and the daily fees far from overflowing.
+spec fn are_within_limit(slots: [Slot]) -> Bool {
+  every slot in slots { 0 <= slot.day <= 365 * slots.size }
+}
 
 pub fn Schedule.slot(self, step: Step) -> Slot { @slots[Int(step)] }
 
@@ -36,8 +41,8 @@ fn days_taken(step: Step, route: Route, timings: Timings) -> Days {
 
 // The first day on which all that the step waits for is done. `slots` has the steps above it.
 fn first_start(step: Step, slots: [Slot], shipment: Shipment, timings: Timings) -> Int {
-  proved require slots.size == Int(step)
-  claim result >= 0
+  proved require slots.size == Int(step) and are_within_limit(slots)
+  claim 0 <= result <= 365 * slots.size
   claim every earlier: Step {
     if waits_for(step, earlier, shipment, timings) { slots[Int(earlier)].day <= result }
   }
@@ -73,7 +78,7 @@ pub fn plan(shipment: Shipment, route: Route, timings: Timings) -> Schedule {
 
   var slots = List<Slot>()
   for at, step in Step.all {
-    invariant slots.size == at
+    invariant slots.size == at and are_within_limit(slots)
     invariant every done: Step {
       every earlier: Step {
         if Int(done) < at and waits_for(done, earlier, shipment, timings) {
