@@ -14,10 +14,16 @@ pub fn open_with(shipment: Shipment) -> BrowserTab {
   tab
 }
 
+// A piece that has been redrawn may have its properties in another order.
+fn property(style: Str, name: Str) -> Text {
+  rest = style.cut_text("{name}:").1 else panic("it has no {name}")
+  rest.cut(';').0.trim()
+}
+
 // Where a piece of a drawing begins and how wide it is, as in "36% +28%".
 pub fn place(tab: BrowserTab, selector: Str) -> Text {
   style = tab.attribute(css(selector), "style") else panic("a piece is placed by its style")
-  style.replace(";", " ").words().list().filter(word => word.ends_with("%")).join(" +")
+  "{property(style, "left")} +{property(style, "width")}"
 }
 
 // Reads a band back as it's drawn, with each piece's words and its place.
