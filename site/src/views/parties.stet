@@ -47,13 +47,23 @@ fn charge_rows(plan: Plan, party: Party) -> List<ChargeRow> {
   rows
 }
 
+// All the charges are on one page, since a printout can't be paged through.
 view Charges(plan: Plan, party: Party) {
+  var sort = ""
   live columns = [
     column("name", "Charge"),
     column("follows", "Goes with", sortable: false),
     column("amount", "S$", numeric: true),
   ]
-  live table = data_table.table(charge_rows(plan, party), row => "{row.order}", @columns)
+  live rows = charge_rows(plan, party)
+  live query = data_table.Query { sort: @sort, page_size: max(@rows.size, 1) }
+  live table = data_table.table(
+    @rows,
+    row => "{row.order}",
+    @columns,
+    query: @query,
+    on.query: @sort = value.sort,
+  )
 
   <data_table.Table
     table={@table}
@@ -69,7 +79,6 @@ view Charges(plan: Plan, party: Party) {
       }
     }
   </data_table.Table>
-  if @table.page_count > 1 { <data_table.Footer table={@table}/> }
 }
 
 view Documents(plan: Plan, party: Party) {

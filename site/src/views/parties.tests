@@ -1,6 +1,9 @@
+import json
 import test_tabs { BrowserTab, css }
 import ../helpers { on_1_march, open_with }
+import ../rules/sample { sample_desk }
 import ../rules/shipment { Shipment }
+import ../rules/tariff { Fee }
 
 with test_tabs
 
@@ -66,4 +69,38 @@ test "each document has its date, and says what it waits for" {
     "Commercial invoice", "Booking confirmation", "Seller's insurance certificate", "Packing list",
     "Export permit", "Warehouse receipt", "Bill of lading", "Certificate of origin",
   ]
+}
+
+// With these, the seller has the usual 11 charges and 130 more, of a dollar each.
+fn open_long_account() -> BrowserTab {
+  var desk = sample_desk()
+  for id in 101..=230 {
+    desk.tariff.fees.push(Fee { id, name: "Extra {id}", follows: :party(:seller), price: 1 })
+  }
+
+  tab = open_with(on_1_march)
+  tab.store(:local, "desk", json.encode(desk))
+  tab
+}
+
+test "a printout has every charge that's in its total, however many there are" {
+  tab = open_long_account()
+  tab.set_printing(true)
+  expect tab.texts(css(".total"))[0] == "S$3,643.00"
+  expect lines(tab, "Seller").size == 141
+
+  // Nor is any of them scrolled out of sight.
+  last = tab.bounding_box(css("article[aria-label=Seller] tbody tr:last-child"))
+  expect last.y < tab.bounding_box(css("article[aria-label=Seller] h4")).y
+}
+
+test "the charges can be sorted, and none is lost by it" {
+  tab = open_long_account()
+  heading = css("article[aria-label=Seller] th button", text: "S$")
+  unsorted = lines(tab, "Seller")
+  tab.click(heading)
+  expect lines(tab, "Seller")[0] == "Extra 101 = 1.00"
+  tab.click(heading)
+  expect lines(tab, "Seller")[0] == "Ocean freight 1 container × 2,350.00 = 2,350.00"
+  expect lines(tab, "Seller").sorted() == unsorted.sorted()
 }
