@@ -7,7 +7,6 @@ import ./rules/cover { Clause, Policy, Reach }
 import ./rules/desk { Desk }
 import ./rules/journey { Handover, Party, Point }
 import ./rules/plan { Plan }
-import ./rules/route { Route }
 import ./rules/sample { sample_desk }
 import ./rules/shipment { Load, Payment, Release, Sgd, Shipment }
 import ./rules/steps { Step }

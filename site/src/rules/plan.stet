@@ -279,7 +279,7 @@ pub fn Plan.steps(self) -> List<Step> {
   claim every step: Step { result.count_of(step) == Int(step.happens_in(@shipment)) }
   claim @is_in_order(result)
 
-  prove every step: Step { Step.all.count_of(step) == 1 } by { cases step }
+  prove every step: Step { Step.all.count_of(step) == 1 }
   happening = Step.all.filter(step => step.happens_in(@shipment))
   prove every step: Step { happening.count_of(step) == Int(step.happens_in(@shipment)) }
   happening.sorted_by(step => (@days.day(step), Int(step)))
