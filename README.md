@@ -45,29 +45,44 @@ presses "Insure the seller door to door". At first she has none.
 ## The rules that it keeps
 
 These are proved for every shipment and every set of desk rules, of the plan that the page draws
-(`Plan.new` in site/src/rules/plan.stet, and what it calls). The proofs speak of calls that return.
+(`Plan.new` in site/src/rules/plan.stet) and the lists and notices that are made from it. Making the
+plan is proved never to panic. The other proofs speak of calls that return.
 
 | Rule | What's proved | What's only tested |
 |-|-|-|
-| Every charge falls on exactly one party. | The two accounts together hold each priced charge once, and nothing else. Neither party is charged for a leg on the other's side of the cost handover. | Which fees are due, and their amounts. |
+| Every charge falls on exactly one party. | The two accounts together hold the freight, the tax, each fee that applies and a premium for each policy, once each and to the cent, and nothing else (due.stet). None is negative. Each is on the account of whoever has the leg, the clearance or the policy that it goes with, or of the party that the desk names. | The working that's shown beside a charge, the order of the list, and the totals. |
 | Every leg has exactly one bearer of risk. | Each leg is in one stretch of the risk band, which is the seller's before the handover and the buyer's after it. The same goes for cost. | Where each term puts its handovers. |
-| Uninsured stretches are always shown. | Each leg is in one stretch of the cover band, which says "uninsured" exactly when no policy there would pay whoever bears the risk. | That each gap also gets a notice. |
-| No document is scheduled before what it depends on. | No step is dated before one that it needs, whether that need is built in or added by the desk. On any desk, the bill of lading isn't dated before the cargo is on board, and the cargo isn't released before the buyer has the bill and there's an import permit. | The rest of the table of what needs what, and that nothing starts later than it has to. |
-| Late papers get a warning. | The first notice is a warning exactly when the buyer gets the papers on a later day than the ship arrives. | The number of days in it, and its remedies. |
+| Uninsured stretches are always shown. | Each leg is in one stretch of the cover band, which says "uninsured" exactly when no policy there would pay whoever bears the risk. Each such leg is in exactly one notice, which names who would lose and takes in no insured leg. | The days and the sum in the notice, that its button closes the gap, and which policy the band names where two would pay. |
+| No document is scheduled before what it depends on. | No step is begun before one that it needs is done, whether that need is built in or added by the desk. The built-in needs are stated a second time, apart from the table that the schedule reads (dependencies.stet). No list has a step above one that it waits for. | That nothing starts later than it has to, and the "After" line under each document. |
+| Each document is on exactly one party's list. | That, for each document that the shipment calls for, and no other is listed. A permit is with whoever clears that customs, and the booking with whoever pays for the voyage. | Which party gets each of the others. |
+| Late papers get a warning. | The first notice is a warning exactly when the buyer gets the papers on a later day than the ship arrives, and has the number of days between. | Which remedies it offers, and that they help. |
+| The bill of lading has one holder on each day. | That, until the cargo is unloaded. Nobody has it before it's issued, and the buyer doesn't before it has come. | Who has it on the way. |
 
 These are proved in the same way, of the functions that change a shipment (`under_term` and those
-below it in the same file).
+below it in the same file) or the desk's rules.
 
 | Rule | What's proved | What's only tested |
 |-|-|-|
+| A change of term, handover or seller's policy leaves the rest of the shipment alone. | Choosing a term changes only the term, the handovers and the seller's policy. Moving a handover, or editing the term's rule, changes at most the last two, and picking the seller's policy only that. A notice's button changes only the part that the notice is about. | That each control makes its own change and no other. |
 | No change of term, handover or desk rule takes any reach or clause from the clerk's policy. | A policy is in force exactly as she picks it. Each of those changes, and "Buy that policy", keeps it on record and leaves the seller with all of it. | That each control makes its change, and that her policy survives a reload. |
 | After any tour of the terms, one that requires no cover shows exactly her policy. | That, for a tour of any length. It also holds after each of the other changes. | The rows of "Compare terms". |
-| A term widens her policy just enough. | Unless her pick is marked to stay short, the seller has the smallest policy that has all of hers and meets the term. One that meets it is on the required clauses or wider, and runs over each leg that the seller pays for at the buyer's risk. | Which picks are marked, and that a term asks for no more than it should. |
+| A term widens her policy just enough. | Unless her pick is marked to stay short, the seller has the smallest policy that has all of hers and meets the term. One that meets it is on the required clauses or wider, and runs over each leg that the seller pays for at the buyer's risk. Where there are such legs, no more is asked. A policy that falls short always gets a notice. | Which picks are marked, and what's asked where there are no such legs. |
 | A shipment that was saved without her choice opens as it was. | Working out her choice changes nothing else in it. | Reading it, and whether its policy counts as hers. |
+| An edit to the desk changes just what was edited. | That, for setting a term's rule, adding or changing a fee, and setting a step's waits. | The other edits, Undo, and saving and loading a file. |
 
-Nothing about the drawing, the words, the handlers or saving is proved. Page tests read back the
-bands, dates, lists and totals, and compare them with answers that were worked out by hand. Drawn
-runs of the clerk's moves compare the seller's fields with a plain model (site/src/store.tests).
+Saved data and loaded files are checked at run time, as they're read, against the limits that the
+proofs rely on.
+
+Nothing about the drawing, the words, the handlers or saving is proved. These page tests cover them.
+
+- A few fixed shipments are read back, and compared with answers that were worked out by hand.
+- 132 shipments are drawn from fixed seeds, twelve under each term, and most on an edited desk
+  (site/src/drawn.tests). For half of them, the four bands, the dates, the notices of gaps and late
+  papers, and a stage are compared with a plain model (views/band.tests). For the rest, either both
+  parties' lists and the copied explanation, or the timeline and "Compare terms", are compared with
+  the plan (views/details.tests).
+- Drawn runs of the clerk's moves compare the seller's fields with a plain model
+  (site/src/store.tests).
 
 ## What it assumes
 
@@ -89,7 +104,8 @@ The brief leaves these open, so a forwarder should check them.
 ## The code
 
 site/src/rules/ has the rules, with no state or views. store.stet has the state, views/ draws it,
-and editor/ edits the desk's rules.
+and editor/ edits the desk's rules. In rules/, due.stet and dependencies.stet are only for the
+proofs. They repeat the pricing and the needs on purpose, so change them too when a rule changes.
 
 It uses Stet's look, data tables, tabs, toasts, tooltips, icons, MultiSelect, file button and undo.
 Three parts that might have fitted were left:
