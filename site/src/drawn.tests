@@ -70,8 +70,9 @@ fn draw_desk(edit rng: Rng, term: Term) -> Desk {
   desk
 }
 
-// Shows a shipment under each term, and calls `check` with the plan that the page should be drawing.
-// They follow one another in one tab, so anything that's left over from the last one would show.
+// Shows a shipment under each term, and calls `check` with the plan that the page should be
+// drawing. They follow one another in one tab, so anything that's left over from the last one would
+// show.
 pub fn show_each(seed: Int, check: fn(BrowserTab, Plan, Desk)) {
   var rng = random.new(seed)
   tab = open_tab("/")
