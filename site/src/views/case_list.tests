@@ -1,5 +1,5 @@
-import test_tabs { css, role }
-import ../helpers { band, on_1_march, open_with }
+import test_tabs { css, role, wait }
+import ../helpers { band, enter, on_1_march, open_with }
 
 with test_tabs
 
@@ -23,6 +23,28 @@ test "the clerk can have her own shipment back" {
   tab = open_with(on_1_march)
   tab.click("DDP")
   tab.click("The ship beats its papers")
+  tab.click("Go back")
+  expect tab.texts(css(".headline h2")) == ["DDP Rotterdam Delivered Duty Paid"]
+}
+
+test "her shipment outlasts a second case" {
+  tab = open_with(on_1_march)
+  tab.click("DDP")
+  enter(tab, "Value in S$", "123456")
+  tab.click("The ship beats its papers")
+  tab.click("Nothing left to chance")
+  tab.click("Go back")
+  expect tab.texts(css(".headline h2")) == ["DDP Rotterdam Delivered Duty Paid"]
+  expect tab.value("Value in S$") == "123456.00"
+}
+
+test "her shipment outlasts the time that a case takes to explain, and a reload" {
+  tab = open_with(on_1_march)
+  tab.click("DDP")
+  tab.click("The ship beats its papers")
+  wait(5m)
+  expect tab.is_visible("Go back")
+  tab.reload()
   tab.click("Go back")
   expect tab.texts(css(".headline h2")) == ["DDP Rotterdam Delivered Duty Paid"]
 }
