@@ -55,3 +55,11 @@ pub fn totals(tab: BrowserTab) -> List<Text> {
 pub fn seller_fields(tab: BrowserTab) -> Text {
   "{tab.value("Seller's policy")}, {tab.value("Seller's clauses")}"
 }
+
+// The shipment as the page shows it: its term, ports, cargo, settlement, handovers and policies.
+pub fn shown_shipment(tab: BrowserTab) -> List<Text> {
+  fields: List<Text> = ["Value in S$", "Payment", "Cost passes", "Risk passes", "Buyer's policy"]
+  tab.texts(css(".headline h2, .scene text, .choices [aria-pressed=true]"))
+    + fields.map(field => tab.value(field))
+    + [seller_fields(tab)]
+}

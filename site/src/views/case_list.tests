@@ -1,5 +1,7 @@
+import random
 import test_tabs { css, role, wait }
-import ../helpers { band, enter, on_1_march, open_with }
+import ../helpers { band, enter, on_1_march, open_with, shown_shipment }
+import ../rules/terms { Term }
 
 with test_tabs
 
@@ -47,4 +49,40 @@ test "her shipment outlasts the time that a case takes to explain, and a reload"
   tab.reload()
   tab.click("Go back")
   expect tab.texts(css(".headline h2")) == ["DDP Rotterdam Delivered Duty Paid"]
+}
+
+// Her work is any shipment but a case that she hasn't touched. Each gets a value of its own.
+test "whatever she does meanwhile, going back passes through all of her work, latest first" {
+  set_time_limit(240s)
+  var rng = random.new(each(0..4))
+  tab = open_with(on_1_march)
+  var replaced = List<List<Text>>(), is_hers = true
+  for turn in 0..20 {
+    match rng.below(7) {
+      0..=2 => {
+        if is_hers { replaced.push(shown_shipment(tab)) }
+        tab.click(Case.all[rng.below(Case.all.size)].title)
+        is_hers = false
+      }
+      3 => {
+        tab.click(css(".terms button", text: Term.all[rng.below(Term.all.size)].code))
+        enter(tab, "Value in S$", "{1000 + turn}.00")
+        is_hers = true
+      }
+      4 => wait(1m)
+      5 => tab.reload()
+      else => if replaced.pop() is some(hers) {
+        tab.click("Go back")
+        expect shown_shipment(tab) == hers
+        is_hers = true
+      }
+    }
+
+    expect tab.is_visible("Go back") == not replaced.is_empty()
+  }
+
+  for hers in replaced.reversed() {
+    tab.click("Go back")
+    expect shown_shipment(tab) == hers
+  }
 }
