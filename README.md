@@ -15,7 +15,8 @@ written in Stet, whose pages are experimental.
 ## Using it
 
 - **Pick a term**, and choose the route, container, insurance, payment and release in the form. Or
-  open one of the cases under it.
+  open one of the cases under it. That sets your shipment aside until you go back or discard it. If
+  you change a case and open another, the changed one is set aside too.
 - **Drag the two knobs**, or use the arrow keys, to move where the cost and the risk pass. The page
   says which standard terms those points would fit.
 - **Pick a stage** in the picture, or press play, to see who pays, who would lose and who holds the

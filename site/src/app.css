@@ -12,7 +12,7 @@ h1 { display: flex; align-items: center; gap: 0.6rem; margin: 0 auto 0 0; color:
 
 main { display: grid; grid-template-columns: minmax(0, 1fr); gap: 1rem; padding: 1rem }
 
-.journey { display: grid; grid-template-columns: minmax(0, 1fr); gap: 0.8rem }
+.journey { display: grid; grid-template-columns: minmax(0, 1fr); gap: 0.8rem; outline: 0 }
 
 aside { padding: 1rem; background: var(--card) }
 

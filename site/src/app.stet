@@ -3,7 +3,7 @@ import icons { Icon }
 import widgets/toasts
 import widgets/tooltips
 import ./store
-import ./views/case_list { CaseList }
+import ./views/case_list { CaseList, WayBack }
 import ./views/choices { Choices }
 import ./views/details { Details }
 import ./views/handout { HandoutButtons }
@@ -21,7 +21,8 @@ view Page() {
     </header>
     <aside aria-label="The shipment"><Choices plan={store.current}/><CaseList/></aside>
     <main>
-      <section class="sheet journey" id="journey" aria-label="The journey">
+      <section class="sheet journey" id="journey" aria-label="The journey" tabindex="-1">
+        <WayBack/>
         <TermPicker plan={store.current}/>
         <p class="facts">{words.facts(store.current)}</p>
         <Headline plan={store.current}/>

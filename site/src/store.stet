@@ -1,8 +1,10 @@
-// The page's state: one shipment and the desk's rules, both of which are kept in the browser.
+// The page's state, which is kept in the browser: the shipment, any that were set aside for a case,
+// and the desk's rules.
 import locale
 import storage
 import time
 import extra/undo
+import ./rules/cases { Case }
 import ./rules/cover { Policy }
 import ./rules/desk { Desk }
 import ./rules/journey { Handover }
@@ -17,6 +19,9 @@ var today = locale.local_date(Clock.now()) else time.date(Clock.now())
 
 live saved_shipment = storage.slot("shipment", Shipment { agreed_on: @today, seller_pick: Pick {} })
 live saved_desk = storage.slot("desk", sample_desk(), on.outside_change: @history.clear())
+
+// The shipments that cases have taken the place of, with the latest last.
+live set_aside = storage.slot("set_aside", List<Shipment>())
 
 // The earlier versions of the rules. They're forgotten if another tab edits, so as not to undo its
 // work.
@@ -36,6 +41,9 @@ live drawn = if @dragged is some(handover) {
 
 pub live current = Plan(@drawn, @rules)
 
+// The shipment that "Go back" would bring back.
+pub live previous: Shipment? = @set_aside.value.last().map(it => under_rules(it, @rules))
+
 pub fn choose_term(term: Term) { @saved_shipment.set(under_term(@chosen, term, @rules)) }
 
 pub fn choose(shipment: Shipment) { @saved_shipment.set(shipment) }
@@ -45,6 +53,22 @@ pub fn pick_seller_policy(policy: Policy) { choose(with_seller_policy(@chosen, p
 pub fn preview_handover(handover: Handover?) { @dragged = handover }
 
 pub fn move_handover(handover: Handover) { choose(with_handover(@chosen, handover, @rules)) }
+
+pub fn open_case(case: Case) {
+  shown = copy @chosen
+  if @previous is none or not cases.is_untouched(shown, @rules) {
+    @set_aside.change(it => it.push(shown))
+  }
+
+  choose(case.shipment(@rules, shown.agreed_on))
+}
+
+pub fn go_back() {
+  choose(@previous else return)
+  @set_aside.change(it => { _ = it.pop() })
+}
+
+pub fn discard_set_aside() { @set_aside.set([]) }
 
 pub fn edit_rules(change: fn(edit Desk)) {
   var edited = copy @rules

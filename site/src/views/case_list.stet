@@ -1,16 +1,12 @@
-// The ready-made cases, under the form.
-import widgets/toasts
+// The ready-made cases under the form, and the way back from them.
 import ../rules/cases { Case }
+import ../rules/plan { Plan }
 import ../store
+import ../words
 
-// A case replaces all of the clerk's choices, so she's offered them back.
-action open(case: Case) {
-  restart if running
-
-  before = copy store.chosen
-  store.choose(case.shipment(store.rules, before.agreed_on))
+fn open(case: Case) {
+  store.open_case(case)
   Window.scroll_into_view("journey")
-  if await toasts.show_with_button("Opened “{case.title}”.", "Go back") { store.choose(before) }
 }
 
 pub view CaseList() {
@@ -24,4 +20,19 @@ pub view CaseList() {
       }
     </div>
   </section>
+}
+
+// A case replaces all of the clerk's choices, so she's offered them back until she says otherwise.
+pub view WayBack() {
+  if store.previous is some(hers) {
+    <div class="way-back">
+      <p role="status">
+        "Your shipment, {words.contract(Plan(hers, store.rules))}, was set aside for a case."
+      </p>
+      <button class="small" on.click={store.go_back()}>"Go back"</button>
+      <button class="ghost small" on.click={store.discard_set_aside()}>
+        "Discard what's set aside"
+      </button>
+    </div>
+  }
 }

@@ -17,7 +17,7 @@ test "each case shows what its title says" {
   tab.click("Nothing left to chance")
   expect tab.texts(css(".notices b")) == ["The papers arrive 18 days before the cargo."]
 
-  // Each case's offer to go back replaces the one before.
+  // However many cases are opened, there's one offer to go back.
   expect tab.count(role(:button, "Go back")) == 1
 }
 
@@ -49,6 +49,20 @@ test "her shipment outlasts the time that a case takes to explain, and a reload"
   tab.reload()
   tab.click("Go back")
   expect tab.texts(css(".headline h2")) == ["DDP Rotterdam Delivered Duty Paid"]
+}
+
+test "what's set aside is named, and stays until she discards it" {
+  tab = open_with(on_1_march)
+  tab.click("DDP")
+  tab.click("The ship beats its papers")
+  expect tab.is_visible("Your shipment, DDP Rotterdam, was set aside for a case.")
+  tab.click("Discard what's set aside")
+  tab.reload()
+  expect tab.has_text(css(".headline h2"), "CIF Jakarta") and not tab.is_visible("Go back")
+
+  // The case that she kept is now her shipment.
+  tab.click("Nothing left to chance")
+  expect tab.is_visible("Your shipment, CIF Jakarta, was set aside for a case.")
 }
 
 // Her work is any shipment but a case that she hasn't touched. Each gets a value of its own.
