@@ -24,6 +24,24 @@ test "handovers that the clerk moved herself stay put" {
   expect tab.value("Cost passes") == "released" and tab.value("Risk passes") == "on_board"
 }
 
+test "Undo gives back her own handover, which the term's rule had met" {
+  tab = open_rules("Terms")
+  tab.type("Cost passes", "Landed")
+  tab.type("CIF cost passes", "Landed")
+  tab.click("Undo")
+  expect tab.value("Cost passes") == "landed" and tab.value("CIF cost passes") == "arrived"
+}
+
+test "Undo puts the shipment back on the route that it left for a new one" {
+  tab = open_rules("Routes")
+  tab.type("Route", "Singapore → Sydney, 14 days")
+  tab.click("Add a route")
+  tab.click("Undo")
+  expect tab.has_text(heading, "CIF Sydney")
+  tab.click("Redo")
+  expect tab.has_text(heading, "CIF New port")
+}
+
 test "the desk decides who clears customs, and what cover is owed" {
   tab = open_rules("Terms")
   tab.type("CIF clears import", "Seller")
