@@ -1,5 +1,7 @@
-import test_tabs { css, open_tab }
-import ../helpers { enter, open_rules, totals }
+import random
+import test_tabs { BrowserTab, css, open_tab }
+import ../helpers { enter, open_rules, shown_shipment, totals }
+import ../rules/journey { Point }
 
 with test_tabs
 
@@ -95,4 +97,57 @@ test "a shared container goes by the route's rate for a cubic meter" {
   enter(tab, "Value in S$", "10000")
   expect tab.has_text(css(".headline"), "on board in Port Klang")
   expect totals(tab) == ["S$1,715.00", "S$3,240.00"]
+}
+
+// There are few points to draw from, so that the rule's often meet the clerk's own.
+fn move_point(tab: BrowserTab, field: Str, edit rng: random.Rng) {
+  others = [Point.on_board, Point.arrived, Point.landed].filter(it => it.name != tab.value(field))
+  tab.type(field, others[rng.below(others.size)].label)
+}
+
+fn make_an_edit(tab: BrowserTab, edit rng: random.Rng) {
+  kind = rng.below(6)
+  tab.click(if kind < 4 { "Terms" } else { "Routes" })
+  match kind {
+    0..=2 => move_point(tab, "CIF cost passes", edit rng)
+    3 => move_point(tab, "CIF risk passes", edit rng)
+    4 => tab.click("Add a route")
+    else => tab.click(css("tbody tr:nth-child({rng.between(1, 2)}) button"))
+  }
+}
+
+test "Undo and Redo show the shipment just as it was on either side of each edit" {
+  set_time_limit(240s)
+  var rng = random.new(each(0..6))
+  tab = open_rules("Terms")
+  tab.type("Route", "Singapore → Jakarta, 2 days")
+  move_point(tab, "Cost passes", edit rng)
+  var seen = List.filled(1, shown_shipment(tab))
+  for _ in 0..6 {
+    make_an_edit(tab, edit rng)
+    seen.push(shown_shipment(tab))
+  }
+
+  for before in seen[..6].reversed() {
+    tab.click("Undo")
+    expect shown_shipment(tab) == before
+  }
+
+  for after in seen[1..] {
+    tab.click("Redo")
+    expect shown_shipment(tab) == after
+  }
+}
+
+test "Undo leaves a route or a handover that she has chosen since the edit" {
+  tab = open_rules("Terms")
+  tab.type("CIF cost passes", "Landed")
+  tab.click("Routes")
+  tab.click("Add a route")
+  tab.type("Route", "Singapore → Sydney, 14 days")
+  tab.type("Cost passes", "Released")
+  for button in ["Undo", "Undo", "Redo", "Redo"] {
+    tab.click(button)
+    expect tab.has_text(heading, "CIF Sydney") and tab.value("Cost passes") == "released"
+  }
 }
