@@ -24,8 +24,8 @@ written in Stet, whose pages are experimental.
 - **Read the notices.** Most have a button that makes a change which would help.
 - **The tabs** have the charges and documents, a timeline of every step, and the eleven terms side
   by side. Copy the explanation into an email, or print the page with the tab that's open.
-- **Desk rules** edits the terms, routes, charges, timings and rates. Edits can be undone, and the
-  rules can be saved to a file for a colleague.
+- **Desk rules** edits the terms, routes, charges, timings and rates. Undo takes back an edit and
+  what it did to the shipment, and the rules can be saved to a file for a colleague.
 
 ## The seller's policy
 

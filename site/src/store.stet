@@ -7,6 +7,7 @@ import extra/undo
 import ./rules/cases { Case }
 import ./rules/cover { Policy }
 import ./rules/desk { Desk }
+import ./rules/effect { Effect }
 import ./rules/journey { Handover }
 import ./rules/plan {
   Plan, under_new_rules, under_rules, under_term, with_handover, with_seller_policy,
@@ -23,9 +24,13 @@ live saved_desk = storage.slot("desk", sample_desk(), on.outside_change: @histor
 // The shipments that cases have taken the place of, with the latest last.
 live set_aside = storage.slot("set_aside", List<Shipment>())
 
+// The rules after an edit, and what that edit did to the shipment. The first version has no edit.
+pub data Version { desk: Desk, effect: Effect? }
+
 // The earlier versions of the rules. They're forgotten if another tab edits, so as not to undo its
 // work.
-pub var history = undo.History<Desk>.new()
+pub var history = undo.History<Version>.new()
+var last_effect: Effect? = none
 
 pub live rules: Desk = @saved_desk.value
 pub live chosen: Shipment = under_rules(@saved_shipment.value, @rules)
@@ -72,21 +77,39 @@ pub fn discard_set_aside() { @set_aside.set([]) }
 
 pub fn edit_rules(change: fn(edit Desk)) {
   var edited = copy @rules
-  @history.change(edit edited, it => change(edit it))
-  adopt(edited)
+  change(edit edited)
+  record(edited, under_new_rules(@chosen, @rules, edited))
+}
+
+// The shipment takes the new route, so that the strip shows it as it's filled in.
+pub fn add_route() {
+  var edited = copy @rules
+  edited.add_route()
+  record(edited, Shipment { ..@chosen, route_id: edited.routes[0].id })
+}
+
+fn record(edited: Desk, shipment: Shipment) {
+  if edited == @rules { return }
+  @history.record(Version { desk: @rules, effect: @last_effect })
+  adopt(Version { desk: edited, effect: Effect { from: @chosen, to: shipment } }, shipment)
 }
 
 pub fn undo_edit() {
-  var edited = copy @rules
-  if @history.undo(edit edited) { adopt(edited) }
+  var version = Version { desk: @rules, effect: @last_effect }
+  if @last_effect is some(effect) and @history.undo(edit version) {
+    adopt(version, effect.reversed().replay(@chosen, @rules, version.desk))
+  }
 }
 
 pub fn redo_edit() {
-  var edited = copy @rules
-  if @history.redo(edit edited) { adopt(edited) }
+  var version = Version { desk: @rules, effect: @last_effect }
+  if @history.redo(edit version) and version.effect is some(effect) {
+    adopt(version, effect.replay(@chosen, @rules, version.desk))
+  }
 }
 
-fn adopt(edited: Desk) {
-  choose(under_new_rules(@chosen, @rules, edited))
-  @saved_desk.set(edited)
+fn adopt(version: Version, shipment: Shipment) {
+  choose(shipment)
+  @saved_desk.set(version.desk)
+  @last_effect = version.effect
 }

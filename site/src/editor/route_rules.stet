@@ -2,14 +2,7 @@
 import icons { Icon }
 import extra/data_table { column }
 import ../rules/route { Route }
-import ../rules/shipment { Shipment }
 import ../store
-
-// The shipment takes the new route, so that the strip shows it as it's filled in.
-fn add_route() {
-  store.edit_rules(it => it.add_route())
-  store.choose(Shipment { ..store.chosen, route_id: store.rules.routes[0].id })
-}
 
 pub view RouteRules() {
   live columns = [
@@ -24,7 +17,7 @@ pub view RouteRules() {
     <p class="muted">
       "Sailing times, freight and the tax at the far end. The figures to start with are samples."
     </p>
-    <button on.click={add_route()}><Icon name={icons.plus}/>"Add a route"</button>
+    <button on.click={store.add_route()}><Icon name={icons.plus}/>"Add a route"</button>
   </div>
   <data_table.Table table={@table} label="The desk's routes">
     view cell(route, field) { <RouteCell route={route} field={field}/> }

@@ -145,7 +145,7 @@ pub fn under_term(take shipment: Shipment, term: Term, desk: Desk) -> Shipment {
 }
 
 // The term and the clerk's pick are as they were, and the seller's policy follows from them.
-spec fn keeps_pick(was: Shipment, old_desk: Desk, now: Shipment, desk: Desk) -> Bool {
+pub spec fn keeps_pick(was: Shipment, old_desk: Desk, now: Shipment, desk: Desk) -> Bool {
   now.term == was.term
     and now.honors(was.clerks_pick(old_desk.rule_for(was.term)), desk.rule_for(now.term))
 }
