@@ -1,6 +1,7 @@
 import json
 import test_tabs { BrowserTab, css, open_tab }
 import ../helpers { enter, open_rules, totals }
+import ../rules/route { Route }
 import ../rules/sample { sample_desk }
 
 with test_tabs
@@ -25,6 +26,61 @@ test "rules that one clerk saves can be loaded by another, and undone" {
   second.click("Desk rules")
   second.click("Undo")
   expect totals(second) == ["S$3,513.00", "S$18,095.00"]
+}
+
+const heading = css(".headline h2")
+
+fn add_route_to(tab: BrowserTab, port: Str) {
+  tab.click("Add a route")
+  enter(tab, "Singapore → New port: to", port)
+}
+
+// The samples, with routes added in the order given.
+fn colleagues_file(ports: [Str]) -> Text {
+  var desk = sample_desk()
+  for port in ports {
+    desk.add_route()
+    desk.set_route(Route { ..desk.routes[0], destination: port })
+  }
+
+  json.encode(desk)
+}
+
+test "a shipment keeps its ports when a colleague's rules are loaded" {
+  tab = open_rules("Routes")
+  add_route_to(tab, "Busan")
+  load_text(tab, colleagues_file(["Chennai", "Busan"]))
+  expect tab.has_text(heading, "CIF Busan") and tab.count(css("[data-kind=warning]")) == 0
+}
+
+test "so does one that's set aside" {
+  tab = open_rules("Routes")
+  add_route_to(tab, "Busan")
+  tab.click("The ship beats its papers")
+  load_text(tab, colleagues_file(["Chennai", "Busan"]))
+  tab.click("Go back")
+  expect tab.has_text(heading, "CIF Busan")
+}
+
+test "so does one on her own copy of a route, when the samples are restored" {
+  tab = open_rules("Routes")
+  add_route_to(tab, "sydney ")
+  tab.click("Restore the samples")
+  expect tab.has_text(heading, "CIF Sydney")
+}
+
+test "she's told when the new rules have no route between its ports" {
+  tab = open_rules("Routes")
+  add_route_to(tab, "Busan")
+  load_text(tab, colleagues_file(["Chennai"]))
+  expect tab.is_visible(
+    "These rules have no route Singapore → Busan, so the shipment now goes Singapore → Chennai."
+  )
+  tab.click("Undo")
+  tab.click("Restore the samples")
+  expect tab.is_visible(
+    "These rules have no route Singapore → Busan, so the shipment now goes Singapore → Rotterdam."
+  )
 }
 
 test "a file that would break a rule is refused" {
