@@ -150,9 +150,28 @@ pub spec fn keeps_pick(was: Shipment, old_desk: Desk, now: Shipment, desk: Desk)
     and now.honors(was.clerks_pick(old_desk.rule_for(was.term)), desk.rule_for(now.term))
 }
 
+// A shipment stays on its route while that's unchanged, or is the only one that was edited.
+// Otherwise it keeps its ports, if any route has them.
+spec fn keeps_route(was: Route, old_desk: Desk, now: Route, desk: Desk) -> Bool {
+  if desk.routes.has(was) { return now == was }
+  others = old_desk.routes.filter(route => route.id != was.id)
+  if desk.routes.any(route => route.id == was.id)
+      and desk.routes.filter(route => route.id != was.id) == others {
+    return now.id == was.id
+  }
+
+  now.has_ports_of(was) or not desk.routes.any(route => route.has_ports_of(was))
+}
+
 // Carries a shipment over to a new reading of its term, apart from what the clerk chose herself.
 pub fn under_new_rules(take shipment: Shipment, before: Desk, after: Desk) -> Shipment {
   claim keeps_pick(old shipment, before, result, after)
+  claim keeps_route(
+    before.route(old shipment.route_id),
+    before,
+    after.route(result.route_id),
+    after,
+  )
 
   // Handovers that were the term's own move with it, and those that she had moved stay put.
   spec were_usual = old shipment.handover == before.rule_for(old shipment.term).handover

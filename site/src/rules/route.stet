@@ -1,6 +1,7 @@
 // The sea routes that the desk quotes.
 import fields
 import json { Json }
+import unicode
 import ./shipment { Sgd }
 
 pub type Name = Text where not it.is_blank(), "Enter a name."
@@ -25,3 +26,9 @@ pub Route is Json
 pub Route is fields.Fields
 
 pub fn Route.title(self) -> Text { "{@origin} → {@destination}" }
+
+// Each desk numbers its own routes, so only the ports can match one with another desk's.
+pub fn Route.has_ports_of(self, other: Route) -> Bool {
+  unicode.name_key(@origin) == unicode.name_key(other.origin)
+    and unicode.name_key(@destination) == unicode.name_key(other.destination)
+}
