@@ -64,12 +64,14 @@ below it in the same file) or the desk's rules.
 
 | Rule | What's proved | What's only tested |
 |-|-|-|
-| A change of term, handover or seller's policy leaves the rest of the shipment alone. | Choosing a term changes only the term, the handovers and the seller's policy. Moving a handover, or editing the term's rule, changes at most the last two, and picking the seller's policy only that. A notice's button changes only the part that the notice is about. | That each control makes its own change and no other. |
+| A change of term, handover or seller's policy leaves the rest of the shipment alone. | Choosing a term changes only the term, the handovers and the seller's policy. Moving a handover, or an edit to the desk that leaves the routes alone, changes at most the last two, and picking the seller's policy only that. A notice's button changes only the part that the notice is about. | That each control makes its own change and no other. |
 | No change of term, handover or desk rule takes any reach or clause from the clerk's policy. | A policy is in force exactly as she picks it. Each of those changes, and "Buy that policy", keeps it on record and leaves the seller with all of it. | That each control makes its change, and that her policy survives a reload. |
 | After any tour of the terms, one that requires no cover shows exactly her policy. | That, for a tour of any length. It also holds after each of the other changes. | The rows of "Compare terms". |
 | A term widens her policy just enough. | Unless her pick is marked to stay short, the seller has the smallest policy that has all of hers and meets the term. One that meets it is on the required clauses or wider, and runs over each leg that the seller pays for at the buyer's risk. Where there are such legs, no more is asked. A policy that falls short always gets a notice. | Which picks are marked, and what's asked where there are no such legs. |
+| New rules don't send the shipment somewhere else. | It stays on its route if that's unchanged, or is the only route that was edited. Otherwise it keeps its two ports, if any route has them. | That names match whatever their case, the warning when a file or the samples have no such route, and the same for a shipment that's set aside. |
+| Undo gives the shipment back. | Taking back an edit straight away leaves exactly the shipment that there was before it. | That the buttons do so, several steps of Undo and Redo, and that what she has chosen since stays. |
 | A shipment that was saved without her choice opens as it was. | Working out her choice changes nothing else in it. | Reading it, and whether its policy counts as hers. |
-| An edit to the desk changes just what was edited. | That, for setting a term's rule, adding or changing a fee, and setting a step's waits. | The other edits, Undo, and saving and loading a file. |
+| An edit to the desk changes just what was edited. | That, for setting a term's rule, adding or changing a fee, and setting a step's waits. | The other edits, undoing them, and saving and loading a file. |
 
 Saved data and loaded files are checked at run time, as they're read, against the limits that the
 proofs rely on.

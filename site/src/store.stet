@@ -4,7 +4,8 @@ import locale
 import storage
 import time
 import extra/undo
-import ./rules/cases { Case }
+import widgets/toasts
+import ./rules/cases { Case, SetAside }
 import ./rules/cover { Policy }
 import ./rules/desk { Desk }
 import ./rules/effect { Effect }
@@ -12,6 +13,7 @@ import ./rules/journey { Handover }
 import ./rules/plan {
   Plan, under_new_rules, under_rules, under_term, with_handover, with_seller_policy,
 }
+import ./rules/route { Route }
 import ./rules/sample { sample_desk }
 import ./rules/shipment { Pick, Shipment }
 import ./rules/terms { Term }
@@ -22,7 +24,7 @@ live saved_shipment = storage.slot("shipment", Shipment { agreed_on: @today, sel
 live saved_desk = storage.slot("desk", sample_desk(), on.outside_change: @history.clear())
 
 // The shipments that cases have taken the place of, with the latest last.
-live set_aside = storage.slot("set_aside", List<Shipment>())
+live set_aside = storage.slot("set_aside", List<SetAside>())
 
 // The rules after an edit, and what that edit did to the shipment. The first version has no edit.
 pub data Version { desk: Desk, effect: Effect? }
@@ -47,7 +49,7 @@ live drawn = if @dragged is some(handover) {
 pub live current = Plan(@drawn, @rules)
 
 // The shipment that "Go back" would bring back.
-pub live previous: Shipment? = @set_aside.value.last().map(it => under_rules(it, @rules))
+pub live previous: SetAside? = @set_aside.value.last()
 
 pub fn choose_term(term: Term) { @saved_shipment.set(under_term(@chosen, term, @rules)) }
 
@@ -60,17 +62,28 @@ pub fn preview_handover(handover: Handover?) { @dragged = handover }
 pub fn move_handover(handover: Handover) { choose(with_handover(@chosen, handover, @rules)) }
 
 pub fn open_case(case: Case) {
-  shown = copy @chosen
-  if @previous is none or not cases.is_untouched(shown, @rules) {
+  shown = SetAside { shipment: @chosen, route: @current.route }
+  if @previous is none or not cases.is_untouched(@chosen, @rules) {
     @set_aside.change(it => it.push(shown))
   }
 
-  choose(case.shipment(@rules, shown.agreed_on))
+  choose(case.shipment(@rules, @chosen.agreed_on))
 }
 
 pub fn go_back() {
-  choose(@previous else return)
+  hers = copy (@previous else return)
+  choose(hers.restored(@rules))
   @set_aside.change(it => { _ = it.pop() })
+  warn_if_taken_off(hers.route)
+}
+
+fn warn_if_taken_off(route: Route) {
+  if @current.route.has_ports_of(route) { return }
+  toasts.show(
+    "These rules have no route {route.title()}, so the shipment now goes {@current.route.title()}.",
+    kind: :warning,
+    duration: 0s,
+  )
 }
 
 pub fn discard_set_aside() { @set_aside.set([]) }
@@ -79,6 +92,12 @@ pub fn edit_rules(change: fn(edit Desk)) {
   var edited = copy @rules
   change(edit edited)
   record(edited, under_new_rules(@chosen, @rules, edited))
+}
+
+pub fn replace_rules(desk: Desk) {
+  route = copy @current.route
+  record(desk, under_new_rules(@chosen, @rules, desk))
+  warn_if_taken_off(route)
 }
 
 // The shipment takes the new route, so that the strip shows it as it's filled in.

@@ -58,7 +58,7 @@ view Tools() {
     <button
       class="ghost small"
       disabled={store.rules == sample_desk()}
-      on.click={store.edit_rules(it => it = sample_desk())}
+      on.click={store.replace_rules(sample_desk())}
     >
       <Icon name={icons.rotate_ccw}/>"Restore the samples"
     </button>

@@ -68,6 +68,15 @@ test "a new route is taken at once, and its figures are used" {
   expect totals(tab) == ["S$2,013.50", "S$9,515.00"]
 }
 
+test "a shipment stays on a route that's renamed, though another has its old ports" {
+  tab = open_rules("Routes")
+  tab.click("Add a route")
+  enter(tab, "Singapore → New port: to", "Sydney")
+  tab.type(css("tbody tr:first-child td:nth-child(2) input"), "Brisbane")
+  tab.press("enter")
+  expect tab.has_text(heading, "CIF Brisbane")
+}
+
 test "removing the route in use falls back to the first, and the last one stays" {
   tab = open_rules("Routes")
   tab.click("Remove Singapore → Rotterdam")
@@ -75,7 +84,7 @@ test "removing the route in use falls back to the first, and the last one stays"
   for _ in 0..6 { tab.click(css("tbody tr:first-child button")) }
   expect tab.is_disabled("Remove Hamburg → Singapore")
   tab.click("Restore the samples")
-  expect tab.has_text(heading, "CIF Rotterdam")
+  expect tab.count(css("tbody tr")) == 8 and tab.value("Route") == "8"
 }
 
 test "an edit in one tab reaches another, whose Undo can't then erase it" {

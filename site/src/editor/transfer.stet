@@ -16,7 +16,7 @@ action load(file: File) {
 
   text = await Files.read_text(file)
   if text is some(written) and json.try_decode<Desk>(written) is some(loaded) {
-    store.edit_rules(it => it = loaded)
+    store.replace_rules(loaded)
     toasts.show("Loaded the rules from that file.", kind: :success)
   } else {
     toasts.show("That isn't a file of desk rules, so nothing was changed.", kind: :error)

@@ -53,7 +53,7 @@ test "a shipment keeps its ports when a colleague's rules are loaded" {
   expect tab.has_text(heading, "CIF Busan") and tab.count(css("[data-kind=warning]")) == 0
 }
 
-test "so does one that's set aside" {
+test "a shipment that's set aside keeps its ports too" {
   tab = open_rules("Routes")
   add_route_to(tab, "Busan")
   tab.click("The ship beats its papers")
@@ -62,7 +62,17 @@ test "so does one that's set aside" {
   expect tab.has_text(heading, "CIF Busan")
 }
 
-test "so does one on her own copy of a route, when the samples are restored" {
+test "she's told when one that's set aside has lost its route" {
+  tab = open_rules("Routes")
+  tab.click("The ship beats its papers")
+  tab.click("Remove Singapore → Rotterdam")
+  tab.click("Go back")
+  expect tab.is_visible(
+    "These rules have no route Singapore → Rotterdam, so the shipment now goes Singapore → Jakarta."
+  )
+}
+
+test "a shipment keeps its ports when the samples are restored" {
   tab = open_rules("Routes")
   add_route_to(tab, "sydney ")
   tab.click("Restore the samples")

@@ -1,8 +1,10 @@
 // Shipments that each make one point well, for a clerk to open in front of a customer.
+import json { Json }
 import time
 import ./cover { Policy }
 import ./desk { Desk }
-import ./plan { under_term }
+import ./plan { under_rules, under_term }
+import ./route { Route }
 import ./shipment { Pick, Shipment }
 
 pub table Case | title: Str                  | lesson: Str {
@@ -33,4 +35,14 @@ pub fn Case.shipment(self, desk: Desk, agreed_on: time.Date) -> Shipment {
 // A case that's still as it was opened has none of the clerk's work in it.
 pub fn is_untouched(shipment: Shipment, desk: Desk) -> Bool {
   Case.all.any(case => case.shipment(desk, shipment.agreed_on) == shipment)
+}
+
+// A shipment that a case took the place of. Its route is kept too, since the rules may be replaced
+// meanwhile.
+pub data SetAside { shipment: Shipment, route: Route }
+
+pub SetAside is Json
+
+pub fn SetAside.restored(self, desk: Desk) -> Shipment {
+  under_rules(Shipment { ..@shipment, route_id: desk.counterpart(@route).id }, desk)
 }

@@ -25,6 +25,26 @@ pub fn Desk.route(self, id: Int) -> Route {
   @routes.first_where(route => route.id == id) else @routes[0]
 }
 
+// Finds a route that came from other rules: by its ports if it can, and otherwise by its number.
+pub fn Desk.counterpart(self, other: Route) -> Route {
+  claim @routes.has(result)
+  claim result.has_ports_of(other) or not @routes.any(route => route.has_ports_of(other))
+
+  numbered = @route(other.id)
+  if numbered.id == other.id and numbered.has_ports_of(other) { return numbered }
+  @routes.first_where(route => route.has_ports_of(other)) else numbered
+}
+
+// What has become of one of the earlier rules' routes. If it alone was edited, it's still the same
+// route, whatever its ports are now called.
+pub fn Desk.successor(self, earlier: Desk, was: Route) -> Route {
+  numbered = @route(was.id)
+  if numbered.id == was.id and @routes_but(was.id) == earlier.routes_but(was.id) { return numbered }
+  @counterpart(was)
+}
+
+fn Desk.routes_but(self, id: Int) -> List<Route> { @routes.filter(route => route.id != id) }
+
 pub fn Desk.set_rule(edit self, term: Term, rule: TermRule) {
   claim every other: Term {
     @rule_for(other) == if other == term { rule } else { (old self).rule_for(other) }
@@ -47,6 +67,6 @@ pub fn Desk.set_route(edit self, changed: Route) {
 
 // The last route stays, since a shipment has to go somewhere.
 pub fn Desk.remove_route(edit self, id: Int) {
-  others = @routes.filter(route => route.id != id)
+  others = @routes_but(id)
   if not others.is_empty() { @routes = others }
 }

@@ -163,7 +163,8 @@ spec fn keeps_route(was: Route, old_desk: Desk, now: Route, desk: Desk) -> Bool 
   now.has_ports_of(was) or not desk.routes.any(route => route.has_ports_of(was))
 }
 
-// Carries a shipment over to a new reading of its term, apart from what the clerk chose herself.
+// Carries a shipment over to new routes and a new reading of its term, apart from what the clerk
+// chose herself.
 pub fn under_new_rules(take shipment: Shipment, before: Desk, after: Desk) -> Shipment {
   claim keeps_pick(old shipment, before, result, after)
   claim keeps_route(
@@ -181,8 +182,9 @@ pub fn under_new_rules(take shipment: Shipment, before: Desk, after: Desk) -> Sh
     old shipment.handover
   }
 
-  claim result.is_otherwise(Shipment { ..old shipment, handover })
+  claim result.is_otherwise(Shipment { ..old shipment, handover, route_id: result.route_id })
 
+  shipment.route_id = after.successor(before, before.route(shipment.route_id)).id
   (was, now) = (before.rule_for(shipment.term), after.rule_for(shipment.term))
   pick = shipment.clerks_pick(was)
   if shipment.handover == was.handover { shipment.handover = now.handover }

@@ -1,8 +1,6 @@
 // The ready-made cases under the form, and the way back from them.
 import ../rules/cases { Case }
-import ../rules/plan { Plan }
 import ../store
-import ../words
 
 fn open(case: Case) {
   store.open_case(case)
@@ -27,7 +25,7 @@ pub view WayBack() {
   if store.previous is some(hers) {
     <div class="way-back">
       <p role="status">
-        "Your shipment, {words.contract(Plan(hers, store.rules))}, was set aside for a case."
+        "Your {hers.shipment.term.code} shipment, {hers.route.title()}, was set aside for a case."
       </p>
       <button class="small" on.click={store.go_back()}>"Go back"</button>
       <button class="ghost small" on.click={store.discard_set_aside()}>

@@ -55,14 +55,14 @@ test "what's set aside is named, and stays until she discards it" {
   tab = open_with(on_1_march)
   tab.click("DDP")
   tab.click("The ship beats its papers")
-  expect tab.is_visible("Your shipment, DDP Rotterdam, was set aside for a case.")
+  expect tab.is_visible("Your DDP shipment, Singapore → Rotterdam, was set aside for a case.")
   tab.click("Discard what's set aside")
   tab.reload()
   expect tab.has_text(css(".headline h2"), "CIF Jakarta") and not tab.is_visible("Go back")
 
   // The case that she kept is now her shipment.
   tab.click("Nothing left to chance")
-  expect tab.is_visible("Your shipment, CIF Jakarta, was set aside for a case.")
+  expect tab.is_visible("Your CIF shipment, Singapore → Jakarta, was set aside for a case.")
 }
 
 // Her work is any shipment but a case that she hasn't touched. Each gets a value of its own.
