@@ -1,4 +1,4 @@
-import test_tabs { css }
+import test_tabs { BrowserTab, css, role }
 import ../helpers { enter, open_rules }
 
 with test_tabs
@@ -33,4 +33,40 @@ test "a step can't be made to wait for a later one" {
   tab = open_rules("Timings")
   tab.type("Export permit: also waits for", "bill of lading")
   expect tab.is_visible("No earlier step has that name.")
+}
+
+fn add_wait(tab: BrowserTab, step: Str, earlier: Str) {
+  tab.type("{step}: also waits for", earlier)
+  tab.click(css("[role=option]", text: earlier))
+}
+
+test "cargo that isn't unpacked until the papers come is held up by them" {
+  tab = open_rules("Timings")
+  tab.type("Route", "Singapore → Jakarta, 2 days")
+  tab.click("Shared container")
+  add_wait(tab, "Unpacked from the shared container", "Buyer has the papers")
+  expect tab.texts(dates)[5..8] == ["14 Mar", "15 Mar", "27 Mar"]
+  expect tab.has_text(role(:alert), "The cargo sits for 9 days, at the buyer's risk.")
+}
+
+// The ship is in on 12 Mar, the papers on 22 Mar and the order on 26 Mar.
+test "cargo that waits on the ship is at the risk of whoever bears it there" {
+  tab = open_rules("Timings")
+  tab.type("Route", "Singapore → Jakarta, 2 days")
+  tab.type("Risk passes", "Landed")
+  add_wait(tab, "Landed", "Buyer has the papers")
+  expect tab.has_text(role(:alert), "The cargo sits for 10 days, at the seller's risk.")
+  enter(tab, "Delivery order: days", "4")
+  expect tab.has_text(
+    role(:alert),
+    "The cargo sits for 13 days, at the seller's risk and then the buyer's.",
+  )
+}
+
+test "a wait on the ship is pointed out though the papers are in time" {
+  tab = open_rules("Timings")
+  enter(tab, "Arrival notice: days", "3")
+  add_wait(tab, "Landed", "Arrival notice")
+  expect tab.texts(css(".notices p"))[1]
+    == "The cargo waits 3 days to be released. It can't be lifted off until 8 Apr."
 }
