@@ -125,3 +125,12 @@ pub fn Schedule.are_papers_late(self) -> Bool {
 pub fn Schedule.days_held(self, shipment: Shipment) -> Int {
   @slot(:released).start - @day(if shipment.load == :shared { :unpacked } else { :landed })
 }
+
+// From the ship's arrival to the release, each day is spent handling the cargo or is counted as
+// held. So nobody is told that there's no holdup while the cargo sits somewhere.
+pub proof fn every_idle_day_is_counted(shipment: Shipment, route: Route, timings: Timings) {
+  spec days = plan(shipment, route, timings)
+  spec unpacking = if shipment.load == :shared { timings.days_for(:unpacked) } else { 0 }
+  spec handling = timings.days_for(:landed) + unpacking + timings.days_for(:released)
+  claim days.days_held(shipment) == days.day(:released) - days.day(:arrived) - handling
+}
