@@ -56,7 +56,7 @@ plan is proved never to panic. The other proofs speak of calls that return.
 | Uninsured stretches are always shown. | Each leg is in one stretch of the cover band, which says "uninsured" exactly when no policy there would pay whoever bears the risk. Each such leg is in exactly one notice, which names who would lose and takes in no insured leg. | The days and the sum in the notice, that its button closes the gap, and which policy the band names where two would pay. |
 | No document is scheduled before what it depends on. | No step is begun before one that it needs is done, whether that need is built in or added by the desk. The built-in needs are stated a second time, apart from the table that the schedule reads (dependencies.stet). No list has a step above one that it waits for. | That nothing starts later than it has to, and the "After" line under each document. |
 | Each document is on exactly one party's list. | That, for each document that the shipment calls for, and no other is listed. A permit is with whoever clears that customs, and the booking with whoever pays for the voyage. | Which party gets each of the others. |
-| Late papers get a warning. | The first notice is a warning exactly when the buyer gets the papers on a later day than the ship arrives, and has the number of days between. | Which remedies it offers, and that they help. |
+| Late papers get a warning. | The first notice is a warning exactly when the buyer gets the papers on a later day than the ship arrives, and has the number of days between. The days that the cargo is said to be held are all those from arrival to release that aren't spent handling it. | That those days are shown, and at whose risk. Which remedies it offers, and that they help. |
 | The bill of lading has one holder on each day. | That, until the cargo is unloaded. Nobody has it before it's issued, and the buyer doesn't before it has come. | Who has it on the way. |
 
 These are proved in the same way, of the functions that change a shipment (`under_term` and those

@@ -121,9 +121,22 @@ pub fn Schedule.are_papers_late(self) -> Bool {
   @days_late() > 0
 }
 
-// How long the cargo sits in the terminal with nothing to wait for but paperwork.
+// The days that cargo which has arrived sits with nothing to wait for but paperwork. Only the last
+// of these waits is built in, but a desk can add the others.
+pub data Holdup { on_ship: Int, before_unpacking: Int, before_release: Int }
+
+pub fn Schedule.holdup(self, shipment: Shipment) -> Holdup {
+  is_shared = shipment.load == :shared
+  Holdup {
+    on_ship: @slot(:landed).start - @day(:arrived),
+    before_unpacking: if is_shared { @slot(:unpacked).start - @day(:landed) } else { 0 },
+    before_release: @slot(:released).start - @day(if is_shared { :unpacked } else { :landed }),
+  }
+}
+
 pub fn Schedule.days_held(self, shipment: Shipment) -> Int {
-  @slot(:released).start - @day(if shipment.load == :shared { :unpacked } else { :landed })
+  held = @holdup(shipment)
+  held.on_ship + held.before_unpacking + held.before_release
 }
 
 // From the ship's arrival to the release, each day is spent handling the cargo or is counted as

@@ -3,6 +3,7 @@ import icons { Icon }
 import ../rules/advice { Gap, Notice }
 import ../rules/journey { Leg }
 import ../rules/plan { Plan }
+import ../rules/steps { Step }
 import ../rules/terms
 import ../store
 import ../words
@@ -52,7 +53,7 @@ pub fn detail(notice: Notice, plan: Plan) -> Text {
   match notice {
     :papers_late(_) => "{race(plan)} {holdup(plan)}"
     :papers_in_time(_) => race(plan)
-    :cargo_held(_) => "The import permit and the delivery order aren't both ready until {words.date(plan, plan.days.slot(:released).start)}."
+    :cargo_held(_) => waits(plan)
     :varied => other_terms(plan)
     :duty_unmet(clause) => "It has to run from where the risk passes to where the cost does, on at least clauses {clause.letter}."
     :uninsured(gap) => exposure(gap, plan)
@@ -72,7 +73,26 @@ fn holdup(plan: Plan) -> Text {
     return "That's still soon enough not to hold up its release."
   }
 
-  "The cargo sits for {words.days(held)}, at the {plan.shipment.handover.risk_bearer(:arrival_port).name}'s risk."
+  days_on_ship = plan.days.holdup(plan.shipment).on_ship
+  afloat = plan.shipment.handover.risk_bearer(:lifting_off)
+  ashore = plan.shipment.handover.risk_bearer(:arrival_port)
+  first = if days_on_ship > 0 { afloat } else { ashore }
+  last = if days_on_ship < held { ashore } else { afloat }
+  then = if last == first { "" } else { " and then the {last.name}'s" }
+  "The cargo sits for {words.days(held)}, at the {first.name}'s risk{then}."
+}
+
+fn waits(plan: Plan) -> Text {
+  held = plan.days.holdup(plan.shipment)
+  reasons: List<(Int, Text, Step)> = [
+    (held.on_ship, "It can't be lifted off", :landed),
+    (held.before_unpacking, "It can't be unpacked", :unpacked),
+    (held.before_release, "The import permit and the delivery order aren't both ready", :released),
+  ]
+  reasons
+    .filter(((days, _, _)) => days > 0)
+    .map(((_, reason, step)) => "{reason} until {words.date(plan, plan.days.slot(step).start)}.")
+    .join(" ")
 }
 
 fn other_terms(plan: Plan) -> Text {
