@@ -44,6 +44,23 @@ test "Undo puts the shipment back on the route that it left for a new one" {
   expect tab.has_text(heading, "CIF New port")
 }
 
+// The desk's CIF now has handovers that would fit CPT, but its CPT pays for lifting off too.
+test "choosing a term sets the desk's handovers, if she hasn't moved them herself" {
+  tab = open_rules("Terms")
+  tab.type("CIF risk passes", "Origin depot")
+  tab.click("Compare terms")
+  expect tab.texts(css(".compare tr:nth-child(7) td"))[2] == "S$3,500.00"
+  tab.click(css(".terms button", text: "CPT"))
+  expect tab.value("Cost passes") == "landed"
+}
+
+test "a notice's switch to a term that fits the desk's handovers keeps them" {
+  tab = open_rules("Terms")
+  tab.type("CIF risk passes", "Origin depot")
+  tab.click("Switch to CPT")
+  expect tab.has_text(heading, "CPT") and tab.value("Cost passes") == "arrived"
+}
+
 test "the desk decides who clears customs, and what cover is owed" {
   tab = open_rules("Terms")
   tab.type("CIF clears import", "Seller")
