@@ -137,6 +137,11 @@ pub fn under_term(take shipment: Shipment, term: Term, desk: Desk) -> Shipment {
   spec handover = if were_moved_here { old shipment.handover } else { desk.rule_for(term).handover }
   claim result.is_otherwise(Shipment { ..old shipment, term, handover })
 
+  // A clerk who has moved nothing is quoted the desk's own term, whichever one she came from.
+  claim if old shipment.handover == desk.rule_for(old shipment.term).handover {
+    result.handover == desk.rule_for(term).handover
+  }
+
   var rule = desk.rule_for(term)
   moved_to = shipment.handover
   if term.allows(moved_to) and not shipment.term.allows(moved_to) { rule.handover = moved_to }
