@@ -64,7 +64,7 @@ below it in the same file) or the desk's rules.
 
 | Rule | What's proved | What's only tested |
 |-|-|-|
-| A change of term, handover or seller's policy leaves the rest of the shipment alone. | Choosing a term changes only the term, the handovers and the seller's policy. Moving a handover, or an edit to the desk that leaves the routes alone, changes at most the last two, and picking the seller's policy only that. A notice's button changes only the part that the notice is about. | That each control makes its own change and no other. |
+| A change of term, handover or seller's policy leaves the rest of the shipment alone. | Choosing a term changes only the term, the handovers and the seller's policy. The handovers become the desk's for that term, unless she has moved them out of the old term and into this one. Moving a handover, or an edit to the desk that leaves the routes alone, changes at most the last two, and picking the seller's policy only that. A notice's button changes only the part that the notice is about. | That each control makes its own change and no other. |
 | No change of term, handover or desk rule takes any reach or clause from the clerk's policy. | A policy is in force exactly as she picks it. Each of those changes, and "Buy that policy", keeps it on record and leaves the seller with all of it. | That each control makes its change, and that her policy survives a reload. |
 | After any tour of the terms, one that requires no cover shows exactly her policy. | That, for a tour of any length. It also holds after each of the other changes. | The rows of "Compare terms". |
 | A term widens her policy just enough. | Unless her pick is marked to stay short, the seller has the smallest policy that has all of hers and meets the term. One that meets it is on the required clauses or wider, and runs over each leg that the seller pays for at the buyer's risk. Where there are such legs, no more is asked. A policy that falls short always gets a notice. | Which picks are marked, and what's asked where there are no such legs. |

@@ -162,7 +162,8 @@ pub fn remedies(notice: Notice, now: Shipment, desk: Desk) -> List<Remedy> {
 
   match notice {
     :papers_late(days) => faster_papers(now, days, desk)
-    :varied => (terms.matching(now.handover) + [now.term]).map(term => switch_to(term, now, desk))
+    :varied => terms.matching(now.handover).map(term => rename_to(term, now, desk))
+      + [switch_to(now.term, now, desk)]
     :duty_unmet(_) => [
       Remedy { label: "Buy that policy", shipment: plan.with_required_cover(now, desk) },
     ]
@@ -177,6 +178,12 @@ fn switch_to(term: Term, now: Shipment, desk: Desk) -> Remedy {
     label: if term == now.term { "Back to the usual {term.code}" } else { "Switch to {term.code}" },
     shipment: plan.under_term(now, term, desk),
   }
+}
+
+// The handovers already fit this term, so they stay, even where the desk has others for it.
+fn rename_to(term: Term, now: Shipment, desk: Desk) -> Remedy {
+  switched = switch_to(term, now, desk)
+  Remedy { ..switched, shipment: plan.with_handover(switched.shipment, now.handover, desk) }
 }
 
 fn insure(party: Party, now: Shipment, desk: Desk) -> Remedy {

@@ -133,7 +133,9 @@ pub fn under_term(take shipment: Shipment, term: Term, desk: Desk) -> Shipment {
   claim result.term == term and result.honors(Pick { policy: hers }, desk.rule_for(term))
 
   spec were_moved_here =
-    term.allows(old shipment.handover) and not (old shipment.term).allows(old shipment.handover)
+    old shipment.handover != desk.rule_for(old shipment.term).handover
+      and term.allows(old shipment.handover)
+      and not (old shipment.term).allows(old shipment.handover)
   spec handover = if were_moved_here { old shipment.handover } else { desk.rule_for(term).handover }
   claim result.is_otherwise(Shipment { ..old shipment, term, handover })
 
@@ -143,9 +145,12 @@ pub fn under_term(take shipment: Shipment, term: Term, desk: Desk) -> Shipment {
   }
 
   var rule = desk.rule_for(term)
-  moved_to = shipment.handover
-  if term.allows(moved_to) and not shipment.term.allows(moved_to) { rule.handover = moved_to }
-  shipment.change_term(term, desk.rule_for(shipment.term), rule)
+  (was, points) = (desk.rule_for(shipment.term), shipment.handover)
+  if points != was.handover and term.allows(points) and not shipment.term.allows(points) {
+    rule.handover = points
+  }
+
+  shipment.change_term(term, was, rule)
   shipment
 }
 
