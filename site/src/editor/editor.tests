@@ -61,6 +61,16 @@ test "a notice's switch to a term that fits the desk's handovers keeps them" {
   expect tab.has_text(heading, "CPT") and tab.value("Cost passes") == "arrived"
 }
 
+test "going back to the usual handovers is offered only once she has left them" {
+  tab = open_rules("Terms")
+  tab.type("CIF risk passes", "Origin depot")
+  expect tab.is_visible("These handovers aren't standard CIF.")
+  expect not tab.is_visible("Back to the usual CIF")
+  tab.type("Risk passes", "On truck")
+  tab.click("Back to the usual CIF")
+  expect tab.value("Risk passes") == "depot"
+}
+
 test "the desk decides who clears customs, and what cover is owed" {
   tab = open_rules("Terms")
   tab.type("CIF clears import", "Seller")
