@@ -24,3 +24,22 @@ test "each remedy makes its notice go away or change" (shipment: Shipment) {
     }
   }
 }
+
+// The desk's own handovers may not be standard either, so going back to them can leave the notice.
+test "on any desk, each remedy deals with its notice or returns to the desk's handovers" (
+  saved: Shipment,
+  rule: terms.TermRule,
+  is_unmoved: Bool,
+) {
+  var desk = sample_desk()
+  desk.set_rule(saved.term, rule)
+  handover = if is_unmoved { rule.handover } else { saved.handover }
+  shipment = plan.with_handover(saved, handover, desk)
+  for notice in notices(Plan(shipment, desk)) {
+    for remedy in remedies(notice, shipment, desk) {
+      has_returned = handover != rule.handover and remedy.shipment.handover == rule.handover
+      expect not notices(Plan(remedy.shipment, desk)).has(notice)
+        or (notice == :varied and has_returned)
+    }
+  }
+}
