@@ -162,8 +162,7 @@ pub fn remedies(notice: Notice, now: Shipment, desk: Desk) -> List<Remedy> {
 
   match notice {
     :papers_late(days) => faster_papers(now, days, desk)
-    :varied => terms.matching(now.handover).map(term => rename_to(term, now, desk))
-      + [switch_to(now.term, now, desk)]
+    :varied => ways_out_of_varied(now, desk)
     :duty_unmet(_) => [
       Remedy { label: "Buy that policy", shipment: plan.with_required_cover(now, desk) },
     ]
@@ -171,6 +170,13 @@ pub fn remedies(notice: Notice, now: Shipment, desk: Desk) -> List<Remedy> {
     :better_for_containers(term) => [switch_to(term, now, desk)]
     :papers_in_time(_) | :cargo_held(_) => []
   }
+}
+
+// The desk's own handovers needn't be standard, and there's no going back to those from themselves.
+fn ways_out_of_varied(now: Shipment, desk: Desk) -> List<Remedy> {
+  var found = terms.matching(now.handover).map(term => rename_to(term, now, desk))
+  if now.handover != desk.rule_for(now.term).handover { found.push(switch_to(now.term, now, desk)) }
+  found
 }
 
 fn switch_to(term: Term, now: Shipment, desk: Desk) -> Remedy {
