@@ -1,3 +1,4 @@
+import json
 import random
 import test_tabs { BrowserTab, css, open_tab }
 import ../helpers { enter, open_rules, shown_shipment, totals }
@@ -93,6 +94,16 @@ test "a new route is taken at once, and its figures are used" {
   expect tab.has_text(heading, "CIF Busan")
   expect tab.is_visible("The papers would arrive 6 days after the cargo.")
   expect totals(tab) == ["S$2,013.50", "S$9,515.00"]
+}
+
+test "a route that's added from a later page of the list is in sight" {
+  var desk = sample_desk()
+  for _ in 0..20 { desk.add_route() }
+  tab = open_rules("Routes")
+  tab.store(:local, "desk", json.encode(desk).replace("New port", "Busan"))
+  tab.click("Next page")
+  tab.click("Add a route")
+  expect tab.is_visible("Remove Singapore → New port")
 }
 
 test "a shipment stays on a route that's renamed, though another has its old ports" {
