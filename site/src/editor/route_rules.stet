@@ -13,11 +13,16 @@ pub view RouteRules() {
     + [data_table.actions_column("Remove")]
   live table = data_table.table(store.rules.routes, route => "{route.id}", @columns)
 
+  fn add_route() {
+    store.add_route()
+    @table.show(data_table.Query {})
+  }
+
   <div class="row">
     <p class="muted">
       "Sailing times, freight and the tax at the far end. The figures to start with are samples."
     </p>
-    <button on.click={store.add_route()}><Icon name={icons.plus}/>"Add a route"</button>
+    <button on.click={add_route()}><Icon name={icons.plus}/>"Add a route"</button>
   </div>
   <data_table.Table table={@table} label="The desk's routes">
     view cell(route, field) { <RouteCell route={route} field={field}/> }
