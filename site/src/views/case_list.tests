@@ -1,5 +1,5 @@
 import random
-import test_tabs { css, role, wait }
+import test_tabs { css, open_tab, role, wait }
 import ../helpers { band, enter, on_1_march, open_with, shown_shipment }
 import ../rules/terms { Term }
 
@@ -63,6 +63,18 @@ test "what's set aside is named, and stays until she discards it" {
   // The case that she kept is now her shipment.
   tab.click("Nothing left to chance")
   expect tab.is_visible("Your CIF shipment, Singapore → Jakarta, was set aside for a case.")
+}
+
+test "two tabs set work aside in turn, and either can go back through it" {
+  (first, second) = (open_with(on_1_march), open_tab("/"))
+  first.click("DDP")
+  first.click("The ship beats its papers")
+  second.click("FOB")
+  second.click("Nothing left to chance")
+  first.click("Go back")
+  expect second.has_text(css(".headline h2"), "FOB Singapore")
+  second.click("Go back")
+  expect first.has_text(css(".headline h2"), "DDP Rotterdam") and not first.is_visible("Go back")
 }
 
 // Her work is any shipment but a case that she hasn't touched. Each gets a value of its own.
