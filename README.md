@@ -12,6 +12,18 @@ written in Stet, whose pages are experimental.
     stet prove          # proves the claims
     stet release        # writes the site to site/dist
 
+## Questions for the owner
+
+The brief doesn't settle these.
+
+- **Should "Restore the samples" and "Load a file" ask first?** They replace all the rules at once.
+  Undo brings the old ones back, but not after a reload or an edit in another tab.
+- **Should the page say when the saved rules can't be read?** It quotes from the samples, and says
+  nothing. That takes rules that were damaged, or were saved by another version of the page.
+- **Should a printout name every holder of the papers?** A narrow piece of that band has no words,
+  and on paper there's no tooltip or stage to explain it. The timeline's printout has the dates.
+- **Should play go on from where it was paused?** It starts again at the seller's door.
+
 ## Using it
 
 - **Pick a term**, and choose the route, container, insurance, payment and release in the form. Or
@@ -51,24 +63,24 @@ plan is proved never to panic. The other proofs speak of calls that return.
 
 | Rule | What's proved | What's only tested |
 |-|-|-|
-| Every charge falls on exactly one party. | The two accounts together hold the freight, the tax, each fee that applies and a premium for each policy, once each and to the cent, and nothing else (due.stet). None is negative. Each is on the account of whoever has the leg, the clearance or the policy that it goes with, or of the party that the desk names. | The working that's shown beside a charge, the order of the list, and the totals. |
+| Every charge falls on exactly one party. | The two accounts together hold the freight, the tax, each fee that applies and a premium for each policy, once each and to the cent, and nothing else (due.stet). None is negative. Each is on the account of whoever has the leg, the clearance or the policy that it goes with, or of the party that the desk names. | The dates that daily fees are counted between, the working that's shown beside a charge, the order of the list, and the totals. |
 | Every leg has exactly one bearer of risk. | Each leg is in one stretch of the risk band, which is the seller's before the handover and the buyer's after it. The same goes for cost. | Where each term puts its handovers. |
 | Uninsured stretches are always shown. | Each leg is in one stretch of the cover band, which says "uninsured" exactly when no policy there would pay whoever bears the risk. Each such leg is in exactly one notice, which names who would lose and takes in no insured leg. | The days and the sum in the notice, that its button closes the gap, and which policy the band names where two would pay. |
-| No document is scheduled before what it depends on. | No step is begun before one that it needs is done, whether that need is built in or added by the desk. The built-in needs are stated a second time, apart from the table that the schedule reads (dependencies.stet). No list has a step above one that it waits for. | That nothing starts later than it has to, and the "After" line under each document. |
+| No document is scheduled before what it depends on. | No step is begun before one that it needs is done, whether that need is built in or added by the desk. The built-in needs are stated a second time, apart from the table that the schedule reads (dependencies.stet). No list has a step above one that it waits for. | How long each step takes, that nothing starts later than it has to, and the "After" line under each document. |
 | Each document is on exactly one party's list. | That, for each document that the shipment calls for, and no other is listed. A permit is with whoever clears that customs, and the booking with whoever pays for the voyage. | Which party gets each of the others. |
 | Late papers get a warning. | The first notice is a warning exactly when the buyer gets the papers on a later day than the ship arrives, and has the number of days between. The days that the cargo is said to be held are all those from arrival to release that aren't spent handling it. | That those days are shown, and at whose risk. Which remedies it offers, and that they help. |
 | The bill of lading has one holder on each day. | That, until the cargo is unloaded. Nobody has it before it's issued, and the buyer doesn't before it has come. | Who has it on the way. |
 
 These are proved in the same way, of the functions that change a shipment (`under_term` and those
-below it in the same file) or the desk's rules.
+below it in the same file, and effect.stet) or the desk's rules.
 
 | Rule | What's proved | What's only tested |
 |-|-|-|
-| A change of term, handover or seller's policy leaves the rest of the shipment alone. | Choosing a term changes only the term, the handovers and the seller's policy. The handovers become the desk's for that term, unless she has moved them out of the old term and into this one. Moving a handover, or an edit to the desk that leaves the routes alone, changes at most the last two, and picking the seller's policy only that. A notice's button changes only the part that the notice is about. | That each control makes its own change and no other. |
+| A change of term, handover or seller's policy leaves the rest of the shipment alone. | Choosing a term changes only the term, the handovers and the seller's policy. The handovers become the desk's for that term, unless she has moved them out of the old term and into this one. Moving a handover, or an edit to the desk that leaves the routes alone, changes at most the handovers and that policy. Picking the seller's policy changes only that. A notice's button changes only the part that the notice is about. | That each control makes its own change and no other, and that a notice's button deals with the notice. |
 | No change of term, handover or desk rule takes any reach or clause from the clerk's policy. | A policy is in force exactly as she picks it. Each of those changes, and "Buy that policy", keeps it on record and leaves the seller with all of it. | That each control makes its change, and that her policy survives a reload. |
 | After any tour of the terms, one that requires no cover shows exactly her policy. | That, for a tour of any length. It also holds after each of the other changes. | The rows of "Compare terms". |
 | A term widens her policy just enough. | Unless her pick is marked to stay short, the seller has the smallest policy that has all of hers and meets the term. One that meets it is on the required clauses or wider, and runs over each leg that the seller pays for at the buyer's risk. Where there are such legs, no more is asked. A policy that falls short always gets a notice. | Which picks are marked, and what's asked where there are no such legs. |
-| New rules don't send the shipment somewhere else. | It stays on its route if that's unchanged, or is the only route that was edited. Otherwise it keeps its two ports, if any route has them. | That names match whatever their case, the warning when a file or the samples have no such route, and the same for a shipment that's set aside. |
+| New rules don't send the shipment somewhere else. | It stays on its route if that's unchanged, or is the only route that was edited. Otherwise it keeps its two ports, if any route has them. | Which names count as the same port, and the warning when a file or the samples have no such route. All of this is only tested for a shipment that's set aside. |
 | Undo gives the shipment back. | Taking back an edit straight away leaves exactly the shipment that there was before it. | That the buttons do so, several steps of Undo and Redo, and that what she has chosen since stays. |
 | A shipment that was saved without her choice opens as it was. | Working out her choice changes nothing else in it. | Reading it, and whether its policy counts as hers. |
 | An edit to the desk changes just what was edited. | That, for setting a term's rule, adding or changing a fee, and setting a step's waits. | The other edits, undoing them, and saving and loading a file. |
@@ -85,7 +97,8 @@ Nothing about the drawing, the words, the handlers or saving is proved. These pa
   parties' lists and the copied explanation, or the timeline and "Compare terms", are compared with
   the plan (views/details.tests).
 - Drawn runs of the clerk's moves compare the seller's fields with a plain model
-  (site/src/store.tests).
+  (site/src/store.tests). Others check that "Go back" finds all of her work (views/case_list.tests),
+  and that Undo and Redo show the shipment as it was (editor/editor.tests).
 
 ## What it assumes
 
@@ -102,7 +115,11 @@ The brief leaves these open, so a forwarder should check them.
 - Duty and tax are one percentage of the goods' value, and volume is in whole cubic meters.
 - A seller's policy that met the term when the clerk picked it is widened if a handover or a desk
   rule later asks for more. Only one that she picked short is left short.
-- Opening a case replaces her policy with the case's, and "Go back" restores hers.
+- Opening a case replaces her policy with the case's, and "Go back" restores hers. It brings back
+  her handovers as she left them, and drops any changes to the case that's open.
+- Ports match whatever their case or the spaces around them. Where new rules have several routes
+  between a shipment's ports, it takes the one with its old number, or else the first.
+- A wait that the desk adds is ignored for a shipment that doesn't have the step it waits for.
 
 ## The code
 
