@@ -12,18 +12,6 @@ written in Stet, whose pages are experimental.
     stet prove          # proves the claims
     stet release        # writes the site to site/dist
 
-## Questions for the owner
-
-The brief doesn't settle these.
-
-- **Should "Restore the samples" and "Load a file" ask first?** They replace all the rules at once.
-  Undo brings the old ones back, but not after a reload or an edit in another tab.
-- **Should the page say when the saved rules can't be read?** It quotes from the samples, and says
-  nothing. That takes rules that were damaged, or were saved by another version of the page.
-- **Should a printout name every holder of the papers?** A narrow piece of that band has no words,
-  and on paper there's no tooltip or stage to explain it. The timeline's printout has the dates.
-- **Should play go on from where it was paused?** It starts again at the seller's door.
-
 ## Using it
 
 - **Pick a term**, and choose the route, container, insurance, payment and release in the form. Or
@@ -32,12 +20,24 @@ The brief doesn't settle these.
 - **Drag the two knobs**, or use the arrow keys, to move where the cost and the risk pass. The page
   says which standard terms those points would fit.
 - **Pick a stage** in the picture, or press play, to see who pays, who would lose and who holds the
-  bill of lading there.
+  bill of lading there. Play goes on from a pause. It starts at Loading the first time, after it has
+  run to the end, and after you pick a stage.
+- **The list under the papers band** names each of its pieces, with the first and last date. It's on
+  the printout and in the copied explanation too.
 - **Read the notices.** Most have a button that makes a change which would help.
 - **The tabs** have the charges and documents, a timeline of every step, and the eleven terms side
   by side. Copy the explanation into an email, or print the page with the tab that's open.
 - **Desk rules** edits the terms, routes, charges, timings and rates. Undo takes back an edit and
   what it did to the shipment, and the rules can be saved to a file for a colleague.
+
+## The desk's saved rules
+
+They're never replaced as a whole unless the clerk has agreed or nothing would be lost.
+
+- "Restore the samples" and "Load a file" ask first, unless the rules that would go are the samples
+  or are the same as the new ones. A file that isn't desk rules gets an error, and no question.
+- She can replace them, cancel, or save the present ones to a file, which leaves the question open.
+  Escape cancels, and cancelling changes nothing. Undo brings the old rules back.
 
 ## The seller's policy
 
@@ -102,7 +102,7 @@ Nothing about the drawing, the words, the handlers or saving is proved. These pa
 
 ## What it assumes
 
-The brief leaves these open, so a forwarder should check them.
+The brief leaves these open, and the owner has accepted these readings.
 
 - The prices, taxes and sailing times are samples, and aren't quotes. The terms follow Incoterms®
   2020 in outline, and aren't legal advice. All money is in Singapore dollars.
