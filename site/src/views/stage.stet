@@ -10,18 +10,26 @@ const time_per_leg = 2200ms
 
 pub var shown = Leg.voyage
 
+// Where play starts, which is past the first leg only if it was paused.
+var resume_at = Leg.loading
+
 action play() {
   restart if running
 
-  for leg in Leg.all {
+  first = Int(@resume_at)
+  for leg in Leg.all[first..] {
     @shown = leg
+    @resume_at = leg
     await sleep(time_per_leg)
   }
+
+  @resume_at = :loading
 }
 
 fn show(leg: Leg) {
   play.stop()
   @shown = leg
+  @resume_at = :loading
 }
 
 // These lie over the picture, each above its own leg.
