@@ -15,8 +15,10 @@ pub fn date(plan: Plan, day: Int) -> Text {
   "{found.day} {time.month_names[found.month - 1].first_bytes(3)}"
 }
 
+pub fn dates(plan: Plan, first: Int, last: Int) -> Text { "{date(plan, first)} to {date(plan, last)}" }
+
 pub fn leg_dates(plan: Plan, leg: Leg) -> Text {
-  "{date(plan, plan.days.day_at(leg.start))} to {date(plan, plan.days.day_at(leg.end))}"
+  dates(plan, plan.days.day_at(leg.start), plan.days.day_at(leg.end))
 }
 
 pub fn sgd(amount: Sgd) -> Text { "S${charges.money(amount)}" }

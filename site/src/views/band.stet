@@ -50,10 +50,22 @@ pub view PapersBand(plan: Plan) {
         from={scale.at_day(plan.days, spell.start)}
         to={scale.at_day(plan.days, spell.end)}
         data-tone={spell.value.name}
-        data-tip="{spell.value.label}: {words.date(plan, spell.start)} to {words.date(plan, spell.end)}"
+        data-tip="{spell.value.label}: {words.dates(plan, spell.start, spell.end)}"
       >
         <Icon name={holder_icon(spell.value)}/><span>{spell.value.label}</span>
       </Piece>
+    }
+  </ol>
+}
+
+// Names every piece of the papers band, since a narrow one has no words and paper has no tooltips.
+pub view HolderList(plan: Plan) {
+  <ol class="holders" aria-label="Who holds the papers">
+    for spell in plan.papers key spell.value {
+      <li data-tone={spell.value.name}>
+        <Icon name={holder_icon(spell.value)}/>
+        <b>{spell.value.label}</b>", {words.dates(plan, spell.start, spell.end)}"
+      </li>
     }
   </ol>
 }

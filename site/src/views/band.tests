@@ -106,6 +106,8 @@ fn check_bands(tab: BrowserTab, plan: Plan) {
   spells = runs(plan.days.day(:unloaded), day => holder_text(plan, day))
   expect band(tab, "Papers")
     == spells.map(run => piece(run.text, place_on(plan, run.start), place_on(plan, run.end)))
+  expect tab.texts(css(".holders li"))
+    == spells.map(run => "{run.text}, {date_of(plan, run.start)} to {date_of(plan, run.end)}")
   expect tab.texts(css(".ruler small")) == moves.map(step => date_of(plan, plan.days.day(step)))
 }
 

@@ -96,10 +96,12 @@ fn check_comparison(tab: BrowserTab, now: Plan, desk: Desk) {
   })
 }
 
-// After its opening lines, the email has each notice that the page has, and then both parties'
-// lists.
+// After its opening lines, the email has each notice and each holder of the papers that the page
+// has, and then both parties' lists.
 fn check_explanation(tab: BrowserTab, plan: Plan) {
   var lines = figures(tab, ".notices p").map(notice => "- {notice}")
+  lines.append(["", "Who holds the papers:"])
+  lines.append(figures(tab, ".holders li").map(holder => "- {holder}"))
   for party in Party.all {
     lines.append(["", "The {party.name} pays {total_of(plan, party)}:"])
     lines.append(plan.accounts.of(party).map(charge => "- {charge.name}: S${charge.amount}"))

@@ -9,6 +9,11 @@ import ../store
 import ../words
 import ./notices
 
+fn holder_lines(plan: Plan) -> List<Text> {
+  ["", "Who holds the papers:"]
+    + plan.papers.map(spell => "- {spell.value.label}, {words.dates(plan, spell.start, spell.end)}")
+}
+
 fn party_lines(plan: Plan, party: Party) -> List<Text> {
   account = plan.accounts.of(party)
   ["", "The {party.name} pays {words.sgd(charges.total(account))}:"]
@@ -29,6 +34,7 @@ fn explanation(plan: Plan) -> Text {
     lines.push("- {notices.title(notice, plan)} {notices.detail(notice, plan)}")
   }
 
+  lines.append(holder_lines(plan))
   for party in Party.all { lines.append(party_lines(plan, party)) }
   lines.join("\n")
 }

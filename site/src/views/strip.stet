@@ -3,7 +3,7 @@ import ../rules/journey { Handover, Point }
 import ../rules/plan { Plan }
 import ../store
 import ../words
-import ./band { CoverBand, PapersBand, PartyBand }
+import ./band { CoverBand, HolderList, PapersBand, PartyBand }
 import ./handle { Handle }
 import ./scale
 import ./scene { Scene }
@@ -41,6 +41,7 @@ pub view Strip(plan: Plan) {
     </Row>
     <Row title="Cover" hint="Who insures"><CoverBand stretches={plan.cover}/></Row>
     <Row title="Papers" hint="Who holds"><PapersBand plan={plan}/></Row>
+    <HolderList plan={plan}/>
   </div>
 }
 

@@ -1,5 +1,6 @@
 import test_tabs { css }
 import ../helpers { band, on_1_march, open_with }
+import ../rules/shipment { Shipment }
 
 with test_tabs
 
@@ -47,4 +48,65 @@ test "another term redraws the strip" {
     and band(tab, "Risk") == ["Buyer's risk 0% +100%"]
   expect band(tab, "Cover") == ["Uninsured 0% +100%"]
   expect not tab.is_visible("Seller pays, at the buyer's risk")
+}
+
+const holders = css(".holders li")
+
+const holders_to_jakarta: List<Text> = [
+  "Not yet issued, 1 Mar to 12 Mar",
+  "Seller, 12 Mar to 14 Mar",
+  "Seller's bank, 14 Mar to 17 Mar",
+  "On the way, 17 Mar to 18 Mar",
+  "Buyer's bank, 18 Mar to 22 Mar",
+  "Buyer, 22 Mar to 23 Mar",
+  "Surrendered, 23 Mar to 26 Mar",
+]
+
+test "every holder of the papers is named on screen, on paper and in the email, under any tab" {
+  set_time_limit(120s)
+  tab = open_with(on_1_march)
+  tab.type("Route", "Singapore → Jakarta, 2 days")
+  for name in ["Charges and documents", "Timeline", "Compare terms", "Desk rules"] {
+    tab.click(name)
+    expect tab.texts(holders) == holders_to_jakarta
+    tab.set_printing(true)
+    expect tab.texts(holders) == holders_to_jakarta
+    tab.set_printing(false)
+  }
+
+  tab.click("Copy the explanation")
+  expect (tab.copied() else "").contains(
+    "Who holds the papers:\n- {holders_to_jakarta.join("\n- ")}\n\n"
+  )
+
+  for i, holder in holders_to_jakarta {
+    piece = css("ol[aria-label=Papers] li:nth-of-type({i + 1})")
+    expect tab.attribute(piece, "data-tip") == holder.replace(",", ":")
+  }
+}
+
+test "only those who hold the papers are listed" {
+  tab = open_with(Shipment {
+    ..on_1_march,
+    route_id: 2,
+    payment: :open_account,
+    release: :electronic,
+  })
+
+  expect tab.texts(holders) == [
+    "Not yet issued, 1 Mar to 12 Mar",
+    "Seller, 12 Mar to 14 Mar",
+    "Buyer, 14 Mar to 15 Mar",
+    "Surrendered, 15 Mar to 18 Mar",
+  ]
+}
+
+test "the holders are right under the band, and none is cut off on a phone" {
+  tab = open_with(Shipment { ..on_1_march, route_id: 2 })
+  for width in [320, 390, 1280] {
+    tab.resize(width, 800)
+    above = tab.bounding_box(css("ol[aria-label=Papers]"))
+    expect 0.0 <= tab.bounding_box(css(".holders")).y - (above.y + above.height) < 12.0
+    expect not tab.overflows_horizontally(css(".holders, .holders li"))
+  }
 }
