@@ -1,5 +1,5 @@
 import test_tabs { BrowserTab, css, role }
-import ../helpers { enter, open_rules }
+import ../helpers { enter, open_rules, totals }
 
 with test_tabs
 
@@ -11,6 +11,17 @@ test "a slow permit holds the cargo, though the papers are in time" {
   expect tab.texts(dates)[5..8] == ["5 Apr", "6 Apr", "10 Apr"]
   expect tab.texts(css(".notices p"))[1]
     == "The cargo waits 3 days to be released. The import permit and the delivery order aren't both ready until 9 Apr."
+}
+
+test "a slow bank makes the papers later, and the demurrage dearer" {
+  tab = open_rules("Timings")
+  tab.type("Route", "Singapore → Jakarta, 2 days")
+  enter(tab, "Buyer's bank checks them: days", "5")
+  expect tab.is_visible("The papers would arrive 12 days after the cargo.")
+  expect tab.texts(dates)[7] == "26 Mar"
+  expect totals(tab)[1] == "S$10,975.00"
+  expect tab.texts(css("tr", showing: "Demurrage"))
+    == ["Demurrage 1 container × 110.00 × 8 days Arrival port 880.00"]
 }
 
 test "a move of the cargo can't take no time" {

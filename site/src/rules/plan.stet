@@ -82,6 +82,16 @@ pub fn Plan.new(shipment: Shipment, desk: Desk) -> Plan {
     }
   }
 
+  // A step takes the days that the desk gives it, or else its usual days. The voyage and the courier
+  // take the route's.
+  claim every step: Step {
+    result.days.day(step) - result.days.slot(step).start == match step {
+      :arrived => result.route.sea_days
+      :couriered => result.route.courier_days
+      else => desk.timings.given(step) else step.usual_days
+    }
+  }
+
   route = desk.route(shipment.route_id)
   rule = desk.rule_for(shipment.term)
   days = schedule.plan(shipment, route, desk.timings)

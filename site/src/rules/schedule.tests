@@ -54,6 +54,20 @@ test "no step starts later than it has to" (shipment: Shipment, route: Route, ti
   }
 }
 
+test "the desk's days change just that step's length, unless it goes by the route" {
+  changed = each(Step.all)
+  var timings = Timings()
+  expect timings.set_days(changed, 40)
+  days = plan(sample, route_of(26, 7), timings)
+  for step in Step.all {
+    expect days.day(step) - days.slot(step).start == match step {
+      :arrived => 26
+      :couriered => 7
+      else => if step == changed { 40 } else { step.usual_days }
+    }
+  }
+}
+
 test "the cargo isn't collected until it's paid for, or the credit is open, and it's insured" {
   insured = Shipment { ..sample, buyer_policy: sample.seller_policy }
   prepaid = Shipment { ..insured, payment: :advance }

@@ -135,6 +135,9 @@ pub Timings is Json
 
 pub fn Timings.new() -> Timings { Timings {} }
 
+// The days that the desk has given a step, if it has.
+pub spec fn Timings.given(self, step: Step) -> Days? { @days.get(step) }
+
 pub fn Timings.days_for(self, step: Step) -> Days {
   claim result >= step.least_days()
 
@@ -143,6 +146,13 @@ pub fn Timings.days_for(self, step: Step) -> Days {
 
 // Returns false, and changes nothing, if the step can't be done so quickly.
 pub fn Timings.set_days(edit self, step: Step, days: Days) -> Bool {
+  claim result == (days > 0 or step.kind != :cargo)
+  claim every other: Step {
+    @given(other) == if result and other == step { some(days) } else { (old self).given(other) }
+  }
+
+  claim identical(@waits, old @waits)
+
   if days < step.least_days() { return false }
   @days[step] = days
   true
