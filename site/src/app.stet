@@ -2,6 +2,7 @@
 import icons { Icon }
 import widgets/toasts
 import widgets/tooltips
+import ./editor/transfer { ReplaceQuestion }
 import ./store
 import ./views/case_list { CaseList, WayBack }
 import ./views/choices { Choices }
@@ -32,6 +33,7 @@ view Page() {
       <Notices plan={store.current}/>
       <Details plan={store.current}/>
     </main>
+    <ReplaceQuestion/>
     <toasts.ToastList/>
     <tooltips.Tooltips/>
   </div>

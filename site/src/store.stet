@@ -94,10 +94,34 @@ pub fn edit_rules(change: fn(edit Desk)) {
   record(edited, under_new_rules(@chosen, @rules, edited))
 }
 
-pub fn replace_rules(desk: Desk) {
+// Rules to take the place of all of the desk's. They're either a file's or the samples.
+pub data Replacement { desk: Desk, is_from_file: Bool }
+
+// The replacement that the clerk is being asked about.
+pub var proposed: Replacement? = none
+
+// Replaces the rules at once if nothing would be lost, and otherwise leaves that to the clerk.
+pub fn propose(replacement: Replacement) {
+  @saved_desk.read_again()
+  if @rules == sample_desk() or @rules == replacement.desk {
+    replace_rules(replacement)
+  } else {
+    @proposed = replacement
+  }
+}
+
+pub fn accept_proposal() {
+  @saved_desk.read_again()
+  if @proposed.take() is some(replacement) { replace_rules(replacement) }
+}
+
+pub fn cancel_proposal() { @proposed = none }
+
+fn replace_rules(replacement: Replacement) {
   route = copy @current.route
-  record(desk, under_new_rules(@chosen, @rules, desk))
+  record(replacement.desk, under_new_rules(@chosen, @rules, replacement.desk))
   warn_if_taken_off(route)
+  if replacement.is_from_file { toasts.show("Loaded the rules from that file.", kind: :success) }
 }
 
 // The shipment takes the new route, so that the strip shows it as it's filled in.

@@ -1,6 +1,5 @@
 // Where the clerk edits the desk's rules. Each change is saved, and redraws the page, at once.
 import icons { Icon }
-import ../rules/sample { sample_desk }
 import ../store
 import ./route_rules { RouteRules }
 import ./tariff_rules { FeeRules, RateRules }
@@ -55,12 +54,5 @@ view Tools() {
       <Icon name={icons.redo_2}/>"Redo"
     </button>
     <TransferButtons/>
-    <button
-      class="ghost small"
-      disabled={store.rules == sample_desk()}
-      on.click={store.replace_rules(sample_desk())}
-    >
-      <Icon name={icons.rotate_ccw}/>"Restore the samples"
-    </button>
   </div>
 }

@@ -3,6 +3,7 @@ import random
 import test_tabs { BrowserTab, css, open_tab }
 import ../helpers { enter, open_rules, shown_shipment, totals }
 import ../rules/journey { Point }
+import ../rules/sample { sample_desk }
 
 with test_tabs
 
@@ -122,6 +123,7 @@ test "removing the route in use falls back to the first, and the last one stays"
   for _ in 0..6 { tab.click(css("tbody tr:first-child button")) }
   expect tab.is_disabled("Remove Hamburg → Singapore")
   tab.click("Restore the samples")
+  tab.click("Replace them")
   expect tab.count(css("tbody tr")) == 8 and tab.value("Route") == "8"
 }
 

@@ -1,11 +1,13 @@
-// Passes the desk's rules from one clerk's browser to another's, as a file.
+// Saves all of the desk's rules to a file, and replaces them with a file's or the samples.
 import browser
 import icons { Icon }
 import json
 import uploads
+import widgets/dialog
 import widgets/toasts
 import ../rules/desk { Desk }
-import ../store
+import ../rules/sample { sample_desk }
+import ../store { Replacement }
 
 fn download() {
   Files.download(File([json.pretty(json.encode(store.rules))], "desk-rules.json"))
@@ -16,8 +18,7 @@ action load(file: File) {
 
   text = await Files.read_text(file)
   if text is some(written) and json.try_decode<Desk>(written) is some(loaded) {
-    store.replace_rules(loaded)
-    toasts.show("Loaded the rules from that file.", kind: :success)
+    store.propose(Replacement { desk: loaded, is_from_file: true })
   } else {
     toasts.show("That isn't a file of desk rules, so nothing was changed.", kind: :error)
   }
@@ -35,4 +36,34 @@ pub view TransferButtons() {
   >
     <Icon name={icons.upload}/>"Load a file"
   </uploads.FileButton>
+  <button
+    class="ghost small"
+    disabled={store.rules == sample_desk()}
+    on.click={store.propose(Replacement { desk: sample_desk(), is_from_file: false })}
+  >
+    <Icon name={icons.rotate_ccw}/>"Restore the samples"
+  </button>
+}
+
+pub view ReplaceQuestion() {
+  if store.proposed is some(replacement) {
+    source = if replacement.is_from_file { "those in the file" } else { "the samples" }
+    <dialog.AlertDialog
+      class="confirm"
+      aria-labelledby="replace-title"
+      aria-describedby="replace-detail"
+      on.close={store.cancel_proposal()}
+    >
+      <h2 id="replace-title">"Replace all of the desk's rules?"</h2>
+      <p id="replace-detail">
+        "All of the desk's rules will be replaced with {source}. "
+        "To keep the present ones, save them to a file first."
+      </p>
+      <div class="confirm-buttons">
+        <button on.click={download()}>"Save the present ones"</button>
+        <button autofocus on.click={store.cancel_proposal()}>"Cancel"</button>
+        <button class="danger" on.click={store.accept_proposal()}>"Replace them"</button>
+      </div>
+    </dialog.AlertDialog>
+  }
 }

@@ -1,7 +1,7 @@
 import json
 import test_tabs { BrowserTab, css, open_tab }
 import ../helpers { enter, open_rules, totals }
-import ../rules/route { Route }
+import ../rules/route { Price, Route }
 import ../rules/sample { sample_desk }
 
 with test_tabs
@@ -50,6 +50,7 @@ test "a shipment keeps its ports when a colleague's rules are loaded" {
   tab = open_rules("Routes")
   add_route_to(tab, "Busan")
   load_text(tab, colleagues_file(["Chennai", "Busan"]))
+  tab.click("Replace them")
   expect tab.has_text(heading, "CIF Busan") and tab.count(css("[data-kind=warning]")) == 0
 }
 
@@ -58,6 +59,7 @@ test "a shipment that's set aside keeps its ports too" {
   add_route_to(tab, "Busan")
   tab.click("The ship beats its papers")
   load_text(tab, colleagues_file(["Chennai", "Busan"]))
+  tab.click("Replace them")
   tab.click("Go back")
   expect tab.has_text(heading, "CIF Busan")
 }
@@ -76,6 +78,7 @@ test "a shipment keeps its ports when the samples are restored" {
   tab = open_rules("Routes")
   add_route_to(tab, "sydney ")
   tab.click("Restore the samples")
+  tab.click("Replace them")
   expect tab.has_text(heading, "CIF Sydney")
 }
 
@@ -83,11 +86,13 @@ test "she's told when the new rules have no route between its ports" {
   tab = open_rules("Routes")
   add_route_to(tab, "Busan")
   load_text(tab, colleagues_file(["Chennai"]))
+  tab.click("Replace them")
   expect tab.is_visible(
     "These rules have no route Singapore → Busan, so the shipment now goes Singapore → Chennai."
   )
   tab.click("Undo")
   tab.click("Restore the samples")
+  tab.click("Replace them")
   expect tab.is_visible(
     "These rules have no route Singapore → Busan, so the shipment now goes Singapore → Rotterdam."
   )
@@ -109,4 +114,85 @@ test "a file that would break a rule is refused" {
   }
 
   expect tab.has_text(css("body"), "That isn't a file of desk rules, so nothing was changed.")
+}
+
+// The samples, with another price for a container to Rotterdam.
+fn rules_at(per_container: Price) -> Text {
+  var desk = sample_desk()
+  desk.set_route(Route { ..desk.routes[0], per_container })
+  json.encode(desk)
+}
+
+fn is_asking(tab: BrowserTab) -> Bool { tab.is_visible("Replace all of the desk's rules?") }
+
+// Reads the seller's total, and goes back to the rules.
+fn seller_pays(tab: BrowserTab) -> Text {
+  total = totals(tab)[0]
+  tab.click("Desk rules")
+  total
+}
+
+fn last_download(tab: BrowserTab) -> Text {
+  (tab.downloads().last() else panic("nothing was saved")).text()
+}
+
+test "restoring the samples asks first, and she can cancel, save her rules or replace them" {
+  tab = open_rules("Routes")
+  enter(tab, "Singapore → Rotterdam: a container", "3000")
+  tab.click("Restore the samples")
+  expect is_asking(tab) and tab.is_focused("Cancel")
+  expect tab.has_text(css("dialog"), "All of the desk's rules will be replaced with the samples.")
+  tab.press("escape")
+  expect not is_asking(tab)
+  tab.reload()
+  expect seller_pays(tab) == "S$4,163.00"
+
+  tab.click("Restore the samples")
+  tab.click("Save the present ones")
+  expect json.encode(json.decode<Desk>(last_download(tab))) == rules_at(3000) and is_asking(tab)
+  tab.click("Replace them")
+  expect seller_pays(tab) == "S$3,513.00"
+  tab.click("Undo")
+  expect seller_pays(tab) == "S$4,163.00"
+}
+
+test "loading a file asks only if rules would be lost" {
+  tab = open_rules("Terms")
+  for _ in 0..2 {
+    load_text(tab, rules_at(3000))
+    expect not is_asking(tab) and seller_pays(tab) == "S$4,163.00"
+  }
+
+  load_text(tab, "hello")
+  expect tab.is_visible("That isn't a file of desk rules, so nothing was changed.")
+  expect not is_asking(tab)
+  load_text(tab, rules_at(2500))
+  expect tab.has_text(css("dialog"), "will be replaced with those in the file.")
+  tab.click("Replace them")
+  expect seller_pays(tab) == "S$3,663.00"
+}
+
+test "cancelling changes nothing, and doesn't say that the file was loaded" {
+  tab = open_rules("Routes")
+  add_route_to(tab, "Busan")
+  before = (tab.screen(), tab.stored(:local, "desk"), tab.stored(:local, "shipment"))
+  load_text(tab, rules_at(2500))
+  tab.click("Cancel")
+  expect (tab.screen(), tab.stored(:local, "desk"), tab.stored(:local, "shipment")) == before
+  load_text(tab, rules_at(2500))
+  tab.click("Replace them")
+  expect tab.is_visible("Loaded the rules from that file.")
+}
+
+test "she's asked about rules that another tab has saved, even if this one missed that" {
+  tab = open_rules("Terms")
+  tab.store(:local, "desk", rules_at(3000), is_heard: false)
+  load_text(tab, rules_at(2500))
+  expect is_asking(tab)
+
+  // Undo brings back what was replaced, which isn't always what was there when she was asked.
+  tab.store(:local, "desk", rules_at(4000), is_heard: false)
+  tab.click("Replace them")
+  tab.click("Undo")
+  expect seller_pays(tab) == "S$5,163.00"
 }
