@@ -1,6 +1,6 @@
 import json
 import test_tabs { BrowserTab, css, open_tab }
-import ../helpers { enter, open_rules, totals }
+import ../helpers { enter, on_1_march, open_rules, open_with, totals }
 import ../rules/route { Price, Route }
 import ../rules/sample { sample_desk }
 
@@ -195,4 +195,104 @@ test "she's asked about rules that another tab has saved, even if this one misse
   tab.click("Replace them")
   tab.click("Undo")
   expect seller_pays(tab) == "S$5,163.00"
+}
+
+const warning = "The desk's saved rules can't be read, so the prices and dates here are samples."
+
+fn open_on(saved_rules: Str) -> BrowserTab {
+  tab = open_with(on_1_march)
+  tab.store(:local, "desk", saved_rules)
+  tab.reload()
+  tab
+}
+
+fn cut_short(text: Str) -> Text { text.first_bytes(text.size - 1) }
+
+test "rules that can't be read get a warning everywhere, and are kept as they are" {
+  damaged = cut_short(rules_at(3000))
+  tab = open_on(damaged)
+  expect tab.is_visible(warning) and seller_pays(tab) == "S$3,513.00"
+  tab.set_printing(true)
+  expect tab.is_visible(warning) and not tab.is_visible("Load a file")
+  tab.set_printing(false)
+  tab.click("Copy the explanation")
+  expect (tab.copied() else "").starts_with("{warning}\n\nCIF Rotterdam")
+
+  tab.click("FOB")
+  tab.reload()
+  tab.click("Desk rules")
+  expect tab.has_text(heading, "FOB") and tab.is_visible(warning)
+  expect tab.count(css(".details :is(input, select, [role=tabpanel] button)")) == 0
+  expect tab.stored(:local, "desk") == damaged
+  tab.click("Save the unreadable text")
+  expect last_download(tab) == damaged
+}
+
+test "a file replaces rules that can't be read only once she agrees" {
+  damaged = rules_at(3000).replace(`"sea_days":2,`, `"sea_days":-3,`)
+  tab = open_on(damaged)
+  expect tab.is_visible(warning)
+  load_text(tab, rules_at(3000))
+  tab.click("Cancel")
+  expect tab.is_visible(warning) and tab.stored(:local, "desk") == damaged
+  load_text(tab, rules_at(3000))
+  tab.click("Replace them")
+  expect not tab.is_visible(warning) and seller_pays(tab) == "S$4,163.00"
+
+  // The samples only stood in for her rules, so they aren't something to go back to.
+  expect tab.is_disabled("Undo")
+  tab.reload()
+  expect not tab.is_visible(warning) and seller_pays(tab) == "S$4,163.00"
+}
+
+test "any unreadable text can be saved from the question, and replaced with the samples" {
+  damaged = each("", "null", " \u{feff}é\r\n\{")
+  tab = open_on(damaged)
+  tab.click("Restore the samples")
+  tab.click("Save the present ones")
+  expect tab.downloads()[0].body == damaged.bytes
+  tab.click("Replace them")
+  tab.reload()
+  expect not tab.is_visible(warning) and seller_pays(tab) == "S$3,513.00"
+}
+
+test "the warning comes and goes with another tab's saves, and having no rules gets none" {
+  first = open_rules("Routes")
+  expect not first.is_visible(warning)
+  enter(first, "Singapore → Rotterdam: a container", "3000")
+  second = open_tab("/")
+  second.store(:local, "desk", cut_short(rules_at(3000)))
+  expect first.is_visible(warning) and seller_pays(first) == "S$3,513.00"
+
+  load_text(second, rules_at(3000))
+  second.click("Replace them")
+  expect not first.is_visible(warning) and seller_pays(first) == "S$4,163.00"
+  first.type("CIF cost passes", "Landed")
+  expect seller_pays(second) == "S$4,238.00"
+
+  second.store(:local, "desk", "hello")
+  second.store(:local, "desk", none)
+  expect not first.is_visible(warning) and seller_pays(first) == "S$3,513.00"
+}
+
+test "unreadable rules and their warning stay if there's no room for the new ones" {
+  tab = open_on("hello")
+  tab.set_storage_full(true)
+  load_text(tab, rules_at(3000))
+  tab.click("Replace them")
+  expect tab.is_visible("This browser wouldn't save the new rules, so nothing was changed.")
+  expect not tab.is_visible("Loaded the rules from that file.")
+  expect tab.is_visible(warning) and tab.stored(:local, "desk") == "hello"
+}
+
+test "damage is noticed by a tab whose last edit couldn't be saved" {
+  tab = open_rules("Rates")
+  tab.set_storage_full(true)
+  enter(tab, "Free days", "9")
+  tab.set_storage_full(false)
+  tab.store(:local, "desk", "hello")
+  expect tab.is_visible(warning)
+  load_text(tab, rules_at(3000))
+  tab.click("Replace them")
+  expect seller_pays(tab) == "S$4,163.00" and tab.stored(:local, "desk") == rules_at(3000)
 }
