@@ -1,8 +1,11 @@
 import json
-import test_tabs { BrowserTab, css, open_tab }
+import random { Rng }
+import test_tabs { BrowserTab, css, open_tab, role }
 import ../helpers { enter, on_1_march, open_rules, open_with, totals }
 import ../rules/route { Price, Route }
 import ../rules/sample { sample_desk }
+import ../rules/shipment { Sgd }
+import ../rules/tariff { Tariff }
 
 with test_tabs
 
@@ -295,4 +298,116 @@ test "damage is noticed by a tab whose last edit couldn't be saved" {
   load_text(tab, rules_at(3000))
   tab.click("Replace them")
   expect seller_pays(tab) == "S$4,163.00" and tab.stored(:local, "desk") == rules_at(3000)
+}
+
+// A plain model of what the browser holds, and of the versions that Undo and Redo may bring back.
+type Saved = rules(Desk) | damaged(Text)
+
+data Model { saved: Saved, earlier: List<Desk> = [], later: List<Desk> = [] }
+
+fn Model.save(edit self, desk: Desk) {
+  if @saved == :rules(desk) { return }
+  if @saved is :rules(was) { @earlier.push(was) }
+  @later.clear()
+  @saved = :rules(desk)
+}
+
+fn saved_in(tab: BrowserTab) -> Saved {
+  text = tab.stored(:local, "desk") else return :rules(sample_desk())
+  if json.try_decode<Desk>(text) is some(desk) { :rules(desk) } else { :damaged(text) }
+}
+
+// Each turn's text is new. This tab may not hear of it, as when it's frozen.
+fn save_elsewhere(tab: BrowserTab, turn: Int, edit rng: Rng) -> Model {
+  good = rules_at(Sgd.units(500_000 + turn))
+  text = match rng.below(4) {
+    0 => good.first_bytes(rng.below(good.size))
+    1 => good.replace(`"sea_days":2,`, `"sea_days":-3,`)
+    else => good
+  }
+
+  tab.store(:local, "desk", text, is_heard: rng.chance(0.5))
+  Model { saved: saved_in(tab) }
+}
+
+fn can_press(tab: BrowserTab, button: Str) -> Bool {
+  tab.count(role(:button, button)) == 1 and tab.is_enabled(button)
+}
+
+fn Model.answer(edit self, tab: BrowserTab, desk: Desk, edit rng: Rng) {
+  loses_nothing = @saved == :rules(sample_desk()) or @saved == :rules(desk)
+  expect is_asking(tab) == not loses_nothing
+  if loses_nothing { return @save(desk) }
+
+  tab.click("Save the present ones")
+  match @saved {
+    :rules(present) => expect json.decode<Desk>(last_download(tab)) == present
+    :damaged(text) => expect last_download(tab) == text
+  }
+
+  expect saved_in(tab) == @saved
+  match rng.below(4) {
+    0 => tab.click("Cancel")
+    1 => tab.press("escape")
+    else => {
+      tab.click("Replace them")
+      @save(desk)
+    }
+  }
+}
+
+// She loads a file in place of a move that the page doesn't offer.
+fn Model.make_a_move(edit self, tab: BrowserTab, turn: Int, edit rng: Rng) {
+  match rng.below(9) {
+    0..=2 if can_press(tab, "Rates") => {
+      tab.click("Rates")
+      enter(tab, "Free days", "{10 + turn}")
+      if @saved is :rules(was) {
+        @save(Desk { ..was, tariff: Tariff { ..was.tariff, free_days: 10 + turn } })
+      }
+    }
+    3..=4 if can_press(tab, "Undo") => {
+      tab.click("Undo")
+      if @saved is :rules(was) and @earlier.pop() is some(desk) {
+        @later.push(was)
+        @saved = :rules(desk)
+      }
+    }
+    3..=5 if can_press(tab, "Redo") => {
+      tab.click("Redo")
+      if @saved is :rules(was) and @later.pop() is some(desk) {
+        @earlier.push(was)
+        @saved = :rules(desk)
+      }
+    }
+    5..=6 if can_press(tab, "Restore the samples") => {
+      tab.click("Restore the samples")
+      @answer(tab, sample_desk(), edit rng)
+    }
+    0..=7 => {
+      load_text(tab, rules_at(3000))
+      @answer(tab, json.decode<Desk>(rules_at(3000)), edit rng)
+    }
+    else => {
+      tab.reload()
+      self = Model { saved: @saved }
+    }
+  }
+}
+
+test "whatever happens in either tab, no rules go unasked, and no samples stand in unannounced" {
+  set_time_limit(240s)
+  var rng = random.new(each(0..6)), model = Model { saved: :rules(sample_desk()) }
+  tab = open_rules("Rates")
+  for turn in 0..25 {
+    if rng.chance(0.3) { model = save_elsewhere(tab, turn, edit rng) }
+    model.make_a_move(tab, turn, edit rng)
+    expect saved_in(tab) == model.saved
+
+    quoted = if model.saved is :rules(desk) { desk } else { sample_desk() }
+    expect seller_pays(tab).replace(",", "") == "S${quoted.routes[0].per_container + 1163}"
+    expect tab.is_visible(warning) == (model.saved is :damaged(_))
+    expect can_press(tab, "Rates") == (model.saved is :rules(_))
+    expect can_press(tab, "Undo") == not model.earlier.is_empty()
+  }
 }
