@@ -37,7 +37,19 @@ They're never replaced as a whole unless the clerk has agreed or nothing would b
 - "Restore the samples" and "Load a file" ask first, unless the rules that would go are the samples
   or are the same as the new ones. A file that isn't desk rules gets an error, and no question.
 - She can replace them, cancel, or save the present ones to a file, which leaves the question open.
-  Escape cancels, and cancelling changes nothing. Undo brings the old rules back.
+  Escape cancels, and cancelling changes nothing. Undo brings readable rules back.
+
+The page never quotes from the samples in place of saved rules without saying so.
+
+- While the saved rules can't be read, a warning above the journey says so, and that the prices and
+  dates are samples. So do the printout and the copied explanation. Having no saved rules gets no
+  warning.
+- She can still work on the shipment, but can't edit the rules.
+- The warning offers to save the unreadable text to a file exactly as it is, "Load a file" and
+  "Restore the samples". Only the last two replace that text. They always ask, and can't be undone.
+- Once the saved rules can be read, from whichever tab, the warning goes and editing is back.
+- Meanwhile, a shipment on a route that the desk added is shown on the samples' first route. A file
+  that she then loads keeps the ports that are shown, so she has to pick her route again.
 
 ## The seller's policy
 

@@ -2,7 +2,7 @@
 import icons { Icon }
 import widgets/toasts
 import widgets/tooltips
-import ./editor/transfer { ReplaceQuestion }
+import ./editor/transfer { ReplaceQuestion, UnreadableWarning }
 import ./store
 import ./views/case_list { CaseList, WayBack }
 import ./views/choices { Choices }
@@ -14,6 +14,9 @@ import ./views/stage { Stage }
 import ./views/strip { Strip }
 import ./words
 
+// Only the question's "Replace them" can lead to this, whatever handlers are added later.
+claim never uses store.replace_unreadable except [store.accept_proposal]
+
 view Page() {
   <div class="app">
     <header>
@@ -23,6 +26,7 @@ view Page() {
     <aside aria-label="The shipment"><Choices plan={store.current}/><CaseList/></aside>
     <main>
       <section class="sheet journey" id="journey" aria-label="The journey" tabindex="-1">
+        <UnreadableWarning/>
         <WayBack/>
         <TermPicker plan={store.current}/>
         <p class="facts">{words.facts(store.current)}</p>

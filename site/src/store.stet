@@ -1,5 +1,6 @@
 // The page's state, which is kept in the browser: the shipment, any that were set aside for a case,
 // and the desk's rules.
+import json
 import locale
 import storage
 import time
@@ -23,6 +24,24 @@ var today = locale.local_date(Clock.now()) else time.date(Clock.now())
 live saved_shipment = storage.slot("shipment", Shipment { agreed_on: @today, seller_pick: Pick {} })
 live saved_desk = storage.slot("desk", sample_desk(), on.outside_change: @history.clear())
 
+// The saved rules' text, while it can't be read. The slot doesn't give that text, and it stops
+// looking for damage while it has an edit that it couldn't save.
+pub var unreadable = find_unreadable()
+live other_tabs = storage.watch("desk", on.outside_change: catch_up())
+
+fn find_unreadable() -> Text? {
+  text = try Storage.get(:local, "desk")
+  if json.try_decode<Desk>(text) is none { text } else { none }
+}
+
+// A tab can miss another's save, so this comes before anything that writes the rules or relies on
+// having the latest. It returns whether they can be read.
+pub fn catch_up() -> ignorable Bool {
+  @saved_desk.read_again()
+  @unreadable = find_unreadable()
+  @unreadable is none
+}
+
 // The shipments that cases have taken the place of, with the latest last.
 live set_aside = storage.slot("set_aside", List<SetAside>())
 
@@ -34,7 +53,7 @@ pub data Version { desk: Desk, effect: Effect? }
 pub var history = undo.History<Version>.new()
 var last_effect: Effect? = none
 
-pub live rules: Desk = @saved_desk.value
+pub live rules: Desk = if @unreadable is none { @saved_desk.value } else { sample_desk() }
 pub live chosen: Shipment = under_rules(@saved_shipment.value, @rules)
 
 // A drag is drawn as it goes, but isn't saved until it's dropped.
@@ -89,6 +108,7 @@ fn warn_if_taken_off(route: Route) {
 pub fn discard_set_aside() { @set_aside.set([]) }
 
 pub fn edit_rules(change: fn(edit Desk)) {
+  if not catch_up() { return }
   var edited = copy @rules
   change(edit edited)
   record(edited, under_new_rules(@chosen, @rules, edited))
@@ -102,8 +122,7 @@ pub var proposed: Replacement? = none
 
 // Replaces the rules at once if nothing would be lost, and otherwise leaves that to the clerk.
 pub fn propose(replacement: Replacement) {
-  @saved_desk.read_again()
-  if @rules == sample_desk() or @rules == replacement.desk {
+  if catch_up() and (@rules == sample_desk() or @rules == replacement.desk) {
     replace_rules(replacement)
   } else {
     @proposed = replacement
@@ -111,8 +130,8 @@ pub fn propose(replacement: Replacement) {
 }
 
 pub fn accept_proposal() {
-  @saved_desk.read_again()
-  if @proposed.take() is some(replacement) { replace_rules(replacement) }
+  replacement = @proposed.take() else return
+  if catch_up() { replace_rules(replacement) } else { replace_unreadable(replacement) }
 }
 
 pub fn cancel_proposal() { @proposed = none }
@@ -120,12 +139,33 @@ pub fn cancel_proposal() { @proposed = none }
 fn replace_rules(replacement: Replacement) {
   route = copy @current.route
   record(replacement.desk, under_new_rules(@chosen, @rules, replacement.desk))
-  warn_if_taken_off(route)
-  if replacement.is_from_file { toasts.show("Loaded the rules from that file.", kind: :success) }
+  announce(replacement, route)
+}
+
+// This leaves nothing for Undo to go back to. It writes the text itself, since the slot skips
+// saving the value that it already has, even over text that it can't read.
+fn replace_unreadable(replacement: Replacement) {
+  route = copy @current.route
+  shipment = under_new_rules(@chosen, @rules, replacement.desk)
+  if Storage.set(:local, "desk", json.encode(replacement.desk)) and catch_up() {
+    @history.clear()
+    adopt(Version { desk: replacement.desk, effect: none }, shipment)
+    announce(replacement, route)
+  } else {
+    toasts.show("This browser wouldn't save the new rules, so nothing was changed.", kind: :error)
+  }
+}
+
+fn announce(replacement: Replacement, old_route: Route) {
+  warn_if_taken_off(old_route)
+  if replacement.is_from_file {
+    toasts.show("Loaded the rules from that file.", kind: :success)
+  }
 }
 
 // The shipment takes the new route, so that the strip shows it as it's filled in.
 pub fn add_route() {
+  if not catch_up() { return }
   var edited = copy @rules
   edited.add_route()
   record(edited, Shipment { ..@chosen, route_id: edited.routes[0].id })
@@ -138,6 +178,7 @@ fn record(edited: Desk, shipment: Shipment) {
 }
 
 pub fn undo_edit() {
+  if not catch_up() { return }
   var version = Version { desk: @rules, effect: @last_effect }
   if @last_effect is some(effect) and @history.undo(edit version) {
     adopt(version, effect.reversed().replay(@chosen, @rules, version.desk))
@@ -145,6 +186,7 @@ pub fn undo_edit() {
 }
 
 pub fn redo_edit() {
+  if not catch_up() { return }
   var version = Version { desk: @rules, effect: @last_effect }
   if @history.redo(edit version) and version.effect is some(effect) {
     adopt(version, effect.replay(@chosen, @rules, version.desk))
@@ -152,6 +194,7 @@ pub fn redo_edit() {
 }
 
 fn adopt(version: Version, shipment: Shipment) {
+  if @unreadable is not none { panic("an edit must never replace rules that can't be read") }
   choose(shipment)
   @saved_desk.set(version.desk)
   @last_effect = version.effect

@@ -7,6 +7,9 @@ import ./rules/plan { Plan }
 import ./rules/shipment { Sgd }
 import ./rules/steps { Step }
 
+pub const samples_warning =
+  "The desk's saved rules can't be read, so the prices and dates here are samples."
+
 pub fn days(count: Int) -> Text { count.with_noun("day", "days") }
 
 // Writes a day of the schedule as in "12 Mar". Past the year 9999, it can only be counted.
@@ -15,7 +18,9 @@ pub fn date(plan: Plan, day: Int) -> Text {
   "{found.day} {time.month_names[found.month - 1].first_bytes(3)}"
 }
 
-pub fn dates(plan: Plan, first: Int, last: Int) -> Text { "{date(plan, first)} to {date(plan, last)}" }
+pub fn dates(plan: Plan, first: Int, last: Int) -> Text {
+  "{date(plan, first)} to {date(plan, last)}"
+}
 
 pub fn leg_dates(plan: Plan, leg: Leg) -> Text {
   dates(plan, plan.days.day_at(leg.start), plan.days.day_at(leg.end))

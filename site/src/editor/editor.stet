@@ -18,6 +18,14 @@ table Part | label: Str {
 pub view Editor() {
   var open = Part.terms
 
+  if store.unreadable is not none {
+    <p class="muted">
+      "The rules can't be edited while the saved ones can't be read. "
+      "Load a file or restore the samples, from the warning above the journey."
+    </p>
+    return
+  }
+
   <div class="stack">
     <div class="row">
       <div class="segmented" role="group" aria-label="Which rules">

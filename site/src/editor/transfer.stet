@@ -8,9 +8,15 @@ import widgets/toasts
 import ../rules/desk { Desk }
 import ../rules/sample { sample_desk }
 import ../store { Replacement }
+import ../words
 
 fn download() {
-  Files.download(File([json.pretty(json.encode(store.rules))], "desk-rules.json"))
+  store.catch_up()
+  if store.unreadable is some(text) {
+    Files.download(File([text], "unreadable-desk-rules.json"))
+  } else {
+    Files.download(File([json.pretty(json.encode(store.rules))], "desk-rules.json"))
+  }
 }
 
 action load(file: File) {
@@ -26,7 +32,8 @@ action load(file: File) {
 
 pub view TransferButtons() {
   <button class="ghost small" on.click={download()}>
-    <Icon name={icons.download}/>"Save to a file"
+    <Icon name={icons.download}/>
+    if store.unreadable is none { "Save to a file" } else { "Save the unreadable text" }
   </button>
   <uploads.FileButton
     class="ghost small"
@@ -38,11 +45,20 @@ pub view TransferButtons() {
   </uploads.FileButton>
   <button
     class="ghost small"
-    disabled={store.rules == sample_desk()}
+    disabled={store.unreadable is none and store.rules == sample_desk()}
     on.click={store.propose(Replacement { desk: sample_desk(), is_from_file: false })}
   >
     <Icon name={icons.rotate_ccw}/>"Restore the samples"
   </button>
+}
+
+pub view UnreadableWarning() {
+  if store.unreadable is not none {
+    <div class="unreadable" data-tone="late">
+      <p role="alert"><Icon name={icons.triangle_alert}/>{words.samples_warning}</p>
+      <div class="row"><TransferButtons/></div>
+    </div>
+  }
 }
 
 pub view ReplaceQuestion() {

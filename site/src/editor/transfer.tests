@@ -215,8 +215,10 @@ test "rules that can't be read get a warning everywhere, and are kept as they ar
   damaged = cut_short(rules_at(3000))
   tab = open_on(damaged)
   expect tab.is_visible(warning) and seller_pays(tab) == "S$3,513.00"
+  expect tab.texts(css(".unreadable button"))
+    == ["Save the unreadable text", "Load a file", "Restore the samples"]
   tab.set_printing(true)
-  expect tab.is_visible(warning) and not tab.is_visible("Load a file")
+  expect tab.is_visible(warning) and not tab.is_visible(css(".unreadable button"))
   tab.set_printing(false)
   tab.click("Copy the explanation")
   expect (tab.copied() else "").starts_with("{warning}\n\nCIF Rotterdam")
@@ -270,8 +272,9 @@ test "the warning comes and goes with another tab's saves, and having no rules g
   load_text(second, rules_at(3000))
   second.click("Replace them")
   expect not first.is_visible(warning) and seller_pays(first) == "S$4,163.00"
-  first.type("CIF cost passes", "Landed")
-  expect seller_pays(second) == "S$4,238.00"
+  first.click("Routes")
+  enter(first, "Singapore → Rotterdam: a container", "2500")
+  expect seller_pays(second) == "S$3,663.00"
 
   second.store(:local, "desk", "hello")
   second.store(:local, "desk", none)
@@ -285,6 +288,13 @@ test "unreadable rules and their warning stay if there's no room for the new one
   tab.click("Replace them")
   expect tab.is_visible("This browser wouldn't save the new rules, so nothing was changed.")
   expect not tab.is_visible("Loaded the rules from that file.")
+  expect tab.is_visible(warning) and tab.stored(:local, "desk") == "hello"
+}
+
+test "a tab that missed the damage can't add a route over it" {
+  tab = open_rules("Routes")
+  tab.store(:local, "desk", "hello", is_heard: false)
+  tab.click("Add a route")
   expect tab.is_visible(warning) and tab.stored(:local, "desk") == "hello"
 }
 

@@ -82,8 +82,8 @@ pub fn Plan.new(shipment: Shipment, desk: Desk) -> Plan {
     }
   }
 
-  // A step takes the days that the desk gives it, or else its usual days. The voyage and the courier
-  // take the route's.
+  // A step takes the days that the desk gives it, or else its usual days. The voyage and the
+  // courier take the route's.
   claim every step: Step {
     result.days.day(step) - result.days.slot(step).start == match step {
       :arrived => result.route.sea_days
@@ -142,10 +142,9 @@ pub fn under_term(take shipment: Shipment, term: Term, desk: Desk) -> Shipment {
   spec hers = (old shipment).clerks_pick(desk.rule_for(old shipment.term)).policy
   claim result.term == term and result.honors(Pick { policy: hers }, desk.rule_for(term))
 
-  spec were_moved_here =
-    old shipment.handover != desk.rule_for(old shipment.term).handover
-      and term.allows(old shipment.handover)
-      and not (old shipment.term).allows(old shipment.handover)
+  spec were_moved_here = old shipment.handover != desk.rule_for(old shipment.term).handover
+    and term.allows(old shipment.handover)
+    and not (old shipment.term).allows(old shipment.handover)
   spec handover = if were_moved_here { old shipment.handover } else { desk.rule_for(term).handover }
   claim result.is_otherwise(Shipment { ..old shipment, term, handover })
 

@@ -42,7 +42,8 @@ fn explanation(plan: Plan) -> Text {
 action copy_explanation() {
   skip if running
 
-  if await Clipboard.write(explanation(store.current)) {
+  warning = if store.unreadable is none { "" } else { "{words.samples_warning}\n\n" }
+  if await Clipboard.write(warning + explanation(store.current)) {
     toasts.show("Copied, and ready to paste into an email.", kind: :success)
   } else {
     toasts.show("This browser wouldn't copy it.", kind: :error)
