@@ -310,6 +310,22 @@ test "damage is noticed by a tab whose last edit couldn't be saved" {
   expect seller_pays(tab) == "S$4,163.00" and tab.stored(:local, "desk") == rules_at(3000)
 }
 
+test "a tab whose last edit couldn't be saved doesn't write over what another has saved since" {
+  (is_heard, was_damaged) = (each(true, false), each(true, false))
+  tab = open_rules("Rates")
+  tab.set_storage_full(true)
+  enter(tab, "Free days", "9")
+  enter(tab, "Minimum premium, S$", "100")
+  expect tab.value("Free days") == "9"
+  tab.set_storage_full(false)
+  if was_damaged { tab.store(:local, "desk", "hello", is_heard: is_heard) }
+  tab.store(:local, "desk", rules_at(3000), is_heard: is_heard)
+  enter(tab, "Free days", "7")
+  expect seller_pays(tab) == "S$4,163.00"
+  tab.click("Undo")
+  expect tab.stored(:local, "desk") == rules_at(3000) and tab.is_disabled("Undo")
+}
+
 // A plain model of what the browser holds, and of the versions that Undo and Redo may bring back.
 type Saved = rules(Desk) | damaged(Text)
 
