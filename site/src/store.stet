@@ -24,23 +24,13 @@ var today = locale.local_date(Clock.now()) else time.date(Clock.now())
 live saved_shipment = storage.slot("shipment", Shipment { agreed_on: @today, seller_pick: Pick {} })
 live saved_desk = storage.slot("desk", sample_desk(), on.outside_change: @history.clear())
 
-// The saved rules' text, while it can't be read. The slot doesn't give that text, and it stops
-// looking for damage while it has an edit that it couldn't save.
-pub var unreadable = find_unreadable()
+// The rules' text as it was last seen. The slot doesn't give that, and it stops hearing other tabs
+// while it has an edit that it couldn't save.
+var saved_text = Storage.get(:local, "desk")
 live other_tabs = storage.watch("desk", on.outside_change: catch_up())
 
-fn find_unreadable() -> Text? {
-  text = try Storage.get(:local, "desk")
-  if json.try_decode<Desk>(text) is none { text } else { none }
-}
-
-// A tab can miss another's save, so this comes before anything that writes the rules or relies on
-// having the latest. It returns whether they can be read.
-pub fn catch_up() -> ignorable Bool {
-  @saved_desk.read_again()
-  @unreadable = find_unreadable()
-  @unreadable is none
-}
+// That text, while it can't be read.
+pub live unreadable: Text? = if desk_in(@saved_text) is none { @saved_text } else { none }
 
 // The shipments that cases have taken the place of, with the latest last.
 live set_aside = storage.slot("set_aside", List<SetAside>())
@@ -106,6 +96,24 @@ fn warn_if_taken_off(route: Route) {
 }
 
 pub fn discard_set_aside() { @set_aside.set([]) }
+
+fn desk_in(text: Text?) -> Desk? { json.try_decode<Desk>(try text) }
+
+// A tab can miss another's save, so this comes before anything that writes the rules or relies on
+// having the latest. It returns whether they can be read.
+pub fn catch_up() -> ignorable Bool {
+  @saved_desk.read_again()
+  text = Storage.get(:local, "desk")
+
+  // An edit that couldn't be saved gives way to rules that have been saved since.
+  if @saved_desk.has_failed and text != @saved_text and desk_in(text) is some(newer) {
+    @saved_desk.set(newer)
+    @history.clear()
+  }
+
+  @saved_text = text
+  @unreadable is none
+}
 
 pub fn edit_rules(change: fn(edit Desk)) {
   if not catch_up() { return }
