@@ -38,6 +38,8 @@ They're never replaced as a whole unless the clerk has agreed or nothing would b
   or are the same as the new ones. A file that isn't desk rules gets an error, and no question.
 - She can replace them, cancel, or save the present ones to a file, which leaves the question open.
   Escape cancels, and cancelling changes nothing. Undo brings readable rules back.
+- An edit is made to the latest saved rules, whichever tab saved them. One that a full browser
+  couldn't save is dropped if another tab saves meanwhile.
 
 The page never quotes from the samples in place of saved rules without saying so.
 
@@ -78,10 +80,11 @@ plan is proved never to panic. The other proofs speak of calls that return.
 | Every charge falls on exactly one party. | The two accounts together hold the freight, the tax, each fee that applies and a premium for each policy, once each and to the cent, and nothing else (due.stet). None is negative. Each is on the account of whoever has the leg, the clearance or the policy that it goes with, or of the party that the desk names. | The dates that daily fees are counted between, the working that's shown beside a charge, the order of the list, and the totals. |
 | Every leg has exactly one bearer of risk. | Each leg is in one stretch of the risk band, which is the seller's before the handover and the buyer's after it. The same goes for cost. | Where each term puts its handovers. |
 | Uninsured stretches are always shown. | Each leg is in one stretch of the cover band, which says "uninsured" exactly when no policy there would pay whoever bears the risk. Each such leg is in exactly one notice, which names who would lose and takes in no insured leg. | The days and the sum in the notice, that its button closes the gap, and which policy the band names where two would pay. |
-| No document is scheduled before what it depends on. | No step is begun before one that it needs is done, whether that need is built in or added by the desk. The built-in needs are stated a second time, apart from the table that the schedule reads (dependencies.stet). No list has a step above one that it waits for. | How long each step takes, that nothing starts later than it has to, and the "After" line under each document. |
+| No document is scheduled before what it depends on. | No step is begun before one that it needs is done, whether that need is built in or added by the desk. The built-in needs are stated a second time, apart from the table that the schedule reads (dependencies.stet). No list has a step above one that it waits for. | That nothing starts later than it has to, and the "After" line under each document. |
+| A step takes the days that the desk gives it, or else its usual days. | That, from each step's start to its date, and that the voyage and the courier take the route's days. | The usual days themselves, and that the editor's fields set the days. |
 | Each document is on exactly one party's list. | That, for each document that the shipment calls for, and no other is listed. A permit is with whoever clears that customs, and the booking with whoever pays for the voyage. | Which party gets each of the others. |
 | Late papers get a warning. | The first notice is a warning exactly when the buyer gets the papers on a later day than the ship arrives, and has the number of days between. The days that the cargo is said to be held are all those from arrival to release that aren't spent handling it. | That those days are shown, and at whose risk. Which remedies it offers, and that they help. |
-| The bill of lading has one holder on each day. | That, until the cargo is unloaded. Nobody has it before it's issued, and the buyer doesn't before it has come. | Who has it on the way. |
+| The bill of lading has one holder on each day. | That, until the cargo is unloaded. Nobody has it before it's issued, and the buyer doesn't before it has come. | Who has it on the way, and that every piece of the band is listed with its dates. |
 
 These are proved in the same way, of the functions that change a shipment (`under_term` and those
 below it in the same file, and effect.stet) or the desk's rules.
@@ -95,22 +98,30 @@ below it in the same file, and effect.stet) or the desk's rules.
 | New rules don't send the shipment somewhere else. | It stays on its route if that's unchanged, or is the only route that was edited. Otherwise it keeps its two ports, if any route has them. | Which names count as the same port, and the warning when a file or the samples have no such route. All of this is only tested for a shipment that's set aside. |
 | Undo gives the shipment back. | Taking back an edit straight away leaves exactly the shipment that there was before it. | That the buttons do so, several steps of Undo and Redo, and that what she has chosen since stays. |
 | A shipment that was saved without her choice opens as it was. | Working out her choice changes nothing else in it. | Reading it, and whether its policy counts as hers. |
-| An edit to the desk changes just what was edited. | That, for setting a term's rule, adding or changing a fee, and setting a step's waits. | The other edits, undoing them, and saving and loading a file. |
+| An edit to the desk changes just what was edited. | That, for setting a term's rule, adding or changing a fee, and setting a step's days or waits. | The other edits, undoing them, and saving and loading a file. |
 
 Saved data and loaded files are checked at run time, as they're read, against the limits that the
 proofs rely on.
 
-Nothing about the drawing, the words, the handlers or saving is proved. These page tests cover them.
+Each time that the rules are saved, a check at run time stops an edit from replacing text that can't
+be read. The compiler checks that the one function that does replace it is reached only by accepting
+the question. When the page asks, and when it warns, are only tested.
+
+Nothing else about the drawing, the words, the handlers or saving is proved. These page tests cover
+them.
 
 - A few fixed shipments are read back, and compared with answers that were worked out by hand.
 - 132 shipments are drawn from fixed seeds, twelve under each term, and most on an edited desk
-  (site/src/drawn.tests). For half of them, the four bands, the dates, the notices of gaps and late
-  papers, and a stage are compared with a plain model (views/band.tests). For the rest, either both
-  parties' lists and the copied explanation, or the timeline and "Compare terms", are compared with
-  the plan (views/details.tests).
+  (site/src/drawn.tests). For half of them, the four bands, the list of holders, the dates, the
+  notices of gaps and late papers, and a stage are compared with a plain model (views/band.tests).
+  For the rest, either both parties' lists and the copied explanation, or the timeline and "Compare
+  terms", are compared with the plan (views/details.tests).
 - Drawn runs of the clerk's moves compare the seller's fields with a plain model
   (site/src/store.tests). Others check that "Go back" finds all of her work (views/case_list.tests),
   and that Undo and Redo show the shipment as it was (editor/editor.tests).
+- Drawn runs of edits, Undo, loads and restores, among another tab's good and damaged saves, compare
+  the saved rules, the question, the warning and the quote with a plain model
+  (editor/transfer.tests).
 
 ## What it assumes
 
@@ -139,8 +150,8 @@ site/src/rules/ has the rules, with no state or views. store.stet has the state,
 and editor/ edits the desk's rules. In rules/, due.stet and dependencies.stet are only for the
 proofs. They repeat the pricing and the needs on purpose, so change them too when a rule changes.
 
-It uses Stet's look, data tables, tabs, toasts, tooltips, icons, MultiSelect, file button and undo.
-Three parts that might have fitted were left:
+It uses Stet's look, data tables, tabs, dialog, toasts, tooltips, icons, MultiSelect, file button and
+undo. Three parts that might have fitted were left:
 
 - widgets/range_slider, because the handovers are on separate bands, have uneven stops and can pass
   each other.
