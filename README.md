@@ -50,8 +50,9 @@ The page never quotes from the samples in place of saved rules without saying so
 - The warning offers to save the unreadable text to a file exactly as it is, "Load a file" and
   "Restore the samples". Only the last two replace that text. They always ask, and can't be undone.
 - Once the saved rules can be read, from whichever tab, the warning goes and editing is back.
-- Meanwhile, a shipment on a route that the desk added is shown on the samples' first route. A file
-  that she then loads keeps the ports that are shown, so she has to pick her route again.
+- Until then, the shipment is shown on the sample route that has its route's number, or else on the
+  first. A file that she loads keeps the ports that are shown, so if the desk had added or renamed
+  her route, she has to pick it again.
 
 ## The seller's policy
 
