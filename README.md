@@ -30,6 +30,38 @@ written in Stet, whose pages are experimental.
 - **Desk rules** edits the terms, routes, charges, timings and rates. Undo takes back an edit and
   what it did to the shipment, and the rules can be saved to a file for a colleague.
 
+## Releasing the cargo without the original bill
+
+No delivery order is begun before the paper that the carrier accepts for it. That's the bill in the
+buyer's hands, or one of three answers to late papers. While none of them is in use, they change no
+date and no charge.
+
+| Answer | Whose | Takes a day after | The papers band |
+|-|-|-|-|
+| Telex release | Seller's | The bill and, under a collection or a credit, "Buyer pays the bank" | Not yet issued, Seller, Surrendered |
+| Sea waybill | Seller's | On board | Not yet issued, No original needed |
+| Letter of indemnity | Buyer's | The bill and the arrival notice | As usual, but the buyer surrenders the bill on the day it comes |
+
+- **Telex release and the waybill are kinds of release.** That document is what counts as early or
+  late. The other papers travel online, and charges for Paper or Electronic don't apply. The waybill
+  replaces the bill of lading in the built-in needs and the page's words.
+- **The letter is a tick,** under Paper or Electronic. Under the others it's kept but does nothing.
+  The letter is used only if it would be dated before the buyer has the papers. Otherwise it's
+  neither listed nor charged, and the form says that it isn't needed.
+- **With the letter, the late warning stays,** and says that the buyer answers to the carrier until
+  the bill comes. The band stops at Unloaded, but the list of holders goes on to the surrender. The
+  timeline always runs to the last step.
+- **If the buyer could take the cargo without having paid, a warning says so,** and gives its value,
+  on screen, in print and in the email. It always appears on open account, and never with cash in
+  advance. Under a collection or a credit, it appears exactly with a waybill or a letter that's
+  used, whatever the dates. The buyer's bank stands to lose under a credit, and otherwise the seller.
+- **The late warning** gives each party's daily fees, if any. It offers each answer that would
+  release the cargo sooner with nothing else changed. The button gives the release date, and says
+  "unpaid" if that shipment would have the warning above.
+- **Each answer has its days and waits in the desk's rules, and is a condition for charges.** Rules
+  that were saved earlier gain no charges. While an answer is in use and no charge has its
+  condition, a notice says that it isn't priced.
+
 ## The desk's saved rules
 
 They're never replaced as a whole unless the clerk has agreed or nothing would be lost.
@@ -134,8 +166,9 @@ The brief leaves these open, and the owner has accepted these readings.
   takes at least one. Papers that come on the same day as the ship aren't late.
 - A policy covers a leg only if its holder bears the risk there. The exception is a term that has
   the seller insure for the buyer, such as CIF, where the seller's policy covers both.
-- Under every term, the bill of lading goes from the seller to the buyer, who surrenders it.
-  Electronic release means an electronic bill, which skips the courier but not the banks.
+- Under every term, a paper or electronic bill of lading goes from the seller to the buyer, who
+  surrenders it. An electronic bill skips the courier but not the banks.
+- Customs accepts copies, so the import permit doesn't wait for originals.
 - Duty and tax are one percentage of the goods' value, and volume is in whole cubic meters.
 - A seller's policy that met the term when the clerk picked it is widened if a handover or a desk
   rule later asks for more. Only one that she picked short is left short.
