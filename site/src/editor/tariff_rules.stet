@@ -5,17 +5,27 @@ import ../rules/route { Percent }
 import ../rules/tariff { Basis, Condition, Fee, all_follows }
 import ../store { edit_rules }
 
+// A page has room for all the sample charges, and for some of the desk's own.
+const first_page = data_table.Query { page_size: 50 }
+
 pub view FeeRules() {
+  var query = first_page
   live columns = [
     ("name", "Charge"), ("condition", "When"), ("follows", "Goes with"), ("price", "S$"),
     ("basis", "For each"),
   ].map(((field, label)) => column(field, label, sortable: false))
     + [data_table.actions_column("Remove")]
-  live table = data_table.table(store.rules.tariff.fees, fee => "{fee.id}", @columns)
+  live table = data_table.table(
+    store.rules.tariff.fees,
+    fee => "{fee.id}",
+    @columns,
+    query: @query,
+    on.query: @query = value,
+  )
 
   fn add_fee() {
     edit_rules(it => it.tariff.add_fee())
-    @table.show(data_table.Query {})
+    @table.show(@query.with_page(1))
   }
 
   <div class="row">

@@ -1,5 +1,7 @@
+import json
 import test_tabs { css }
 import ../helpers { enter, open_rules, totals }
+import ../rules/sample { sample_desk }
 
 with test_tabs
 
@@ -35,4 +37,28 @@ test "the rates and the free days are the desk's own" {
   enter(tab, "Free days", "0")
   tab.type("Buyer's policy", "Port to door")
   expect totals(tab) == ["S$3,475.00", "S$18,733.00"]
+}
+
+const rows = css("tbody tr")
+
+test "all the sample charges are on one page, and still are once one is added" {
+  tab = open_rules("Charges")
+  samples = sample_desk().tariff.fees.size
+  expect tab.count(rows) == samples and not tab.is_visible("Next page")
+  tab.click("Add a charge")
+  expect tab.count(rows) == samples + 1 and not tab.is_visible("Next page")
+}
+
+test "a longer list has pages, and a charge that's added from a later one is in sight" {
+  var desk = sample_desk()
+  for id in 100..140 {
+    desk.tariff.fees.push(Fee { id, name: "Extra {id}", follows: :party(:seller), price: 1 })
+  }
+
+  tab = open_rules("Charges")
+  tab.store(:local, "desk", json.encode(desk))
+  tab.click("Next page")
+  expect tab.count(rows) == desk.tariff.fees.size - 50 and tab.is_visible("Extra 139: name")
+  tab.click("Add a charge")
+  expect tab.count(rows) == 50 and tab.is_visible("New charge: name")
 }
