@@ -45,6 +45,11 @@ pub fn enter(tab: BrowserTab, field: Str, text: Str) {
   tab.press("enter")
 }
 
+pub fn add_wait(tab: BrowserTab, step: Str, earlier: Str) {
+  tab.type("{step}: also waits for", earlier)
+  tab.click(css("[role=option]", text: earlier))
+}
+
 // The seller's total and the buyer's.
 pub fn totals(tab: BrowserTab) -> List<Text> {
   tab.click("Charges and documents")

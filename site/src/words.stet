@@ -38,13 +38,13 @@ pub fn contract(plan: Plan) -> Text {
 }
 
 pub fn facts(plan: Plan) -> Text {
-  shipment = plan.shipment
+  (shipment, release) = (plan.shipment, plan.shipment.release)
   parts: List<Text> = [
     plan.route.title(),
     "{charges.units_text(shipment)} ({shipment.load.code})",
     "Goods worth {sgd(shipment.value)}",
     shipment.payment.label,
-    "{shipment.release.label} release",
+    if release.sends_the_bill() { "{release.label} release" } else { release.label },
     "Agreed {date(plan, 0)} {shipment.agreed_on.year}",
   ]
   parts.join(" · ")

@@ -45,6 +45,10 @@ view StepTable(kind: Kind, title: Str) {
 }
 
 fn fixed_needs(step: Step) -> Text {
+  if step == :delivery_order {
+    return "Arrival notice, and Buyer has the papers or what replaces that: Telex release"
+  }
+
   labels = Step.all.filter(earlier => always_needs(step, earlier)).map(earlier => earlier.label)
   if labels.is_empty() { "The sale" } else { labels.join(", ") }
 }

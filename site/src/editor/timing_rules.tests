@@ -1,5 +1,5 @@
-import test_tabs { BrowserTab, css, role }
-import ../helpers { enter, open_rules, totals }
+import test_tabs { css, role }
+import ../helpers { add_wait, enter, open_rules, totals }
 
 with test_tabs
 
@@ -44,11 +44,6 @@ test "a step can't be made to wait for a later one" {
   tab = open_rules("Timings")
   tab.type("Export permit: also waits for", "bill of lading")
   expect tab.is_visible("No earlier step has that name.")
-}
-
-fn add_wait(tab: BrowserTab, step: Str, earlier: Str) {
-  tab.type("{step}: also waits for", earlier)
-  tab.click(css("[role=option]", text: earlier))
 }
 
 test "cargo that isn't unpacked until the papers come is held up by them" {

@@ -38,10 +38,9 @@ spec fn Notice.warns_of(self, leg: Leg) -> Bool { self is :uninsured(gap) and ga
 
 pub fn notices(plan: Plan) -> List<Notice> {
   // The first notice is a warning exactly when the papers would come after the ship.
-  claim (result[0] is :papers_late(_)) == (plan.days.day(:received) > plan.days.day(:arrived))
-  claim if result[0] is :papers_late(days) {
-    days == plan.days.day(:received) - plan.days.day(:arrived)
-  }
+  spec papers_day = plan.days.papers_day(plan.shipment)
+  claim (result[0] is :papers_late(_)) == (papers_day > plan.days.day(:arrived))
+  claim if result[0] is :papers_late(days) { days == papers_day - plan.days.day(:arrived) }
 
   // Each uninsured leg is in one notice, which names who would lose and takes in no insured leg.
   claim every leg: Leg {
@@ -61,7 +60,7 @@ pub fn notices(plan: Plan) -> List<Notice> {
 
   var found: List<Notice> = [papers_notice(plan)]
   held = plan.days.days_held(plan.shipment)
-  if held > 0 and not plan.days.are_papers_late() { found.push(:cargo_held(held)) }
+  if held > 0 and not plan.days.are_papers_late(plan.shipment) { found.push(:cargo_held(held)) }
 
   (term, handover) = (plan.shipment.term, plan.shipment.handover)
   if plan.is_varied() { found.push(:varied) }
@@ -89,8 +88,8 @@ pub fn notices(plan: Plan) -> List<Notice> {
 }
 
 fn papers_notice(plan: Plan) -> Notice {
-  late = plan.days.days_late()
-  if plan.days.are_papers_late() { :papers_late(late) } else { :papers_in_time(-late) }
+  late = plan.days.days_late(plan.shipment)
+  if plan.days.are_papers_late(plan.shipment) { :papers_late(late) } else { :papers_in_time(-late) }
 }
 
 fn exposed_party(plan: Plan, leg: Leg) -> Party? {
@@ -214,7 +213,7 @@ fn faster_papers(now: Shipment, days_late: Int, desk: Desk) -> List<Remedy> {
 
   var found = List<Remedy>(), best = days_late
   for (change, shipment) in trials {
-    late = Plan(shipment, desk).days.days_late()
+    late = Plan(shipment, desk).days.days_late(shipment)
     if best <= 0 or late >= best { continue }
     outcome = if late <= 0 { "in time" } else { "{late.with_noun("day", "days")} late" }
     found.push(Remedy { label: "{change}: {outcome}", shipment })

@@ -17,12 +17,13 @@ pub table Holder | label: Str {
 // On a day when the papers change hands, this gives whoever has them at the end of it.
 pub fn holder_on(day: Int, days: Schedule, shipment: Shipment) -> Holder {
   claim (result == :not_issued) == (day < days.day(:bill))
-  claim if result is :buyer | :carrier { day >= days.day(:received) }
+  claim if result is :buyer | :carrier { day >= days.papers_day(shipment) }
   claim if result is :sellers_bank | :buyers_bank { shipment.payment is :collection | :credit }
 
   has_banks = shipment.payment.goes_through_banks()
   crossing: Step = if shipment.release == :paper { :couriered } else { :transferred }
   if day < days.day(:bill) { return :not_issued }
+  if shipment.release == :telex { return if day < days.day(:telex) { :seller } else { :carrier } }
   if day < days.day(:sent) { return :seller }
   if has_banks and day < days.day(:forwarded) { return :sellers_bank }
   if day < days.day(:received) {
@@ -33,13 +34,14 @@ pub fn holder_on(day: Int, days: Schedule, shipment: Shipment) -> Holder {
 }
 
 // The bill has one holder on each day. Nobody has it before it's issued, and the buyer doesn't have
-// it, or surrender it, before it has come.
-pub spec fn has_one_holder_a_day(spells: [Stretch<Holder>], days: Schedule) -> Bool {
+// it, or surrender it, before it has come. Under telex release, it never leaves the seller but to be surrendered.
+pub spec fn has_one_holder_a_day(spells: [Stretch<Holder>], days: Schedule, shipment: Shipment) -> Bool {
   every day in 0..days.day(:unloaded) {
     bands.depth_at(spells, day) == 1 and every spell in spells {
       if spell.has(day) {
         (spell.value == :not_issued) == (day < days.day(:bill))
-          and (spell.value is not :buyer | :carrier or day >= days.day(:received))
+          and (spell.value is not :buyer | :carrier or day >= days.papers_day(shipment))
+          and (shipment.release != :telex or spell.value is :not_issued | :seller | :carrier)
       }
     }
   }
@@ -47,7 +49,7 @@ pub spec fn has_one_holder_a_day(spells: [Stretch<Holder>], days: Schedule) -> B
 
 // The stretches count days, from the sale to the day that the cargo is unloaded.
 pub fn band(days: Schedule, shipment: Shipment) -> List<Stretch<Holder>> {
-  claim has_one_holder_a_day(result, days)
+  claim has_one_holder_a_day(result, days, shipment)
 
   bands.stretches(List.filled_by(days.day(:unloaded), day => holder_on(day, days, shipment)))
 }

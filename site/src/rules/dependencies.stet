@@ -82,6 +82,12 @@ pub proof fn as_the_papers_travel(plan: Plan) {
       and days.follows(:second_check, crossing)
       and days.follows(:paid, :second_check)
   }
+
+  // The seller can't surrender a bill that isn't issued, and won't until the bank has been paid.
+  claim if shipment.release == :telex {
+    days.follows(:telex, :bill)
+      and (shipment.payment is :advance | :open_account or days.follows(:telex, :paid))
+  }
 }
 
 pub proof fn at_the_arrival_port(plan: Plan) {
@@ -91,12 +97,17 @@ pub proof fn at_the_arrival_port(plan: Plan) {
   claim days.follows(:arrived, :on_board)
   claim days.follows(:arrival_notice, :arrived) and days.follows(:landed, :arrived)
 
-  // Customs wants the goods' value and origin, and the carrier wants its bill back.
+  // Customs wants the goods' value and origin.
   claim every paper in [Step.invoice, Step.origin_proof, Step.arrival_notice] {
     days.follows(:import_permit, paper)
   }
 
-  claim days.follows(:delivery_order, :received) and days.follows(:delivery_order, :arrival_notice)
+  // No delivery order is begun before the paper that the carrier accepts for it.
+  claim days.follows(:delivery_order, :arrival_notice)
+  claim match shipment.release {
+    :paper | :electronic => days.follows(:delivery_order, :received)
+    :telex => days.follows(:delivery_order, :telex)
+  }
 
   // The terminal lets the cargo go only when both have agreed.
   claim days.follows(:released, :import_permit) and days.follows(:released, :delivery_order)

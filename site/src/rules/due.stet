@@ -52,6 +52,7 @@ spec fn applies(fee: Fee, shipment: Shipment, days_over: Int) -> Bool {
     | (:shared, :shared, _, _)
     | (:paper, _, :paper, _)
     | (:electronic, _, :electronic, _)
+    | (:telex, _, :telex, _)
     | (:collection, _, _, :collection)
     | (:credit, _, _, :credit)
 }

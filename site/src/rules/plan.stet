@@ -45,7 +45,7 @@ pub fn Plan.new(shipment: Shipment, desk: Desk) -> Plan {
   claim changes_hands_at(result.risk, shipment.handover.risk)
 
   // On every day, the bill of lading has one holder.
-  claim custody.has_one_holder_a_day(result.papers, result.days)
+  claim custody.has_one_holder_a_day(result.papers, result.days, shipment)
 
   // Every uninsured leg is in the cover band.
   claim result.insurance.seller == shipment.seller_policy
@@ -293,7 +293,7 @@ pub fn Plan.owner(self, step: Step) -> Party? {
   claim (result is not none) == (step.kind == :document)
 
   match step {
-    :invoice | :packing_list | :seller_cover | :bill | :origin_proof => :seller
+    :invoice | :packing_list | :seller_cover | :bill | :origin_proof | :telex => :seller
     :prepayment | :credit | :buyer_cover | :delivery_order => :buyer
     :export_permit | :weighing => @rule.exporter
     :import_permit => @rule.importer
@@ -350,6 +350,7 @@ spec fn is_called_for(step: Step, shipment: Shipment) -> Bool {
     :buyer_cover => shipment.buyer_policy.reach != :nowhere
     :weighing => shipment.load == :full
     :receipt => shipment.load == :shared
+    :telex => shipment.release == :telex
     else => false
   }
 }

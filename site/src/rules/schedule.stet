@@ -28,6 +28,7 @@ pub spec fn Schedule.follows(self, step: Step, earlier: Step) -> Bool {
 }
 
 pub fn waits_for(step: Step, earlier: Step, shipment: Shipment, timings: Timings) -> Bool {
+  if step == :delivery_order and earlier == steps.papers_step(shipment.release) { return true }
   earlier.happens_in(shipment) and timings.needs(step, earlier)
 }
 
@@ -101,8 +102,9 @@ pub proof fn nothing_is_backdated(shipment: Shipment, route: Route, timings: Tim
   // A bill of lading for cargo that isn't on board, or a ship that takes cargo with no permit.
   claim days.day(:export_permit) <= days.day(:on_board) <= days.day(:bill)
 
-  // Cargo that leaves the terminal before the buyer has the bill, or before customs allows it.
-  claim days.day(:bill) <= days.day(:received) < days.day(:released)
+  // Cargo that leaves the terminal before the carrier has its paper, or before customs allows it.
+  claim days.day(:bill) <= days.day(:received)
+  claim days.day(:bill) <= days.papers_day(shipment) < days.day(:released)
   claim days.day(:import_permit) < days.day(:released)
 
   // A buyer who gets the papers from a bank without paying.
@@ -112,13 +114,25 @@ pub proof fn nothing_is_backdated(shipment: Shipment, route: Route, timings: Tim
   claim every leg: Leg { days.day_at(leg.start) < days.day_at(leg.end) }
 }
 
-// How many days after the ship the papers reach the buyer. It's negative if they get there first.
-pub fn Schedule.days_late(self) -> Int { @day(:received) - @day(:arrived) }
+// The day that the papers reach the buyer, or that of the document which replaces them.
+pub fn Schedule.papers_day(self, shipment: Shipment) -> Int {
+  claim result == match shipment.release {
+    :paper | :electronic => @day(:received)
+    :telex => @day(:telex)
+  }
 
-pub fn Schedule.are_papers_late(self) -> Bool {
-  claim result == (@day(:received) > @day(:arrived))
+  @day(steps.papers_step(shipment.release))
+}
 
-  @days_late() > 0
+// How many days after the ship the papers come. It's negative if they get there first.
+pub fn Schedule.days_late(self, shipment: Shipment) -> Int {
+  @papers_day(shipment) - @day(:arrived)
+}
+
+pub fn Schedule.are_papers_late(self, shipment: Shipment) -> Bool {
+  claim result == (@papers_day(shipment) > @day(:arrived))
+
+  @days_late(shipment) > 0
 }
 
 // The days that cargo which has arrived sits with nothing to wait for but paperwork. Only the last

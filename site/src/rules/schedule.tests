@@ -19,18 +19,18 @@ test "on a long voyage, the papers wait for the ship" {
   days = plan(sample, route_of(26, 3), Timings())
   expect Point.all.map(point => days.day_at(point)) == [4, 5, 6, 8, 9, 35, 36, 37, 38, 39]
   expect (days.day(:bill), days.day(:sent), days.day(:received)) == (11, 13, 23)
-  expect days.days_late() == -12 and days.days_held(sample) == 0
+  expect days.days_late(sample) == -12 and days.days_held(sample) == 0
 }
 
 test "on a short one, the cargo waits for the papers" {
   days = plan(sample, route_of(2, 1), Timings())
   expect (days.day(:arrived), days.day(:received), days.day(:released)) == (11, 21, 23)
-  expect days.days_late() == 10 and days.days_held(sample) == 10
+  expect days.days_late(sample) == 10 and days.days_held(sample) == 10
 }
 
 test "papers that come on the ship's own day aren't late" {
-  expect not plan(sample, route_of(14, 3), Timings()).are_papers_late()
-  expect plan(sample, route_of(13, 3), Timings()).are_papers_late()
+  expect not plan(sample, route_of(14, 3), Timings()).are_papers_late(sample)
+  expect plan(sample, route_of(13, 3), Timings()).are_papers_late(sample)
 }
 
 test "a wait that the desk adds moves the step and all that follows it" {

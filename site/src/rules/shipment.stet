@@ -23,9 +23,10 @@ pub table Payment | label: Str         | hint: Str {
   credit          | "Letter of credit" | "Both banks check the papers before anyone pays."
 }
 
-pub table Release | label: Str   | hint: Str {
-  paper           | "Paper"      | "The original bill of lading travels by courier."
-  electronic      | "Electronic" | "An electronic bill changes hands online."
+pub table Release | label: Str      | hint: Str {
+  paper           | "Paper"         | "The original bill of lading travels by courier."
+  electronic      | "Electronic"    | "An electronic bill changes hands online."
+  telex           | "Telex release" | "The seller surrenders the bill at the origin."
 }
 
 pub Load is Json
@@ -33,6 +34,8 @@ pub Payment is Json
 pub Release is Json
 
 pub fn Payment.goes_through_banks(self) -> Bool { self is :collection | :credit }
+
+pub fn Release.sends_the_bill(self) -> Bool { self is :paper | :electronic }
 
 // The seller's policy as the clerk chose it. One that fell short of the term when she picked it
 // `stays_short`, and isn't widened until she asks.

@@ -2,7 +2,7 @@
 import json { Json }
 import ./journey { Point }
 import ./route { Days }
-import ./shipment { Shipment }
+import ./shipment { Release, Shipment }
 
 // A step moves the cargo, makes a document, or relays the shipping papers toward the buyer.
 pub type Kind = cargo | document | relay
@@ -36,6 +36,7 @@ pub table Step   | kind: Kind | usual_days: Days | label: Str {
   second_check   | :relay     | 3                | "Buyer's bank checks them"
   paid           | :relay     | 1                | "Buyer pays the bank"
   received       | :relay     | 0                | "Buyer has the papers"
+  telex          | :document  | 1                | "Telex release"
   arrived        | :cargo     | 1                | "Ship arrives"
   arrival_notice | :document  | 0                | "Arrival notice"
   landed         | :cargo     | 1                | "Landed"
@@ -49,7 +50,8 @@ pub table Step   | kind: Kind | usual_days: Days | label: Str {
 
 pub Step is Json
 
-// What a step needs on any desk. It names all of them, as the ones between may not happen.
+// What a step needs on any desk. It names all of them, as the ones between may not happen. The
+// delivery order's wait for the buyer's bill is in `waits_for`, since other papers can replace it.
 pub table always_needs(step: Step, earlier: Step) -> Bool {
   :prepayment or :seller_cover or :buyer_cover | :invoice               => true
   :seller_cover or :buyer_cover | :booking                              => true
@@ -72,10 +74,11 @@ pub table always_needs(step: Step, earlier: Step) -> Bool {
   :second_check                 | :couriered or :transferred            => true
   :paid                         | :couriered or :transferred or :second_check => true
   :received                     | :couriered or :transferred or :paid   => true
+  :telex                        | :bill or :paid => true
   :arrival_notice or :landed    | :arrived                              => true
   :unpacked                     | :landed                               => true
   :import_permit                | :invoice or :origin_proof or :arrival_notice => true
-  :delivery_order               | :received or :arrival_notice          => true
+  :delivery_order               | :telex or :arrival_notice          => true
   :released                     | :landed or :unpacked                  => true
   :released                     | :import_permit or :delivery_order     => true
   :at_door                      | :released                             => true
@@ -99,9 +102,16 @@ pub fn Step.happens_in(self, shipment: Shipment) -> Bool {
     :weighing => shipment.load == :full
     :receipt | :stuffed | :unpacked => shipment.load == :shared
     :couriered => shipment.release == :paper
-    :transferred => shipment.release == :electronic
+    :transferred => shipment.release != :paper
+    :telex => shipment.release == :telex
     else => true
   }
+}
+
+// The step that counts as early or late.
+pub table papers_step(release: Release) -> Step {
+  :paper or :electronic => :received
+  :telex => :telex
 }
 
 // Each move of the cargo gets at least a day, so that a date belongs to just one leg.

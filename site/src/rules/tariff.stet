@@ -12,6 +12,7 @@ pub table Condition | label: Str {
   shared            | "Shared container"
   paper             | "Paper release"
   electronic        | "Electronic release"
+  telex             | "Telex release"
   collection        | "Bank collection"
   credit            | "Letter of credit"
 }
@@ -23,6 +24,7 @@ pub fn Condition.holds_for(self, shipment: Shipment) -> Bool {
     :shared => shipment.load == :shared
     :paper => shipment.release == :paper
     :electronic => shipment.release == :electronic
+    :telex => shipment.release == :telex
     :collection => shipment.payment == :collection
     :credit => shipment.payment == :credit
   }

@@ -78,8 +78,14 @@ fn holder_text(plan: Plan, day: Int) -> Text {
   }
 
   var handings: List<(Step, Text)> = [(:bill, "Seller")]
-  handings.append(between)
-  handings.append([(:received, "Buyer"), (:delivery_order, "Surrendered")])
+  match plan.shipment.release {
+    :telex => handings.push((:telex, "Surrendered"))
+    :paper | :electronic => {
+      handings.append(between)
+      handings.append([(:received, "Buyer"), (:delivery_order, "Surrendered")])
+    }
+  }
+
   handings.last_where(handing => plan.days.day(handing.0) <= day)?.1 else "Not yet issued"
 }
 
@@ -128,7 +134,12 @@ fn check_notices(tab: BrowserTab, plan: Plan) {
       "Uninsured: {Point.all[gap.start].label} to {Point.all[gap.end].label}. For {days}, the {gap.text.lower_ascii()}"
     })
 
-  late = plan.days.day(:received) - plan.days.day(:arrived)
+  papers: Step = match plan.shipment.release {
+    :paper | :electronic => :received
+    :telex => :telex
+  }
+
+  late = plan.days.day(papers) - plan.days.day(:arrived)
   warning = "The papers would arrive {late.with_noun("day", "days")} after the cargo."
   expect tab.texts(css("[role=alert] b")) == if late > 0 { [warning] } else { List<Text>() }
   expect tab.is_visible("Papers late") == (late > 0)

@@ -32,6 +32,7 @@ fn documents_of(plan: Plan, party: Party) -> List<Step> {
     (:invoice, is_seller),
     (:packing_list, is_seller),
     (:bill, is_seller),
+    (:telex, is_seller and shipment.release == :telex),
     (:origin_proof, is_seller),
     (:seller_cover, is_seller and shipment.seller_policy.reach != :nowhere),
     (:buyer_cover, not is_seller and shipment.buyer_policy.reach != :nowhere),
@@ -48,6 +49,13 @@ fn documents_of(plan: Plan, party: Party) -> List<Step> {
   by_date(plan, duties.filter(duty => duty.1).map(duty => duty.0))
 }
 
+// The delivery order needs the buyer to have the bill, unless another paper is there to replace it.
+fn is_needed(plan: Plan, step: Step, earlier: Step) -> Bool {
+  is_replaced = plan.shipment.release is not :paper | :electronic
+  if (step, earlier) == (Step.delivery_order, Step.received) and not is_replaced { return true }
+  earlier.happens_in(plan.shipment) and plan.timings.needs(step, earlier)
+}
+
 fn check_party(tab: BrowserTab, plan: Plan, party: Party) {
   card = "article[aria-label={party.label}]"
   account = plan.accounts.of(party)
@@ -60,7 +68,7 @@ fn check_party(tab: BrowserTab, plan: Plan, party: Party) {
   expect figures(tab, "{card} .total") == [total_of(plan, party)]
 
   expect tab.texts(css("{card} .documents li")) == documents_of(plan, party).map(step => {
-    needs = Step.all.filter(it => it.happens_in(plan.shipment) and plan.timings.needs(step, it))
+    needs = Step.all.filter(it => is_needed(plan, step, it))
     after = if needs.is_empty() {
       "Once the sale is agreed"
     } else {

@@ -63,8 +63,12 @@ pub fn detail(notice: Notice, plan: Plan) -> Text {
 
 fn race(plan: Plan) -> Text {
   ship = words.date(plan, plan.days.day(:arrived))
-  papers = words.date(plan, plan.days.day(:received))
-  "The ship is in on {ship}, and the buyer has the bill of lading on {papers}."
+  papers = match plan.shipment.release {
+    :paper | :electronic => "the buyer has the bill of lading"
+    :telex => "the telex release is sent"
+  }
+
+  "The ship is in on {ship}, and {papers} on {words.date(plan, plan.days.papers_day(plan.shipment))}."
 }
 
 fn holdup(plan: Plan) -> Text {

@@ -55,7 +55,7 @@ view Row(plan: Plan, step: Step, ...button) {
 view Backdrop(plan: Plan) {
   last = plan.days.day(:unloaded)
   ship = plan.days.day(:arrived)
-  late = plan.days.days_late()
+  late = plan.days.days_late(plan.shipment)
   days_per_tick = 7 * last.ceil_div(7 * most_ticks)
 
   <div class="backdrop">

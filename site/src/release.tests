@@ -1,0 +1,72 @@
+// Releasing the cargo without the original bill. The dates and totals were worked out by hand.
+import test_tabs { BrowserTab, css }
+import ./helpers { add_wait, enter, on_1_march, open_with, totals }
+
+with test_tabs
+
+const holders = css(".holders li")
+
+fn open_jakarta() -> BrowserTab {
+  tab = open_with(on_1_march)
+  tab.type("Route", "Singapore → Jakarta, 2 days")
+  tab
+}
+
+// Each of a party's documents, as in "Import permit After: Arrival notice 6 Apr".
+fn documents(tab: BrowserTab, party: Str) -> List<Text> {
+  tab.click("Charges and documents")
+  tab.texts(css("article[aria-label={party}] .documents li"))
+}
+
+fn charges(tab: BrowserTab) -> List<Text> { tab.texts(css(".parties .charge")) }
+
+fn release_date(tab: BrowserTab) -> Text { tab.texts(css(".ruler small"))[7] }
+
+// The first notice, which says whether the papers are early or late.
+fn papers_notice(tab: BrowserTab) -> Text { tab.texts(css(".notices p"))[0] }
+
+fn copied(tab: BrowserTab) -> Text {
+  tab.click("Copy the explanation")
+  tab.copied() else ""
+}
+
+test "a telex release waits for the bank to be paid, if there is one" {
+  tab = open_jakarta()
+  tab.type("Payment", "Bank collection")
+  tab.click("Telex release")
+  expect documents(tab, "Seller")
+    .has("Telex release After: Bill of lading, Buyer pays the bank 17 Mar")
+  expect documents(tab, "Buyer").has("Delivery order After: Telex release, Arrival notice 18 Mar")
+  expect papers_notice(tab)
+    == "The papers would arrive 5 days after the cargo. The ship is in on 12 Mar, and the telex release is sent on 17 Mar. The cargo sits for 5 days, at the buyer's risk."
+  expect release_date(tab) == "19 Mar"
+  expect tab.texts(holders) == [
+    "Not yet issued, 1 Mar to 12 Mar",
+    "Seller, 12 Mar to 17 Mar",
+    "Surrendered, 17 Mar to 21 Mar",
+  ]
+  expect totals(tab) == ["S$1,403.00", "S$9,945.00"]
+  expect charges(tab).has("Bill of lading and telex release")
+    and not charges(tab).has("Bill of lading")
+  expect copied(tab).contains(" · Bank collection · Telex release · Agreed ")
+  tab.click("Timeline")
+  expect tab.is_visible("Buyer pays the bank 16 Mar") and tab.is_visible("Papers 5 days late")
+  expect tab.is_visible("Online transfer is accepted 15 Mar")
+
+  tab.type("Payment", "Open account")
+  expect documents(tab, "Seller").has("Telex release After: Bill of lading 13 Mar")
+  expect papers_notice(tab).starts_with("The papers would arrive 1 day after the cargo.")
+  expect release_date(tab) == "15 Mar" and totals(tab) == ["S$1,293.00", "S$9,745.00"]
+}
+
+test "the desk sets a telex release's days and waits" {
+  tab = open_jakarta()
+  tab.type("Payment", "Open account")
+  tab.click("Telex release")
+  tab.click("Desk rules")
+  tab.click("Timings")
+  enter(tab, "Telex release: days", "3")
+  expect release_date(tab) == "17 Mar"
+  add_wait(tab, "Telex release", "Certificate of origin")
+  expect release_date(tab) == "18 Mar"
+}
