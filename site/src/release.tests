@@ -1,6 +1,6 @@
 // Releasing the cargo without the original bill. The dates and totals were worked out by hand.
 import test_tabs { BrowserTab, css }
-import ./helpers { add_wait, enter, on_1_march, open_with, totals }
+import ./helpers { add_wait, band, enter, on_1_march, open_with, place, totals }
 
 with test_tabs
 
@@ -69,4 +69,55 @@ test "the desk sets a telex release's days and waits" {
   expect release_date(tab) == "17 Mar"
   add_wait(tab, "Telex release", "Certificate of origin")
   expect release_date(tab) == "18 Mar"
+}
+
+test "a sea waybill replaces the bill of lading, and the cargo doesn't wait for the banks" {
+  tab = open_jakarta()
+  tab.click("Sea waybill")
+  sellers = documents(tab, "Seller")
+  expect sellers[sellers.size - 2..] == [
+    "Sea waybill After: On board 11 Mar",
+    "Certificate of origin After: Commercial invoice, Sea waybill 12 Mar",
+  ]
+  expect documents(tab, "Buyer").has("Delivery order After: Sea waybill, Arrival notice 13 Mar")
+  expect papers_notice(tab)
+    == "The papers arrive 1 day before the cargo. The ship is in on 12 Mar, and the sea waybill is issued on 11 Mar."
+  expect tab.texts(css(".ruler small"))[7..] == ["14 Mar", "15 Mar", "16 Mar"]
+  expect tab.texts(holders)
+    == ["Not yet issued, 1 Mar to 11 Mar", "No original needed, 11 Mar to 16 Mar"]
+  expect band(tab, "Papers") == ["Not yet issued 0% +50%", "No original needed 50% +50%"]
+  expect totals(tab) == ["S$1,373.00", "S$10,095.00"]
+  expect not tab.screen().lower_ascii().contains("bill of lading")
+  expect not copied(tab).lower_ascii().contains("bill of lading")
+
+  // The last step is on day 19, which is four days after the cargo is unloaded.
+  tab.click("Timeline")
+  expect tab.texts(css(".chart li")).reversed()[..2]
+    == ["Buyer has the papers 20 Mar", "Buyer pays the bank 20 Mar"]
+  expect place(tab, "[data-step=paid]") == "94.7% +5.3%"
+  expect tab.texts(css(".chart [aria-pressed=true]")) == ["Sea waybill 11 Mar"]
+  expect tab.texts(css(".needed .name")) == ["On board"]
+}
+
+test "a slow waybill is late, and a wait that the desk added for the bill is ignored" {
+  tab = open_jakarta()
+  tab.click("Sea waybill")
+  tab.click("Desk rules")
+  tab.click("Timings")
+  enter(tab, "Bill of lading: days", "30")
+  add_wait(tab, "Landed", "Bill of lading")
+  expect release_date(tab) == "14 Mar"
+  enter(tab, "Sea waybill: days", "4")
+  expect papers_notice(tab).starts_with("The papers would arrive 2 days after the cargo.")
+  expect release_date(tab) == "17 Mar"
+}
+
+test "a desk that holds the cargo until the bank is paid isn't told that a permit holds it" {
+  tab = open_jakarta()
+  tab.click("Sea waybill")
+  tab.click("Desk rules")
+  tab.click("Timings")
+  add_wait(tab, "Released from the terminal", "Buyer pays the bank")
+  expect tab.texts(css(".notices p"))
+    .has("The cargo waits 7 days to be released. The desk's rules hold it until 20 Mar.")
 }

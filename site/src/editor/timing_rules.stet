@@ -46,7 +46,7 @@ view StepTable(kind: Kind, title: Str) {
 
 fn fixed_needs(step: Step) -> Text {
   if step == :delivery_order {
-    return "Arrival notice, and Buyer has the papers or what replaces that: Telex release"
+    return "Arrival notice, and Buyer has the papers or what replaces that: Sea waybill or Telex release"
   }
 
   labels = Step.all.filter(earlier => always_needs(step, earlier)).map(earlier => earlier.label)

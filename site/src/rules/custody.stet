@@ -12,17 +12,31 @@ pub table Holder | label: Str {
   buyers_bank    | "Buyer's bank"
   buyer          | "Buyer"
   carrier        | "Surrendered"
+  no_original    | "No original needed"
+}
+
+// Nobody has the bill before it's issued, and the buyer doesn't have it, or surrender it, before it
+// has come. Under telex release it stays at the origin, and with a waybill there's none to hold.
+spec fn could_hold(holder: Holder, day: Int, days: Schedule, shipment: Shipment) -> Bool {
+  issued = days.day(if shipment.release == :waybill { :waybill } else { :bill })
+  if day < issued { return holder == :not_issued }
+  match shipment.release {
+    :waybill => holder == :no_original
+    :telex => holder == if day < days.day(:telex) { :seller } else { :carrier }
+    :paper | :electronic => holder is not :not_issued | :no_original
+      and (holder is not :buyer | :carrier or day >= days.day(:received))
+  }
 }
 
 // On a day when the papers change hands, this gives whoever has them at the end of it.
 pub fn holder_on(day: Int, days: Schedule, shipment: Shipment) -> Holder {
-  claim (result == :not_issued) == (day < days.day(:bill))
-  claim if result is :buyer | :carrier { day >= days.papers_day(shipment) }
+  claim could_hold(result, day, days, shipment)
   claim if result is :sellers_bank | :buyers_bank { shipment.payment is :collection | :credit }
 
   has_banks = shipment.payment.goes_through_banks()
   crossing: Step = if shipment.release == :paper { :couriered } else { :transferred }
-  if day < days.day(:bill) { return :not_issued }
+  if day < days.day(steps.transport_document(shipment.release)) { return :not_issued }
+  if shipment.release == :waybill { return :no_original }
   if shipment.release == :telex { return if day < days.day(:telex) { :seller } else { :carrier } }
   if day < days.day(:sent) { return :seller }
   if has_banks and day < days.day(:forwarded) { return :sellers_bank }
@@ -33,16 +47,10 @@ pub fn holder_on(day: Int, days: Schedule, shipment: Shipment) -> Holder {
   if day < days.day(:delivery_order) { :buyer } else { :carrier }
 }
 
-// The bill has one holder on each day. Nobody has it before it's issued, and the buyer doesn't have
-// it, or surrender it, before it has come. Under telex release, it never leaves the seller but to be surrendered.
 pub spec fn has_one_holder_a_day(spells: [Stretch<Holder>], days: Schedule, shipment: Shipment) -> Bool {
   every day in 0..days.day(:unloaded) {
     bands.depth_at(spells, day) == 1 and every spell in spells {
-      if spell.has(day) {
-        (spell.value == :not_issued) == (day < days.day(:bill))
-          and (spell.value is not :buyer | :carrier or day >= days.papers_day(shipment))
-          and (shipment.release != :telex or spell.value is :not_issued | :seller | :carrier)
-      }
+      if spell.has(day) { could_hold(spell.value, day, days, shipment) }
     }
   }
 }

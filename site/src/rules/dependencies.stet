@@ -49,9 +49,10 @@ pub proof fn at_the_origin_port(plan: Plan) {
 
   claim days.follows(:alongside, :export_permit) and days.follows(:on_board, :alongside)
 
-  // The bill says that the cargo is on board, and the certificate of origin quotes it.
-  claim days.follows(:bill, :on_board)
-  claim days.follows(:origin_proof, :bill) and days.follows(:origin_proof, :invoice)
+  // The bill or the waybill says that the cargo is on board, and the certificate of origin quotes it.
+  spec carriers_paper = if shipment.release == :waybill { Step.waybill } else { Step.bill }
+  claim days.follows(carriers_paper, :on_board)
+  claim days.follows(:origin_proof, carriers_paper) and days.follows(:origin_proof, :invoice)
 }
 
 pub proof fn as_the_papers_travel(plan: Plan) {
@@ -60,7 +61,8 @@ pub proof fn as_the_papers_travel(plan: Plan) {
   spec crossing = if shipment.release == :paper { Step.couriered } else { Step.transferred }
 
   // The seller sends a full set.
-  claim every paper in [Step.invoice, Step.packing_list, Step.bill, Step.origin_proof] {
+  spec carriers_paper = if shipment.release == :waybill { Step.waybill } else { Step.bill }
+  claim every paper in [Step.invoice, Step.packing_list, carriers_paper, Step.origin_proof] {
     days.follows(:sent, paper)
   }
 
@@ -107,6 +109,7 @@ pub proof fn at_the_arrival_port(plan: Plan) {
   claim match shipment.release {
     :paper | :electronic => days.follows(:delivery_order, :received)
     :telex => days.follows(:delivery_order, :telex)
+    :waybill => days.follows(:delivery_order, :waybill)
   }
 
   // The terminal lets the cargo go only when both have agreed.

@@ -53,6 +53,7 @@ spec fn applies(fee: Fee, shipment: Shipment, days_over: Int) -> Bool {
     | (:paper, _, :paper, _)
     | (:electronic, _, :electronic, _)
     | (:telex, _, :telex, _)
+    | (:waybill, _, :waybill, _)
     | (:collection, _, _, :collection)
     | (:credit, _, _, :credit)
 }

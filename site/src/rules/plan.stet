@@ -293,7 +293,7 @@ pub fn Plan.owner(self, step: Step) -> Party? {
   claim (result is not none) == (step.kind == :document)
 
   match step {
-    :invoice | :packing_list | :seller_cover | :bill | :origin_proof | :telex => :seller
+    :invoice | :packing_list | :seller_cover | :bill | :waybill | :origin_proof | :telex => :seller
     :prepayment | :credit | :buyer_cover | :delivery_order => :buyer
     :export_permit | :weighing => @rule.exporter
     :import_permit => @rule.importer
@@ -325,6 +325,16 @@ pub fn Plan.steps(self) -> List<Step> {
   happening.sorted_by(step => (@days.day(step), Int(step)))
 }
 
+// The papers can still be on their way after the cargo is unloaded.
+pub fn Plan.last_day(self) -> Int {
+  claim every step: Step {
+    if step.happens_in(@shipment) { @days.day(step) <= result }
+  }
+
+  happening = Step.all.filter(step => step.happens_in(@shipment))
+  happening.map(step => @days.day(step)).max() else panic("the cargo always moves")
+}
+
 pub fn Plan.prerequisites(self, step: Step) -> List<Step> {
   Step.all.filter(earlier => schedule.waits_for(step, earlier, @shipment, @timings))
 }
@@ -342,7 +352,7 @@ pub fn Plan.documents(self, party: Party) -> List<Step> {
 // The documents that a shipment calls for, said apart from the tables in steps.stet.
 spec fn is_called_for(step: Step, shipment: Shipment) -> Bool {
   match step {
-    :invoice | :booking | :packing_list | :export_permit | :bill | :origin_proof => true
+    :invoice | :booking | :packing_list | :export_permit | :origin_proof => true
     :arrival_notice | :import_permit | :delivery_order => true
     :prepayment => shipment.payment == :advance
     :credit => shipment.payment == :credit
@@ -350,6 +360,8 @@ spec fn is_called_for(step: Step, shipment: Shipment) -> Bool {
     :buyer_cover => shipment.buyer_policy.reach != :nowhere
     :weighing => shipment.load == :full
     :receipt => shipment.load == :shared
+    :bill => shipment.release != :waybill
+    :waybill => shipment.release == :waybill
     :telex => shipment.release == :telex
     else => false
   }

@@ -28,6 +28,7 @@ const fees: List<(Text, Condition, Follows, Price, Basis)> = [
   ("Bill of lading", :paper, :leg(:lifting_on), 150, :shipment),
   ("Electronic bill of lading", :electronic, :leg(:lifting_on), 60, :shipment),
   ("Bill of lading and telex release", :telex, :leg(:lifting_on), 190, :shipment),
+  ("Sea waybill", :waybill, :leg(:lifting_on), 50, :shipment),
   ("Lifting off", :full, :leg(:lifting_off), 75, :unit),
   ("Arrival wharfage", :shared, :leg(:lifting_off), 8, :unit),
   ("Arrival terminal handling", :full, :leg(:arrival_port), 290, :unit),

@@ -99,12 +99,13 @@ pub fn plan(shipment: Shipment, route: Route, timings: Timings) -> Schedule {
 pub proof fn nothing_is_backdated(shipment: Shipment, route: Route, timings: Timings) {
   spec days = plan(shipment, route, timings)
 
-  // A bill of lading for cargo that isn't on board, or a ship that takes cargo with no permit.
-  claim days.day(:export_permit) <= days.day(:on_board) <= days.day(:bill)
+  // A bill or a waybill for cargo that isn't on board, or a ship that takes cargo with no permit.
+  spec issued = days.day(if shipment.release == :waybill { :waybill } else { :bill })
+  claim days.day(:export_permit) <= days.day(:on_board) <= issued
 
   // Cargo that leaves the terminal before the carrier has its paper, or before customs allows it.
-  claim days.day(:bill) <= days.day(:received)
-  claim days.day(:bill) <= days.papers_day(shipment) < days.day(:released)
+  claim issued <= days.day(:received)
+  claim issued <= days.papers_day(shipment) < days.day(:released)
   claim days.day(:import_permit) < days.day(:released)
 
   // A buyer who gets the papers from a bank without paying.
@@ -119,6 +120,7 @@ pub fn Schedule.papers_day(self, shipment: Shipment) -> Int {
   claim result == match shipment.release {
     :paper | :electronic => @day(:received)
     :telex => @day(:telex)
+    :waybill => @day(:waybill)
   }
 
   @day(steps.papers_step(shipment.release))

@@ -27,6 +27,7 @@ pub table Release | label: Str      | hint: Str {
   paper           | "Paper"         | "The original bill of lading travels by courier."
   electronic      | "Electronic"    | "An electronic bill changes hands online."
   telex           | "Telex release" | "The seller surrenders the bill at the origin."
+  waybill         | "Sea waybill"   | "A waybill replaces the bill, so no original is needed."
 }
 
 pub Load is Json

@@ -27,6 +27,7 @@ pub table Step   | kind: Kind | usual_days: Days | label: Str {
   alongside      | :cargo     | 2                | "Alongside the ship"
   on_board       | :cargo     | 1                | "On board"
   bill           | :document  | 2                | "Bill of lading"
+  waybill        | :document  | 1                | "Sea waybill"
   origin_proof   | :document  | 1                | "Certificate of origin"
   sent           | :relay     | 1                | "Seller sends the papers"
   first_check    | :relay     | 2                | "Seller's bank checks them"
@@ -64,10 +65,10 @@ pub table always_needs(step: Step, earlier: Step) -> Bool {
   :stuffed                      | :receipt                              => true
   :alongside                    | :at_depot or :export_permit or :weighing or :stuffed => true
   :on_board                     | :alongside                            => true
-  :bill or :arrived             | :on_board                             => true
-  :origin_proof                 | :invoice or :bill                     => true
+  :bill or :waybill or :arrived          | :on_board                             => true
+  :origin_proof                 | :invoice or :bill or :waybill                    => true
   :sent                         | :invoice or :packing_list or :seller_cover => true
-  :sent                         | :bill or :origin_proof                => true
+  :sent                         | :bill or :waybill or :origin_proof                => true
   :first_check                  | :sent                                 => true
   :forwarded                    | :sent or :first_check                 => true
   :couriered or :transferred    | :sent or :forwarded                   => true
@@ -78,7 +79,7 @@ pub table always_needs(step: Step, earlier: Step) -> Bool {
   :arrival_notice or :landed    | :arrived                              => true
   :unpacked                     | :landed                               => true
   :import_permit                | :invoice or :origin_proof or :arrival_notice => true
-  :delivery_order               | :telex or :arrival_notice          => true
+  :delivery_order               | :waybill or :telex or :arrival_notice          => true
   :released                     | :landed or :unpacked                  => true
   :released                     | :import_permit or :delivery_order     => true
   :at_door                      | :released                             => true
@@ -101,6 +102,7 @@ pub fn Step.happens_in(self, shipment: Shipment) -> Bool {
     :buyer_cover => shipment.buyer_policy.is_taken_out()
     :weighing => shipment.load == :full
     :receipt | :stuffed | :unpacked => shipment.load == :shared
+    :bill | :waybill => self == transport_document(shipment.release)
     :couriered => shipment.release == :paper
     :transferred => shipment.release != :paper
     :telex => shipment.release == :telex
@@ -108,10 +110,16 @@ pub fn Step.happens_in(self, shipment: Shipment) -> Bool {
   }
 }
 
+// What the carrier issues for the cargo once it's on board.
+pub fn transport_document(release: Release) -> Step {
+  if release == :waybill { :waybill } else { :bill }
+}
+
 // The step that counts as early or late.
 pub table papers_step(release: Release) -> Step {
   :paper or :electronic => :received
   :telex => :telex
+  :waybill => :waybill
 }
 
 // Each move of the cargo gets at least a day, so that a date belongs to just one leg.

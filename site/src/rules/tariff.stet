@@ -13,6 +13,7 @@ pub table Condition | label: Str {
   paper             | "Paper release"
   electronic        | "Electronic release"
   telex             | "Telex release"
+  waybill           | "Sea waybill"
   collection        | "Bank collection"
   credit            | "Letter of credit"
 }
@@ -25,6 +26,7 @@ pub fn Condition.holds_for(self, shipment: Shipment) -> Bool {
     :paper => shipment.release == :paper
     :electronic => shipment.release == :electronic
     :telex => shipment.release == :telex
+    :waybill => shipment.release == :waybill
     :collection => shipment.payment == :collection
     :credit => shipment.payment == :credit
   }

@@ -85,4 +85,5 @@ table holder_icon(holder: Holder) -> icons.Drawing {
   :in_transit                   => icons.send
   :buyer                        => icons.store
   :carrier                      => icons.stamp
+  :no_original                  => icons.file_check
 }

@@ -79,6 +79,7 @@ fn holder_text(plan: Plan, day: Int) -> Text {
 
   var handings: List<(Step, Text)> = [(:bill, "Seller")]
   match plan.shipment.release {
+    :waybill => handings = [(:waybill, "No original needed")]
     :telex => handings.push((:telex, "Surrendered"))
     :paper | :electronic => {
       handings.append(between)
@@ -137,6 +138,7 @@ fn check_notices(tab: BrowserTab, plan: Plan) {
   papers: Step = match plan.shipment.release {
     :paper | :electronic => :received
     :telex => :telex
+    :waybill => :waybill
   }
 
   late = plan.days.day(papers) - plan.days.day(:arrived)

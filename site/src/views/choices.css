@@ -12,3 +12,4 @@ select, input { width: 100%; min-width: 0; color: var(--foreground); font-size: 
 
 .segmented { display: flex; width: 100% }
 .segmented button { flex: 1 }
+.releases { display: grid; grid-template-columns: 1fr 1fr }

@@ -149,7 +149,7 @@ view Settlement(shipment: Shipment) {
     >
       for payment in Payment.all { <option value={payment.name}>{payment.label}</option> }
     </select>
-    <div class="segmented whole" role="group" aria-label="Release">
+    <div class="segmented whole releases" role="group" aria-label="Release">
       for release in Release.all {
         <button
           aria-pressed={release == shipment.release}

@@ -31,7 +31,8 @@ fn documents_of(plan: Plan, party: Party) -> List<Step> {
   duties: List<(Step, Bool)> = [
     (:invoice, is_seller),
     (:packing_list, is_seller),
-    (:bill, is_seller),
+    (:bill, is_seller and shipment.release != :waybill),
+    (:waybill, is_seller and shipment.release == :waybill),
     (:telex, is_seller and shipment.release == :telex),
     (:origin_proof, is_seller),
     (:seller_cover, is_seller and shipment.seller_policy.reach != :nowhere),

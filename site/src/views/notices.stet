@@ -66,6 +66,7 @@ fn race(plan: Plan) -> Text {
   papers = match plan.shipment.release {
     :paper | :electronic => "the buyer has the bill of lading"
     :telex => "the telex release is sent"
+    :waybill => "the sea waybill is issued"
   }
 
   "The ship is in on {ship}, and {papers} on {words.date(plan, plan.days.papers_day(plan.shipment))}."
@@ -88,10 +89,17 @@ fn holdup(plan: Plan) -> Text {
 
 fn waits(plan: Plan) -> Text {
   held = plan.days.holdup(plan.shipment)
+  cleared = max(plan.days.day(:import_permit), plan.days.day(:delivery_order))
+  last_reason = if cleared == plan.days.slot(:released).start {
+    "The import permit and the delivery order aren't both ready"
+  } else {
+    "The desk's rules hold it"
+  }
+
   reasons: List<(Int, Text, Step)> = [
     (held.on_ship, "It can't be lifted off", :landed),
     (held.before_unpacking, "It can't be unpacked", :unpacked),
-    (held.before_release, "The import permit and the delivery order aren't both ready", :released),
+    (held.before_release, last_reason, :released),
   ]
   reasons
     .filter(((days, _, _)) => days > 0)

@@ -6,7 +6,13 @@ import ../words
 const most_ticks = 7
 
 pub view Timeline(plan: Plan) {
-  var picked = Step.bill
+  var clicked = Step.bill
+  live picked = if @clicked is :bill | :waybill {
+    steps.transport_document(plan.shipment.release)
+  } else {
+    @clicked
+  }
+
   live needed = plan.prerequisites(@picked)
 
   <div class="timeline">
@@ -17,7 +23,7 @@ pub view Timeline(plan: Plan) {
         for step in plan.steps() {
           is_needed = @picked.happens_in(plan.shipment) and @needed.has(step)
           <li class.needed={is_needed}>
-            <Row plan={plan} step={step} aria-pressed={step == @picked} on.click={@picked = step}/>
+            <Row plan={plan} step={step} aria-pressed={step == @picked} on.click={@clicked = step}/>
           </li>
         }
       </ol>
@@ -53,7 +59,7 @@ view Row(plan: Plan, step: Step, ...button) {
 
 // The weeks, the ship's arrival, and the days between that and the papers' arrival.
 view Backdrop(plan: Plan) {
-  last = plan.days.day(:unloaded)
+  last = plan.last_day()
   ship = plan.days.day(:arrived)
   late = plan.days.days_late(plan.shipment)
   days_per_tick = 7 * last.ceil_div(7 * most_ticks)
@@ -76,6 +82,4 @@ view Backdrop(plan: Plan) {
   </div>
 }
 
-fn percent(plan: Plan, days: Int) -> F64 {
-  (100.0 * F64(days) / F64(plan.days.day(:unloaded))).round_to(1)
-}
+fn percent(plan: Plan, days: Int) -> F64 { (100.0 * F64(days) / F64(plan.last_day())).round_to(1) }
