@@ -38,6 +38,7 @@ fn draw_shipment(edit rng: Rng, term: Term) -> Shipment {
     buyer_policy: draw_policy(edit rng),
     payment: one_of(edit rng, Payment.all),
     release: one_of(edit rng, Release.all),
+    wants_letter: rng.chance(0.7),
   }
 }
 
@@ -90,4 +91,11 @@ pub fn date_of(plan: Plan, day: Int) -> Text {
   date = plan.shipment.agreed_on.plus_days(day) else panic("that's in this century")
   months = "Jan Feb Mar Apr May Jun Jul Aug Sep Oct Nov Dec".words().list()
   "{date.day} {months[date.month - 1]}"
+}
+
+// A plain model of when the letter of indemnity is used.
+pub fn has_letter(plan: Plan) -> Bool {
+  plan.shipment.wants_letter
+    and plan.shipment.release is :paper | :electronic
+    and plan.days.day(:indemnity) < plan.days.day(:received)
 }

@@ -5,6 +5,8 @@ import ./helpers { add_wait, band, enter, on_1_march, open_with, place, totals }
 with test_tabs
 
 const holders = css(".holders li")
+const tick = "Letter of indemnity if needed"
+const not_needed = "The letter isn't needed, since the papers would come no later."
 
 fn open_jakarta() -> BrowserTab {
   tab = open_with(on_1_march)
@@ -120,4 +122,109 @@ test "a desk that holds the cargo until the bank is paid isn't told that a permi
   add_wait(tab, "Released from the terminal", "Buyer pays the bank")
   expect tab.texts(css(".notices p"))
     .has("The cargo waits 7 days to be released. The desk's rules hold it until 20 Mar.")
+}
+
+fn expect_letter_to_jakarta(tab: BrowserTab) {
+  expect tab.is_checked(tick) and not tab.is_visible(not_needed)
+  expect documents(tab, "Buyer")
+    .has("Letter of indemnity After: Bill of lading, Arrival notice 13 Mar")
+  expect documents(tab, "Buyer")
+    .has("Delivery order After: Arrival notice, Letter of indemnity 14 Mar")
+  expect tab.texts(css(".ruler small"))[7..] == ["15 Mar", "16 Mar", "17 Mar"]
+  expect totals(tab) == ["S$1,543.00", "S$10,345.00"]
+  expect papers_notice(tab)
+    == "The papers would arrive 10 days after the cargo. The ship is in on 12 Mar, and the buyer has the bill of lading on 22 Mar. The cargo sits for 1 day, at the buyer's risk. Under the letter of indemnity, the buyer answers to the carrier until 22 Mar."
+  expect tab.texts(holders) == [
+    "Not yet issued, 1 Mar to 12 Mar",
+    "Seller, 12 Mar to 14 Mar",
+    "Seller's bank, 14 Mar to 17 Mar",
+    "On the way, 17 Mar to 18 Mar",
+    "Buyer's bank, 18 Mar to 22 Mar",
+    "Surrendered, 22 Mar",
+  ]
+  expect band(tab, "Papers")
+    == ["Not yet issued 0% +64%", "Seller 64% +13.3%", "Seller's bank 77.3% +22.8%"]
+}
+
+test "a letter of indemnity releases the cargo while the bill is still with the banks" {
+  tab = open_jakarta()
+  tab.click(tick)
+  expect_letter_to_jakarta(tab)
+  expect copied(tab).contains("- Buyer's bank, 18 Mar to 22 Mar\n- Surrendered, 22 Mar\n\n")
+  tab.click("Timeline")
+  expect place(tab, "[data-step=received]") == "100% +0%"
+  tab.reload()
+  expect_letter_to_jakarta(tab)
+
+  tab.click("Sea waybill")
+  expect tab.is_checked(tick) and tab.is_disabled(tick)
+  expect totals(tab) == ["S$1,373.00", "S$10,095.00"] and not lists_letter(tab)
+  tab.click("Paper")
+  expect_letter_to_jakarta(tab)
+}
+
+fn lists_letter(tab: BrowserTab) -> Bool {
+  tab.click("Charges and documents")
+  tab.has_text(css(".parties"), "Letter of indemnity")
+}
+
+fn give_letter(tab: BrowserTab, days: Str) {
+  tab.click("Desk rules")
+  tab.click("Timings")
+  enter(tab, "Letter of indemnity: days", days)
+}
+
+test "the letter is used only if it would be dated before the papers come" {
+  tab = open_with(on_1_march)
+  expect not tab.is_visible(not_needed)
+  tab.click(tick)
+  expect tab.is_visible(not_needed) and not lists_letter(tab)
+  expect totals(tab) == ["S$3,513.00", "S$18,095.00"]
+
+  tab.type("Route", "Singapore → Jakarta, 2 days")
+  give_letter(tab, "10")
+  expect tab.is_visible(not_needed) and not lists_letter(tab)
+  expect totals(tab)[1] == "S$10,755.00"
+    and not papers_notice(tab).contains("answers to the carrier")
+
+  give_letter(tab, "9")
+  expect documents(tab, "Buyer")
+    .has("Letter of indemnity After: Bill of lading, Arrival notice 21 Mar")
+  expect release_date(tab) == "23 Mar" and totals(tab)[1] == "S$10,895.00"
+  expect tab.texts(css("tr", showing: "Demurrage"))
+    == ["Demurrage 1 container × 110.00 × 5 days Arrival port 550.00"]
+}
+
+test "a bill that comes before the cargo is unloaded is surrendered that day" {
+  tab = open_jakarta()
+  tab.click("Shared container")
+  tab.type("Payment", "Bank collection")
+  tab.click(tick)
+  expect documents(tab, "Buyer")
+    .has("Letter of indemnity After: Bill of lading, Arrival notice 15 Mar")
+  expect documents(tab, "Buyer")
+    .has("Delivery order After: Arrival notice, Letter of indemnity 16 Mar")
+  expect release_date(tab) == "18 Mar" and totals(tab) == ["S$949.00", "S$9,758.00"]
+  expect tab.texts(holders)[4..]
+    == ["Buyer's bank, 18 Mar to 19 Mar", "Surrendered, 19 Mar to 20 Mar"]
+  expect papers_notice(tab)
+    .contains("on 19 Mar. The cargo's release isn't held up. Under the letter")
+
+  // With a day more at the bank, the bill comes on the day that the cargo is unloaded.
+  tab.click("Desk rules")
+  tab.click("Timings")
+  enter(tab, "Buyer pays the bank: days", "2")
+  expect tab.texts(holders)[4..] == ["Buyer's bank, 18 Mar to 20 Mar", "Surrendered, 20 Mar"]
+  expect band(tab, "Papers").size == 5
+}
+
+test "a wait that the desk adds to the letter counts toward whether it's needed" {
+  tab = open_jakarta()
+  tab.click(tick)
+  tab.click("Desk rules")
+  tab.click("Timings")
+  add_wait(tab, "Letter of indemnity", "Import permit")
+  expect release_date(tab) == "17 Mar"
+  add_wait(tab, "Letter of indemnity", "Buyer pays the bank")
+  expect release_date(tab) == "24 Mar" and tab.is_visible(not_needed)
 }

@@ -1,7 +1,9 @@
 // Puts a plan into the words that the clerk would use.
 import time
+import ./rules/bands { Stretch }
 import ./rules/charges
 import ./rules/cover { Cover }
+import ./rules/custody { Holder }
 import ./rules/journey { Leg, Point }
 import ./rules/plan { Plan }
 import ./rules/shipment { Sgd }
@@ -24,6 +26,15 @@ pub fn dates(plan: Plan, first: Int, last: Int) -> Text {
 
 pub fn leg_dates(plan: Plan, leg: Leg) -> Text {
   dates(plan, plan.days.day_at(leg.start), plan.days.day_at(leg.end))
+}
+
+// A bill that isn't surrendered until the journey is over gets just that day.
+pub fn spell_dates(plan: Plan, spell: Stretch<Holder>) -> Text {
+  if spell.value == :carrier and spell.start >= plan.days.day(:unloaded) {
+    return date(plan, spell.start)
+  }
+
+  dates(plan, spell.start, spell.end)
 }
 
 pub fn sgd(amount: Sgd) -> Text { "S${charges.money(amount)}" }

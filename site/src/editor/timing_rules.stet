@@ -46,7 +46,7 @@ view StepTable(kind: Kind, title: Str) {
 
 fn fixed_needs(step: Step) -> Text {
   if step == :delivery_order {
-    return "Arrival notice, and Buyer has the papers or what replaces that: Sea waybill or Telex release"
+    return "Arrival notice, and one of: Buyer has the papers, Sea waybill, Telex release, Letter of indemnity"
   }
 
   labels = Step.all.filter(earlier => always_needs(step, earlier)).map(earlier => earlier.label)

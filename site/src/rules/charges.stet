@@ -62,9 +62,18 @@ pub fn share_out(charges: [Charge], handover: Handover, rule: TermRule) -> Accou
 }
 
 // Lists the charges in the order of the journey. `days_stored` runs from landing to release.
-pub fn price(shipment: Shipment, route: Route, prices: Tariff, days_stored: Int) -> List<Charge> {
+pub fn price(
+  shipment: Shipment,
+  route: Route,
+  prices: Tariff,
+  days_stored: Int,
+  uses_letter: Bool,
+) -> List<Charge> {
   // Everything that's due is charged once, at its own amount, and nothing else is.
-  claim is_permutation(result.map(item_of), due.items(shipment, route, prices, days_stored))
+  claim is_permutation(
+    result.map(item_of),
+    due.items(shipment, route, prices, days_stored, uses_letter),
+  )
 
   // No charge is ever a credit, which would hide part of the others in a total.
   claim every charge in result { charge.amount >= 0 }
@@ -74,10 +83,11 @@ pub fn price(shipment: Shipment, route: Route, prices: Tariff, days_stored: Int)
   for at, fee in prices.fees {
     invariant charges.map(item_of)
       == [due.freight(shipment, route), due.import_tax(shipment, route)]
-        + due.fee_items(prices.fees[..at], shipment, extra_days)
+        + due.fee_items(prices.fees[..at], shipment, extra_days, uses_letter)
     invariant every charge in charges { charge.amount >= 0 }
 
-    is_due = fee.condition.holds_for(shipment) and (fee.basis != :unit_day or extra_days > 0)
+    is_due =
+      fee.condition.holds_for(shipment, uses_letter) and (fee.basis != :unit_day or extra_days > 0)
     if is_due { charges.push(fee_charge(fee, shipment, extra_days)) }
   }
 
@@ -85,7 +95,7 @@ pub fn price(shipment: Shipment, route: Route, prices: Tariff, days_stored: Int)
   if sellers.is_taken_out() { charges.push(premium(:seller, sellers, shipment, prices)) }
   if buyers.is_taken_out() { charges.push(premium(:buyer, buyers, shipment, prices)) }
 
-  prove charges.map(item_of) == due.items(shipment, route, prices, days_stored)
+  prove charges.map(item_of) == due.items(shipment, route, prices, days_stored, uses_letter)
   charges.sorted_by(charge => charge.follows.position())
 }
 

@@ -32,7 +32,7 @@ const prices = Tariff {
 fn lines(charges: [Charge]) -> List<Text> { charges.map(it => "{it.name} {money(it.amount)}") }
 
 test "full containers are charged by the box, in the order of the journey" {
-  expect lines(price(sample, lane, prices, 8)) == [
+  expect lines(price(sample, lane, prices, 8, false)) == [
     "Permit 25.00", "Crane 140.00", "Ocean freight 2,000.00", "Storage 60.00",
     "Import duty and tax 7,200.00", "Insurance premium 88.00",
   ]
@@ -40,7 +40,7 @@ test "full containers are charged by the box, in the order of the journey" {
 
 test "a shared container is charged by volume, and the last free day is free" {
   shared = Shipment { ..sample, load: :shared, value: 999.95 }
-  expect lines(price(shared, lane, prices, 5)) == [
+  expect lines(price(shared, lane, prices, 5, false)) == [
     "Permit 25.00",
     "Ocean freight 303.00",
     "Import duty and tax 90.00",
@@ -53,7 +53,7 @@ test "each end that's inland adds to a premium" {
 }
 
 test "the terms move charges between the accounts" {
-  charges = price(sample, lane, prices, 8)
+  charges = price(sample, lane, prices, 8, false)
   seller_pays = Term.all.map(term => {
     rule = term.standard_rule()
     money(total(share_out(charges, rule.handover, rule).seller))
@@ -65,12 +65,16 @@ test "the terms move charges between the accounts" {
   ]
 }
 
-test "each fee that's due is charged once" (shipment: Shipment, any_prices: Tariff) {
+test "each fee that's due is charged once" (
+  shipment: Shipment,
+  any_prices: Tariff,
+  uses_letter: Bool,
+) {
   var named = copy any_prices
   for i in 0..named.fees.size { named.fees[i].name = "Fee {i}" }
-  charges = price(shipment, lane, named, named.free_days + 1)
+  charges = price(shipment, lane, named, named.free_days + 1, uses_letter)
   for fee in named.fees {
-    times = if fee.condition.holds_for(shipment) { 1 } else { 0 }
+    times = if fee.condition.holds_for(shipment, uses_letter) { 1 } else { 0 }
     expect charges.count(charge => charge.name == fee.name) == times
   }
 }

@@ -25,6 +25,7 @@ spec fn could_hold(holder: Holder, day: Int, days: Schedule, shipment: Shipment)
     :telex => holder == if day < days.day(:telex) { :seller } else { :carrier }
     :paper | :electronic => holder is not :not_issued | :no_original
       and (holder is not :buyer | :carrier or day >= days.day(:received))
+      and (not days.uses_letter or (holder == :carrier) == (day >= days.day(:received)))
   }
 }
 
@@ -44,20 +45,24 @@ pub fn holder_on(day: Int, days: Schedule, shipment: Shipment) -> Holder {
     return if has_banks and day >= days.day(crossing) { :buyers_bank } else { :in_transit }
   }
 
-  if day < days.day(:delivery_order) { :buyer } else { :carrier }
+  // A buyer who has given a letter of indemnity surrenders the bill on the day that it comes.
+  if not days.uses_letter and day < days.day(:delivery_order) { :buyer } else { :carrier }
 }
 
 pub spec fn has_one_holder_a_day(spells: [Stretch<Holder>], days: Schedule, shipment: Shipment) -> Bool {
-  every day in 0..days.day(:unloaded) {
+  to_surrender = if days.uses_letter { days.day(:received) + 1 } else { 0 }
+  every day in 0..max(days.day(:unloaded), to_surrender) {
     bands.depth_at(spells, day) == 1 and every spell in spells {
       if spell.has(day) { could_hold(spell.value, day, days, shipment) }
     }
   }
 }
 
-// The stretches count days, from the sale to the day that the cargo is unloaded.
+// The stretches count days, from the sale. They take in the day of a late surrender, so that it has one.
 pub fn band(days: Schedule, shipment: Shipment) -> List<Stretch<Holder>> {
   claim has_one_holder_a_day(result, days, shipment)
 
-  bands.stretches(List.filled_by(days.day(:unloaded), day => holder_on(day, days, shipment)))
+  var end = days.day(:unloaded)
+  if days.uses_letter { end = max(end, days.day(:received) + 1) }
+  bands.stretches(List.filled_by(end, day => holder_on(day, days, shipment)))
 }

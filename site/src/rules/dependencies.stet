@@ -107,6 +107,10 @@ pub proof fn at_the_arrival_port(plan: Plan) {
   // No delivery order is begun before the paper that the carrier accepts for it.
   claim days.follows(:delivery_order, :arrival_notice)
   claim match shipment.release {
+    :paper | :electronic if plan.documents(:buyer).has(:indemnity) =>
+      days.follows(:delivery_order, :indemnity)
+        and days.follows(:indemnity, :bill)
+        and days.follows(:indemnity, :arrival_notice)
     :paper | :electronic => days.follows(:delivery_order, :received)
     :telex => days.follows(:delivery_order, :telex)
     :waybill => days.follows(:delivery_order, :waybill)

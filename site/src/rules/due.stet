@@ -15,10 +15,10 @@ pub spec fn item_of(charge: Charge) -> Item {
 }
 
 // The freight, the tax, each fee that applies and a premium for each policy.
-pub spec fn items(shipment: Shipment, route: Route, prices: Tariff, days_stored: Int) -> [Item] {
+pub spec fn items(shipment: Shipment, route: Route, prices: Tariff, days_stored: Int, uses_letter: Bool) -> [Item] {
   days_over = max(days_stored - prices.free_days, 0)
   [freight(shipment, route), import_tax(shipment, route)]
-    + fee_items(prices.fees, shipment, days_over)
+    + fee_items(prices.fees, shipment, days_over, uses_letter)
     + premiums(:seller, shipment.seller_policy, shipment, prices)
     + premiums(:buyer, shipment.buyer_policy, shipment, prices)
 }
@@ -39,14 +39,15 @@ pub spec fn import_tax(shipment: Shipment, route: Route) -> Item {
 }
 
 // `days_over` is how long the cargo stays in the terminal beyond the free days.
-pub spec fn fee_items(fees: [Fee], shipment: Shipment, days_over: Int) -> [Item] {
+pub spec fn fee_items(fees: [Fee], shipment: Shipment, days_over: Int, uses_letter: Bool) -> [Item] {
   fees
-    .filter(fee => applies(fee, shipment, days_over))
+    .filter(fee => applies(fee, shipment, days_over, uses_letter))
     .map(fee => fee_item(fee, shipment, days_over))
 }
 
-spec fn applies(fee: Fee, shipment: Shipment, days_over: Int) -> Bool {
+spec fn applies(fee: Fee, shipment: Shipment, days_over: Int, uses_letter: Bool) -> Bool {
   if fee.basis == :unit_day and days_over == 0 { return false }
+  if fee.condition == :indemnity { return uses_letter }
   (fee.condition, shipment.load, shipment.release, shipment.payment) is (:always, _, _, _)
     | (:full, :full, _, _)
     | (:shared, :shared, _, _)

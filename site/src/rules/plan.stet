@@ -29,9 +29,17 @@ pub type Plan {
   // dependencies.stet spells out what this comes to for each document.
   claim every step: Step {
     every earlier: Step {
-      if schedule.waits_for(step, earlier, @shipment, @timings) { @days.follows(step, earlier) }
+      if schedule.waits_for(step, earlier, @shipment, @days.uses_letter, @timings) {
+        @days.follows(step, earlier)
+      }
     }
   }
+  // The letter is used exactly when it's ticked, there's a bill to wait for, and it would come
+  // first.
+  claim @days.uses_letter
+    == (@shipment.wants_letter
+      and @shipment.release is :paper | :electronic
+      and @days.day(:indemnity) < @days.day(:received))
 
 pub fn Plan.new(shipment: Shipment, desk: Desk) -> Plan {
   // Whatever rules are typed or loaded, there's a plan to draw.
@@ -57,13 +65,13 @@ pub fn Plan.new(shipment: Shipment, desk: Desk) -> Plan {
   spec days_stored = result.days.day(:released) - result.days.day(:landed)
   claim is_permutation(
     result.accounts.seller + result.accounts.buyer,
-    charges.price(shipment, result.route, desk.tariff, days_stored),
+    charges.price(shipment, result.route, desk.tariff, days_stored, result.days.uses_letter),
   )
 
   // Those are the charges that are due, with none dropped, doubled or made up.
   claim is_permutation(
     (result.accounts.seller + result.accounts.buyer).map(item_of),
-    due.items(shipment, result.route, desk.tariff, days_stored),
+    due.items(shipment, result.route, desk.tariff, days_stored, result.days.uses_letter),
   )
 
   // It's the account of the party that the shipment's own handover and term point to.
@@ -76,7 +84,7 @@ pub fn Plan.new(shipment: Shipment, desk: Desk) -> Plan {
   // Nothing is dated before something that it needs.
   claim every step: Step {
     every earlier: Step {
-      if earlier.happens_in(shipment) and desk.timings.needs(step, earlier) {
+      if result.has(earlier) and desk.timings.needs(step, earlier) {
         result.days.day(earlier) <= result.days.day(step)
       }
     }
@@ -95,7 +103,8 @@ pub fn Plan.new(shipment: Shipment, desk: Desk) -> Plan {
   route = desk.route(shipment.route_id)
   rule = desk.rule_for(shipment.term)
   days = schedule.plan(shipment, route, desk.timings)
-  priced = charges.price(shipment, route, desk.tariff, days.day(:released) - days.day(:landed))
+  stored = days.day(:released) - days.day(:landed)
+  priced = charges.price(shipment, route, desk.tariff, stored, days.uses_letter)
   insurance = Insurance {
     seller: shipment.seller_policy,
     buyer: shipment.buyer_policy,
@@ -288,13 +297,19 @@ pub fn Plan.charges_on(self, leg: Leg) -> List<Charge> {
   (@accounts.seller + @accounts.buyer).filter(charge => charge.follows == :leg(leg))
 }
 
+pub fn Plan.has(self, step: Step) -> Bool { step.happens_in(@shipment, @days.uses_letter) }
+
+fn Plan.waits_for(self, step: Step, earlier: Step) -> Bool {
+  schedule.waits_for(step, earlier, @shipment, @days.uses_letter, @timings)
+}
+
 // Who has to obtain a document. It's none for a step that doesn't make one.
 pub fn Plan.owner(self, step: Step) -> Party? {
   claim (result is not none) == (step.kind == :document)
 
   match step {
     :invoice | :packing_list | :seller_cover | :bill | :waybill | :origin_proof | :telex => :seller
-    :prepayment | :credit | :buyer_cover | :delivery_order => :buyer
+    :prepayment | :credit | :buyer_cover | :indemnity | :delivery_order => :buyer
     :export_permit | :weighing => @rule.exporter
     :import_permit => @rule.importer
     :receipt => @shipment.handover.payer(:haulage)
@@ -309,39 +324,39 @@ spec fn Plan.is_in_order(self, listed: [Step]) -> Bool {
   every below in 0..listed.size {
     every above in 0..below {
       @days.day(listed[above]) <= @days.day(listed[below])
-        and not schedule.waits_for(listed[above], listed[below], @shipment, @timings)
+        and not @waits_for(listed[above], listed[below])
     }
   }
 }
 
 // The steps that happen, by date. Within a day, a step comes after those that it waits for.
 pub fn Plan.steps(self) -> List<Step> {
-  claim every step: Step { result.count_of(step) == Int(step.happens_in(@shipment)) }
+  claim every step: Step { result.count_of(step) == Int(@has(step)) }
   claim @is_in_order(result)
 
   prove every step: Step { Step.all.count_of(step) == 1 }
-  happening = Step.all.filter(step => step.happens_in(@shipment))
-  prove every step: Step { happening.count_of(step) == Int(step.happens_in(@shipment)) }
+  happening = Step.all.filter(step => @has(step))
+  prove every step: Step { happening.count_of(step) == Int(@has(step)) }
   happening.sorted_by(step => (@days.day(step), Int(step)))
 }
 
 // The papers can still be on their way after the cargo is unloaded.
 pub fn Plan.last_day(self) -> Int {
   claim every step: Step {
-    if step.happens_in(@shipment) { @days.day(step) <= result }
+    if @has(step) { @days.day(step) <= result }
   }
 
-  happening = Step.all.filter(step => step.happens_in(@shipment))
+  happening = Step.all.filter(step => @has(step))
   happening.map(step => @days.day(step)).max() else panic("the cargo always moves")
 }
 
 pub fn Plan.prerequisites(self, step: Step) -> List<Step> {
-  Step.all.filter(earlier => schedule.waits_for(step, earlier, @shipment, @timings))
+  Step.all.filter(earlier => @waits_for(step, earlier))
 }
 
 pub fn Plan.documents(self, party: Party) -> List<Step> {
   claim every step: Step {
-    result.count_of(step) == Int(step.happens_in(@shipment) and @owner(step) == party)
+    result.count_of(step) == Int(@has(step) and @owner(step) == party)
   }
 
   claim @is_in_order(result)
@@ -350,7 +365,7 @@ pub fn Plan.documents(self, party: Party) -> List<Step> {
 }
 
 // The documents that a shipment calls for, said apart from the tables in steps.stet.
-spec fn is_called_for(step: Step, shipment: Shipment) -> Bool {
+spec fn is_called_for(step: Step, shipment: Shipment, days: Schedule) -> Bool {
   match step {
     :invoice | :booking | :packing_list | :export_permit | :origin_proof => true
     :arrival_notice | :import_permit | :delivery_order => true
@@ -363,6 +378,9 @@ spec fn is_called_for(step: Step, shipment: Shipment) -> Bool {
     :bill => shipment.release != :waybill
     :waybill => shipment.release == :waybill
     :telex => shipment.release == :telex
+    :indemnity => shipment.wants_letter
+      and shipment.release is :paper | :electronic
+      and days.day(:indemnity) < days.day(:received)
     else => false
   }
 }
@@ -370,12 +388,17 @@ spec fn is_called_for(step: Step, shipment: Shipment) -> Bool {
 // No document is left for nobody to get, none is got twice, and nobody is sent for a needless one.
 pub proof fn each_document_is_listed_once(plan: Plan, step: Step) {
   claim plan.documents(:seller).count_of(step) + plan.documents(:buyer).count_of(step)
-    == Int(is_called_for(step, plan.shipment))
+    == Int(is_called_for(step, plan.shipment, plan.days))
 
   // Whoever clears customs gets the permit, and whoever pays for the voyage books it.
   claim plan.documents(plan.rule.exporter).has(:export_permit)
   claim plan.documents(plan.rule.importer).has(:import_permit)
   claim plan.documents(plan.shipment.handover.payer(:voyage)).has(:booking)
+}
+
+// The band stops when the cargo is unloaded, though the bill may not have been surrendered by then.
+pub fn Plan.papers_on_band(self) -> List<Stretch<Holder>> {
+  @papers.filter(spell => spell.start < @days.day(:unloaded))
 }
 
 // Everyone who holds the papers during a leg, in turn.

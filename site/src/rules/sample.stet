@@ -44,6 +44,7 @@ const fees: List<(Text, Condition, Follows, Price, Basis)> = [
   ("Presenting the collection", :collection, :party(:buyer), 90, :shipment),
   ("Advising the credit", :credit, :party(:seller), 220, :shipment),
   ("Opening the credit", :credit, :party(:buyer), 350, :shipment),
+  ("Letter of indemnity", :indemnity, :party(:buyer), 250, :shipment),
 ]
 
 pub fn sample_desk() -> Desk {

@@ -7,8 +7,8 @@ import ./steps { Step, Timings }
 // A step can start once all that it needs is done, and is itself done on `day`.
 pub data Slot { start: Int, day: Int }
 
-// There's a slot for every step, though those of steps that don't happen mean nothing.
-pub type Schedule { slots: List<Slot> }
+// There's a slot for every step, though one that doesn't happen only says when it would have.
+pub type Schedule { slots: List<Slot>, pub readonly uses_letter: Bool }
   claim @slots.size == Step.all.size and are_within_limit(@slots)
 
 // No step takes over a year, which keeps the dates and the daily fees far from overflowing.
@@ -27,9 +27,18 @@ pub spec fn Schedule.follows(self, step: Step, earlier: Step) -> Bool {
   @day(earlier) <= @slot(step).start <= @day(step)
 }
 
-pub fn waits_for(step: Step, earlier: Step, shipment: Shipment, timings: Timings) -> Bool {
-  if step == :delivery_order and earlier == steps.papers_step(shipment.release) { return true }
-  earlier.happens_in(shipment) and timings.needs(step, earlier)
+pub fn waits_for(
+  step: Step,
+  earlier: Step,
+  shipment: Shipment,
+  uses_letter: Bool,
+  timings: Timings,
+) -> Bool {
+  if step == :delivery_order and earlier == steps.accepted_paper(shipment.release, uses_letter) {
+    return true
+  }
+
+  earlier.happens_in(shipment, uses_letter) and timings.needs(step, earlier)
 }
 
 fn days_taken(step: Step, route: Route, timings: Timings) -> Days {
@@ -41,22 +50,32 @@ fn days_taken(step: Step, route: Route, timings: Timings) -> Days {
 }
 
 // The first day on which all that the step waits for is done. `slots` has the steps above it.
-fn first_start(step: Step, slots: [Slot], shipment: Shipment, timings: Timings) -> Int {
+fn first_start(
+  step: Step,
+  slots: [Slot],
+  shipment: Shipment,
+  uses_letter: Bool,
+  timings: Timings,
+) -> Int {
   proved require slots.size == Int(step) and are_within_limit(slots)
   claim 0 <= result <= 365 * slots.size
   claim every earlier: Step {
-    if waits_for(step, earlier, shipment, timings) { slots[Int(earlier)].day <= result }
+    if waits_for(step, earlier, shipment, uses_letter, timings) {
+      slots[Int(earlier)].day <= result
+    }
   }
 
   var start = 0
   for at, slot in slots {
     invariant every earlier: Step {
-      if Int(earlier) < at and waits_for(step, earlier, shipment, timings) {
+      if Int(earlier) < at and waits_for(step, earlier, shipment, uses_letter, timings) {
         slots[Int(earlier)].day <= start
       }
     }
 
-    if waits_for(step, Step.all[at], shipment, timings) { start = max(start, slot.day) }
+    if waits_for(step, Step.all[at], shipment, uses_letter, timings) {
+      start = max(start, slot.day)
+    }
   }
 
   start
@@ -66,7 +85,7 @@ pub fn plan(shipment: Shipment, route: Route, timings: Timings) -> Schedule {
   // Nothing starts until every event and paper that it depends on is done.
   claim every step: Step {
     every earlier: Step {
-      if waits_for(step, earlier, shipment, timings) {
+      if waits_for(step, earlier, shipment, result.uses_letter, timings) {
         result.day(earlier) <= result.slot(step).start
       }
     }
@@ -77,22 +96,30 @@ pub fn plan(shipment: Shipment, route: Route, timings: Timings) -> Schedule {
       and result.day(step) == result.slot(step).start + days_taken(step, route, timings)
   }
 
-  var slots = List<Slot>()
+  // The letter is used only if it would be dated before the buyer has the papers.
+  claim result.uses_letter
+    == (shipment.may_use_letter() and result.day(:indemnity) < result.day(:received))
+
+  var slots = List<Slot>(), uses_letter = false
   for at, step in Step.all {
     invariant slots.size == at and are_within_limit(slots)
     invariant every done: Step {
       every earlier: Step {
-        if Int(done) < at and waits_for(done, earlier, shipment, timings) {
+        if Int(done) < at and waits_for(done, earlier, shipment, uses_letter, timings) {
           slots[Int(earlier)].day <= slots[Int(done)].start
         }
       }
     }
 
-    start = first_start(step, slots, shipment, timings)
-    slots.push(Slot { start, day: start + days_taken(step, route, timings) })
+    start = first_start(step, slots, shipment, uses_letter, timings)
+    day = start + days_taken(step, route, timings)
+    slots.push(Slot { start, day })
+    if step == :indemnity {
+      uses_letter = shipment.may_use_letter() and day < slots[Int(Step.received)].day
+    }
   }
 
-  Schedule { slots }
+  Schedule { slots, uses_letter }
 }
 
 // Whatever a desk does to its rules, it can't plan any of these.
@@ -105,7 +132,8 @@ pub proof fn nothing_is_backdated(shipment: Shipment, route: Route, timings: Tim
 
   // Cargo that leaves the terminal before the carrier has its paper, or before customs allows it.
   claim issued <= days.day(:received)
-  claim issued <= days.papers_day(shipment) < days.day(:released)
+  spec accepted = if days.uses_letter { days.day(:indemnity) } else { days.papers_day(shipment) }
+  claim issued <= accepted < days.day(:released)
   claim days.day(:import_permit) < days.day(:released)
 
   // A buyer who gets the papers from a bank without paying.

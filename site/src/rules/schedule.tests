@@ -49,7 +49,8 @@ test "the cargo can't be told to move in no time" {
 test "no step starts later than it has to" (shipment: Shipment, route: Route, timings: Timings) {
   days = plan(shipment, route, timings)
   for step in Step.all {
-    needed = Step.all.filter(earlier => waits_for(step, earlier, shipment, timings))
+    needed =
+      Step.all.filter(earlier => waits_for(step, earlier, shipment, days.uses_letter, timings))
     expect days.slot(step).start == (needed.map(earlier => days.day(earlier)).max() else 0)
   }
 }

@@ -60,9 +60,12 @@ pub data Shipment {
   buyer_policy: Policy = Policy {},
   payment: Payment = :credit,
   release: Release = :paper,
+  wants_letter: Bool = false,  // The tick for a letter of indemnity, which may not be needed.
 }
 
 pub Shipment is Json
+
+pub fn Shipment.may_use_letter(self) -> Bool { @wants_letter and @release.sends_the_bill() }
 
 // What the charges are counted in: containers if they're full, and cubic meters of a shared one.
 pub fn Shipment.units(self) -> Quantity {

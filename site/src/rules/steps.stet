@@ -43,6 +43,7 @@ pub table Step   | kind: Kind | usual_days: Days | label: Str {
   landed         | :cargo     | 1                | "Landed"
   unpacked       | :cargo     | 2                | "Unpacked from the shared container"
   import_permit  | :document  | 1                | "Import permit"
+  indemnity      | :document  | 1                | "Letter of indemnity"
   delivery_order | :document  | 1                | "Delivery order"
   released       | :cargo     | 1                | "Released from the terminal"
   at_door        | :cargo     | 1                | "At the buyer's door"
@@ -79,7 +80,9 @@ pub table always_needs(step: Step, earlier: Step) -> Bool {
   :arrival_notice or :landed    | :arrived                              => true
   :unpacked                     | :landed                               => true
   :import_permit                | :invoice or :origin_proof or :arrival_notice => true
-  :delivery_order               | :waybill or :telex or :arrival_notice          => true
+  :indemnity                    | :bill or :arrival_notice => true
+  :delivery_order               | :waybill or :telex or :indemnity => true
+  :delivery_order               | :arrival_notice          => true
   :released                     | :landed or :unpacked                  => true
   :released                     | :import_permit or :delivery_order     => true
   :at_door                      | :released                             => true
@@ -93,7 +96,8 @@ claim every step: Step {
   }
 }
 
-pub fn Step.happens_in(self, shipment: Shipment) -> Bool {
+// Whether the letter of indemnity is used depends on the dates, so the schedule decides that.
+pub fn Step.happens_in(self, shipment: Shipment, uses_letter: Bool) -> Bool {
   match self {
     :prepayment => shipment.payment == :advance
     :credit | :first_check | :second_check => shipment.payment == :credit
@@ -106,6 +110,7 @@ pub fn Step.happens_in(self, shipment: Shipment) -> Bool {
     :couriered => shipment.release == :paper
     :transferred => shipment.release != :paper
     :telex => shipment.release == :telex
+    :indemnity => uses_letter
     else => true
   }
 }
@@ -120,6 +125,11 @@ pub table papers_step(release: Release) -> Step {
   :paper or :electronic => :received
   :telex => :telex
   :waybill => :waybill
+}
+
+// The paper that the carrier accepts for a delivery order.
+pub fn accepted_paper(release: Release, uses_letter: Bool) -> Step {
+  if uses_letter { :indemnity } else { papers_step(release) }
 }
 
 // Each move of the cargo gets at least a day, so that a date belongs to just one leg.

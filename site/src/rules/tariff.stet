@@ -14,11 +14,12 @@ pub table Condition | label: Str {
   electronic        | "Electronic release"
   telex             | "Telex release"
   waybill           | "Sea waybill"
+  indemnity         | "Letter of indemnity"
   collection        | "Bank collection"
   credit            | "Letter of credit"
 }
 
-pub fn Condition.holds_for(self, shipment: Shipment) -> Bool {
+pub fn Condition.holds_for(self, shipment: Shipment, uses_letter: Bool) -> Bool {
   match self {
     :always => true
     :full => shipment.load == :full
@@ -27,6 +28,7 @@ pub fn Condition.holds_for(self, shipment: Shipment) -> Bool {
     :electronic => shipment.release == :electronic
     :telex => shipment.release == :telex
     :waybill => shipment.release == :waybill
+    :indemnity => uses_letter
     :collection => shipment.payment == :collection
     :credit => shipment.payment == :credit
   }

@@ -45,12 +45,12 @@ pub view CoverBand(stretches: [Stretch<Cover>]) {
 // Each holder is drawn under the part of the journey that the cargo makes meanwhile.
 pub view PapersBand(plan: Plan) {
   <ol class="band" aria-label="Papers">
-    for spell in plan.papers key spell.value {
+    for spell in plan.papers_on_band() key spell.value {
       <Piece
         from={scale.at_day(plan.days, spell.start)}
         to={scale.at_day(plan.days, spell.end)}
         data-tone={spell.value.name}
-        data-tip="{spell.value.label}: {words.dates(plan, spell.start, spell.end)}"
+        data-tip="{spell.value.label}: {words.spell_dates(plan, spell)}"
       >
         <Icon name={holder_icon(spell.value)}/><span>{spell.value.label}</span>
       </Piece>
@@ -58,13 +58,13 @@ pub view PapersBand(plan: Plan) {
   </ol>
 }
 
-// Names every piece of the papers band, since a narrow one has no words and paper has no tooltips.
+// Names every holder, since a narrow piece of the band has no words and paper has no tooltips.
 pub view HolderList(plan: Plan) {
   <ol class="holders" aria-label="Who holds the papers">
     for spell in plan.papers key spell.value {
       <li data-tone={spell.value.name}>
         <Icon name={holder_icon(spell.value)}/>
-        <b>{spell.value.label}</b>", {words.dates(plan, spell.start, spell.end)}"
+        <b>{spell.value.label}</b>", {words.spell_dates(plan, spell)}"
       </li>
     }
   </ol>

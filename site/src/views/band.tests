@@ -1,7 +1,7 @@
 // Reads the strip and its notices back for drawn shipments, and compares them with a plain model.
 // The model takes its dates and charges from the plan, since this is about how those are drawn.
 import test_tabs { BrowserTab, css }
-import ../drawn { date_of, show_each }
+import ../drawn { date_of, has_letter, show_each }
 import ../helpers { band }
 import ../rules/cover { Policy }
 import ../rules/journey { Leg }
@@ -83,7 +83,8 @@ fn holder_text(plan: Plan, day: Int) -> Text {
     :telex => handings.push((:telex, "Surrendered"))
     :paper | :electronic => {
       handings.append(between)
-      handings.append([(:received, "Buyer"), (:delivery_order, "Surrendered")])
+      surrender: Step = if has_letter(plan) { :received } else { :delivery_order }
+      handings.append([(:received, "Buyer"), (surrender, "Surrendered")])
     }
   }
 
@@ -110,11 +111,17 @@ fn check_bands(tab: BrowserTab, plan: Plan) {
   expect tab.texts(css(".solid [data-tone=seller]"))
     == tab.texts(css(".solid li")).filter(text => text.starts_with("Seller"))
 
-  spells = runs(plan.days.day(:unloaded), day => holder_text(plan, day))
+  (unloaded, received) = (plan.days.day(:unloaded), plan.days.day(:received))
+  spells = runs(unloaded, day => holder_text(plan, day))
   expect band(tab, "Papers")
     == spells.map(run => piece(run.text, place_on(plan, run.start), place_on(plan, run.end)))
-  expect tab.texts(css(".holders li"))
-    == spells.map(run => "{run.text}, {date_of(plan, run.start)} to {date_of(plan, run.end)}")
+
+  // The list goes on to a surrender that the band doesn't reach.
+  goes_on = has_letter(plan) and received >= unloaded
+  var listed = runs(if goes_on { received } else { unloaded }, day => holder_text(plan, day))
+    .map(run => "{run.text}, {date_of(plan, run.start)} to {date_of(plan, run.end)}")
+  if goes_on { listed.push("Surrendered, {date_of(plan, received)}") }
+  expect tab.texts(css(".holders li")) == listed
   expect tab.texts(css(".ruler small")) == moves.map(step => date_of(plan, plan.days.day(step)))
 }
 

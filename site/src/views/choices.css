@@ -6,10 +6,12 @@ legend { margin-bottom: 0.35rem; padding: 0; font: 700 1.1rem var(--font-heading
 
 label { min-width: 0; gap: 0.15rem; color: var(--muted-foreground); font-size: 0.86rem; font-weight: 400 }
 
-select, input { width: 100%; min-width: 0; color: var(--foreground); font-size: 0.93rem }
+select, input:not([type="checkbox"]) { width: 100%; min-width: 0; color: var(--foreground); font-size: 0.93rem }
 
 .whole { grid-column: 1 / -1 }
 
 .segmented { display: flex; width: 100% }
 .segmented button { flex: 1 }
 .releases { display: grid; grid-template-columns: 1fr 1fr }
+
+.tick { display: flex; align-items: center; gap: 0.5rem; color: var(--foreground); font-size: 0.93rem }

@@ -11,7 +11,7 @@ pub view Choices(plan: Plan) {
     <Cargo shipment={plan.shipment} route_id={plan.route.id}/>
     <Handovers handover={plan.shipment.handover}/>
     <Policies shipment={plan.shipment}/>
-    <Settlement shipment={plan.shipment}/>
+    <Settlement shipment={plan.shipment} uses_letter={plan.days.uses_letter}/>
   </div>
 }
 
@@ -138,7 +138,7 @@ view PolicyFields(holder: Str, policy: Policy, on.pick: Policy) {
   </label>
 }
 
-view Settlement(shipment: Shipment) {
+view Settlement(shipment: Shipment, uses_letter: Bool) {
   <fieldset>
     <legend>"Payment and release"</legend>
     <select
@@ -160,5 +160,23 @@ view Settlement(shipment: Shipment) {
       }
     </div>
     <small class="whole muted">"{shipment.payment.hint} {shipment.release.hint}"</small>
+    <label class="whole tick">
+      <input
+        type="checkbox"
+        disabled={not shipment.release.sends_the_bill()}
+        checked={shipment.wants_letter}
+        on.change={choose(Shipment { ..store.chosen, wants_letter: checked })}
+      />
+      "Letter of indemnity if needed"
+    </label>
+    <small class="whole muted" role="status">
+      if shipment.wants_letter { {letter_hint(shipment.release, uses_letter)} }
+    </small>
   </fieldset>
+}
+
+table letter_hint(release: Release, uses_letter: Bool) -> Str {
+  :telex or :waybill | _     => "The letter only applies to Paper or Electronic."
+  _                  | true  => "The carrier accepts the letter until the bill comes."
+  _                  | false => "The letter isn't needed, since the papers would come no later."
 }

@@ -147,4 +147,6 @@ test "every other control changes just its own field" {
   expect saved_after(tab, () => tab.type("Payment", "Open account"))
     == Shipment { ..unusual, payment: :open_account }
   expect saved_after(tab, () => tab.click("Paper")) == Shipment { ..unusual, release: :paper }
+  expect saved_after(tab, () => tab.click("Letter of indemnity if needed"))
+    == Shipment { ..unusual, wants_letter: true }
 }

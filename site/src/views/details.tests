@@ -1,7 +1,7 @@
 // Reads the tabs' lists and the copied explanation back for drawn shipments. The plan's accounts
 // and dates are proved, so this checks that all of them are shown, and in the right place.
 import test_tabs { BrowserTab, css }
-import ../drawn { date_of, show_each }
+import ../drawn { date_of, has_letter, show_each }
 import ../rules/desk { Desk }
 import ../rules/journey { Leg, Party, Point }
 import ../rules/plan { under_term }
@@ -39,6 +39,7 @@ fn documents_of(plan: Plan, party: Party) -> List<Step> {
     (:buyer_cover, not is_seller and shipment.buyer_policy.reach != :nowhere),
     (:prepayment, not is_seller and shipment.payment == :advance),
     (:credit, not is_seller and shipment.payment == :credit),
+    (:indemnity, not is_seller and has_letter(plan)),
     (:delivery_order, not is_seller),
     (:export_permit, party == plan.rule.exporter),
     (:weighing, party == plan.rule.exporter and shipment.load == :full),
@@ -52,9 +53,9 @@ fn documents_of(plan: Plan, party: Party) -> List<Step> {
 
 // The delivery order needs the buyer to have the bill, unless another paper is there to replace it.
 fn is_needed(plan: Plan, step: Step, earlier: Step) -> Bool {
-  is_replaced = plan.shipment.release is not :paper | :electronic
+  is_replaced = plan.shipment.release is not :paper | :electronic or has_letter(plan)
   if (step, earlier) == (Step.delivery_order, Step.received) and not is_replaced { return true }
-  earlier.happens_in(plan.shipment) and plan.timings.needs(step, earlier)
+  plan.has(earlier) and plan.timings.needs(step, earlier)
 }
 
 fn check_party(tab: BrowserTab, plan: Plan, party: Party) {
@@ -81,7 +82,7 @@ fn check_party(tab: BrowserTab, plan: Plan, party: Party) {
 }
 
 fn check_timeline(tab: BrowserTab, plan: Plan) {
-  steps = by_date(plan, Step.all.filter(step => step.happens_in(plan.shipment)))
+  steps = by_date(plan, Step.all.filter(step => plan.has(step)))
   expect tab.texts(css(".chart li"))
     == steps.map(step => "{step.label} {date_of(plan, plan.days.day(step))}")
   for party in Party.all {

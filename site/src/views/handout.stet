@@ -11,7 +11,7 @@ import ./notices
 
 fn holder_lines(plan: Plan) -> List<Text> {
   ["", "Who holds the papers:"]
-    + plan.papers.map(spell => "- {spell.value.label}, {words.dates(plan, spell.start, spell.end)}")
+    + plan.papers.map(spell => "- {spell.value.label}, {words.spell_dates(plan, spell)}")
 }
 
 fn party_lines(plan: Plan, party: Party) -> List<Text> {

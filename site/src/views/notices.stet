@@ -51,7 +51,7 @@ pub fn title(notice: Notice, plan: Plan) -> Text {
 
 pub fn detail(notice: Notice, plan: Plan) -> Text {
   match notice {
-    :papers_late(_) => "{race(plan)} {holdup(plan)}"
+    :papers_late(_) => "{race(plan)} {holdup(plan)}{liability(plan)}"
     :papers_in_time(_) => race(plan)
     :cargo_held(_) => waits(plan)
     :varied => other_terms(plan)
@@ -74,6 +74,7 @@ fn race(plan: Plan) -> Text {
 
 fn holdup(plan: Plan) -> Text {
   held = plan.days.days_held(plan.shipment)
+  if held == 0 and plan.days.uses_letter { return "The cargo's release isn't held up." }
   if held == 0 {
     return "That's still soon enough not to hold up its release."
   }
@@ -85,6 +86,12 @@ fn holdup(plan: Plan) -> Text {
   last = if days_on_ship < held { ashore } else { afloat }
   then = if last == first { "" } else { " and then the {last.name}'s" }
   "The cargo sits for {words.days(held)}, at the {first.name}'s risk{then}."
+}
+
+fn liability(plan: Plan) -> Text {
+  if not plan.days.uses_letter { return "" }
+  until = words.date(plan, plan.days.day(:received))
+  " Under the letter of indemnity, the buyer answers to the carrier until {until}."
 }
 
 fn waits(plan: Plan) -> Text {

@@ -21,7 +21,7 @@ pub view Timeline(plan: Plan) {
       <Backdrop plan={plan}/>
       <ol aria-label="Steps by date">
         for step in plan.steps() {
-          is_needed = @picked.happens_in(plan.shipment) and @needed.has(step)
+          is_needed = plan.has(@picked) and @needed.has(step)
           <li class.needed={is_needed}>
             <Row plan={plan} step={step} aria-pressed={step == @picked} on.click={@clicked = step}/>
           </li>
