@@ -27,7 +27,7 @@ h1, h2, h3 { font-family: var(--font-heading) }
 [data-tone="seller"] { --tone: var(--seller) }
 [data-tone="buyer"] { --tone: var(--buyer) }
 [data-tone="insured"], [data-tone="in_time"] { --tone: var(--safe) }
-[data-tone="uninsured"], [data-tone="late"] { --tone: var(--exposed) }
+[data-tone="uninsured"], [data-tone="late"], [data-tone="unpaid"] { --tone: var(--exposed) }
 [data-tone$="_bank"], [data-tone="relay"] { --tone: var(--bank) }
 
 .sheet {

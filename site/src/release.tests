@@ -27,6 +27,14 @@ fn release_date(tab: BrowserTab) -> Text { tab.texts(css(".ruler small"))[7] }
 // The first notice, which says whether the papers are early or late.
 fn papers_notice(tab: BrowserTab) -> Text { tab.texts(css(".notices p"))[0] }
 
+// Who the unpaid warning says would lose the cargo's value. It's none if there's no such warning.
+fn loser(tab: BrowserTab) -> Text? {
+  warning = try tab.texts(css(".notices [role=alert]"))
+    .first_where(it => it.starts_with("The buyer can take the cargo without paying."))
+  rest = warning.cut_text(", so ").1 else panic("it names nobody")
+  Text(rest.strip_suffix(" stands to lose S$80,000.00.") else panic("it has the wrong value"))
+}
+
 fn copied(tab: BrowserTab) -> Text {
   tab.click("Copy the explanation")
   tab.copied() else ""
@@ -47,7 +55,7 @@ test "a telex release waits for the bank to be paid, if there is one" {
     "Seller, 12 Mar to 17 Mar",
     "Surrendered, 17 Mar to 21 Mar",
   ]
-  expect totals(tab) == ["S$1,403.00", "S$9,945.00"]
+  expect totals(tab) == ["S$1,403.00", "S$9,945.00"] and loser(tab) is none
   expect charges(tab).has("Bill of lading and telex release")
     and not charges(tab).has("Bill of lading")
   expect copied(tab).contains(" · Bank collection · Telex release · Agreed ")
@@ -59,6 +67,7 @@ test "a telex release waits for the bank to be paid, if there is one" {
   expect documents(tab, "Seller").has("Telex release After: Bill of lading 13 Mar")
   expect papers_notice(tab).starts_with("The papers would arrive 1 day after the cargo.")
   expect release_date(tab) == "15 Mar" and totals(tab) == ["S$1,293.00", "S$9,745.00"]
+  expect loser(tab) == "the seller"
 }
 
 test "the desk sets a telex release's days and waits" {
@@ -131,7 +140,7 @@ fn expect_letter_to_jakarta(tab: BrowserTab) {
   expect documents(tab, "Buyer")
     .has("Delivery order After: Arrival notice, Letter of indemnity 14 Mar")
   expect tab.texts(css(".ruler small"))[7..] == ["15 Mar", "16 Mar", "17 Mar"]
-  expect totals(tab) == ["S$1,543.00", "S$10,345.00"]
+  expect totals(tab) == ["S$1,543.00", "S$10,345.00"] and loser(tab) == "the buyer's bank"
   expect papers_notice(tab)
     == "The papers would arrive 10 days after the cargo. The ship is in on 12 Mar, and the buyer has the bill of lading on 22 Mar. The cargo sits for 1 day, at the buyer's risk. Under the letter of indemnity, the buyer answers to the carrier until 22 Mar."
   expect tab.texts(holders) == [
@@ -179,7 +188,7 @@ test "the letter is used only if it would be dated before the papers come" {
   expect not tab.is_visible(not_needed)
   tab.click(tick)
   expect tab.is_visible(not_needed) and not lists_letter(tab)
-  expect totals(tab) == ["S$3,513.00", "S$18,095.00"]
+  expect totals(tab) == ["S$3,513.00", "S$18,095.00"] and loser(tab) is none
 
   tab.type("Route", "Singapore → Jakarta, 2 days")
   give_letter(tab, "10")
@@ -205,6 +214,7 @@ test "a bill that comes before the cargo is unloaded is surrendered that day" {
   expect documents(tab, "Buyer")
     .has("Delivery order After: Arrival notice, Letter of indemnity 16 Mar")
   expect release_date(tab) == "18 Mar" and totals(tab) == ["S$949.00", "S$9,758.00"]
+  expect loser(tab) == "the seller"
   expect tab.texts(holders)[4..]
     == ["Buyer's bank, 18 Mar to 19 Mar", "Surrendered, 19 Mar to 20 Mar"]
   expect papers_notice(tab)
@@ -227,4 +237,27 @@ test "a wait that the desk adds to the letter counts toward whether it's needed"
   expect release_date(tab) == "17 Mar"
   add_wait(tab, "Letter of indemnity", "Buyer pays the bank")
   expect release_date(tab) == "24 Mar" and tab.is_visible(not_needed)
+}
+
+test "the unpaid warning is on screen, in print and in the email" {
+  warning = "The buyer can take the cargo without paying. A sea waybill gives the banks no hold on it, so the buyer's bank stands to lose S$80,000.00."
+  tab = open_jakarta()
+  tab.click("Sea waybill")
+  expect tab.texts(css("[role=alert]")) == [warning] and copied(tab).contains("\n- {warning}\n")
+  tab.set_printing(true)
+  expect tab.texts(css("[role=alert]")) == [warning]
+}
+
+test "a payment that's planned before the ship is in still doesn't hold the cargo" {
+  tab = open_with(on_1_march)
+  tab.type("Payment", "Bank collection")
+  tab.click("Sea waybill")
+  tab.click("Timeline")
+  expect tab.is_visible("Buyer pays the bank 15 Mar") and tab.is_visible("Ship arrives 5 Apr")
+  expect loser(tab) == "the seller" and totals(tab) == ["S$3,233.00", "S$17,835.00"]
+  tab.type("Payment", "Cash in advance")
+  expect loser(tab) is none
+  tab.type("Payment", "Open account")
+  tab.click("Paper")
+  expect loser(tab) == "the seller"
 }

@@ -10,10 +10,17 @@ import ./terms { Term }
 // These legs are uninsured, and a loss on them would fall on `party`.
 pub data Gap { party: Party, start: Int, end: Int }
 
+// Whoever is left with the loss if the buyer takes the cargo and doesn't pay.
+pub table Creditor | phrase: Str {
+  seller           | "the seller"
+  buyers_bank      | "the buyer's bank"
+}
+
 pub type Notice =
   | papers_late(days: Int)
   | papers_in_time(days_early: Int)
   | cargo_held(days: Int)
+  | unpaid(Creditor)
   | varied
   | duty_unmet(Clause)
   | uninsured(Gap)
@@ -42,6 +49,11 @@ pub fn notices(plan: Plan) -> List<Notice> {
   claim (result[0] is :papers_late(_)) == (papers_day > plan.days.day(:arrived))
   claim if result[0] is :papers_late(days) { days == papers_day - plan.days.day(:arrived) }
 
+  // Cargo that can be taken unpaid gets a warning, which names who would lose.
+  claim every creditor: Creditor {
+    result.has(:unpaid(creditor)) == (unpaid_creditor(plan) == creditor)
+  }
+
   // Each uninsured leg is in one notice, which names who would lose and takes in no insured leg.
   claim every leg: Leg {
     if loser_on(plan, leg) is not none { result.count(notice => notice.warns_of(leg)) == 1 }
@@ -61,6 +73,7 @@ pub fn notices(plan: Plan) -> List<Notice> {
   var found: List<Notice> = [papers_notice(plan)]
   held = plan.days.days_held(plan.shipment)
   if held > 0 and not plan.days.are_papers_late(plan.shipment) { found.push(:cargo_held(held)) }
+  if unpaid_creditor(plan) is some(creditor) { found.push(:unpaid(creditor)) }
 
   (term, handover) = (plan.shipment.term, plan.shipment.handover)
   if plan.is_varied() { found.push(:varied) }
@@ -90,6 +103,35 @@ pub fn notices(plan: Plan) -> List<Notice> {
 fn papers_notice(plan: Plan) -> Notice {
   late = plan.days.days_late(plan.shipment)
   if plan.days.are_papers_late(plan.shipment) { :papers_late(late) } else { :papers_in_time(-late) }
+}
+
+// It's none if the buyer has to pay to get the cargo. Dates don't count, since a payment that's
+// planned for an earlier day can still be withheld.
+fn unpaid_creditor(plan: Plan) -> Creditor? {
+  spec skips_the_banks = plan.shipment.release == :waybill or plan.documents(:buyer).has(:indemnity)
+  claim result == match plan.shipment.payment {
+    :advance => none
+    :open_account => some(Creditor.seller)
+    :collection => if skips_the_banks { some(Creditor.seller) } else { none }
+    :credit => if skips_the_banks { some(Creditor.buyers_bank) } else { none }
+  }
+
+  payment = plan.shipment.payment
+  needs_no_bill = plan.shipment.release == :waybill or plan.days.uses_letter
+  if payment == :open_account or (payment.goes_through_banks() and needs_no_bill) {
+    if payment == :credit { :buyers_bank } else { :seller }
+  } else {
+    none
+  }
+}
+
+// A customer who isn't warned can count on the money: the cargo doesn't leave the seller until it's
+// paid for, or its delivery order isn't begun until the bank is paid. That's so on any desk.
+pub proof fn no_cargo_goes_unpaid_unsaid(plan: Plan) {
+  spec is_told = notices(plan).any(notice => notice is :unpaid(_))
+  claim is_told
+    or (plan.has(:prepayment) and plan.days.follows(:collected, :prepayment))
+    or (plan.has(:paid) and plan.days.follows(:delivery_order, :paid))
 }
 
 fn exposed_party(plan: Plan, leg: Leg) -> Party? {
@@ -152,7 +194,7 @@ spec fn keeps_to(notice: Notice, was: Shipment, now: Shipment) -> Bool {
     :uninsured(gap) if gap.party == :buyer => now
       == Shipment { ..was, buyer_policy: now.buyer_policy }
     :uninsured(_) | :duty_unmet(_) => now.is_otherwise(was)
-    :papers_in_time(_) | :cargo_held(_) => now == was
+    :papers_in_time(_) | :cargo_held(_) | :unpaid(_) => now == was
   }
 }
 
@@ -167,7 +209,7 @@ pub fn remedies(notice: Notice, now: Shipment, desk: Desk) -> List<Remedy> {
     ]
     :uninsured(gap) => [insure(gap.party, now, desk)]
     :better_for_containers(term) => [switch_to(term, now, desk)]
-    :papers_in_time(_) | :cargo_held(_) => []
+    :papers_in_time(_) | :cargo_held(_) | :unpaid(_) => []
   }
 }
 

@@ -125,6 +125,14 @@ fn check_bands(tab: BrowserTab, plan: Plan) {
   expect tab.texts(css(".ruler small")) == moves.map(step => date_of(plan, plan.days.day(step)))
 }
 
+fn loser_if_unpaid(plan: Plan) -> Text? {
+  match (plan.shipment.payment, plan.shipment.release == :waybill or has_letter(plan)) {
+    (:open_account, _) | (:collection, true) => "the seller"
+    (:credit, true) => "the buyer's bank"
+    else => none
+  }
+}
+
 fn check_notices(tab: BrowserTab, plan: Plan) {
   said = tab.texts(css(".notices p"))
   gaps = runs(9, leg => {
@@ -150,7 +158,20 @@ fn check_notices(tab: BrowserTab, plan: Plan) {
 
   late = plan.days.day(papers) - plan.days.day(:arrived)
   warning = "The papers would arrive {late.with_noun("day", "days")} after the cargo."
-  expect tab.texts(css("[role=alert] b")) == if late > 0 { [warning] } else { List<Text>() }
+  loser = loser_if_unpaid(plan)
+  var warnings = List<Text>()
+  if late > 0 { warnings.push(warning) }
+  if loser is not none {
+    warnings.push("The buyer can take the cargo without paying.")
+  }
+
+  expect tab.texts(css("[role=alert] b")) == warnings
+  if loser is some(who) {
+    expect tab.texts(css("[data-tone=unpaid] p"))[0]
+      .replace(",", "")
+      .ends_with(" so {who} stands to lose S${plan.shipment.value}.")
+  }
+
   expect tab.is_visible("Papers late") == (late > 0)
 }
 

@@ -1,6 +1,6 @@
 // The warnings under the strip, each with the changes that would help.
 import icons { Icon }
-import ../rules/advice { Gap, Notice }
+import ../rules/advice { Creditor, Gap, Notice }
 import ../rules/journey { Leg }
 import ../rules/plan { Plan }
 import ../rules/steps { Step }
@@ -12,9 +12,10 @@ pub view Notices(plan: Plan) {
   <ul class="sheet notices" aria-label="Things to point out" tabindex="-1">
     for notice in advice.notices(plan) key title(notice, plan) {
       (tone, icon) = look(notice)
-      <li data-tone={tone} class.urgent={notice is :papers_late(_)}>
+      is_urgent = notice is :papers_late(_) | :unpaid(_)
+      <li data-tone={tone} class.urgent={is_urgent}>
         <Icon name={icon}/>
-        <p role={if notice is :papers_late(_) { "alert" }}>
+        <p role={if is_urgent { "alert" }}>
           <b>{title(notice, plan)}</b>" "<span>{detail(notice, plan)}</span>
         </p>
         <div class="remedies">
@@ -31,6 +32,7 @@ table look(notice: Notice) -> (Literal, icons.Drawing) {
   :papers_late(_) or :cargo_held(_) => ("late", icons.clock_alert)
   :papers_in_time(_)                => ("in_time", icons.circle_check)
   :uninsured(_) or :duty_unmet(_)   => ("uninsured", icons.shield_off)
+  :unpaid(_)                        => ("unpaid", icons.banknote_x)
   :varied                           => ("note", icons.pen_line)
   :better_for_containers(_)         => ("note", icons.lightbulb)
 }
@@ -42,6 +44,7 @@ pub fn title(notice: Notice, plan: Plan) -> Text {
     :papers_in_time(0) => "The papers arrive on the same day as the cargo."
     :papers_in_time(days) => "The papers arrive {words.days(days)} before the cargo."
     :cargo_held(days) => "The cargo waits {words.days(days)} to be released."
+    :unpaid(_) => "The buyer can take the cargo without paying."
     :varied => "These handovers aren't standard {code}."
     :duty_unmet(_) => "The seller's policy falls short of {code}."
     :uninsured(gap) => "Uninsured: {words.span(gap.start, gap.end)}."
@@ -54,6 +57,7 @@ pub fn detail(notice: Notice, plan: Plan) -> Text {
     :papers_late(_) => "{race(plan)} {holdup(plan)}{liability(plan)}"
     :papers_in_time(_) => race(plan)
     :cargo_held(_) => waits(plan)
+    :unpaid(creditor) => credit_risk(creditor, plan)
     :varied => other_terms(plan)
     :duty_unmet(clause) => "It has to run from where the risk passes to where the cost does, on at least clauses {clause.letter}."
     :uninsured(gap) => exposure(gap, plan)
@@ -112,6 +116,18 @@ fn waits(plan: Plan) -> Text {
     .filter(((days, _, _)) => days > 0)
     .map(((_, reason, step)) => "{reason} until {words.date(plan, plan.days.slot(step).start)}.")
     .join(" ")
+}
+
+fn credit_risk(creditor: Creditor, plan: Plan) -> Text {
+  cause = if plan.shipment.payment == :open_account {
+    "It's sold on open account"
+  } else if plan.days.uses_letter {
+    "It's released against the letter of indemnity"
+  } else {
+    "A sea waybill gives the banks no hold on it"
+  }
+
+  "{cause}, so {creditor.phrase} stands to lose {words.sgd(plan.shipment.value)}."
 }
 
 fn other_terms(plan: Plan) -> Text {
