@@ -1,6 +1,9 @@
 // Releasing the cargo without the original bill. The dates and totals were worked out by hand.
+import json
 import test_tabs { BrowserTab, css }
 import ./helpers { add_wait, band, enter, on_1_march, open_with, place, totals }
+import ./rules/sample { sample_desk }
+import ./rules/tariff { Fee }
 
 with test_tabs
 
@@ -48,7 +51,7 @@ test "a telex release waits for the bank to be paid, if there is one" {
     .has("Telex release After: Bill of lading, Buyer pays the bank 17 Mar")
   expect documents(tab, "Buyer").has("Delivery order After: Telex release, Arrival notice 18 Mar")
   expect papers_notice(tab)
-    == "The papers would arrive 5 days after the cargo. The ship is in on 12 Mar, and the telex release is sent on 17 Mar. The cargo sits for 5 days, at the buyer's risk."
+    == "The papers would arrive 5 days after the cargo. The ship is in on 12 Mar, and the telex release is sent on 17 Mar. The cargo sits for 5 days, at the buyer's risk. Daily fees come to S$110.00 for the buyer."
   expect release_date(tab) == "19 Mar"
   expect tab.texts(holders) == [
     "Not yet issued, 1 Mar to 12 Mar",
@@ -260,4 +263,24 @@ test "a payment that's planned before the ship is in still doesn't hold the carg
   tab.type("Payment", "Open account")
   tab.click("Paper")
   expect loser(tab) == "the seller"
+}
+
+// The cargo stays six days beyond the free ones.
+test "the late warning gives the daily fees of each party that has any" {
+  tab = open_jakarta()
+  expect papers_notice(tab).ends_with(" risk. Daily fees come to S$660.00 for the buyer.")
+  tab.click("DAP")
+  expect papers_notice(tab).ends_with(" risk. Daily fees come to S$660.00 for the seller.")
+
+  var desk = sample_desk()
+  desk.tariff.fees.append([
+    Fee { id: 100, name: "Power", follows: :party(:buyer), price: 7, basis: :unit_day },
+    Fee { id: 101, name: "Guard", follows: :party(:seller), price: 1, basis: :unit_day },
+  ])
+  tab.store(:local, "desk", json.encode(desk))
+  expect papers_notice(tab).ends_with("S$666.00 for the seller and S$42.00 for the buyer.")
+  expect copied(tab).contains("- {papers_notice(tab)}\n")
+
+  tab.type("Payment", "Cash in advance")
+  expect papers_notice(tab).ends_with("The cargo sits for 3 days, at the seller's risk.")
 }

@@ -8,7 +8,7 @@ import ./tariff { Fee, Follows, Tariff }
 import ./terms { TermRule }
 
 // `working` shows how the amount was reached, as in "2 × 210.00".
-pub data Charge { name: Text, working: Text, amount: Sgd, follows: Follows }
+pub data Charge { name: Text, working: Text, amount: Sgd, follows: Follows, is_daily: Bool = false }
 
 pub data Accounts { seller: List<Charge>, buyer: List<Charge> }
 
@@ -152,7 +152,13 @@ fn fee_charge(fee: Fee, shipment: Shipment, extra_days: Int) -> Charge {
       (shipment.units() * extra_days, "{per_unit} × {extra_days.with_noun("day", "days")}")
   }
 
-  Charge { name: fee.name, working, amount: fee.price * times, follows: fee.follows }
+  Charge {
+    name: fee.name,
+    working,
+    amount: fee.price * times,
+    follows: fee.follows,
+    is_daily: fee.basis == :unit_day,
+  }
 }
 
 pub fn units_text(shipment: Shipment) -> Text {

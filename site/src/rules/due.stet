@@ -8,10 +8,10 @@ import ./shipment { Shipment }
 import ./tariff { Fee, Follows, Tariff }
 
 // A charge without the words that show its working.
-pub spec data Item { name: [u8], cents: Int, follows: Follows }
+pub spec data Item { name: [u8], cents: Int, follows: Follows, is_daily: Bool = false }
 
 pub spec fn item_of(charge: Charge) -> Item {
-  Item { name: charge.name, cents: charge.amount.units, follows: charge.follows }
+  Item { name: charge.name, cents: charge.amount.units, follows: charge.follows, is_daily: charge.is_daily }
 }
 
 // The freight, the tax, each fee that applies and a premium for each policy.
@@ -67,7 +67,7 @@ pub spec fn fee_item(fee: Fee, shipment: Shipment, days_over: Int) -> Item {
     :unit_day => units * days_over
   }
 
-  Item { name: fee.name, cents: fee.price.units * times, follows: fee.follows }
+  Item { name: fee.name, cents: fee.price.units * times, follows: fee.follows, is_daily: fee.basis == :unit_day }
 }
 
 // A policy costs its rate on 110% of the goods' value, or the minimum if that's more.

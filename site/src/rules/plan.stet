@@ -8,7 +8,7 @@ import ./due { item_of }
 import ./journey { Handover, Leg, Party, Point }
 import ./route { Route }
 import ./schedule { Schedule }
-import ./shipment { Pick, Shipment, falls_short }
+import ./shipment { Pick, Sgd, Shipment, falls_short }
 import ./steps { Step, Timings }
 import ./terms { Term, TermRule }
 
@@ -295,6 +295,10 @@ pub fn Plan.days_between(self, start: Int, end: Int) -> Int {
 
 pub fn Plan.charges_on(self, leg: Leg) -> List<Charge> {
   (@accounts.seller + @accounts.buyer).filter(charge => charge.follows == :leg(leg))
+}
+
+pub fn Plan.daily_fees(self, party: Party) -> Sgd {
+  charges.total(@accounts.of(party).filter(charge => charge.is_daily))
 }
 
 pub fn Plan.has(self, step: Step) -> Bool { step.happens_in(@shipment, @days.uses_letter) }

@@ -1,7 +1,7 @@
 // The warnings under the strip, each with the changes that would help.
 import icons { Icon }
 import ../rules/advice { Creditor, Gap, Notice }
-import ../rules/journey { Leg }
+import ../rules/journey { Leg, Party }
 import ../rules/plan { Plan }
 import ../rules/steps { Step }
 import ../rules/terms
@@ -54,7 +54,7 @@ pub fn title(notice: Notice, plan: Plan) -> Text {
 
 pub fn detail(notice: Notice, plan: Plan) -> Text {
   match notice {
-    :papers_late(_) => "{race(plan)} {holdup(plan)}{liability(plan)}"
+    :papers_late(_) => "{race(plan)} {holdup(plan)}{daily_fees(plan)}{liability(plan)}"
     :papers_in_time(_) => race(plan)
     :cargo_held(_) => waits(plan)
     :unpaid(creditor) => credit_risk(creditor, plan)
@@ -90,6 +90,13 @@ fn holdup(plan: Plan) -> Text {
   last = if days_on_ship < held { ashore } else { afloat }
   then = if last == first { "" } else { " and then the {last.name}'s" }
   "The cargo sits for {words.days(held)}, at the {first.name}'s risk{then}."
+}
+
+fn daily_fees(plan: Plan) -> Text {
+  shares = Party.all
+    .filter(party => plan.daily_fees(party) > 0)
+    .map(party => "{words.sgd(plan.daily_fees(party))} for the {party.name}")
+  if shares.is_empty() { "" } else { " Daily fees come to {shares.join(" and ")}." }
 }
 
 fn liability(plan: Plan) -> Text {
