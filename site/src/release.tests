@@ -8,6 +8,7 @@ import ./rules/tariff { Fee }
 with test_tabs
 
 const holders = css(".holders li")
+const offers = css(".urgent button")
 const tick = "Letter of indemnity if needed"
 const not_needed = "The letter isn't needed, since the papers would come no later."
 
@@ -87,7 +88,7 @@ test "the desk sets a telex release's days and waits" {
 
 test "a sea waybill replaces the bill of lading, and the cargo doesn't wait for the banks" {
   tab = open_jakarta()
-  tab.click("Sea waybill")
+  tab.click("Sea waybill: cargo released 14 Mar, unpaid")
   sellers = documents(tab, "Seller")
   expect sellers[sellers.size - 2..] == [
     "Sea waybill After: On board 11 Mar",
@@ -283,4 +284,46 @@ test "the late warning gives the daily fees of each party that has any" {
 
   tab.type("Payment", "Cash in advance")
   expect papers_notice(tab).ends_with("The cargo sits for 3 days, at the seller's risk.")
+}
+
+test "the late warning offers each answer that would release the cargo sooner" {
+  tab = open_jakarta()
+  expect papers_notice(tab).starts_with("The papers would arrive 10 days after the cargo.")
+  expect release_date(tab) == "24 Mar" and totals(tab) == ["S$1,543.00", "S$10,755.00"]
+  expect loser(tab) is none
+  expect tab.texts(offers) == [
+    "Release electronically: 9 days late",
+    "Cash in advance, electronic release: 2 days late",
+    "Sea waybill: cargo released 14 Mar, unpaid",
+    "Letter of indemnity: cargo released 15 Mar, unpaid",
+  ]
+
+  tab.type("Payment", "Cash in advance")
+  expect tab.texts(offers) == [
+    "Release electronically: 2 days late",
+    "Telex release: cargo released 15 Mar",
+    "Sea waybill: cargo released 14 Mar",
+    "Letter of indemnity: cargo released 15 Mar",
+  ]
+
+  // Once the letter is used, only the waybill would be sooner.
+  tab.click("Letter of indemnity: cargo released 15 Mar")
+  expect tab.is_checked(tick) and release_date(tab) == "15 Mar"
+  expect tab.texts(offers)[1..] == ["Sea waybill: cargo released 14 Mar"]
+  tab.click("Sea waybill: cargo released 14 Mar")
+  expect tab.is_checked(tick) and release_date(tab) == "14 Mar"
+}
+
+test "no answer is offered where it wouldn't help" {
+  tab = open_jakarta()
+  tab.type("Payment", "Bank collection")
+  tab.click("Telex release")
+  expect not tab.texts(offers).any(offer => offer.starts_with("Letter of indemnity"))
+
+  // Everything now waits for the arrival notice, which comes after the papers.
+  tab.click("Paper")
+  tab.click("Desk rules")
+  tab.click("Timings")
+  enter(tab, "Arrival notice: days", "20")
+  expect not tab.texts(offers).any(offer => offer.contains("cargo released"))
 }

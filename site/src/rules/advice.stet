@@ -1,4 +1,5 @@
 // What the clerk should point out about a plan, and the changes that would help.
+import ../words
 import ./bands { Stretch }
 import ./cover { Clause, Policy }
 import ./desk { Desk }
@@ -188,7 +189,12 @@ pub data Remedy { label: Text, shipment: Shipment }
 // A notice's button changes only the part of the shipment that the notice is about.
 spec fn keeps_to(notice: Notice, was: Shipment, now: Shipment) -> Bool {
   match notice {
-    :papers_late(_) => now == Shipment { ..was, release: now.release, payment: now.payment }
+    :papers_late(_) => now == Shipment {
+      ..was,
+      release: now.release,
+      payment: now.payment,
+      wants_letter: now.wants_letter,
+    }
     :varied | :better_for_containers(_) =>
       now.is_otherwise(Shipment { ..was, term: now.term, handover: now.handover })
     :uninsured(gap) if gap.party == :buyer => now
@@ -202,7 +208,7 @@ pub fn remedies(notice: Notice, now: Shipment, desk: Desk) -> List<Remedy> {
   claim every remedy in result { keeps_to(notice, now, remedy.shipment) }
 
   match notice {
-    :papers_late(days) => faster_papers(now, days, desk)
+    :papers_late(days) => faster_papers(now, days, desk) + sooner_releases(now, desk)
     :varied => ways_out_of_varied(now, desk)
     :duty_unmet(_) => [
       Remedy { label: "Buy that policy", shipment: plan.with_required_cover(now, desk) },
@@ -263,4 +269,39 @@ fn faster_papers(now: Shipment, days_late: Int, desk: Desk) -> List<Remedy> {
   }
 
   found
+}
+
+// Offers each of the three answers that would release the cargo sooner with nothing else changed.
+fn sooner_releases(now: Shipment, desk: Desk) -> List<Remedy> {
+  claim every other: Shipment {
+    result.any(remedy => remedy.shipment == other)
+      == (is_one_answer_from(now, other)
+        and Plan(other, desk).days.day(:released) < Plan(now, desk).days.day(:released))
+  }
+
+  trials = [
+    ("Telex release", Shipment { ..now, release: :telex }),
+    ("Sea waybill", Shipment { ..now, release: :waybill }),
+    ("Letter of indemnity", Shipment { ..now, wants_letter: true }),
+  ]
+
+  as_it_is = Plan(now, desk).days.day(:released)
+  var found = List<Remedy>()
+  for (answer, shipment) in trials {
+    trial = Plan(shipment, desk)
+    day = trial.days.day(:released)
+    if day >= as_it_is { continue }
+    risk = if unpaid_creditor(trial) is none { "" } else { ", unpaid" }
+    found.push(Remedy {
+      label: "{answer}: cargo released {words.date(trial, day)}{risk}",
+      shipment,
+    })
+  }
+
+  found
+}
+
+spec fn is_one_answer_from(now: Shipment, other: Shipment) -> Bool {
+  other == Shipment { ..now, wants_letter: true }
+    or (other.release is :telex | :waybill and other == Shipment { ..now, release: other.release })
 }

@@ -26,7 +26,8 @@ test "a short voyage warns of late papers, and each remedy does what it says" {
   expect tab.texts(titles)[0] == "The papers would arrive 8 days after the cargo."
   tab.click("Cash in advance, electronic release: 1 day late")
   expect tab.texts(titles)[0] == "The papers would arrive 1 day after the cargo."
-  expect tab.count(css(".urgent button")) == 0
+  expect tab.texts(css(".urgent button"))
+    == ["Telex release: cargo released 15 Mar", "Sea waybill: cargo released 15 Mar"]
 }
 
 test "papers that come with the ship aren't late" {
