@@ -2,6 +2,7 @@
 import json
 import test_tabs { BrowserTab, css }
 import ./helpers { add_wait, band, enter, on_1_march, open_with, place, totals }
+import ./rules/desk { Desk }
 import ./rules/sample { sample_desk }
 import ./rules/tariff { Fee }
 
@@ -326,4 +327,70 @@ test "no answer is offered where it wouldn't help" {
   tab.click("Timings")
   enter(tab, "Arrival notice: days", "20")
   expect not tab.texts(offers).any(offer => offer.contains("cargo released"))
+}
+
+// These are as the page saved them before it had the three answers. The desk has the samples of
+// that time, with Rotterdam at S$3,000 a container.
+const earlier_desk: Str = embed "earlier_desk.json"
+const earlier_shipment = `{"agreed_on":"2027-03-01","route_id":1,"load":"full","containers":1,"cubic_meters":6,"value":80000.00,"term":"cif","handover":{"cost":"arrived","risk":"on_board"},"seller_policy":{"reach":"port_to_port","clause":"basic"},"buyer_policy":{"reach":"nowhere","clause":"all_risks"},"payment":"credit","release":"paper"}`
+
+fn open_earlier() -> BrowserTab {
+  tab = open_with(on_1_march)
+  tab.store(:local, "desk", earlier_desk)
+  tab.store(:local, "shipment", earlier_shipment)
+  tab.reload()
+  tab
+}
+
+fn unpriced(tab: BrowserTab) -> List<Text> {
+  tab.texts(css(".notices b")).filter(title => title.ends_with("isn't priced."))
+}
+
+test "rules that were saved earlier gain no charges, and an answer isn't priced until they do" {
+  tab = open_earlier()
+  expect tab.count(css("[role=alert]")) == 0 and not tab.is_checked(tick) and unpriced(tab) == []
+  expect totals(tab)[0] == "S$4,163.00"
+  tab.click("Telex release")
+  expect documents(tab, "Seller")
+    .has("Telex release After: Bill of lading, Buyer pays the bank 22 Mar")
+  expect totals(tab)[0] == "S$3,943.00" and unpriced(tab) == ["Telex release isn't priced."]
+  expect copied(tab)
+    .contains("- Telex release isn't priced. The desk's rules have no charge for it")
+  expect tab.stored(:local, "desk") == earlier_desk
+
+  tab.click("Desk rules")
+  tab.click("Charges")
+  expect tab.count(css("tbody tr")) == 26
+  tab.click("Add a charge")
+  enter(tab, "New charge: price", "190")
+  tab.type("New charge: goes with", "Lifting on")
+  expect unpriced(tab) == ["Telex release isn't priced."]
+  tab.type("New charge: when", "Telex release")
+  expect unpriced(tab) == [] and totals(tab)[0] == "S$4,133.00"
+}
+
+test "only the answer that's in use is said not to be priced" {
+  tab = open_earlier()
+  tab.click(tick)
+  expect unpriced(tab) == []
+  tab.type("Route", "Singapore → Jakarta, 2 days")
+  expect unpriced(tab) == ["Letter of indemnity isn't priced."]
+  tab.click("Sea waybill")
+  expect unpriced(tab) == ["Sea waybill isn't priced."]
+}
+
+test "the samples are the earlier ones, with a charge for each answer" {
+  var earlier = json.decode<Desk>(earlier_desk)
+  earlier.routes[0].per_container = 2350
+  (was, now) = (earlier.tariff.fees, sample_desk().tariff.fees)
+  added = now.filter(fee => not was.any(old_fee => Fee { ..old_fee, id: fee.id } == fee))
+  expect earlier.routes == sample_desk().routes and now.size == was.size + 3
+  expect added.map(
+    fee => "{fee.name}, {fee.condition.name}, {fee.follows.label()}, {fee.price} a {fee.basis.name}"
+  )
+    == [
+      "Bill of lading and telex release, telex, Lifting on, 190.00 a shipment",
+      "Sea waybill, waybill, Lifting on, 50.00 a shipment",
+      "Letter of indemnity, indemnity, Buyer's own, 250.00 a shipment",
+    ]
 }

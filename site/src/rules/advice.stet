@@ -6,6 +6,7 @@ import ./desk { Desk }
 import ./journey { Leg, Party, Point }
 import ./plan { Plan }
 import ./shipment { Shipment, meets_duty }
+import ./tariff { Condition }
 import ./terms { Term }
 
 // These legs are uninsured, and a loss on them would fall on `party`.
@@ -22,6 +23,7 @@ pub type Notice =
   | papers_in_time(days_early: Int)
   | cargo_held(days: Int)
   | unpaid(Creditor)
+  | unpriced(Condition)
   | varied
   | duty_unmet(Clause)
   | uninsured(Gap)
@@ -55,6 +57,8 @@ pub fn notices(plan: Plan) -> List<Notice> {
     result.has(:unpaid(creditor)) == (unpaid_creditor(plan) == creditor)
   }
 
+  claim every answer: Condition { result.has(:unpriced(answer)) == (plan.unpriced == answer) }
+
   // Each uninsured leg is in one notice, which names who would lose and takes in no insured leg.
   claim every leg: Leg {
     if loser_on(plan, leg) is not none { result.count(notice => notice.warns_of(leg)) == 1 }
@@ -75,6 +79,7 @@ pub fn notices(plan: Plan) -> List<Notice> {
   held = plan.days.days_held(plan.shipment)
   if held > 0 and not plan.days.are_papers_late(plan.shipment) { found.push(:cargo_held(held)) }
   if unpaid_creditor(plan) is some(creditor) { found.push(:unpaid(creditor)) }
+  if plan.unpriced is some(answer) { found.push(:unpriced(answer)) }
 
   (term, handover) = (plan.shipment.term, plan.shipment.handover)
   if plan.is_varied() { found.push(:varied) }
@@ -133,6 +138,20 @@ pub proof fn no_cargo_goes_unpaid_unsaid(plan: Plan) {
   claim is_told
     or (plan.has(:prepayment) and plan.days.follows(:collected, :prepayment))
     or (plan.has(:paid) and plan.days.follows(:delivery_order, :paid))
+}
+
+// An answer is never quoted for nothing without a word, just because the desk has no charge for it.
+pub proof fn no_answer_goes_unpriced_unsaid(shipment: Shipment, desk: Desk, answer: Condition) {
+  spec drawn = Plan(shipment, desk)
+  spec is_in_use = match answer {
+    :telex => shipment.release == :telex
+    :waybill => shipment.release == :waybill
+    :indemnity => drawn.has(:indemnity)
+    else => false
+  }
+
+  claim notices(drawn).has(:unpriced(answer))
+    == (is_in_use and every fee in desk.tariff.fees { fee.condition != answer })
 }
 
 fn exposed_party(plan: Plan, leg: Leg) -> Party? {
@@ -200,7 +219,7 @@ spec fn keeps_to(notice: Notice, was: Shipment, now: Shipment) -> Bool {
     :uninsured(gap) if gap.party == :buyer => now
       == Shipment { ..was, buyer_policy: now.buyer_policy }
     :uninsured(_) | :duty_unmet(_) => now.is_otherwise(was)
-    :papers_in_time(_) | :cargo_held(_) | :unpaid(_) => now == was
+    :papers_in_time(_) | :cargo_held(_) | :unpaid(_) | :unpriced(_) => now == was
   }
 }
 
@@ -215,7 +234,7 @@ pub fn remedies(notice: Notice, now: Shipment, desk: Desk) -> List<Remedy> {
     ]
     :uninsured(gap) => [insure(gap.party, now, desk)]
     :better_for_containers(term) => [switch_to(term, now, desk)]
-    :papers_in_time(_) | :cargo_held(_) | :unpaid(_) => []
+    :papers_in_time(_) | :cargo_held(_) | :unpaid(_) | :unpriced(_) => []
   }
 }
 

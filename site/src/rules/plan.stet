@@ -10,6 +10,7 @@ import ./route { Route }
 import ./schedule { Schedule }
 import ./shipment { Pick, Sgd, Shipment, falls_short }
 import ./steps { Step, Timings }
+import ./tariff { Condition }
 import ./terms { Term, TermRule }
 
 // The bands for cost, risk and cover count legs, and the one for papers counts days.
@@ -21,6 +22,7 @@ pub type Plan {
   pub readonly insurance: Insurance,
   pub readonly days: Schedule,
   pub readonly accounts: Accounts,
+  pub readonly unpriced: Condition?,
   pub readonly cost: List<Stretch<Party>>,
   pub readonly risk: List<Stretch<Party>>,
   pub readonly cover: List<Stretch<Cover>>,
@@ -119,6 +121,7 @@ pub fn Plan.new(shipment: Shipment, desk: Desk) -> Plan {
     insurance,
     days,
     accounts: charges.share_out(priced, shipment.handover, rule),
+    unpriced: desk.tariff.unpriced(shipment, days.uses_letter),
     cost: party_band(shipment.handover.cost),
     risk: party_band(shipment.handover.risk),
     cover: insurance.band(shipment.handover),

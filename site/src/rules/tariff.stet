@@ -91,6 +91,14 @@ pub fn Tariff.rate_for(self, clause: Clause) -> Percent {
   if clause == :basic { @basic_rate } else { @all_risks_rate }
 }
 
+// The answer to late papers that the shipment uses, if no fee has its condition. Rules that were
+// saved before there were such answers have no fees for them.
+pub fn Tariff.unpriced(self, shipment: Shipment, uses_letter: Bool) -> Condition? {
+  answers: List<Condition> = [:telex, :waybill, :indemnity]
+  in_use = try answers.first_where(answer => answer.holds_for(shipment, uses_letter))
+  if @fees.any(fee => fee.condition == in_use) { none } else { in_use }
+}
+
 pub fn Tariff.add_fee(edit self) {
   claim @fees.size > 0 and @fees[1..] == old @fees and @fees[0].price == 0
   claim self == Tariff { ..old self, fees: @fees }

@@ -33,6 +33,7 @@ table look(notice: Notice) -> (Literal, icons.Drawing) {
   :papers_in_time(_)                => ("in_time", icons.circle_check)
   :uninsured(_) or :duty_unmet(_)   => ("uninsured", icons.shield_off)
   :unpaid(_)                        => ("unpaid", icons.banknote_x)
+  :unpriced(_) => ("note", icons.tag)
   :varied                           => ("note", icons.pen_line)
   :better_for_containers(_)         => ("note", icons.lightbulb)
 }
@@ -45,6 +46,7 @@ pub fn title(notice: Notice, plan: Plan) -> Text {
     :papers_in_time(days) => "The papers arrive {words.days(days)} before the cargo."
     :cargo_held(days) => "The cargo waits {words.days(days)} to be released."
     :unpaid(_) => "The buyer can take the cargo without paying."
+    :unpriced(answer) => "{answer.label} isn't priced."
     :varied => "These handovers aren't standard {code}."
     :duty_unmet(_) => "The seller's policy falls short of {code}."
     :uninsured(gap) => "Uninsured: {words.span(gap.start, gap.end)}."
@@ -58,6 +60,7 @@ pub fn detail(notice: Notice, plan: Plan) -> Text {
     :papers_in_time(_) => race(plan)
     :cargo_held(_) => waits(plan)
     :unpaid(creditor) => credit_risk(creditor, plan)
+    :unpriced(_) => "The desk's rules have no charge for it, so the totals leave it out."
     :varied => other_terms(plan)
     :duty_unmet(clause) => "It has to run from where the risk passes to where the cost does, on at least clauses {clause.letter}."
     :uninsured(gap) => exposure(gap, plan)
