@@ -1,5 +1,7 @@
 import time
 import ./sample { sample_desk }
+import ./shipment { Release }
+import ./tariff { Tariff }
 
 const to_rotterdam = Shipment { agreed_on: time.Date { year: 2027, month: 3, day: 1 } }
 
@@ -48,4 +50,47 @@ test "any shipment can be planned on any desk" (shipment: Shipment, desk: Desk) 
   for at, step in listed {
     expect not listed[at..].any(later => desk.timings.needs(step, later))
   }
+}
+
+// The same desk with every day, wait and fee that concerns the three answers taken out.
+fn without_answers(desk: Desk) -> Desk {
+  others = Step.all.filter(step => step is not :telex | :waybill | :indemnity)
+  var plain = Desk { ..desk, timings: Timings() }
+  plain.tariff.fees.retain(fee => fee.condition is not :telex | :waybill | :indemnity)
+  for step in others {
+    expect plain.timings.set_days(step, desk.timings.days_for(step))
+    plain.timings.set_waits(step, others.filter(earlier => desk.timings.needs(step, earlier)))
+  }
+
+  plain
+}
+
+test "while no answer is in use, neither the tick nor the desk's rules for them change anything" (
+  drawn: Shipment,
+  timings: Timings,
+  tariff: Tariff,
+) {
+  desk = Desk { ..sample_desk(), timings, tariff }
+  shipment = Shipment {
+    ..drawn,
+    release: each(Release.paper, Release.electronic),
+    wants_letter: true,
+  }
+
+  unticked = Shipment { ..shipment, wants_letter: false }
+  plain = Plan(unticked, without_answers(desk))
+  for idle in [Plan(shipment, desk), Plan(unticked, desk)] {
+    if idle.has(:indemnity) { continue }
+    expect idle.steps() == plain.steps() and idle.accounts == plain.accounts
+    expect idle.steps().all(step => idle.days.slot(step) == plain.days.slot(step))
+    expect idle.papers == plain.papers
+  }
+}
+
+test "under telex release or a waybill, the tick does nothing" (drawn: Shipment, desk: Desk) {
+  shipment = Shipment { ..drawn, release: each(Release.telex, Release.waybill) }
+  ticked = Plan(Shipment { ..shipment, wants_letter: true }, desk)
+  plain = Plan(Shipment { ..shipment, wants_letter: false }, desk)
+  expect ticked.steps() == plain.steps() and ticked.days == plain.days
+  expect ticked.accounts == plain.accounts and ticked.papers == plain.papers
 }
