@@ -394,3 +394,9 @@ test "the samples are the earlier ones, with a charge for each answer" {
       "Letter of indemnity, indemnity, Buyer's own, 250.00 a shipment",
     ]
 }
+
+test "no offer is cut off on a phone, where its last word may be unpaid" {
+  tab = open_jakarta()
+  tab.resize(320, 800)
+  expect tab.count(offers) == 4 and not tab.overflows_horizontally(css(".notices, .urgent button"))
+}

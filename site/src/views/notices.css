@@ -14,7 +14,7 @@ span { color: var(--muted-foreground) }
 .remedies { display: flex; flex-wrap: wrap; gap: 0.35rem; margin-left: 2rem }
 .remedies:empty { display: none }
 .urgent .remedies { flex-direction: column }
-.urgent button { background: var(--card) }
+.urgent button { height: auto; background: var(--card); white-space: normal }
 
 @media print {
   .remedies { display: none }
