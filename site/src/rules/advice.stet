@@ -52,6 +52,9 @@ pub fn notices(plan: Plan) -> List<Notice> {
   claim (result[0] is :papers_late(_)) == (papers_day > plan.days.day(:arrived))
   claim if result[0] is :papers_late(days) { days == papers_day - plan.days.day(:arrived) }
 
+  // A letter of indemnity never makes that warning go away.
+  claim if plan.has(:indemnity) { result[0] is :papers_late(_) }
+
   // Cargo that can be taken unpaid gets a warning, which names who would lose.
   claim every creditor: Creditor {
     result.has(:unpaid(creditor)) == (unpaid_creditor(plan) == creditor)

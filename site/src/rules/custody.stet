@@ -38,18 +38,26 @@ pub fn holder_on(day: Int, days: Schedule, shipment: Shipment) -> Holder {
   crossing: Step = if shipment.release == :paper { :couriered } else { :transferred }
   if day < days.day(steps.transport_document(shipment.release)) { return :not_issued }
   if shipment.release == :waybill { return :no_original }
-  if shipment.release == :telex { return if day < days.day(:telex) { :seller } else { :carrier } }
+  if shipment.release == :telex {
+    return if day < days.day(:telex) { :seller } else { :carrier }
+  }
+
+  // A buyer who has given a letter of indemnity surrenders the bill on the day that it comes.
+  if days.uses_letter and day >= days.day(:received) { return :carrier }
   if day < days.day(:sent) { return :seller }
   if has_banks and day < days.day(:forwarded) { return :sellers_bank }
   if day < days.day(:received) {
     return if has_banks and day >= days.day(crossing) { :buyers_bank } else { :in_transit }
   }
 
-  // A buyer who has given a letter of indemnity surrenders the bill on the day that it comes.
-  if not days.uses_letter and day < days.day(:delivery_order) { :buyer } else { :carrier }
+  if day < days.day(:delivery_order) { :buyer } else { :carrier }
 }
 
-pub spec fn has_one_holder_a_day(spells: [Stretch<Holder>], days: Schedule, shipment: Shipment) -> Bool {
+pub spec fn has_one_holder_a_day(
+  spells: [Stretch<Holder>],
+  days: Schedule,
+  shipment: Shipment,
+) -> Bool {
   to_surrender = if days.uses_letter { days.day(:received) + 1 } else { 0 }
   every day in 0..max(days.day(:unloaded), to_surrender) {
     bands.depth_at(spells, day) == 1 and every spell in spells {
@@ -58,7 +66,8 @@ pub spec fn has_one_holder_a_day(spells: [Stretch<Holder>], days: Schedule, ship
   }
 }
 
-// The stretches count days, from the sale. They take in the day of a late surrender, so that it has one.
+// The stretches count days, from the sale until the cargo is unloaded. If the bill is surrendered
+// no sooner than that, they go on through that day.
 pub fn band(days: Schedule, shipment: Shipment) -> List<Stretch<Holder>> {
   claim has_one_holder_a_day(result, days, shipment)
 

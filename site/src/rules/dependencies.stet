@@ -49,7 +49,8 @@ pub proof fn at_the_origin_port(plan: Plan) {
 
   claim days.follows(:alongside, :export_permit) and days.follows(:on_board, :alongside)
 
-  // The bill or the waybill says that the cargo is on board, and the certificate of origin quotes it.
+  // The bill or the waybill says that the cargo is on board, and the certificate of origin quotes
+  // it.
   spec carriers_paper = if shipment.release == :waybill { Step.waybill } else { Step.bill }
   claim days.follows(carriers_paper, :on_board)
   claim days.follows(:origin_proof, carriers_paper) and days.follows(:origin_proof, :invoice)
@@ -107,10 +108,11 @@ pub proof fn at_the_arrival_port(plan: Plan) {
   // No delivery order is begun before the paper that the carrier accepts for it.
   claim days.follows(:delivery_order, :arrival_notice)
   claim match shipment.release {
-    :paper | :electronic if plan.documents(:buyer).has(:indemnity) =>
-      days.follows(:delivery_order, :indemnity)
-        and days.follows(:indemnity, :bill)
-        and days.follows(:indemnity, :arrival_notice)
+    :paper | :electronic if plan.documents(:buyer).has(:indemnity) => days.follows(
+      :delivery_order, :indemnity,
+    )
+      and days.follows(:indemnity, :bill)
+      and days.follows(:indemnity, :arrival_notice)
     :paper | :electronic => days.follows(:delivery_order, :received)
     :telex => days.follows(:delivery_order, :telex)
     :waybill => days.follows(:delivery_order, :waybill)

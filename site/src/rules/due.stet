@@ -11,11 +11,22 @@ import ./tariff { Fee, Follows, Tariff }
 pub spec data Item { name: [u8], cents: Int, follows: Follows, is_daily: Bool = false }
 
 pub spec fn item_of(charge: Charge) -> Item {
-  Item { name: charge.name, cents: charge.amount.units, follows: charge.follows, is_daily: charge.is_daily }
+  Item {
+    name: charge.name,
+    cents: charge.amount.units,
+    follows: charge.follows,
+    is_daily: charge.is_daily,
+  }
 }
 
 // The freight, the tax, each fee that applies and a premium for each policy.
-pub spec fn items(shipment: Shipment, route: Route, prices: Tariff, days_stored: Int, uses_letter: Bool) -> [Item] {
+pub spec fn items(
+  shipment: Shipment,
+  route: Route,
+  prices: Tariff,
+  days_stored: Int,
+  uses_letter: Bool,
+) -> [Item] {
   days_over = max(days_stored - prices.free_days, 0)
   [freight(shipment, route), import_tax(shipment, route)]
     + fee_items(prices.fees, shipment, days_over, uses_letter)
@@ -39,7 +50,12 @@ pub spec fn import_tax(shipment: Shipment, route: Route) -> Item {
 }
 
 // `days_over` is how long the cargo stays in the terminal beyond the free days.
-pub spec fn fee_items(fees: [Fee], shipment: Shipment, days_over: Int, uses_letter: Bool) -> [Item] {
+pub spec fn fee_items(
+  fees: [Fee],
+  shipment: Shipment,
+  days_over: Int,
+  uses_letter: Bool,
+) -> [Item] {
   fees
     .filter(fee => applies(fee, shipment, days_over, uses_letter))
     .map(fee => fee_item(fee, shipment, days_over))
@@ -67,7 +83,12 @@ pub spec fn fee_item(fee: Fee, shipment: Shipment, days_over: Int) -> Item {
     :unit_day => units * days_over
   }
 
-  Item { name: fee.name, cents: fee.price.units * times, follows: fee.follows, is_daily: fee.basis == :unit_day }
+  Item {
+    name: fee.name,
+    cents: fee.price.units * times,
+    follows: fee.follows,
+    is_daily: fee.basis == :unit_day,
+  }
 }
 
 // A policy costs its rate on 110% of the goods' value, or the minimum if that's more.

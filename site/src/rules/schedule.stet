@@ -103,6 +103,10 @@ pub fn plan(shipment: Shipment, route: Route, timings: Timings) -> Schedule {
   var slots = List<Slot>(), uses_letter = false
   for at, step in Step.all {
     invariant slots.size == at and are_within_limit(slots)
+    invariant uses_letter
+      == (at > Int(Step.indemnity)
+        and shipment.may_use_letter()
+        and slots[Int(Step.indemnity)].day < slots[Int(Step.received)].day)
     invariant every done: Step {
       every earlier: Step {
         if Int(done) < at and waits_for(done, earlier, shipment, uses_letter, timings) {

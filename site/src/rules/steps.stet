@@ -66,23 +66,23 @@ pub table always_needs(step: Step, earlier: Step) -> Bool {
   :stuffed                      | :receipt                              => true
   :alongside                    | :at_depot or :export_permit or :weighing or :stuffed => true
   :on_board                     | :alongside                            => true
-  :bill or :waybill or :arrived          | :on_board                             => true
-  :origin_proof                 | :invoice or :bill or :waybill                    => true
+  :bill or :waybill or :arrived | :on_board                             => true
+  :origin_proof                 | :invoice or :bill or :waybill         => true
   :sent                         | :invoice or :packing_list or :seller_cover => true
-  :sent                         | :bill or :waybill or :origin_proof                => true
+  :sent                         | :bill or :waybill or :origin_proof    => true
   :first_check                  | :sent                                 => true
   :forwarded                    | :sent or :first_check                 => true
   :couriered or :transferred    | :sent or :forwarded                   => true
   :second_check                 | :couriered or :transferred            => true
   :paid                         | :couriered or :transferred or :second_check => true
   :received                     | :couriered or :transferred or :paid   => true
-  :telex                        | :bill or :paid => true
+  :telex                        | :bill or :paid                        => true
   :arrival_notice or :landed    | :arrived                              => true
   :unpacked                     | :landed                               => true
   :import_permit                | :invoice or :origin_proof or :arrival_notice => true
-  :indemnity                    | :bill or :arrival_notice => true
-  :delivery_order               | :waybill or :telex or :indemnity => true
-  :delivery_order               | :arrival_notice          => true
+  :indemnity                    | :bill or :arrival_notice              => true
+  :delivery_order               | :waybill or :telex or :indemnity      => true
+  :delivery_order               | :arrival_notice                       => true
   :released                     | :landed or :unpacked                  => true
   :released                     | :import_permit or :delivery_order     => true
   :at_door                      | :released                             => true
@@ -123,8 +123,8 @@ pub fn transport_document(release: Release) -> Step {
 // The step that counts as early or late.
 pub table papers_step(release: Release) -> Step {
   :paper or :electronic => :received
-  :telex => :telex
-  :waybill => :waybill
+  :telex                => :telex
+  :waybill              => :waybill
 }
 
 // The paper that the carrier accepts for a delivery order.

@@ -23,7 +23,9 @@ pub view Headline(plan: Plan) {
   <hgroup class="headline">
     <h2>
       {words.contract(plan)} " " <small>{plan.shipment.term.title}</small>
-      if plan.days.are_papers_late(plan.shipment) { " " <span class="badge danger">"Papers late"</span> }
+      if plan.days.are_papers_late(plan.shipment) {
+        " " <span class="badge danger">"Papers late"</span>
+      }
       if plan.is_varied() { " " <span class="badge warning">"Varied"</span> }
     </h2>
     <p>{words.cost_sentence(plan)} " " <strong>{words.risk_sentence(plan)}</strong></p>

@@ -33,7 +33,7 @@ table look(notice: Notice) -> (Literal, icons.Drawing) {
   :papers_in_time(_)                => ("in_time", icons.circle_check)
   :uninsured(_) or :duty_unmet(_)   => ("uninsured", icons.shield_off)
   :unpaid(_)                        => ("unpaid", icons.banknote_x)
-  :unpriced(_) => ("note", icons.tag)
+  :unpriced(_)                      => ("note", icons.tag)
   :varied                           => ("note", icons.pen_line)
   :better_for_containers(_)         => ("note", icons.lightbulb)
 }

@@ -74,7 +74,9 @@ pub view Stage(plan: Plan) {
         <dt>"Cover"</dt><dd>{words.cover(@cover)}</dd>
       </div>
       <div data-tone="papers">
-        <dt>if plan.shipment.release == :waybill { "The sea waybill" } else { "The bill of lading" }</dt>
+        <dt>
+          if plan.shipment.release == :waybill { "The sea waybill" } else { "The bill of lading" }
+        </dt>
         <dd>{plan.holders(@shown).map(holder => holder.label).join(" → ")}</dd>
       </div>
     </dl>
