@@ -107,15 +107,17 @@ pub proof fn at_the_arrival_port(plan: Plan) {
 
   // No delivery order is begun before the paper that the carrier accepts for it.
   claim days.follows(:delivery_order, :arrival_notice)
+  spec has_letter = plan.documents(:buyer).has(:indemnity)
   claim match shipment.release {
-    :paper | :electronic if plan.documents(:buyer).has(:indemnity) => days.follows(
-      :delivery_order, :indemnity,
-    )
-      and days.follows(:indemnity, :bill)
-      and days.follows(:indemnity, :arrival_notice)
+    :paper | :electronic if has_letter => days.follows(:delivery_order, :indemnity)
     :paper | :electronic => days.follows(:delivery_order, :received)
     :telex => days.follows(:delivery_order, :telex)
     :waybill => days.follows(:delivery_order, :waybill)
+  }
+
+  // The letter names a bill that has been issued, for cargo that has come.
+  claim if has_letter {
+    days.follows(:indemnity, :bill) and days.follows(:indemnity, :arrival_notice)
   }
 
   // The terminal lets the cargo go only when both have agreed.
