@@ -22,8 +22,8 @@ written in Stet, whose pages are experimental.
 - **Pick a stage** in the picture, or press play, to see who pays, who would lose and who holds the
   bill of lading there. Play goes on from a pause. It starts at Loading the first time, after it has
   run to the end, and after you pick a stage.
-- **The list under the papers band** names each of its pieces, with the first and last date. It's on
-  the printout and in the copied explanation too.
+- **The list under the papers band** names each holder, with the first and last date. It's on the
+  printout and in the copied explanation too.
 - **Read the notices.** Most have a button that makes a change which would help.
 - **The tabs** have the charges and documents, a timeline of every step, and the eleven terms side
   by side. Copy the explanation into an email, or print the page with the tab that's open.
@@ -54,13 +54,16 @@ date and no charge.
 - **If the buyer could take the cargo without having paid, a warning says so,** and gives its value,
   on screen, in print and in the email. It always appears on open account, and never with cash in
   advance. Under a collection or a credit, it appears exactly with a waybill or a letter that's
-  used, whatever the dates. The buyer's bank stands to lose under a credit, and otherwise the seller.
+  used, whatever the dates. The buyer's bank stands to lose under a credit, and otherwise the
+  seller.
 - **The late warning** gives each party's daily fees, if any. It offers each answer that would
   release the cargo sooner with nothing else changed. The button gives the release date, and says
   "unpaid" if that shipment would have the warning above.
 - **Each answer has its days and waits in the desk's rules, and is a condition for charges.** Rules
   that were saved earlier gain no charges. While an answer is in use and no charge has its
   condition, a notice says that it isn't priced.
+- A wait that the desk has added to the bill of lading, or for it, doesn't pass to the waybill. One
+  for "Buyer has the papers" still holds under every answer, and can be added to the delivery order.
 
 ## The desk's saved rules
 
@@ -114,10 +117,14 @@ plan is proved never to panic. The other proofs speak of calls that return.
 | Every leg has exactly one bearer of risk. | Each leg is in one stretch of the risk band, which is the seller's before the handover and the buyer's after it. The same goes for cost. | Where each term puts its handovers. |
 | Uninsured stretches are always shown. | Each leg is in one stretch of the cover band, which says "uninsured" exactly when no policy there would pay whoever bears the risk. Each such leg is in exactly one notice, which names who would lose and takes in no insured leg. | The days and the sum in the notice, that its button closes the gap, and which policy the band names where two would pay. |
 | No document is scheduled before what it depends on. | No step is begun before one that it needs is done, whether that need is built in or added by the desk. The built-in needs are stated a second time, apart from the table that the schedule reads (dependencies.stet). No list has a step above one that it waits for. | That nothing starts later than it has to, and the "After" line under each document. |
+| No delivery order is begun before the paper that the carrier accepts for it. | That paper is the telex release or the waybill under those releases, the letter of indemnity if it's on the buyer's list, and otherwise the bill in the buyer's hands. The letter is on that list exactly when it's ticked under Paper or Electronic, and would be dated before the buyer has the papers. | That the delivery order doesn't wait for the papers as well, and that an answer which isn't in use changes no date or charge. |
+| If the buyer could take the cargo without having paid, the page says so. | There's such a notice, naming who would lose, in exactly the cases that are given above. Where there's none, the cargo isn't collected until it's paid for, or its delivery order isn't begun until the bank is paid. | Its words and its sum, and that it's printed and copied. |
+| An answer that has no charge gets a notice. | That, exactly while it's in use and no charge has its condition. | Its words, and that earlier rules and shipments open unchanged. |
 | A step takes the days that the desk gives it, or else its usual days. | That, from each step's start to its date, and that the voyage and the courier take the route's days. | The usual days themselves, and that the editor's fields set the days. |
 | Each document is on exactly one party's list. | That, for each document that the shipment calls for, and no other is listed. A permit is with whoever clears that customs, and the booking with whoever pays for the voyage. | Which party gets each of the others. |
-| Late papers get a warning. | The first notice is a warning exactly when the buyer gets the papers on a later day than the ship arrives, and has the number of days between. The days that the cargo is said to be held are all those from arrival to release that aren't spent handling it. | That those days are shown, and at whose risk. Which remedies it offers, and that they help. |
-| The bill of lading has one holder on each day. | That, until the cargo is unloaded. Nobody has it before it's issued, and the buyer doesn't before it has come. | Who has it on the way, and that every piece of the band is listed with its dates. |
+| Late papers get a warning. | The first notice is a warning exactly when the buyer gets the papers on a later day than the ship arrives, and has the number of days between. A telex release or a waybill counts in their place, and a letter of indemnity never removes the warning. The days that the cargo is said to be held are all those from arrival to release that aren't spent handling it. | That those days are shown, and at whose risk. The daily fees that it gives. Which of the ways to speed up the papers it offers, and that they help. |
+| Each answer that would release the cargo sooner is offered. | The list of answers (`sooner_releases` in advice.stet) has exactly those that would, with nothing else changed. | That the late warning shows that list, and each button's date and "unpaid". |
+| The bill of lading has one holder on each day. | That, until the cargo is unloaded or, with a letter of indemnity, the bill is surrendered if that's later. Nobody has it before it's issued, and the buyer doesn't before it has come. With the letter, it's surrendered that day. Under telex release, the seller has it until the release. Once a waybill is issued, no original is needed. | Who has it on the way, where the band stops, and that every holder is listed with its dates. |
 
 These are proved in the same way, of the functions that change a shipment (`under_term` and those
 below it in the same file, and effect.stet) or the desk's rules.
@@ -144,11 +151,12 @@ Nothing else about the drawing, the words, the handlers or saving is proved. The
 them.
 
 - A few fixed shipments are read back, and compared with answers that were worked out by hand.
+  Those for the three answers are in site/src/release.tests.
 - 132 shipments are drawn from fixed seeds, twelve under each term, and most on an edited desk
   (site/src/drawn.tests). For half of them, the four bands, the list of holders, the dates, the
-  notices of gaps and late papers, and a stage are compared with a plain model (views/band.tests).
-  For the rest, either both parties' lists and the copied explanation, or the timeline and "Compare
-  terms", are compared with the plan (views/details.tests).
+  notices of gaps, late papers and unpaid cargo, and a stage are compared with a plain model
+  (views/band.tests). For the rest, either both parties' lists and the copied explanation, or the
+  timeline and "Compare terms", are compared with the plan (views/details.tests).
 - Drawn runs of the clerk's moves compare the seller's fields with a plain model
   (site/src/store.tests). Others check that "Go back" finds all of her work (views/case_list.tests),
   and that Undo and Redo show the shipment as it was (editor/editor.tests).
