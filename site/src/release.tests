@@ -138,6 +138,15 @@ test "a desk that holds the cargo until the bank is paid isn't told that a permi
     .has("The cargo waits 7 days to be released. The desk's rules hold it until 20 Mar.")
 }
 
+test "a desk can have the delivery order wait for the papers anyway, and the warning stays" {
+  tab = open_jakarta()
+  tab.click("Sea waybill")
+  tab.click("Desk rules")
+  tab.click("Timings")
+  add_wait(tab, "Delivery order", "Buyer has the papers")
+  expect release_date(tab) == "22 Mar" and loser(tab) == "the buyer's bank"
+}
+
 fn expect_letter_to_jakarta(tab: BrowserTab) {
   expect tab.is_checked(tick) and not tab.is_visible(not_needed)
   expect documents(tab, "Buyer")
