@@ -30,6 +30,24 @@ written in Stet, whose pages are experimental.
 - **Desk rules** edits the terms, routes, charges, timings and rates. Undo takes back an edit and
   what it did to the shipment, and the rules can be saved to a file for a colleague.
 
+## The sailing date
+
+"Ship sails" is optional. While it's empty, the cargo goes on board as soon as it could.
+
+- **On board takes that date,** and all that follows moves with it. Alongside comes before it by the
+  days that On board takes, and the steps before Alongside keep their dates.
+- **The cargo waits at the origin port.** That adds no charge, and counts among the days of any
+  stretch that it falls in. On the timeline, it's the gap before Alongside.
+- **A date that the cargo can't make moves nothing,** since no step may come before one that it
+  needs. The date stays in the field, and the page shows the earliest dates. A warning says so, with
+  the first day that the cargo could be on board, on screen, in print and in the email. The ticket
+  leaves this case open, so the owner may want to confirm it.
+- **The line of facts gives the date** with its year, and says if the cargo can't make it.
+- **The date belongs to the shipment.** It stays whatever else she changes, and giving or clearing
+  it changes none of her other choices. A case, or a shipment that was saved earlier, has none.
+- **A half-typed date changes nothing.** That includes a year of fewer than four digits.
+- **There's no limit on how far ahead it can be,** up to the calendar's last year, 9999.
+
 ## Releasing the cargo without the original bill
 
 No delivery order is begun before the paper that the carrier accepts for it. That's the bill in the
@@ -170,8 +188,8 @@ The brief leaves these open, and the owner has accepted these readings.
 
 - The prices, taxes and sailing times are samples, and aren't quotes. The terms follow Incoterms®
   2020 in outline, and aren't legal advice. All money is in Singapore dollars.
-- Days are calendar days, with no weekends, holidays or sailing schedule. Each move of the cargo
-  takes at least one. Papers that come on the same day as the ship aren't late.
+- Days are calendar days, with no weekends or holidays, and a ship can sail on any of them. Each move
+  of the cargo takes at least one. Papers that come on the same day as the ship aren't late.
 - A policy covers a leg only if its holder bears the risk there. The exception is a term that has
   the seller insure for the buyer, such as CIF, where the seller's policy covers both.
 - Under every term, a paper or electronic bill of lading goes from the seller to the buyer, who
