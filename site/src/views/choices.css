@@ -15,3 +15,4 @@ select, input:not([type="checkbox"]) { width: 100%; min-width: 0; color: var(--f
 .releases { display: grid; grid-template-columns: 1fr 1fr }
 
 .tick { display: flex; align-items: center; gap: 0.5rem; color: var(--foreground); font-size: 0.93rem }
+.tick.greyed { color: var(--muted-foreground); filter: grayscale(1); opacity: 0.7; cursor: not-allowed }

@@ -160,7 +160,7 @@ view Settlement(shipment: Shipment, uses_letter: Bool) {
       }
     </div>
     <small class="whole muted">"{shipment.payment.hint} {shipment.release.hint}"</small>
-    <label class="whole tick">
+    <label class="whole tick" class.greyed={not shipment.release.sends_the_bill()}>
       <input
         type="checkbox"
         disabled={not shipment.release.sends_the_bill()}

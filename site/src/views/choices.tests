@@ -45,6 +45,20 @@ test "the payment and the release decide who handles the papers" {
   expect tab.texts(holders) == ["Not yet issued", "Seller", "Buyer", "Surrendered"]
 }
 
+test "the letter's tick and its label are grey just while the tick is disabled" {
+  tab = open_with(on_1_march)
+  for (release, is_grey) in [
+    ("Telex release", true),
+    ("Electronic", false),
+    ("Sea waybill", true),
+    ("Paper", false),
+  ] {
+    tab.click(release)
+    expect tab.is_disabled("Letter of indemnity if needed") == is_grey
+    expect tab.is_visible(css(".tick.greyed")) == is_grey
+  }
+}
+
 test "a quantity that can't be shipped is refused, and each kind of load keeps its own" {
   tab = open_tab("/")
   for typed in ["3", "0", "many", ""] {
