@@ -73,5 +73,27 @@ pub fn band(days: Schedule, shipment: Shipment) -> List<Stretch<Holder>> {
 
   var end = days.day(:unloaded)
   if days.uses_letter { end = max(end, days.day(:received) + 1) }
-  bands.stretches(List.filled_by(end, day => holder_on(day, days, shipment)))
+
+  // The papers only change hands when a step is done, so this skips the days between.
+  var spells = List<Stretch<Holder>>(), start = 0, day = 0
+  while day < end {
+    holder = holder_on(day, days, shipment)
+    day = next_step_day(day, end, days)
+    if day == end or holder_on(day, days, shipment) != holder {
+      spells.push(Stretch { start, end: day, value: holder })
+      start = day
+    }
+  }
+
+  spells
+}
+
+// The first later day on which a step is done, or `end` if that's sooner.
+fn next_step_day(day: Int, end: Int, days: Schedule) -> Int {
+  var next = end
+  for step in Step.all {
+    if day < days.day(step) < next { next = days.day(step) }
+  }
+
+  next
 }

@@ -52,6 +52,17 @@ test "any shipment can be planned on any desk" (shipment: Shipment, desk: Desk) 
   }
 }
 
+test "the papers band is what asking who holds them on every day would give" (
+  shipment: Shipment,
+  desk: Desk,
+) {
+  plan = Plan(shipment, desk)
+  to_surrender = if plan.has(:indemnity) { plan.days.day(:received) + 1 } else { 0 }
+  end = max(plan.days.day(:unloaded), to_surrender)
+  expect plan.papers
+    == bands.stretches(List.filled_by(end, day => custody.holder_on(day, plan.days, shipment)))
+}
+
 // The same desk with every day, wait and fee that concerns the three answers taken out.
 fn without_answers(desk: Desk) -> Desk {
   others = Step.all.filter(step => step is not :telex | :waybill | :indemnity)
