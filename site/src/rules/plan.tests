@@ -105,3 +105,19 @@ test "under telex release or a waybill, the tick does nothing" (drawn: Shipment,
   expect ticked.steps() == plain.steps() and ticked.days == plain.days
   expect ticked.accounts == plain.accounts and ticked.papers == plain.papers
 }
+
+test "a wait for the ship moves Alongside and all after it alike, and changes no charge" (
+  drawn: Shipment,
+  desk: Desk,
+  days_early: i16,
+) {
+  unbooked = Shipment { ..drawn, agreed_on: to_rotterdam.agreed_on, sails_on: none }
+  plain = Plan(unbooked, desk)
+  sails_on = unbooked.agreed_on.plus_days(plain.days.day(:on_board) + days_early)
+  booked = Plan(Shipment { ..unbooked, sails_on }, desk)
+  expect booked.accounts == plain.accounts and booked.steps() == plain.steps()
+  for step in plain.steps() {
+    moved = if Int(step) >= Int(Step.alongside) { max(Int(days_early), 0) } else { 0 }
+    expect booked.days.day(step) == plain.days.day(step) + moved
+  }
+}

@@ -11,9 +11,12 @@ pub data Slot { start: Int, day: Int }
 pub type Schedule { slots: List<Slot>, pub readonly uses_letter: Bool }
   claim @slots.size == Step.all.size and are_within_limit(@slots)
 
+// No two dates are further apart than this, by the claim on `time.days_between`.
+const longest_wait = 7_000_000
+
 // No step takes over a year, which keeps the dates and the daily fees far from overflowing.
 spec fn are_within_limit(slots: [Slot]) -> Bool {
-  every slot in slots { 0 <= slot.day <= 365 * slots.size }
+  every slot in slots { 0 <= slot.day <= longest_wait + 365 * slots.size }
 }
 
 pub fn Schedule.slot(self, step: Step) -> Slot { @slots[Int(step)] }
@@ -49,7 +52,17 @@ fn days_taken(step: Step, route: Route, timings: Timings) -> Days {
   }
 }
 
-// The first day on which all that the step waits for is done. `slots` has the steps above it.
+// Cargo that's booked on a sailing waits at the origin port, and is brought alongside just in time.
+fn held_until(step: Step, shipment: Shipment, timings: Timings) -> Int {
+  if step == :alongside and shipment.sailing_day() is some(sailing) {
+    max(sailing - timings.days_for(:on_board) - timings.days_for(:alongside), 0)
+  } else {
+    0
+  }
+}
+
+// The first day on which the step isn't held for the ship, and all that it waits for is done.
+// `slots` has the steps above it.
 fn first_start(
   step: Step,
   slots: [Slot],
@@ -58,14 +71,14 @@ fn first_start(
   timings: Timings,
 ) -> Int {
   proved require slots.size == Int(step) and are_within_limit(slots)
-  claim 0 <= result <= 365 * slots.size
+  claim 0 <= result <= longest_wait + 365 * slots.size
   claim every earlier: Step {
     if waits_for(step, earlier, shipment, uses_letter, timings) {
       slots[Int(earlier)].day <= result
     }
   }
 
-  var start = 0
+  var start = held_until(step, shipment, timings)
   for at, slot in slots {
     invariant every earlier: Step {
       if Int(earlier) < at and waits_for(step, earlier, shipment, uses_letter, timings) {

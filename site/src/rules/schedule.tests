@@ -48,10 +48,13 @@ test "the cargo can't be told to move in no time" {
 
 test "no step starts later than it has to" (shipment: Shipment, route: Route, timings: Timings) {
   days = plan(shipment, route, timings)
+  ready = plan(Shipment { ..shipment, sails_on: none }, route, timings).day(:on_board)
+  days_early = max((shipment.sailing_day() else ready) - ready, 0)
   for step in Step.all {
     needed =
       Step.all.filter(earlier => waits_for(step, earlier, shipment, days.uses_letter, timings))
-    expect days.slot(step).start == (needed.map(earlier => days.day(earlier)).max() else 0)
+    wait = if step == :alongside { days_early } else { 0 }
+    expect days.slot(step).start == (needed.map(earlier => days.day(earlier)).max() else 0) + wait
   }
 }
 
@@ -96,4 +99,29 @@ test "a collection goes through the banks without their checks" {
   expect plan(Shipment { ..sample, payment: :collection }, route_of(26, 3), Timings())
       .day(:received)
     == 18
+}
+
+fn sailing_in(days: Int) -> Shipment {
+  Shipment { ..sample, sails_on: sample.agreed_on.plus_days(days) }
+}
+
+test "the cargo waits for its ship before it's brought alongside" {
+  days = plan(sailing_in(17), route_of(26, 3), Timings())
+  expect Point.all.map(point => days.day_at(point)) == [4, 5, 6, 16, 17, 43, 44, 45, 46, 47]
+  expect days.slot(:alongside) == Slot { start: 14, day: 16 }
+  expect days.days_held(sailing_in(17)) == 0
+}
+
+test "Alongside comes before the sailing by the days that the desk gives On board" {
+  var timings = Timings()
+  expect timings.set_days(:on_board, 4)
+  days = plan(sailing_in(17), route_of(26, 3), timings)
+  expect (days.day(:at_depot), days.day(:alongside), days.day(:on_board)) == (6, 13, 17)
+}
+
+test "a sailing on or before the first day that the cargo could be on board moves nothing" {
+  sailing = each(-400, -1, 0, 8, 9)
+  expect plan(sailing_in(sailing), route_of(26, 3), Timings())
+    == plan(sample, route_of(26, 3), Timings())
+  expect plan(sailing_in(10), route_of(26, 3), Timings()).day(:on_board) == 10
 }

@@ -48,6 +48,7 @@ pub Pick is Json
 // shipment that an earlier version saved has no pick, so read that by `clerks_pick`.
 pub data Shipment {
   agreed_on: time.Date,
+  sails_on: time.Date? = none,
   route_id: Int = 1,
   load: Load = :full,
   containers: Quantity = 1,
@@ -64,6 +65,9 @@ pub data Shipment {
 }
 
 pub Shipment is Json
+
+// The sailing date in days from the sale, which is negative if the ship has already left.
+pub fn Shipment.sailing_day(self) -> Int? { time.days_between(@agreed_on, try @sails_on) }
 
 pub fn Shipment.may_use_letter(self) -> Bool { @wants_letter and @release.sends_the_bill() }
 
