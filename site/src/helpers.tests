@@ -56,6 +56,11 @@ pub fn totals(tab: BrowserTab) -> List<Text> {
   tab.texts(css(".total"))
 }
 
+pub fn copied(tab: BrowserTab) -> Text {
+  tab.click("Copy the explanation")
+  tab.copied() else ""
+}
+
 // What the seller's two fields show, as in "door_to_port, all_risks".
 pub fn seller_fields(tab: BrowserTab) -> Text {
   "{tab.value("Seller's policy")}, {tab.value("Seller's clauses")}"

@@ -1,7 +1,7 @@
 // Releasing the cargo without the original bill. The dates and totals were worked out by hand.
 import json
 import test_tabs { BrowserTab, css }
-import ./helpers { add_wait, band, enter, on_1_march, open_with, place, totals }
+import ./helpers { add_wait, band, copied, enter, on_1_march, open_with, place, totals }
 import ./rules/desk { Desk }
 import ./rules/sample { sample_desk }
 import ./rules/tariff { Fee }
@@ -38,11 +38,6 @@ fn loser(tab: BrowserTab) -> Text? {
     .first_where(it => it.starts_with("The buyer can take the cargo without paying."))
   rest = warning.cut_text(", so ").1 else panic("it names nobody")
   Text(rest.strip_suffix(" stands to lose S$80,000.00.") else panic("it has the wrong value"))
-}
-
-fn copied(tab: BrowserTab) -> Text {
-  tab.click("Copy the explanation")
-  tab.copied() else ""
 }
 
 test "a telex release waits for the bank to be paid, if there is one" {

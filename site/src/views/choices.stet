@@ -45,12 +45,21 @@ view Cargo(shipment: Shipment, route_id: Int) {
         on.change={choose(Shipment { ..store.chosen, value })}
       />
     </label>
-    <label class="whole">
+    <label>
       "Sale agreed"
       <input
         type="date"
         value={shipment.agreed_on}
         on.change={choose(Shipment { ..store.chosen, agreed_on: value })}
+      />
+    </label>
+    <label>
+      "Ship sails"
+      <input
+        type="date"
+        max="9999-12-31"
+        value={shipment.sails_on}
+        on.change={choose(Shipment { ..store.chosen, sails_on: value })}
       />
     </label>
   </fieldset>

@@ -93,6 +93,7 @@ const her_policy = Policy { reach: :port_to_door, clause: :basic }
 // Nothing here is as the page first has it, so a field that's reset would show.
 const unusual = Shipment {
   ..on_1_march,
+  sails_on: time.Date { year: 2027, month: 3, day: 25 },
   route_id: 4,
   load: :shared,
   containers: 3,
@@ -154,6 +155,10 @@ test "every other control changes just its own field" {
 
   expect saved_after(tab, () => enter(tab, "Sale agreed", "2027-03-02"))
     == Shipment { ..unusual, agreed_on: time.Date { year: 2027, month: 3, day: 2 } }
+  expect saved_after(tab, () => enter(tab, "Ship sails", "2027-04-02"))
+    == Shipment { ..unusual, sails_on: time.Date { year: 2027, month: 4, day: 2 } }
+  expect saved_after(tab, () => enter(tab, "Ship sails", ""))
+    == Shipment { ..unusual, sails_on: none }
   expect saved_after(tab, () => tab.type("Buyer's policy", "Port to port"))
     == Shipment { ..unusual, buyer_policy: Policy { reach: :port_to_port, clause: :basic } }
   expect saved_after(tab, () => tab.type("Buyer's clauses", "All risks"))

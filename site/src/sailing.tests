@@ -1,0 +1,180 @@
+// Planning around the ship's sailing date. The dates and totals were worked out by hand.
+import test_tabs { BrowserTab, css, open_tab }
+import ./helpers { enter, on_1_march, open_with, totals }
+
+with test_tabs
+
+const field = "Ship sails"
+
+fn open_sailing(date: Str) -> BrowserTab {
+  tab = open_with(on_1_march)
+  enter(tab, field, date)
+  tab
+}
+
+// The dates of Origin depot, Alongside, On board, Ship arrives and Unloaded.
+fn cargo_dates(tab: BrowserTab) -> Text {
+  dates = tab.texts(css(".ruler small"))
+  "{dates[2..6].join(", ")}, {dates[9]}"
+}
+
+const with_no_date = "7 Mar, 9 Mar, 10 Mar, 5 Apr, 9 Apr"
+const for_18_march = "7 Mar, 17 Mar, 18 Mar, 13 Apr, 17 Apr"
+
+fn says(tab: BrowserTab, words: Str) -> Bool {
+  tab.texts(css(".notices p")).any(notice => notice.contains(words))
+}
+
+// Coming from another field puts the cursor in the date's first part.
+fn press_keys(tab: BrowserTab, keys: Str) {
+  tab.focus("Containers")
+  tab.focus(field)
+  for key in keys.words() { tab.press(key) }
+}
+
+test "a new shipment has no sailing date, and nor has one that was saved earlier" {
+  tab = open_tab("/")
+  expect tab.value(field) == ""
+  tab.store(
+    :local,
+    "shipment",
+    `{"agreed_on":"2027-03-01","route_id":1,"load":"full","containers":1,"cubic_meters":7,"value":80000.00,"term":"cif","handover":{"cost":"arrived","risk":"on_board"},"seller_policy":{"reach":"port_to_port","clause":"basic"},"buyer_policy":{"reach":"nowhere","clause":"all_risks"},"payment":"credit","release":"paper","wants_letter":false}`,
+  )
+
+  tab.reload()
+  expect tab.value(field) == "" and cargo_dates(tab) == with_no_date
+  expect totals(tab) == ["S$3,513.00", "S$18,095.00"]
+
+  // This shows that it was read, and didn't give way to a new one.
+  tab.click("Shared container")
+  expect tab.value("Volume in m³") == "7"
+}
+
+fn expect_18_march(tab: BrowserTab) {
+  expect tab.value(field) == "2027-03-18" and cargo_dates(tab) == for_18_march
+  expect says(tab, "The papers arrive 12 days before the cargo.")
+  expect says(tab, "Uninsured: Seller's door to Alongside. For 12 days, the seller")
+  expect tab.texts(css(".holders li"))[0] == "Not yet issued, 1 Mar to 20 Mar"
+  expect totals(tab) == ["S$3,513.00", "S$18,095.00"]
+  expect tab.texts(css(".documents li")).has("Bill of lading After: On board 20 Mar")
+  tab.click("Timeline")
+  expect tab.is_visible("Export permit 6 Mar") and tab.is_visible("Bill of lading 20 Mar")
+
+  // CIF is uninsured for 12 days before the ship, and 3 after it.
+  tab.click("Compare terms")
+  expect tab.texts(css(".compare td:nth-child(5)"))[5] == "15 days"
+}
+
+test "On board takes the sailing date, which survives a reload" {
+  tab = open_with(on_1_march)
+  expect says(tab, "Uninsured: Seller's door to Alongside. For 4 days, the seller")
+  enter(tab, field, "2027-03-18")
+  expect_18_march(tab)
+  tab.reload()
+  expect_18_march(tab)
+}
+
+test "the sailing date stays when the sale moves, and can be emptied" {
+  tab = open_sailing("2027-03-18")
+  enter(tab, "Sale agreed", "2027-03-04")
+  expect cargo_dates(tab) == "10 Mar, 17 Mar, 18 Mar, 13 Apr, 17 Apr"
+  expect says(tab, "Uninsured: Seller's door to Alongside. For 9 days, the seller")
+  enter(tab, field, "")
+  expect cargo_dates(tab) == "10 Mar, 12 Mar, 13 Mar, 8 Apr, 12 Apr"
+}
+
+test "the late warning's buttons go by the sailing date, and keep it" {
+  tab = open_sailing("2027-03-18")
+  tab.type("Route", "Singapore → Jakarta, 2 days")
+  expect says(tab, "The papers would arrive 10 days after the cargo. The ship is in on 20 Mar,")
+  expect tab.texts(css(".ruler small"))[7] == "1 Apr"
+  expect totals(tab) == ["S$1,543.00", "S$10,755.00"]
+  expect tab.texts(css(".urgent button")).filter(label => label.contains("cargo released")) == [
+    "Sea waybill: cargo released 22 Mar, unpaid",
+    "Letter of indemnity: cargo released 23 Mar, unpaid",
+  ]
+  tab.click("Sea waybill: cargo released 22 Mar, unpaid")
+  expect tab.value(field) == "2027-03-18" and tab.is_visible(css(".tick.greyed"))
+  expect tab.texts(css(".documents li")).has("Sea waybill After: On board 19 Mar")
+}
+
+test "a shared container is packed as before, and then waits for the ship" {
+  tab = open_with(on_1_march)
+  tab.click("FCA")
+  tab.click("Shared container")
+  expect says(tab, "Uninsured: Origin depot to Unloaded. For 37 days, the buyer")
+  expect totals(tab) == ["S$545.00", "S$18,494.00"]
+  enter(tab, field, "2027-03-25")
+  expect cargo_dates(tab) == "7 Mar, 24 Mar, 25 Mar, 20 Apr, 26 Apr"
+  expect says(tab, "Uninsured: Origin depot to Unloaded. For 50 days, the buyer")
+  expect totals(tab) == ["S$545.00", "S$18,494.00"]
+  tab.click("Timeline")
+  expect tab.is_visible("Packed into the shared container 9 Mar")
+}
+
+test "a case opens without a sailing date, and going back brings hers" {
+  tab = open_sailing("2027-03-18")
+  tab.click("The ship beats its papers")
+  expect tab.value(field) == "" and tab.texts(css(".ruler small"))[4] == "10 Mar"
+
+  // A case that she has given a date is her work too.
+  enter(tab, field, "2027-03-20")
+  tab.click("Nothing left to chance")
+  tab.reload()
+  tab.click("Go back")
+  expect tab.value(field) == "2027-03-20"
+  tab.click("Go back")
+  expect_18_march(tab)
+}
+
+test "the sailing date outlasts an edit to the desk's rules, and its Undo" {
+  tab = open_sailing("2027-03-25")
+  tab.click("Desk rules")
+  tab.click("Timings")
+  enter(tab, "On board: days", "3")
+  expect cargo_dates(tab) == "7 Mar, 22 Mar, 25 Mar, 20 Apr, 24 Apr"
+  enter(tab, field, "2027-03-18")
+  tab.click("Undo")
+  expect tab.value(field) == "2027-03-18" and cargo_dates(tab) == for_18_march
+}
+
+test "a date that's typed a key at a time changes nothing until it's whole" {
+  set_time_limit(120s)
+  tab = open_with(on_1_march)
+  tab.focus(field)
+  for key in ["0", "3", "1", "8", "2", "0", "2"] {
+    tab.press(key)
+    expect not (tab.stored(:local, "shipment") else "").contains("sails_on")
+  }
+
+  tab.press("7")
+  expect (tab.stored(:local, "shipment") else "").contains("sails_on")
+  expect cargo_dates(tab) == for_18_march
+}
+
+test "a date that's left with a part missing or a short year changes nothing" {
+  set_time_limit(120s)
+  tab = open_sailing("2027-03-18")
+  press_keys(tab, each("backspace", "tab tab 2 8"))
+  tab.click(css("h1"))
+  expect cargo_dates(tab) == for_18_march
+  tab.reload()
+  expect tab.value(field) == "2027-03-18"
+}
+
+test "rubbing out every part of the date empties it" {
+  set_time_limit(120s)
+  tab = open_sailing("2027-03-18")
+  press_keys(tab, "backspace tab backspace tab backspace")
+  expect cargo_dates(tab) == with_no_date
+}
+
+test "the ship can sail any time after the sale" {
+  tab = open_sailing("9999-03-18")
+  enter(tab, "Sale agreed", "1000-03-01")
+  expect cargo_dates(tab) == for_18_march and totals(tab) == ["S$3,513.00", "S$18,095.00"]
+  tab.click("Timeline")
+  expect tab.is_visible("On board 18 Mar")
+  tab.click("Compare terms")
+  expect tab.count(css(".compare tbody tr")) == 11
+}
