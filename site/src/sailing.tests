@@ -1,6 +1,6 @@
 // Planning around the ship's sailing date. The dates and totals were worked out by hand.
 import test_tabs { BrowserTab, css, open_tab }
-import ./helpers { enter, on_1_march, open_with, totals }
+import ./helpers { copied, enter, on_1_march, open_with, totals }
 
 with test_tabs
 
@@ -177,4 +177,36 @@ test "the ship can sail any time after the sale" {
   expect tab.is_visible("On board 18 Mar")
   tab.click("Compare terms")
   expect tab.count(css(".compare tbody tr")) == 11
+}
+
+fn warnings(tab: BrowserTab) -> List<Text> { tab.texts(css(".notices [role=alert]")) }
+
+fn missed(sailing: Str, ready: Str) -> Text {
+  "The cargo can't make the sailing on {sailing}. It can't be on board until {ready}, so the dates here are for a ship that sails then."
+}
+
+test "a sailing that the cargo can't make moves nothing, and gets a warning" {
+  (typed, written) = each(("2027-03-09", "9 Mar 2027"), ("2026-03-18", "18 Mar 2026"))
+  tab = open_sailing(typed)
+  warning = missed(written, "10 Mar 2027")
+  expect tab.value(field) == typed and cargo_dates(tab) == with_no_date
+  expect totals(tab) == ["S$3,513.00", "S$18,095.00"]
+  expect warnings(tab) == [warning] and tab.is_visible("Misses the ship")
+  expect copied(tab).contains("\n- {warning}\n")
+  tab.set_printing(true)
+  expect tab.is_visible("The cargo can't make the sailing on {written}.")
+}
+
+test "a sailing that the cargo just makes is missed after a later sale or slower rules" {
+  tab = open_sailing("2027-03-10")
+  expect warnings(tab) == [] and not tab.is_visible("Misses the ship")
+  enter(tab, "Sale agreed", "2027-03-02")
+  expect warnings(tab) == [missed("10 Mar 2027", "11 Mar 2027")]
+  enter(tab, "Sale agreed", "2027-03-01")
+  tab.click("Desk rules")
+  tab.click("Timings")
+  enter(tab, "On board: days", "3")
+  expect warnings(tab) == [missed("10 Mar 2027", "12 Mar 2027")]
+  tab.click("Undo")
+  expect warnings(tab) == [] and tab.value(field) == "2027-03-10"
 }

@@ -20,6 +20,11 @@ pub fn date(plan: Plan, day: Int) -> Text {
   "{found.day} {time.month_names[found.month - 1].first_bytes(3)}"
 }
 
+pub fn date_with_year(plan: Plan, day: Int) -> Text {
+  found = plan.shipment.agreed_on.plus_days(day) else return date(plan, day)
+  "{date(plan, day)} {found.year}"
+}
+
 pub fn dates(plan: Plan, first: Int, last: Int) -> Text {
   "{date(plan, first)} to {date(plan, last)}"
 }

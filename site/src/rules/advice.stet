@@ -21,6 +21,7 @@ pub table Creditor | phrase: Str {
 pub type Notice =
   | papers_late(days: Int)
   | papers_in_time(days_early: Int)
+  | sailing_missed(day: Int)
   | cargo_held(days: Int)
   | unpaid(Creditor)
   | unpriced(Condition)
@@ -79,6 +80,7 @@ pub fn notices(plan: Plan) -> List<Notice> {
   }
 
   var found: List<Notice> = [papers_notice(plan)]
+  if plan.missed_sailing() is some(day) { found.push(:sailing_missed(day)) }
   held = plan.days.days_held(plan.shipment)
   if held > 0 and not plan.days.are_papers_late(plan.shipment) { found.push(:cargo_held(held)) }
   if unpaid_creditor(plan) is some(creditor) { found.push(:unpaid(creditor)) }
@@ -222,7 +224,8 @@ spec fn keeps_to(notice: Notice, was: Shipment, now: Shipment) -> Bool {
     :uninsured(gap) if gap.party == :buyer => now
       == Shipment { ..was, buyer_policy: now.buyer_policy }
     :uninsured(_) | :duty_unmet(_) => now.is_otherwise(was)
-    :papers_in_time(_) | :cargo_held(_) | :unpaid(_) | :unpriced(_) => now == was
+    :papers_in_time(_) | :sailing_missed(_) | :cargo_held(_) | :unpaid(_) | :unpriced(_) =>
+      now == was
   }
 }
 
@@ -237,7 +240,7 @@ pub fn remedies(notice: Notice, now: Shipment, desk: Desk) -> List<Remedy> {
     ]
     :uninsured(gap) => [insure(gap.party, now, desk)]
     :better_for_containers(term) => [switch_to(term, now, desk)]
-    :papers_in_time(_) | :cargo_held(_) | :unpaid(_) | :unpriced(_) => []
+    :papers_in_time(_) | :sailing_missed(_) | :cargo_held(_) | :unpaid(_) | :unpriced(_) => []
   }
 }
 

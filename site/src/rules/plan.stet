@@ -148,6 +148,12 @@ fn party_band(handover: Point) -> List<Stretch<Party>> {
 
 pub fn Plan.is_varied(self) -> Bool { not @shipment.term.allows(@shipment.handover) }
 
+// The sailing date, if the cargo can't be on board by then.
+pub fn Plan.missed_sailing(self) -> Int? {
+  sailing = try @shipment.sailing_day()
+  if sailing < @days.day(:on_board) { sailing } else { none }
+}
+
 // The same shipment as it would be if the clerk chose this term. If she has moved the handovers out
 // of their own term and into this one, they stay where she put them.
 pub fn under_term(take shipment: Shipment, term: Term, desk: Desk) -> Shipment {

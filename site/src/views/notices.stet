@@ -12,7 +12,7 @@ pub view Notices(plan: Plan) {
   <ul class="sheet notices" aria-label="Things to point out" tabindex="-1">
     for notice in advice.notices(plan) key title(notice, plan) {
       (tone, icon) = look(notice)
-      is_urgent = notice is :papers_late(_) | :unpaid(_)
+      is_urgent = notice is :papers_late(_) | :sailing_missed(_) | :unpaid(_)
       <li data-tone={tone} class.urgent={is_urgent}>
         <Icon name={icon}/>
         <p role={if is_urgent { "alert" }}>
@@ -31,6 +31,7 @@ pub view Notices(plan: Plan) {
 table look(notice: Notice) -> (Literal, icons.Drawing) {
   :papers_late(_) or :cargo_held(_) => ("late", icons.clock_alert)
   :papers_in_time(_)                => ("in_time", icons.circle_check)
+  :sailing_missed(_) => ("late", icons.calendar_x)
   :uninsured(_) or :duty_unmet(_)   => ("uninsured", icons.shield_off)
   :unpaid(_)                        => ("unpaid", icons.banknote_x)
   :unpriced(_)                      => ("note", icons.tag)
@@ -44,6 +45,7 @@ pub fn title(notice: Notice, plan: Plan) -> Text {
     :papers_late(days) => "The papers would arrive {words.days(days)} after the cargo."
     :papers_in_time(0) => "The papers arrive on the same day as the cargo."
     :papers_in_time(days) => "The papers arrive {words.days(days)} before the cargo."
+    :sailing_missed(day) => "The cargo can't make the sailing on {words.date_with_year(plan, day)}."
     :cargo_held(days) => "The cargo waits {words.days(days)} to be released."
     :unpaid(_) => "The buyer can take the cargo without paying."
     :unpriced(answer) => "{answer.label} isn't priced."
@@ -58,6 +60,7 @@ pub fn detail(notice: Notice, plan: Plan) -> Text {
   match notice {
     :papers_late(_) => "{race(plan)} {holdup(plan)}{daily_fees(plan)}{liability(plan)}"
     :papers_in_time(_) => race(plan)
+    :sailing_missed(_) => earliest_sailing(plan)
     :cargo_held(_) => waits(plan)
     :unpaid(creditor) => credit_risk(creditor, plan)
     :unpriced(_) => "The desk's rules have no charge for it, so the totals leave it out."
@@ -77,6 +80,11 @@ fn race(plan: Plan) -> Text {
   }
 
   "The ship is in on {ship}, and {papers} on {words.date(plan, plan.days.papers_day(plan.shipment))}."
+}
+
+fn earliest_sailing(plan: Plan) -> Text {
+  ready = words.date_with_year(plan, plan.days.day(:on_board))
+  "It can't be on board until {ready}, so the dates here are for a ship that sails then."
 }
 
 fn holdup(plan: Plan) -> Text {
