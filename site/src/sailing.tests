@@ -210,3 +210,18 @@ test "a sailing that the cargo just makes is missed after a later sale or slower
   tab.click("Undo")
   expect warnings(tab) == [] and tab.value(field) == "2027-03-10"
 }
+
+test "the line of facts gives any sailing date with its year, in the email and in print" {
+  (typed, ending) = each(
+    ("", ""),
+    ("2027-03-18", " · Ship sails 18 Mar 2027"),
+    ("2028-02-29", " · Ship sails 29 Feb 2028"),
+    ("2027-03-09", " · Ship sails 9 Mar 2027 (the cargo can't make it)"),
+  )
+
+  tab = open_sailing(typed)
+  facts = "Singapore → Rotterdam · 1 container (FCL) · Goods worth S$80,000.00 · Letter of credit · Paper release · Agreed 1 Mar 2027{ending}"
+  expect copied(tab).lines()[1] == facts
+  tab.set_printing(true)
+  expect tab.is_visible(facts)
+}

@@ -55,14 +55,19 @@ pub fn contract(plan: Plan) -> Text {
 
 pub fn facts(plan: Plan) -> Text {
   (shipment, release) = (plan.shipment, plan.shipment.release)
-  parts: List<Text> = [
+  var parts: List<Text> = [
     plan.route.title(),
     "{charges.units_text(shipment)} ({shipment.load.code})",
     "Goods worth {sgd(shipment.value)}",
     shipment.payment.label,
     if release.sends_the_bill() { "{release.label} release" } else { release.label },
-    "Agreed {date(plan, 0)} {shipment.agreed_on.year}",
+    "Agreed {date_with_year(plan, 0)}",
   ]
+  if shipment.sailing_day() is some(day) {
+    caveat = if plan.missed_sailing() is none { "" } else { " (the cargo can't make it)" }
+    parts.push("Ship sails {date_with_year(plan, day)}{caveat}")
+  }
+
   parts.join(" · ")
 }
 
