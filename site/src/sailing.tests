@@ -225,3 +225,17 @@ test "the line of facts gives any sailing date with its year, in the email and i
   tab.set_printing(true)
   expect tab.is_visible(facts)
 }
+
+test "the timeline fits a phone, however long the wait" {
+  set_time_limit(120s)
+  tab = open_with(on_1_march)
+  tab.resize(390, 800)
+  tab.click("Timeline")
+  for route in ["Singapore → Rotterdam, 26 days", "Singapore → Jakarta, 2 days"] {
+    tab.type("Route", route)
+    for date in ["2027-03-18", "2027-03-28", "2027-04-25", "2027-09-01", "2028-03-18"] {
+      enter(tab, field, date)
+      expect not tab.overflows_horizontally(css("html"))
+    }
+  }
+}

@@ -7,7 +7,7 @@
 .chart { position: relative; padding-top: 2.9rem }
 
 .backdrop { position: absolute; inset: 0 0.5rem 0 calc(var(--names) + var(--dates)) }
-.backdrop small { position: absolute; inset-block: 0; padding-left: 0.3rem; border-left: 1px solid var(--border); color: var(--muted-foreground); font-size: 0.78rem; white-space: nowrap }
+.backdrop small { position: absolute; inset-block: 0; right: -1.25rem; overflow: hidden; padding-left: 0.3rem; border-left: 1px solid var(--border); color: var(--muted-foreground); font-size: 0.78rem; text-overflow: ellipsis; white-space: nowrap }
 
 .margin {
   position: absolute;
@@ -22,6 +22,8 @@
   line-height: 1.5rem;
   white-space: nowrap;
 }
+
+.margin.near-end { justify-content: flex-end }
 
 ol { position: relative; margin: 0; padding: 0; list-style: none }
 li { margin: 0 }

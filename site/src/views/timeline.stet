@@ -71,6 +71,7 @@ view Backdrop(plan: Plan) {
     }
     <p
       class="margin"
+      class.near-end={percent(plan, ship + late / 2) > 75.0}
       data-tone={if late > 0 { "late" } else { "in_time" }}
       style.left="{percent(plan, ship + min(late, 0))}%"
       style.width="{percent(plan, late.abs())}%"
