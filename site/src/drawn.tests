@@ -25,8 +25,10 @@ fn draw_handover(edit rng: Rng) -> Handover {
 
 // It has no pick on record, so the page shows its policy as it is.
 fn draw_shipment(edit rng: Rng, term: Term) -> Shipment {
+  agreed_on = on_1_march.agreed_on.plus_days(rng.below(800)) else panic("that's in this century")
   Shipment {
-    agreed_on: on_1_march.agreed_on.plus_days(rng.below(800)) else panic("that's in this century"),
+    agreed_on,
+    sails_on: if rng.chance(0.5) { agreed_on.plus_days(rng.between(-5, 45)) } else { none },
     route_id: rng.between(1, 8),
     load: one_of(edit rng, Load.all),
     containers: rng.between(1, 12),

@@ -161,6 +161,12 @@ fn check_notices(tab: BrowserTab, plan: Plan) {
   loser = loser_if_unpaid(plan)
   var warnings = List<Text>()
   if late > 0 { warnings.push(warning) }
+  if plan.shipment.sails_on is some(date)
+      and plan.shipment.agreed_on.plus_days(plan.days.day(:on_board)) != date {
+    day = date.day_number() - plan.shipment.agreed_on.day_number()
+    warnings.push("The cargo can't make the sailing on {date_of(plan, day)} {date.year}.")
+  }
+
   if loser is not none {
     warnings.push("The buyer can take the cargo without paying.")
   }
