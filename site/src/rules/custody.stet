@@ -77,6 +77,18 @@ pub fn band(days: Schedule, shipment: Shipment) -> List<Stretch<Holder>> {
   // The papers only change hands when a step is done, so this skips the days between.
   var spells = List<Stretch<Holder>>(), start = 0, day = 0
   while day < end {
+    invariant 0 <= start <= day <= end and (day < end or start == end)
+    invariant every open in start..day {
+      holder_on(open, days, shipment) == holder_on(day, days, shipment)
+    }
+
+    invariant every spell in spells {
+      spell.end <= start
+        and every held in spell.start..spell.end { spell.value == holder_on(held, days, shipment) }
+    }
+
+    invariant every done in 0..start { bands.depth_at(spells, done) == 1 }
+
     holder = holder_on(day, days, shipment)
     day = next_step_day(day, end, days)
     if day == end or holder_on(day, days, shipment) != holder {
@@ -90,6 +102,10 @@ pub fn band(days: Schedule, shipment: Shipment) -> List<Stretch<Holder>> {
 
 // The first later day on which a step is done, or `end` if that's sooner.
 fn next_step_day(day: Int, end: Int, days: Schedule) -> Int {
+  proved require day < end
+  claim day < result <= end
+  claim every step: Step { days.day(step) <= day or result <= days.day(step) }
+
   var next = end
   for step in Step.all {
     if day < days.day(step) < next { next = days.day(step) }

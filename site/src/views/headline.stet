@@ -26,7 +26,9 @@ pub view Headline(plan: Plan) {
       if plan.days.are_papers_late(plan.shipment) {
         " " <span class="badge danger">"Papers late"</span>
       }
-      if plan.missed_sailing() is not none { " " <span class="badge danger">"Misses the ship"</span> }
+      if plan.missed_sailing() is not none {
+        " " <span class="badge danger">"Misses the ship"</span>
+      }
       if plan.is_varied() { " " <span class="badge warning">"Varied"</span> }
     </h2>
     <p>{words.cost_sentence(plan)} " " <strong>{words.risk_sentence(plan)}</strong></p>

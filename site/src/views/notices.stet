@@ -31,7 +31,7 @@ pub view Notices(plan: Plan) {
 table look(notice: Notice) -> (Literal, icons.Drawing) {
   :papers_late(_) or :cargo_held(_) => ("late", icons.clock_alert)
   :papers_in_time(_)                => ("in_time", icons.circle_check)
-  :sailing_missed(_) => ("late", icons.calendar_x)
+  :sailing_missed(_)                => ("late", icons.calendar_x)
   :uninsured(_) or :duty_unmet(_)   => ("uninsured", icons.shield_off)
   :unpaid(_)                        => ("unpaid", icons.banknote_x)
   :unpriced(_)                      => ("note", icons.tag)
