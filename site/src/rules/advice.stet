@@ -56,6 +56,10 @@ pub fn notices(plan: Plan) -> List<Notice> {
   // A letter of indemnity never makes that warning go away.
   claim if plan.has(:indemnity) { result[0] is :papers_late(_) }
 
+  claim every day: Int {
+    result.has(:sailing_missed(day)) == (plan.missed_sailing() == day)
+  }
+
   // Cargo that can be taken unpaid gets a warning, which names who would lose.
   claim every creditor: Creditor {
     result.has(:unpaid(creditor)) == (unpaid_creditor(plan) == creditor)

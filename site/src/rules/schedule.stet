@@ -78,8 +78,18 @@ fn first_start(
     }
   }
 
+  spec held = held_until(step, shipment, timings)
+  claim result >= held
+  claim result == held or any earlier: Step {
+    waits_for(step, earlier, shipment, uses_letter, timings) and slots[Int(earlier)].day == result
+  }
+
   var start = held_until(step, shipment, timings)
   for at, slot in slots {
+    invariant start == held or any earlier: Step {
+      waits_for(step, earlier, shipment, uses_letter, timings) and slots[Int(earlier)].day == start
+    }
+
     invariant every earlier: Step {
       if Int(earlier) < at and waits_for(step, earlier, shipment, uses_letter, timings) {
         slots[Int(earlier)].day <= start
@@ -92,6 +102,27 @@ fn first_start(
   }
 
   start
+}
+
+// Each step starts as soon as it's no longer held for the ship, or the day that a need is done.
+pub spec fn Schedule.is_prompt(self, shipment: Shipment, timings: Timings) -> Bool {
+  every step: Step {
+    starts_promptly(step, @slots, shipment, @uses_letter, timings)
+  }
+}
+
+spec fn starts_promptly(
+  step: Step,
+  slots: [Slot],
+  shipment: Shipment,
+  uses_letter: Bool,
+  timings: Timings,
+) -> Bool {
+  (start, held) = (slots[Int(step)].start, held_until(step, shipment, timings))
+  start == held
+    or (start > held and any earlier: Step {
+      waits_for(step, earlier, shipment, uses_letter, timings) and slots[Int(earlier)].day == start
+    })
 }
 
 pub fn plan(shipment: Shipment, route: Route, timings: Timings) -> Schedule {
@@ -108,6 +139,8 @@ pub fn plan(shipment: Shipment, route: Route, timings: Timings) -> Schedule {
     result.slot(step).start >= 0
       and result.day(step) == result.slot(step).start + days_taken(step, route, timings)
   }
+
+  claim result.is_prompt(shipment, timings)
 
   // The letter is used only if it would be dated before the buyer has the papers.
   claim result.uses_letter
@@ -128,6 +161,10 @@ pub fn plan(shipment: Shipment, route: Route, timings: Timings) -> Schedule {
       }
     }
 
+    invariant every done: Step {
+      if Int(done) < at { starts_promptly(done, slots, shipment, uses_letter, timings) }
+    }
+
     start = first_start(step, slots, shipment, uses_letter, timings)
     day = start + days_taken(step, route, timings)
     slots.push(Slot { start, day })
@@ -137,6 +174,53 @@ pub fn plan(shipment: Shipment, route: Route, timings: Timings) -> Schedule {
   }
 
   Schedule { slots, uses_letter }
+}
+
+pub proof fn has_a_reason_to_wait(
+  days: Schedule,
+  shipment: Shipment,
+  timings: Timings,
+  step: Step,
+) {
+  require days.is_prompt(shipment, timings)
+  claim days.slot(step).start >= held_until(step, shipment, timings)
+  claim days.slot(step).start == held_until(step, shipment, timings) or any earlier: Step {
+    waits_for(step, earlier, shipment, days.uses_letter, timings)
+      and days.day(earlier) == days.slot(step).start
+  }
+
+  prove starts_promptly(step, days.slots, shipment, days.uses_letter, timings)
+}
+
+// A step moves with what it waits for. A need that's done by Alongside and stays put doesn't count.
+pub proof fn start_follows_needs(
+  plain: Schedule,
+  booked: Schedule,
+  shipment: Shipment,
+  timings: Timings,
+  step: Step,
+  moved: Int,
+) {
+  spec unbooked = Shipment { ..shipment, sails_on: none }
+
+  require plain.is_prompt(unbooked, timings) and booked.is_prompt(shipment, timings)
+  require Int(step) <= Int(Step.indemnity) or booked.uses_letter == plain.uses_letter
+  require moved >= 0 and (moved == 0 or booked.slot(step).start >= plain.day(:alongside) + moved)
+  require every earlier: Step {
+    if waits_for(step, earlier, shipment, plain.uses_letter, timings) {
+      plain.day(earlier) <= plain.slot(step).start
+        and booked.day(earlier) <= booked.slot(step).start
+        and (booked.day(earlier) == plain.day(earlier) + moved
+          or (booked.day(earlier) == plain.day(earlier)
+            and plain.day(earlier) <= plain.day(:alongside)))
+    }
+  }
+
+  claim booked.slot(step).start
+    == max(plain.slot(step).start + moved, held_until(step, shipment, timings))
+
+  has_a_reason_to_wait(plain, unbooked, timings, step)
+  has_a_reason_to_wait(booked, shipment, timings, step)
 }
 
 // Whatever a desk does to its rules, it can't plan any of these.
