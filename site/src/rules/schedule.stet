@@ -86,16 +86,6 @@ fn first_start(
 
   var start = held_until(step, shipment, timings)
   for at, slot in slots {
-    invariant start == held or any earlier: Step {
-      waits_for(step, earlier, shipment, uses_letter, timings) and slots[Int(earlier)].day == start
-    }
-
-    invariant every earlier: Step {
-      if Int(earlier) < at and waits_for(step, earlier, shipment, uses_letter, timings) {
-        slots[Int(earlier)].day <= start
-      }
-    }
-
     if waits_for(step, Step.all[at], shipment, uses_letter, timings) {
       start = max(start, slot.day)
     }
@@ -176,6 +166,7 @@ pub fn plan(shipment: Shipment, route: Route, timings: Timings) -> Schedule {
   Schedule { slots, uses_letter }
 }
 
+// What `is_prompt` says of one step, for proofs that can't see the slots.
 pub proof fn has_a_reason_to_wait(
   days: Schedule,
   shipment: Shipment,
@@ -188,8 +179,6 @@ pub proof fn has_a_reason_to_wait(
     waits_for(step, earlier, shipment, days.uses_letter, timings)
       and days.day(earlier) == days.slot(step).start
   }
-
-  prove starts_promptly(step, days.slots, shipment, days.uses_letter, timings)
 }
 
 // A step moves with what it waits for. A need that's done by Alongside and stays put doesn't count.
@@ -219,8 +208,8 @@ pub proof fn start_follows_needs(
   claim booked.slot(step).start
     == max(plain.slot(step).start + moved, held_until(step, shipment, timings))
 
-  has_a_reason_to_wait(plain, unbooked, timings, step)
-  has_a_reason_to_wait(booked, shipment, timings, step)
+  has_a_reason_to_wait(plain, unbooked, timings, step)   // So it moves at least that far.
+  has_a_reason_to_wait(booked, shipment, timings, step)  // And no further.
 }
 
 // Whatever a desk does to its rules, it can't plan any of these.
