@@ -45,7 +45,9 @@ written in Stet, whose pages are experimental.
 - **The line of facts gives the date** with its year, and says if the cargo can't make it.
 - **The date belongs to the shipment.** It stays whatever else she changes, and giving or clearing
   it changes none of her other choices. A case, or a shipment that was saved earlier, has none.
-- **A half-typed date changes nothing.** That includes a year of fewer than four digits.
+- **A half-typed date changes nothing.** That's one with a part missing, or a year of fewer than
+  four digits. As with "Sale agreed", the page follows each whole date that the field shows while she
+  types over an old one.
 - **There's no limit on how far ahead it can be,** up to the calendar's last year, 9999.
 
 ## Releasing the cargo without the original bill
@@ -134,7 +136,10 @@ plan is proved never to panic. The other proofs speak of calls that return.
 | Every charge falls on exactly one party. | The two accounts together hold the freight, the tax, each fee that applies and a premium for each policy, once each and to the cent, and nothing else (due.stet). None is negative. Each is on the account of whoever has the leg, the clearance or the policy that it goes with, or of the party that the desk names. | The dates that daily fees are counted between, the working that's shown beside a charge, the order of the list, and the totals. |
 | Every leg has exactly one bearer of risk. | Each leg is in one stretch of the risk band, which is the seller's before the handover and the buyer's after it. The same goes for cost. | Where each term puts its handovers. |
 | Uninsured stretches are always shown. | Each leg is in one stretch of the cover band, which says "uninsured" exactly when no policy there would pay whoever bears the risk. Each such leg is in exactly one notice, which names who would lose and takes in no insured leg. | The days and the sum in the notice, that its button closes the gap, and which policy the band names where two would pay. |
-| No document is scheduled before what it depends on. | No step is begun before one that it needs is done, whether that need is built in or added by the desk. The built-in needs are stated a second time, apart from the table that the schedule reads (dependencies.stet). No list has a step above one that it waits for. | That nothing starts later than it has to, and the "After" line under each document. |
+| No document is scheduled before what it depends on. | No step is begun before one that it needs is done, whether that need is built in or added by the desk. The built-in needs are stated a second time, apart from the table that the schedule reads (dependencies.stet). No list has a step above one that it waits for. | The "After" line under each document. |
+| With no sailing date, nothing starts later than it has to. | Each step starts at the sale, or on the day that something it waits for is done. | That a case, or a shipment that was saved earlier, has no sailing date. |
+| The cargo waits for its ship, at no charge. | On board is on the sailing date whenever the cargo could be on board by then. Compared with no date, the same steps happen, those before Alongside keep their dates, and the rest all move by the wait. Alongside is before On board by just the days that On board takes. Both accounts are unchanged (sailing.stet). | The field, and half-typed dates. That giving or clearing the date changes no other choice, and that it survives a reload and "Go back". The line of facts. |
+| A sailing that the cargo can't make gets a warning. | There's a notice with the sailing date exactly when On board isn't on that date. That's exactly when the cargo couldn't be on board by then, and no date moves. | Its words, and that it's printed and copied. |
 | No delivery order is begun before the paper that the carrier accepts for it. | That paper is the telex release or the waybill under those releases, the letter of indemnity if it's on the buyer's list, and otherwise the bill in the buyer's hands. The letter is on that list exactly when it's ticked under Paper or Electronic, and would be dated before the buyer has the papers. | That the delivery order doesn't wait for the papers as well, and that an answer which isn't in use changes no date or charge. |
 | If the buyer could take the cargo without having paid, the page says so. | There's such a notice, naming who would lose, in exactly the cases that are given above. Where there's none, the cargo isn't collected until it's paid for, or its delivery order isn't begun until the bank is paid. | Its words and its sum, and that it's printed and copied. |
 | An answer that has no charge gets a notice. | That, exactly while it's in use and no charge has its condition. | Its words, and that earlier rules and shipments open unchanged. |
@@ -169,12 +174,14 @@ Nothing else about the drawing, the words, the handlers or saving is proved. The
 them.
 
 - A few fixed shipments are read back, and compared with answers that were worked out by hand.
-  Those for the three answers are in site/src/release.tests.
-- 132 shipments are drawn from fixed seeds, twelve under each term, and most on an edited desk
-  (site/src/drawn.tests). For half of them, the four bands, the list of holders, the dates, the
-  notices of gaps, late papers and unpaid cargo, and a stage are compared with a plain model
-  (views/band.tests). For the rest, either both parties' lists and the copied explanation, or the
-  timeline and "Compare terms", are compared with the plan (views/details.tests).
+  Those for the three answers are in site/src/release.tests, and those for the sailing date in
+  site/src/sailing.tests.
+- 132 shipments are drawn from fixed seeds, twelve under each term, most on an edited desk, and
+  about half with a sailing date (site/src/drawn.tests). For 66 of them, the four bands, the list of
+  holders, the dates, the notices of gaps, late papers, a missed sailing and unpaid cargo, and a
+  stage are compared with a plain model (views/band.tests). For the rest, either both parties' lists
+  and the copied explanation, or the timeline and "Compare terms", are compared with the plan
+  (views/details.tests).
 - Drawn runs of the clerk's moves compare the seller's fields with a plain model
   (site/src/store.tests). Others check that "Go back" finds all of her work (views/case_list.tests),
   and that Undo and Redo show the shipment as it was (editor/editor.tests).
@@ -207,8 +214,9 @@ The brief leaves these open, and the owner has accepted these readings.
 ## The code
 
 site/src/rules/ has the rules, with no state or views. store.stet has the state, views/ draws it,
-and editor/ edits the desk's rules. In rules/, due.stet and dependencies.stet are only for the
-proofs. They repeat the pricing and the needs on purpose, so change them too when a rule changes.
+and editor/ edits the desk's rules. In rules/, due.stet, dependencies.stet and sailing.stet are only
+for the proofs. The first two repeat the pricing and the needs on purpose, so change them too when a
+rule changes.
 
 It uses Stet's look, data tables, tabs, dialog, toasts, tooltips, icons, MultiSelect, file button and
 undo. Three parts that might have fitted were left:
