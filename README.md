@@ -127,51 +127,63 @@ presses "Insure the seller door to door". At first she has none.
 
 ## The rules that it keeps
 
-These are proved for every shipment and every set of desk rules, of the plan that the page draws
-(`Plan.new` in site/src/rules/plan.stet) and the lists and notices that are made from it. Making the
-plan is proved never to panic. The other proofs speak of calls that return.
+The first table is proved for every shipment and every set of desk rules. It's about the plan that
+the page draws (`Plan.new` in site/src/rules/plan.stet), and the lists and notices that are made from
+it. Making the plan is proved never to crash. The other proofs don't rule out a crash.
 
-| Rule | What's proved | What's only tested |
+Three things are only tested, for all of these rules:
+
+- **What the page shows, prints and copies.** That includes each notice's words and sums, and turning
+  a count of days from the sale into a date.
+- **That each field and button makes its own change and no other,** and that it's saved.
+- **The built-in meanings, which the proofs take as given.** Those are each term's handovers, who
+  clears customs under it and what cover it requires, how far each kind of policy reaches, and each
+  step's usual days.
+
+| Rule | What's proved | What else is only tested |
 |-|-|-|
-| Every charge falls on exactly one party. | The two accounts together hold the freight, the tax, each fee that applies and a premium for each policy, once each and to the cent, and nothing else (due.stet). None is negative. Each is on the account of whoever has the leg, the clearance or the policy that it goes with, or of the party that the desk names. | The dates that daily fees are counted between, the working that's shown beside a charge, the order of the list, and the totals. |
-| Every leg has exactly one bearer of risk. | Each leg is in one stretch of the risk band, which is the seller's before the handover and the buyer's after it. The same goes for cost. | Where each term puts its handovers. |
-| Uninsured stretches are always shown. | Each leg is in one stretch of the cover band, which says "uninsured" exactly when no policy there would pay whoever bears the risk. Each such leg is in exactly one notice, which names who would lose and takes in no insured leg. | The days and the sum in the notice, that its button closes the gap, and which policy the band names where two would pay. |
+| Every charge falls on exactly one party. | The two accounts together hold the freight, the tax, each fee that applies and a premium for each policy, once each and to the cent, and nothing else (due.stet). Daily fees count from landing to release, less the free days. No charge is negative. Each is on the account of whoever has the leg, the clearance or the policy that it goes with, or of the party that the desk names. | The working that's shown beside a charge, the order of the list, and the totals. |
+| Every leg has exactly one bearer of risk. | Each leg is in one stretch of the risk band, which is the seller's before the handover and the buyer's after it. The same goes for cost. | |
+| Uninsured stretches are always shown. | Each leg is in one stretch of the cover band, which says "uninsured" exactly when no policy there would pay whoever bears the risk. Each such leg is in exactly one notice, which names who would lose and takes in no insured leg. | The days in the notice, and which policy the band names where two would pay. |
 | No document is scheduled before what it depends on. | No step is begun before one that it needs is done, whether that need is built in or added by the desk. The built-in needs are stated a second time, apart from the table that the schedule reads (dependencies.stet). No list has a step above one that it waits for. | The "After" line under each document. |
-| With no sailing date, nothing starts later than it has to. | Each step starts at the sale, or on the day that something it waits for is done. | That a case, or a shipment that was saved earlier, has no sailing date. |
-| The cargo waits for its ship, at no charge. | On board is on the sailing date whenever the cargo could be on board by then. Compared with no date, the same steps happen, those before Alongside keep their dates, and the rest all move by the wait. Alongside is before On board by just the days that On board takes. Both accounts are unchanged (sailing.stet). | The field, and half-typed dates. That giving or clearing the date changes no other choice, and that it survives a reload and "Go back". The line of facts. |
-| A sailing that the cargo can't make gets a warning. | There's a notice with the sailing date exactly when On board isn't on that date. That's exactly when the cargo couldn't be on board by then, and no date moves. | Its words, and that it's printed and copied. |
-| No delivery order is begun before the paper that the carrier accepts for it. | That paper is the telex release or the waybill under those releases, the letter of indemnity if it's on the buyer's list, and otherwise the bill in the buyer's hands. The letter is on that list exactly when it's ticked under Paper or Electronic, and would be dated before the buyer has the papers. | That the delivery order doesn't wait for the papers as well, and that an answer which isn't in use changes no date or charge. |
-| If the buyer could take the cargo without having paid, the page says so. | There's such a notice, naming who would lose, in exactly the cases that are given above. Where there's none, the cargo isn't collected until it's paid for, or its delivery order isn't begun until the bank is paid. | Its words and its sum, and that it's printed and copied. |
-| An answer that has no charge gets a notice. | That, exactly while it's in use and no charge has its condition. | Its words, and that earlier rules and shipments open unchanged. |
-| A step takes the days that the desk gives it, or else its usual days. | That, from each step's start to its date, and that the voyage and the courier take the route's days. | The usual days themselves, and that the editor's fields set the days. |
-| Each document is on exactly one party's list. | That, for each document that the shipment calls for, and no other is listed. A permit is with whoever clears that customs, and the booking with whoever pays for the voyage. | Which party gets each of the others. |
-| Late papers get a warning. | The first notice is a warning exactly when the buyer gets the papers on a later day than the ship arrives, and has the number of days between. A telex release or a waybill counts in their place, and a letter of indemnity never removes the warning. The days that the cargo is said to be held are all those from arrival to release that aren't spent handling it. | That those days are shown, and at whose risk. The daily fees that it gives. Which of the ways to speed up the papers it offers, and that they help. |
-| Each answer that would release the cargo sooner is offered. | The list of answers (`sooner_releases` in advice.stet) has exactly those that would, with nothing else changed. | That the late warning shows that list, and each button's date and "unpaid". |
-| The bill of lading has one holder on each day. | That, until the cargo is unloaded or, with a letter of indemnity, the bill is surrendered if that's later. Nobody has it before it's issued, and the buyer doesn't before it has come. With the letter, it's surrendered that day. Under telex release, the seller has it until the release. Once a waybill is issued, no original is needed. | Who has it on the way, where the band stops, and that every holder is listed with its dates. |
+| With no sailing date, nothing starts later than it has to. | Each step starts at the sale, or on the day that something it waits for is done. | That no step has a built-in wait that it doesn't need. That a case, or a shipment that was saved earlier, has no sailing date. |
+| The cargo waits for its ship, at no charge. | On board is on the sailing date whenever the cargo could be on board by then. Compared with no date, the same steps happen, those before Alongside keep their dates, and the rest all move by the wait. Alongside is before On board by just the days that On board takes. Both accounts are unchanged (sailing.stet). | Half-typed dates, and that the date survives a reload and "Go back". |
+| A sailing that the cargo can't make gets a warning. | The warning comes exactly when the cargo couldn't be on board by the sailing date. Every date is then as it would be with no sailing date. | |
+| No delivery order is begun before the paper that the carrier accepts for it. | That paper is the telex release or the waybill under those releases, the letter of indemnity if it's on the buyer's list, and otherwise the bill in the buyer's hands. The letter is on that list exactly when it's ticked under Paper or Electronic, and would be dated before the buyer has the papers. | That a telex release, waybill or letter spares the delivery order its wait for the papers. That one which isn't in use changes no date or charge. |
+| If the buyer could take the cargo without having paid, the page says so. | The warning comes in exactly the cases that are given above, and names who would lose. With no warning, either the cargo doesn't leave the seller until it's paid for, or its delivery order isn't begun until the bank is paid. | |
+| A telex release, waybill or letter that has no charge gets a notice. | The notice comes exactly while one is in use and the desk has no charge with its condition. | That earlier rules and shipments open unchanged. |
+| A step takes the days that the desk gives it, or else its usual days. | Those are the days from the step's start to its date. The voyage and the courier take the route's days. | |
+| Each document is on exactly one party's list. | Each document that the shipment calls for is listed once, and no other is listed. A permit is with whoever clears that customs, and the booking with whoever pays for the voyage. | Which party gets each of the others. |
+| Late papers get a warning. | The first notice is a warning exactly when the buyer gets the papers on a later day than the ship arrives, and has the number of days between. A telex release or a waybill counts in their place, and a letter of indemnity never removes the warning. The cargo counts as held on every day from arrival to release that isn't spent handling it. | That the held days get into a notice, and at whose risk. Which ways to speed up the papers are offered, and that they help. |
+| A telex release, waybill or letter is offered if it would release the cargo sooner. | The list of those offers (`sooner_releases` in advice.stet) has exactly the ones that would, with nothing else changed. | That the late warning has that list, and each button's date and "unpaid". |
+| The bill of lading has one holder on each day. | It has one until the cargo is unloaded or, with a letter of indemnity, until the bill is surrendered if that's later. Nobody has it before it's issued, and the buyer doesn't before it has come. With the letter, it's surrendered on the day it comes. Under telex release, the seller has it until the release. Once a waybill is issued, no original is needed. | Who has it on the way, and where the band stops. |
 
-These are proved in the same way, of the functions that change a shipment (`under_term` and those
-below it in the same file, and effect.stet) or the desk's rules.
+The second table is proved of the functions that change a shipment (`under_term` and those below it
+in plan.stet, and effect.stet) or the desk's rules.
 
-| Rule | What's proved | What's only tested |
+| Rule | What's proved | What else is only tested |
 |-|-|-|
-| A change of term, handover or seller's policy leaves the rest of the shipment alone. | Choosing a term changes only the term, the handovers and the seller's policy. The handovers become the desk's for that term, unless she has moved them out of the old term and into this one. Moving a handover, or an edit to the desk that leaves the routes alone, changes at most the handovers and that policy. Picking the seller's policy changes only that. A notice's button changes only the part that the notice is about. | That each control makes its own change and no other, and that a notice's button deals with the notice. |
-| No change of term, handover or desk rule takes any reach or clause from the clerk's policy. | A policy is in force exactly as she picks it. Each of those changes, and "Buy that policy", keeps it on record and leaves the seller with all of it. | That each control makes its change, and that her policy survives a reload. |
-| After any tour of the terms, one that requires no cover shows exactly her policy. | That, for a tour of any length. It also holds after each of the other changes. | The rows of "Compare terms". |
-| A term widens her policy just enough. | Unless her pick is marked to stay short, the seller has the smallest policy that has all of hers and meets the term. One that meets it is on the required clauses or wider, and runs over each leg that the seller pays for at the buyer's risk. Where there are such legs, no more is asked. A policy that falls short always gets a notice. | Which picks are marked, and what's asked where there are no such legs. |
-| New rules don't send the shipment somewhere else. | It stays on its route if that's unchanged, or is the only route that was edited. Otherwise it keeps its two ports, if any route has them. | Which names count as the same port, and the warning when a file or the samples have no such route. All of this is only tested for a shipment that's set aside. |
-| Undo gives the shipment back. | Taking back an edit straight away leaves exactly the shipment that there was before it. | That the buttons do so, several steps of Undo and Redo, and that what she has chosen since stays. |
-| A shipment that was saved without her choice opens as it was. | Working out her choice changes nothing else in it. | Reading it, and whether its policy counts as hers. |
-| An edit to the desk changes just what was edited. | That, for setting a term's rule, adding or changing a fee, and setting a step's days or waits. | The other edits, undoing them, and saving and loading a file. |
+| A change of term, handover or seller's policy leaves the rest of the shipment alone. | Choosing a term changes only the term, the handovers and the seller's policy. The handovers become the desk's for that term, unless she has moved them to points that fit this term and not the old one. Moving a handover, or an edit to the desk that leaves the routes alone, changes at most the handovers and that policy. Picking the seller's policy changes only that. A notice's button changes only the part that the notice is about, which for late papers is the release, the letter and the payment. | That a notice's button deals with the notice, as by closing an uninsured gap. |
+| No change of term, handover or desk rule takes any reach or clause from the clerk's policy. | A policy is in force exactly as she picks it. Each of those changes, and "Buy that policy", remembers her pick and leaves the seller with all of it. | |
+| A term that requires no cover shows exactly her policy. | That holds however many terms she has tried, and after each of the changes in the row above. | The rows of "Compare terms". |
+| A term widens her policy just enough. | The seller has the smallest policy that has all of hers and meets the term, unless hers is being left short as she picked it. To meet the term, a policy has to be on the required clauses or wider, and run over each leg that the seller pays for at the buyer's risk. Where there are such legs, no more is asked. A policy that falls short always gets a notice. | That it's left short just when she picked it short. What's asked where there are no such legs. |
+| Under new rules, the shipment keeps its route if it can. | It stays on its route if that's unchanged. If that's the only route that differs, it follows it, even to other ports, and even in a colleague's file. Otherwise it keeps its two ports, if any route has them. | Which names count as the same port, and all of this for a shipment that's set aside. The warning when it changes ports. |
+| Undo gives the shipment back. | Taking back an edit straight away leaves exactly the shipment that there was before it. | Several steps of Undo and Redo, and that what she has chosen since stays. That last doesn't always hold for the route (REVIEWS.md). |
+| A shipment that was saved with no record of the clerk's policy opens as it was. | Working out which policy is hers changes nothing else in it. | Reading it, and whether its policy counts as hers. |
+| An edit to the desk changes just what was edited. | That holds for setting a term's rule, adding or changing a charge, and setting a step's days or waits. | The other edits, undoing them, and saving and loading a file. |
+
+So an edit can still change the shipment's ports. "Add a route" moves it to the new one, and removing
+the only route between its ports moves it to the first. Neither gets a warning, though a file or the
+samples do. Nor does the proof bring back a route that she had before the rules became unreadable.
 
 Saved data and loaded files are checked at run time, as they're read, against the limits that the
 proofs rely on.
 
 Each time that the rules are saved, a check at run time stops an edit from replacing text that can't
-be read. The compiler checks that the one function that does replace it is reached only by accepting
-the question. When the page asks, and when it warns, are only tested.
+be read. The compiler checks that the one function that does replace it is reached only through
+`accept_proposal`. That only "Replace them" calls this is tested, as is when the page asks or warns.
 
-Nothing else about the drawing, the words, the handlers or saving is proved. These page tests cover
-them.
+Nothing else about the page is proved. These page tests cover it.
 
 - A few fixed shipments are read back, and compared with answers that were worked out by hand.
   Those for the three answers are in site/src/release.tests, and those for the sailing date in
