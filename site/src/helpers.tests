@@ -2,6 +2,9 @@
 import json
 import test_tabs { BrowserTab, css, open_blank_tab }
 import time
+import ./rules/desk { Desk }
+import ./rules/route { Route }
+import ./rules/sample { sample_desk }
 import ./rules/shipment { Shipment }
 
 // The page's first shipment, but agreed on a day that the tests can count from.
@@ -73,3 +76,14 @@ pub fn shown_shipment(tab: BrowserTab) -> List<Text> {
     + fields.map(field => tab.value(field))
     + [seller_fields(tab)]
 }
+
+pub fn saved_rules(tab: BrowserTab) -> Desk {
+  json.decode<Desk>(tab.stored(:local, "desk") else return sample_desk())
+}
+
+pub fn shown_route(tab: BrowserTab) -> Route {
+  id = tab.value("Route").to_int()
+  saved_rules(tab).routes.first_where(route => route.id == id) else panic("it's a saved route")
+}
+
+pub fn pick_route(tab: BrowserTab, route: Route) { tab.type("Route", "{route.id}") }

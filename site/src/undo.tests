@@ -1,6 +1,9 @@
 // What Undo and Redo do to the shipment, once the clerk has gone on working since the edit.
+import random { Rng }
 import test_tabs { BrowserTab, css, open_tab }
-import ./helpers { totals }
+import ./helpers { pick_route, saved_rules, shown_route, totals }
+import ./rules/journey { Point }
+import ./rules/route { Route }
 
 with test_tabs
 
@@ -75,4 +78,131 @@ test "handovers that came from choosing a term follow its rule through Undo and 
   expect tab.value("Cost passes") == "arrived"
   tab.click("Redo")
   expect tab.value("Cost passes") == "landed"
+}
+
+// A plain model of who decided what. It keeps a diary of the clerk's turns, which the page doesn't.
+data Shown { route: Route, points: List<Text> }
+data Choice { turn: Int, is_by_term: Bool }
+
+// A shipment is known by the turn on which it was begun.
+data Quote { begun: Int, route_picked: Int, points: List<Choice> }
+data Edit { turn: Int, quote_begun: Int, from: Shown, to: Shown }
+
+data Diary { quote: Quote, aside: Quote? = none, done: List<Edit> = [], undone: List<Edit> = [] }
+
+// Each handover has two points to be at, so that her picks often meet the desk's.
+const handovers: List<(Text, Text, List<Point>)> = [
+  ("Cost passes", "CIF cost passes", [:arrived, :landed]),
+  ("Risk passes", "CIF risk passes", [:on_board, :alongside]),
+]
+
+fn shown(tab: BrowserTab) -> Shown {
+  Shown { route: shown_route(tab), points: handovers.map(it => tab.value(it.0)) }
+}
+
+fn usual_points(tab: BrowserTab) -> List<Text> {
+  usual = saved_rules(tab).rule_for(:cif).handover
+  [usual.cost.name, usual.risk.name]
+}
+
+fn flip(tab: BrowserTab, field: Str, points: [Point]) {
+  tab.type(field, points[if tab.value(field) == points[0].name { 1 } else { 0 }].label)
+}
+
+fn by_term(turn: Int) -> List<Choice> { List.filled(2, Choice { turn, is_by_term: true }) }
+
+fn new_quote(turn: Int) -> Quote {
+  Quote { begun: turn, route_picked: turn, points: by_term(turn) }
+}
+
+fn Diary.make_an_edit(edit self, tab: BrowserTab, turn: Int, edit rng: Rng) {
+  from = shown(tab)
+  kind = rng.below(4)
+  tab.click(if kind < 2 { "Terms" } else { "Routes" })
+  match kind {
+    0..=1 => flip(tab, handovers[kind].1, handovers[kind].2)
+    2 => tab.click("Add a route")
+    else => {
+      row = saved_rules(tab).routes.find(from.route) else panic("she's on one of the routes")
+      tab.click(css("tbody tr:nth-child({row + 1}) button"))
+    }
+  }
+
+  @done.push(Edit { turn, quote_begun: @quote.begun, from, to: shown(tab) })
+  @undone.clear()
+}
+
+// Half of her picks end where they began.
+fn Diary.make_a_choice(edit self, tab: BrowserTab, turn: Int, edit rng: Rng) {
+  (kind, comes_back) = (rng.below(6), rng.chance(0.5))
+  match kind {
+    0..=1 => {
+      for _ in 0..=Int(comes_back) { flip(tab, handovers[kind].0, handovers[kind].2) }
+      @quote.points[kind] = Choice { turn, is_by_term: false }
+    }
+    2 => {
+      was = shown_route(tab)
+      pick_route(tab, saved_rules(tab).routes.filter(it => it != was)[0])
+      if comes_back { pick_route(tab, was) }
+      @quote.route_picked = turn
+    }
+    3 => {
+      choose_term(tab, "CIF")
+      @quote.points = by_term(turn)
+    }
+    else => if @aside.take() is some(hers) {
+      tab.click("Go back")
+      @quote = hers
+    } else {
+      tab.click(short_hop)
+      @aside = replace(edit @quote, new_quote(turn))
+    }
+  }
+}
+
+// The edit is given in the direction that the button takes it.
+fn Diary.press(self, tab: BrowserTab, button: Str, step: Edit) {
+  (was, was_usual) = (shown(tab), usual_points(tab))
+  tab.click(button)
+  (now, usual, routes) = (shown(tab), usual_points(tab), saved_rules(tab).routes)
+
+  is_same_quote = @quote.begun == step.quote_begun
+  if is_same_quote and @quote.route_picked < step.turn and was.route == step.from.route {
+    expect now.route == step.to.route
+  } else if routes.has(was.route) {
+    expect now.route == was.route
+  }
+
+  for at, choice in @quote.points {
+    point = was.points[at]
+    expected = if is_same_quote and choice.turn < step.turn and point == step.from.points[at] {
+      step.to.points[at]
+    } else if choice.is_by_term and point == was_usual[at] {
+      usual[at]
+    } else {
+      point
+    }
+
+    expect (button, now.points[at]) == (button, expected)
+  }
+}
+
+test "whatever she does in between, Undo and Redo move only what the edit or the term decides" {
+  set_time_limit(240s)
+  var rng = random.new(each(0..8)), diary = Diary { quote: new_quote(0) }
+  tab = open_desk("Terms")
+  for turn in 1..=30 {
+    kind = rng.below(10)
+    if kind < 3 and diary.done.pop() is some(step) {
+      diary.press(tab, "Undo", Edit { ..step, from: step.to, to: step.from })
+      diary.undone.push(step)
+    } else if kind < 5 and diary.undone.pop() is some(step) {
+      diary.press(tab, "Redo", step)
+      diary.done.push(step)
+    } else if kind < 5 {
+      diary.make_an_edit(tab, turn, edit rng)
+    } else {
+      diary.make_a_choice(tab, turn, edit rng)
+    }
+  }
 }
