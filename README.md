@@ -85,6 +85,19 @@ date and no charge.
 - A wait that the desk has added to the bill of lading, or for it, doesn't pass to the waybill. One
   for "Buyer has the papers" still holds under every answer, and can be added to the delivery order.
 
+## Undo and Redo
+
+They take back or repeat only what the edit did to this shipment, and not what it did to a case or
+to another shipment.
+
+- **A route or handover that she has picked since stays,** even if she picked the same one again, or
+  in another tab. Setting a shipment aside and going back to it picks nothing.
+- **Handovers that came from choosing a term follow the desk's rule for it.** Those that she had
+  moved into the term before she chose it are still hers, as are those of a shipment that was saved
+  with no record of where they came from.
+- **The cost and the risk count separately.** If an edit moved the cost and she has since moved only
+  the risk, Undo moves the cost back.
+
 ## The desk's saved rules
 
 They're never replaced as a whole unless the clerk has agreed or nothing would be lost.
@@ -168,7 +181,8 @@ in plan.stet, and effect.stet) or the desk's rules.
 | A term that requires no cover shows exactly her policy. | That holds however many terms she has tried, and after each of the changes in the row above. | The rows of "Compare terms". |
 | A term widens her policy just enough. | The seller has the smallest policy that has all of hers and meets the term, unless hers is being left short as she picked it. To meet the term, a policy has to be on the required clauses or wider, and run over each leg that the seller pays for at the buyer's risk. Where there are such legs, no more is asked. A policy that falls short always gets a notice. | That it's left short just when she picked it short. What's asked where there are no such legs. |
 | Under new rules, the shipment keeps its route if it can. | It stays on its route if that's unchanged. If that's the only route that differs, it follows it, even to other ports, and even in a colleague's file. Otherwise it keeps its two ports, if any route has them. | Which names count as the same port, and all of this for a shipment that's set aside. The warning when it changes ports. |
-| Undo gives the shipment back. | Taking back an edit straight away leaves exactly the shipment that there was before it. | Several steps of Undo and Redo, and that what she has chosen since stays. That last doesn't always hold for the route (REVIEWS.md). |
+| Undo gives the shipment back. | Taking back an edit straight away leaves exactly the shipment that there was before it, but for the edit's mark, which the page doesn't show (sources.stet). | Several steps of Undo and Redo. |
+| Undo and Redo leave what she has picked since. | A route or handover that she has just picked stays through the Undo or Redo of any edit, and so does one of hers that lacks that edit's mark. For a route, that's while the rules have it unchanged. Handovers that a term has just set follow the desk's rule for it. | That no two edits have the same mark, which is drawn at random. That it holds through later edits, cases, "Go back" and other tabs. |
 | A shipment that was saved with no record of the clerk's policy opens as it was. | Working out which policy is hers changes nothing else in it. | Reading it, and whether its policy counts as hers. |
 | An edit to the desk changes just what was edited. | That holds for setting a term's rule, adding or changing a charge, and setting a step's days or waits. | The other edits, undoing them, and saving and loading a file. |
 
@@ -197,6 +211,8 @@ Nothing else about the page is proved. These page tests cover it.
 - Drawn runs of the clerk's moves compare the seller's fields with a plain model
   (site/src/store.tests). Others check that "Go back" finds all of her work (views/case_list.tests),
   and that Undo and Redo show the shipment as it was (editor/editor.tests).
+- Drawn runs of edits, picks and cases compare each Undo and Redo with a diary of what she chose, and
+  when (site/src/undo.tests).
 - Drawn runs of edits, Undo, loads and restores, among another tab's good and damaged saves, compare
   the saved rules, the question, the warning and the quote with a plain model
   (editor/transfer.tests).

@@ -10,18 +10,25 @@ import ./rules/cases { Case, SetAside }
 import ./rules/cover { Policy }
 import ./rules/desk { Desk }
 import ./rules/effect { Effect }
-import ./rules/journey { Handover }
+import ./rules/journey { Handover, Point }
 import ./rules/plan {
-  Plan, under_new_rules, under_rules, under_term, with_handover, with_seller_policy,
+  Plan, under_new_rules, under_rules, under_term, with_cost_at, with_handover, with_risk_at,
+  with_route, with_seller_policy,
 }
 import ./rules/route { Route }
 import ./rules/sample { sample_desk }
 import ./rules/shipment { Pick, Shipment }
+import ./rules/sources { Sources }
 import ./rules/terms { Term }
 
 var today = locale.local_date(Clock.now()) else time.date(Clock.now())
 
-live saved_shipment = storage.slot("shipment", Shipment { agreed_on: @today, seller_pick: Pick {} })
+live saved_shipment = storage.slot("shipment", Shipment {
+  agreed_on: @today,
+  seller_pick: Pick {},
+  sources: Sources {}.after_term(),
+})
+
 live saved_desk = storage.slot("desk", sample_desk(), on.outside_change: @history.clear())
 
 // The rules' text as it was last seen. The slot doesn't give that, and it stops hearing other tabs
@@ -68,7 +75,11 @@ pub fn pick_seller_policy(policy: Policy) { choose(with_seller_policy(@chosen, p
 
 pub fn preview_handover(handover: Handover?) { @dragged = handover }
 
-pub fn move_handover(handover: Handover) { choose(with_handover(@chosen, handover, @rules)) }
+pub fn pick_route(id: Int) { choose(with_route(@chosen, id)) }
+
+pub fn move_cost(point: Point) { choose(with_cost_at(@chosen, point, @rules)) }
+
+pub fn move_risk(point: Point) { choose(with_risk_at(@chosen, point, @rules)) }
 
 pub fn open_case(case: Case) {
   shown = SetAside { shipment: @chosen, route: @current.route }
@@ -102,6 +113,7 @@ fn desk_in(text: Text?) -> Desk? { json.try_decode<Desk>(try text) }
 // A tab can miss another's save, so this comes before anything that writes the rules or relies on
 // having the latest. It returns whether they can be read.
 pub fn catch_up() -> ignorable Bool {
+  @saved_shipment.read_again()
   @saved_desk.read_again()
   text = Storage.get(:local, "desk")
 
@@ -182,7 +194,10 @@ pub fn add_route() {
 fn record(edited: Desk, shipment: Shipment) {
   if edited == @rules { return }
   @history.record(Version { desk: @rules, effect: @last_effect })
-  adopt(Version { desk: edited, effect: Effect { from: @chosen, to: shipment } }, shipment)
+
+  // Marks are saved with the shipment, and other tabs make them too, so a count wouldn't do.
+  effect = Effect(@chosen, shipment, Random.below(1 << 52))
+  adopt(Version { desk: edited, effect }, effect.to)
 }
 
 pub fn undo_edit() {

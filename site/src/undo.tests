@@ -80,6 +80,68 @@ test "handovers that came from choosing a term follow its rule through Undo and 
   expect tab.value("Cost passes") == "landed"
 }
 
+test "moving the risk doesn't stop Undo from taking back what the edit did to the cost" {
+  tab = open_desk("Terms")
+  tab.type("CIF cost passes", "Landed")
+  tab.press_in("Risk handover", "left")
+  tab.click("Undo")
+  expect tab.value("Cost passes") == "arrived" and tab.value("Risk passes") == "alongside"
+}
+
+test "handovers that she moved into another term are still hers once she has switched to it" {
+  button = each("CPT", "Switch to CPT")
+  tab = open_desk("Terms")
+  tab.type("CPT cost passes", "Released")
+  tab.type("Cost passes", "Released")
+  tab.type("Risk passes", "Origin depot")
+  tab.click(css("button:not(.row-link)", text: button))
+  tab.click("Undo")
+  expect tab.has_text(heading, "CPT") and tab.value("Cost passes") == "released"
+}
+
+test "Undo leaves a route that she has picked in another tab, even if this one missed that" {
+  is_heard = each(true, false)
+  first = open_desk("Routes")
+  first.click("Remove Singapore → Rotterdam")
+  before = first.stored(:local, "shipment")
+  second = open_tab("/")
+  second.type("Route", sydney)
+  second.type("Route", jakarta)
+  if not is_heard {
+    picked = second.stored(:local, "shipment")
+    first.store(:local, "shipment", before)
+    first.store(:local, "shipment", picked, is_heard: false)
+  }
+
+  first.click("Undo")
+  expect first.has_text(heading, "CIF Jakarta") and second.has_text(heading, "CIF Jakarta")
+}
+
+test "an edit that a full browser couldn't save is made to her latest shipment, and undone" {
+  tab = open_desk("Routes")
+  tab.type("Route", jakarta)
+  tab.set_storage_full(true)
+  tab.type("Route", sydney)
+  tab.click("Add a route")
+  tab.click("Undo")
+  expect tab.has_text(heading, "CIF Sydney")
+}
+
+test "a handover that an earlier version saved counts as hers" {
+  tab = open_desk("Terms")
+  tab.store(
+    :local,
+    "shipment",
+    `{"agreed_on":"2027-03-01","route_id":1,"load":"full","containers":1,"cubic_meters":6,"value":80000.00,"term":"cif","handover":{"cost":"landed","risk":"on_board"},"seller_policy":{"reach":"port_to_port","clause":"basic"},"buyer_policy":{"reach":"nowhere","clause":"all_risks"},"payment":"credit","release":"paper","wants_letter":false}`,
+  )
+
+  tab.click(short_hop)
+  tab.type("CIF cost passes", "Landed")
+  tab.click("Go back")
+  tab.click("Undo")
+  expect totals(tab) == ["S$3,588.00", "S$18,020.00"]
+}
+
 // A plain model of who decided what. It keeps a diary of the clerk's turns, which the page doesn't.
 data Shown { route: Route, points: List<Text> }
 data Choice { turn: Int, is_by_term: Bool }

@@ -6,6 +6,7 @@ import ./desk { Desk }
 import ./journey { Leg, Party, Point }
 import ./plan { Plan }
 import ./shipment { Shipment, meets_duty }
+import ./sources { Sources }
 import ./tariff { Condition }
 import ./terms { Term }
 
@@ -223,8 +224,12 @@ spec fn keeps_to(notice: Notice, was: Shipment, now: Shipment) -> Bool {
       payment: now.payment,
       wants_letter: now.wants_letter,
     }
-    :varied | :better_for_containers(_) =>
-      now.is_otherwise(Shipment { ..was, term: now.term, handover: now.handover })
+    :varied | :better_for_containers(_) => now.is_otherwise(Shipment {
+      ..was,
+      term: now.term,
+      handover: now.handover,
+      sources: Sources { ..now.sources, route: was.sources.route },
+    })
     :uninsured(gap) if gap.party == :buyer => now
       == Shipment { ..was, buyer_policy: now.buyer_policy }
     :uninsured(_) | :duty_unmet(_) => now.is_otherwise(was)
@@ -265,7 +270,8 @@ fn switch_to(term: Term, now: Shipment, desk: Desk) -> Remedy {
 // The handovers already fit this term, so they stay, even where the desk has others for it.
 fn rename_to(term: Term, now: Shipment, desk: Desk) -> Remedy {
   switched = switch_to(term, now, desk)
-  Remedy { ..switched, shipment: plan.with_handover(switched.shipment, now.handover, desk) }
+  kept = plan.with_handover(switched.shipment, now.handover, desk)
+  Remedy { ..switched, shipment: Shipment { ..kept, sources: now.sources } }
 }
 
 fn insure(party: Party, now: Shipment, desk: Desk) -> Remedy {

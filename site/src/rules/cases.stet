@@ -34,7 +34,9 @@ pub fn Case.shipment(self, desk: Desk, agreed_on: time.Date) -> Shipment {
 
 // A case that's still as it was opened has none of the clerk's work in it.
 pub fn is_untouched(shipment: Shipment, desk: Desk) -> Bool {
-  Case.all.any(case => case.shipment(desk, shipment.agreed_on) == shipment)
+  Case.all.any(case => {
+    shipment == Shipment { ..case.shipment(desk, shipment.agreed_on), sources: shipment.sources }
+  })
 }
 
 // A shipment that a case took the place of. Its route is kept too, since the rules may be replaced

@@ -9,6 +9,7 @@ import ./journey { Handover, Leg, Party, Point }
 import ./route { Route }
 import ./schedule { Schedule }
 import ./shipment { Pick, Sgd, Shipment, falls_short }
+import ./sources { Source, Sources }
 import ./steps { Step, Timings }
 import ./tariff { Condition }
 import ./terms { Term, TermRule }
@@ -154,8 +155,16 @@ pub fn Plan.missed_sailing(self) -> Int? {
   if sailing < @days.day(:on_board) { sailing } else { none }
 }
 
-// The same shipment as it would be if the clerk chose this term. If she has moved the handovers out
-// of their own term and into this one, they stay where she put them.
+// Whether the clerk has moved the handovers out of their own term and into this one.
+pub fn were_moved_into(term: Term, shipment: Shipment, desk: Desk) -> Bool {
+  points = shipment.handover
+  points != desk.rule_for(shipment.term).handover
+    and term.allows(points)
+    and not shipment.term.allows(points)
+}
+
+// The same shipment as it would be if the clerk chose this term. Handovers that she has moved into
+// it stay where she put them.
 pub fn under_term(take shipment: Shipment, term: Term, desk: Desk) -> Shipment {
   spec hers = (old shipment).clerks_pick(desk.rule_for(old shipment.term)).policy
   claim result.term == term and result.honors(Pick { policy: hers }, desk.rule_for(term))
@@ -164,7 +173,13 @@ pub fn under_term(take shipment: Shipment, term: Term, desk: Desk) -> Shipment {
     and term.allows(old shipment.handover)
     and not (old shipment.term).allows(old shipment.handover)
   spec handover = if were_moved_here { old shipment.handover } else { desk.rule_for(term).handover }
-  claim result.is_otherwise(Shipment { ..old shipment, term, handover })
+  spec sources = if were_moved_here {
+    old shipment.sources
+  } else {
+    (old shipment.sources).after_term()
+  }
+
+  claim result.is_otherwise(Shipment { ..old shipment, term, handover, sources })
 
   // A clerk who has moved nothing is quoted the desk's own term, whichever one she came from.
   claim if old shipment.handover == desk.rule_for(old shipment.term).handover {
@@ -172,12 +187,13 @@ pub fn under_term(take shipment: Shipment, term: Term, desk: Desk) -> Shipment {
   }
 
   var rule = desk.rule_for(term)
-  (was, points) = (desk.rule_for(shipment.term), shipment.handover)
-  if points != was.handover and term.allows(points) and not shipment.term.allows(points) {
-    rule.handover = points
+  if were_moved_into(term, shipment, desk) {
+    rule.handover = shipment.handover
+  } else {
+    shipment.sources = shipment.sources.after_term()
   }
 
-  shipment.change_term(term, was, rule)
+  shipment.change_term(term, desk.rule_for(shipment.term), rule)
   shipment
 }
 
@@ -254,6 +270,21 @@ pub fn with_handover(take shipment: Shipment, handover: Handover, desk: Desk) ->
   shipment
 }
 
+// The clerk picks the route or a handover. That's a new choice, even if it's the same as before.
+pub fn with_route(shipment: Shipment, route_id: Int) -> Shipment {
+  Shipment { ..shipment, route_id, sources: Sources { ..shipment.sources, route: Source {} } }
+}
+
+pub fn with_cost_at(take shipment: Shipment, cost: Point, desk: Desk) -> Shipment {
+  shipment.sources.cost = Source {}
+  with_handover(shipment, Handover { ..shipment.handover, cost }, desk)
+}
+
+pub fn with_risk_at(take shipment: Shipment, risk: Point, desk: Desk) -> Shipment {
+  shipment.sources.risk = Source {}
+  with_handover(shipment, Handover { ..shipment.handover, risk }, desk)
+}
+
 // The clerk picks the seller's policy, which may fall short of the term.
 pub fn with_seller_policy(take shipment: Shipment, policy: Policy, desk: Desk) -> Shipment {
   claim result.seller_policy == policy and result.is_otherwise(old shipment)
@@ -290,7 +321,8 @@ pub proof fn outlasts_any_tour(shipment: Shipment, hers: Policy, tour: [Term], d
   claim end.seller_pick is some(pick) and pick.policy == hers
 
   // Nor does the tour touch the cargo, the route, the payment, the release or the buyer's policy.
-  claim end.is_otherwise(Shipment { ..shipment, term: end.term, handover: end.handover })
+  spec sources = Sources { ..end.sources, route: shipment.sources.route }
+  claim end.is_otherwise(Shipment { ..shipment, term: end.term, handover: end.handover, sources })
 
   if tour.size > 0 {
     outlasts_any_tour(shipment, hers, tour[..tour.size - 1], desk)

@@ -3,6 +3,7 @@ import json { Json }
 import time
 import ./cover { Clause, Policy, Reach }
 import ./journey { Handover, Leg, Point }
+import ./sources { Sources }
 import ./terms { Term, TermRule }
 
 pub type Sgd = Decimal(2)
@@ -62,6 +63,7 @@ pub data Shipment {
   payment: Payment = :credit,
   release: Release = :paper,
   wants_letter: Bool = false,  // The tick for a letter of indemnity, which may not be needed.
+  sources: Sources = Sources {},
 }
 
 pub Shipment is Json

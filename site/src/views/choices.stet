@@ -20,7 +20,7 @@ view Cargo(shipment: Shipment, route_id: Int) {
     <legend>"Cargo"</legend>
     <label class="whole">
       "Route"
-      <select value={route_id} on.change={choose(Shipment { ..store.chosen, route_id: value })}>
+      <select value={route_id} on.change={store.pick_route(value)}>
         for route in store.rules.routes {
           <option value={route.id}>"{route.title()}, {words.days(route.sea_days)}"</option>
         }
@@ -91,17 +91,11 @@ view Handovers(handover: Handover) {
     <legend>"Handover points"</legend>
     <label>
       "Cost passes"
-      <PointSelect
-        point={handover.cost}
-        on.pick={store.move_handover(Handover { ..store.chosen.handover, cost: value })}
-      />
+      <PointSelect point={handover.cost} on.pick={store.move_cost(value)}/>
     </label>
     <label>
       "Risk passes"
-      <PointSelect
-        point={handover.risk}
-        on.pick={store.move_handover(Handover { ..store.chosen.handover, risk: value })}
-      />
+      <PointSelect point={handover.risk} on.pick={store.move_risk(value)}/>
     </label>
   </fieldset>
 }

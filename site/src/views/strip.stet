@@ -23,7 +23,7 @@ pub view Strip(plan: Plan) {
           ..store.chosen.handover,
           cost,
         }))}
-        on.pick={store.move_handover(Handover { ..store.chosen.handover, cost: value })}
+        on.pick={store.move_cost(value)}
       />
     </Row>
     <Split plan={plan}/>
@@ -36,7 +36,7 @@ pub view Strip(plan: Plan) {
           ..store.chosen.handover,
           risk,
         }))}
-        on.pick={store.move_handover(Handover { ..store.chosen.handover, risk: value })}
+        on.pick={store.move_risk(value)}
       />
     </Row>
     <Row title="Cover" hint="Who insures"><CoverBand stretches={plan.cover}/></Row>
