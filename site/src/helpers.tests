@@ -87,3 +87,24 @@ pub fn shown_route(tab: BrowserTab) -> Route {
 }
 
 pub fn pick_route(tab: BrowserTab, route: Route) { tab.type("Route", "{route.id}") }
+
+pub fn load_text(tab: BrowserTab, text: Str) {
+  tab.add_file("rules.json", "application/json", text.bytes)
+  tab.type(css("input[type=file]"), "rules.json")
+}
+
+pub fn add_route_to(tab: BrowserTab, port: Str) {
+  tab.click("Add a route")
+  enter(tab, "Singapore → New port: to", port)
+}
+
+// The samples, with routes added in the order given.
+pub fn colleagues_file(ports: [Str]) -> Text {
+  var desk = sample_desk()
+  for port in ports {
+    desk.add_route()
+    desk.set_route(Route { ..desk.routes[0], destination: port })
+  }
+
+  json.encode(desk)
+}

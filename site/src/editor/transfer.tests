@@ -1,18 +1,15 @@
 import json
 import random { Rng }
 import test_tabs { BrowserTab, css, open_tab, role }
-import ../helpers { enter, on_1_march, open_rules, open_with, totals }
+import ../helpers {
+  add_route_to, colleagues_file, enter, load_text, on_1_march, open_rules, open_with, totals,
+}
 import ../rules/route { Price, Route }
 import ../rules/sample { sample_desk }
 import ../rules/shipment { Sgd }
 import ../rules/tariff { Tariff }
 
 with test_tabs
-
-fn load_text(tab: BrowserTab, text: Str) {
-  tab.add_file("rules.json", "application/json", text.bytes)
-  tab.type(css("input[type=file]"), "rules.json")
-}
 
 test "rules that one clerk saves can be loaded by another, and undone" {
   first = open_rules("Routes")
@@ -32,22 +29,6 @@ test "rules that one clerk saves can be loaded by another, and undone" {
 }
 
 const heading = css(".headline h2")
-
-fn add_route_to(tab: BrowserTab, port: Str) {
-  tab.click("Add a route")
-  enter(tab, "Singapore → New port: to", port)
-}
-
-// The samples, with routes added in the order given.
-fn colleagues_file(ports: [Str]) -> Text {
-  var desk = sample_desk()
-  for port in ports {
-    desk.add_route()
-    desk.set_route(Route { ..desk.routes[0], destination: port })
-  }
-
-  json.encode(desk)
-}
 
 test "a shipment keeps its ports when a colleague's rules are loaded" {
   tab = open_rules("Routes")
