@@ -1,12 +1,20 @@
 // Which ports the shipment has after the routes change, and what the clerk is told.
+import json
+import random { Rng }
 import test_tabs { BrowserTab, css }
-import ./helpers { colleagues_file, enter, load_text, open_rules, totals }
+import ./helpers { colleagues_file, enter, load_text, open_rules, pick_route, shown_route, totals }
+import ./rules/desk { Desk }
+import ./rules/route { Route }
+import ./rules/sample { sample_desk }
 
 with test_tabs
 
 const heading = css(".headline h2")
 
-fn warnings(tab: BrowserTab) -> List<Text> { tab.texts(css("[data-kind=warning]")) }
+// Each warning's sentence, without the buttons that follow it.
+fn warnings(tab: BrowserTab) -> List<Text> {
+  tab.texts(css("[data-kind=warning]")).map(text => "{text.cut('.').0}.")
+}
 
 fn expect_the_samples_jakarta(tab: BrowserTab) {
   expect tab.has_text(heading, "CIF Jakarta") and tab.value("Route") == "2" and warnings(tab) == []
@@ -29,4 +37,47 @@ test "the samples keep her on ports that she typed over another route's" {
   tab.click("Restore the samples")
   tab.click("Replace them")
   expect_the_samples_jakarta(tab)
+}
+
+// There are few numbers and few ports, so that two desks often share one and not the other.
+const ports: List<Text> = ["Busan", "Chennai", "Manila"]
+
+fn draw_desk(edit rng: Rng) -> Desk {
+  var routes = List<Route>()
+  for id in rng.sample([1, 2, 3, 4], 3) {
+    routes.push(Route { ..sample_desk().routes[0], id, destination: ports[rng.below(ports.size)] })
+  }
+
+  Desk { ..sample_desk(), routes }
+}
+
+fn lost(was: Route, now: Route) -> Text {
+  "These rules have no route {was.title()}, so the shipment now goes {now.title()}."
+}
+
+test "a file keeps her ports if any of its routes has them, and otherwise she's told" {
+  set_time_limit(240s)
+  var rng = random.new(each(0..2))
+  tab = open_rules("Routes")
+  for _ in 0..10 {
+    hers = draw_desk(edit rng)
+    was = hers.routes[rng.below(hers.routes.size)]
+    tab.store(:local, "desk", json.encode(hers))
+    tab.reload()
+    tab.click("Desk rules")
+    pick_route(tab, was)
+
+    // Half of the files have just her routes, but for the ports under her number.
+    var file = if rng.chance(0.5) { copy hers } else { draw_desk(edit rng) }
+    file.set_route(Route { ..was, destination: ports[rng.below(ports.size)], sea_days: 5 })
+    file.tariff.free_days = 9
+    load_text(tab, json.encode(file))
+    tab.click("Replace them")
+
+    alike = file.routes.filter(route => route.destination == was.destination)
+    choices = if alike.is_empty() { file.routes } else { alike }
+    now = choices.first_where(route => route.id == was.id) else choices[0]
+    expect shown_route(tab) == now
+    expect warnings(tab) == if alike.is_empty() { [lost(was, now)] } else { [] }
+  }
 }
