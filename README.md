@@ -180,7 +180,7 @@ in plan.stet, and effect.stet) or the desk's rules.
 | No change of term, handover or desk rule takes any reach or clause from the clerk's policy. | A policy is in force exactly as she picks it. Each of those changes, and "Buy that policy", remembers her pick and leaves the seller with all of it. | |
 | A term that requires no cover shows exactly her policy. | That holds however many terms she has tried, and after each of the changes in the row above. | The rows of "Compare terms". |
 | A term widens her policy just enough. | The seller has the smallest policy that has all of hers and meets the term, unless hers is being left short as she picked it. To meet the term, a policy has to be on the required clauses or wider, and run over each leg that the seller pays for at the buyer's risk. Where there are such legs, no more is asked. A policy that falls short always gets a notice. | That it's left short just when she picked it short. What's asked where there are no such legs. |
-| Under new rules, the shipment keeps its route if it can. | It stays on its route if that's unchanged. If that's the only route that differs, it follows it, even to other ports, and even in a colleague's file. Otherwise it keeps its two ports, if any route has them. | Which names count as the same port, and all of this for a shipment that's set aside. The warning when it changes ports. |
+| Under new rules, the shipment keeps its route if it can. | After a file or the samples, it stays on its route if that's unchanged, and keeps its two ports if any route has them. Otherwise it takes the route with its number, or else the first. An edit in Desk rules does the same, except that it stays on a route whose ports are retyped. | Which names count as the same port, and all of this for a shipment that's set aside. The warning when it changes ports. |
 | Undo gives the shipment back. | Taking back an edit straight away leaves exactly the shipment that there was before it, but for the edit's mark, which the page doesn't show (sources.stet). | Several steps of Undo and Redo. |
 | Undo and Redo leave what she has picked since. | A route or handover that she has just picked stays through the Undo or Redo of any edit, and so does one of hers that lacks that edit's mark. For a route, that's while the rules have it unchanged. Handovers that a term has just set follow the desk's rule for it. | That no two edits have the same mark, which is drawn at random. That it holds through later edits, cases, "Go back" and other tabs. |
 | A shipment that was saved with no record of the clerk's policy opens as it was. | Working out which policy is hers changes nothing else in it. | Reading it, and whether its policy counts as hers. |
@@ -213,6 +213,8 @@ Nothing else about the page is proved. These page tests cover it.
   and that Undo and Redo show the shipment as it was (editor/editor.tests).
 - Drawn runs of edits, picks and cases compare each Undo and Redo with a diary of what she chose, and
   when (site/src/undo.tests).
+- Drawn files are loaded over drawn desks, and the shipment's route and the warning are read back
+  (site/src/ports.tests).
 - Drawn runs of edits, Undo, loads and restores, among another tab's good and damaged saves, compare
   the saved rules, the question, the warning and the quote with a plain model
   (editor/transfer.tests).

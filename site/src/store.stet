@@ -12,8 +12,8 @@ import ./rules/desk { Desk }
 import ./rules/effect { Effect }
 import ./rules/journey { Handover, Point }
 import ./rules/plan {
-  Plan, under_new_rules, under_rules, under_term, with_cost_at, with_handover, with_risk_at,
-  with_route, with_seller_policy,
+  Plan, under_edit, under_new_rules, under_rules, under_term, with_cost_at, with_handover,
+  with_risk_at, with_route, with_seller_policy,
 }
 import ./rules/route { Route }
 import ./rules/sample { sample_desk }
@@ -131,7 +131,7 @@ pub fn edit_rules(change: fn(edit Desk)) {
   if not catch_up() { return }
   var edited = copy @rules
   change(edit edited)
-  record(edited, under_new_rules(@chosen, @rules, edited))
+  record(edited, under_edit(@chosen, @rules, edited))
 }
 
 // Rules to take the place of all of the desk's. They're either a file's or the samples.

@@ -1,7 +1,7 @@
 // What Undo and Redo do to the shipment, once the clerk has gone on working since the edit.
 import random { Rng }
 import test_tabs { BrowserTab, css, open_tab }
-import ./helpers { pick_route, saved_rules, shown_route, totals }
+import ./helpers { enter, pick_route, saved_rules, shown_route, totals }
 import ./rules/journey { Point }
 import ./rules/route { Route }
 
@@ -125,6 +125,15 @@ test "an edit that a full browser couldn't save is made to her latest shipment, 
   tab.click("Add a route")
   tab.click("Undo")
   expect tab.has_text(heading, "CIF Sydney")
+}
+
+test "undoing a retyped port leaves her on the ports that she has picked since" {
+  tab = open_desk("Routes")
+  enter(tab, "Singapore → Rotterdam: to", "Jakarta")
+  tab.type("Route", sydney)
+  tab.type("Route", "Singapore → Jakarta, 26 days")
+  tab.click("Undo")
+  expect tab.has_text(heading, "CIF Jakarta") and tab.value("Route") == "2"
 }
 
 test "a handover that an earlier version saved counts as hers" {

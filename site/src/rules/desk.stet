@@ -35,16 +35,6 @@ pub fn Desk.counterpart(self, other: Route) -> Route {
   @routes.first_where(route => route.has_ports_of(other)) else numbered
 }
 
-// What has become of one of the earlier rules' routes. If it alone was edited, it's still the same
-// route, whatever its ports are now called.
-pub fn Desk.successor(self, earlier: Desk, was: Route) -> Route {
-  numbered = @route(was.id)
-  if numbered.id == was.id and @routes_but(was.id) == earlier.routes_but(was.id) { return numbered }
-  @counterpart(was)
-}
-
-fn Desk.routes_but(self, id: Int) -> List<Route> { @routes.filter(route => route.id != id) }
-
 pub fn Desk.set_rule(edit self, term: Term, rule: TermRule) {
   claim every other: Term {
     @rule_for(other) == if other == term { rule } else { (old self).rule_for(other) }
@@ -67,6 +57,6 @@ pub fn Desk.set_route(edit self, changed: Route) {
 
 // The last route stays, since a shipment has to go somewhere.
 pub fn Desk.remove_route(edit self, id: Int) {
-  others = @routes_but(id)
+  others = @routes.filter(route => route.id != id)
   if not others.is_empty() { @routes = others }
 }

@@ -2,7 +2,7 @@
 import ./desk { Desk }
 import ./journey { Handover, Point }
 import ./plan { under_new_rules, under_rules, with_cost_at, with_handover, with_risk_at }
-import ./shipment { Shipment }
+import ./shipment { Shipment, one_policy_honors }
 import ./sources { Source }
 import ./terms { Term }
 
@@ -94,6 +94,11 @@ pub proof fn undo_gives_the_shipment_back(
   spec effect = Effect(from, Shipment { ..under_new_rules(from, before, after), route_id }, mark)
   claim effect.reversed().replay(effect.to, after, before)
     == Shipment { ..from, sources: from.sources.marked(mark) }
+
+  spec undone = effect.reversed().replay(effect.to, after, before)
+  spec rule = before.rule_for(from.term)
+  prove undone.handover == from.handover
+  one_policy_honors(undone, from, from.clerks_pick(rule), rule)
 }
 
 // What she has just picked outlasts the Undo or Redo of any edit, even if it's what she had

@@ -203,29 +203,19 @@ pub spec fn keeps_pick(was: Shipment, old_desk: Desk, now: Shipment, desk: Desk)
     and now.honors(was.clerks_pick(old_desk.rule_for(was.term)), desk.rule_for(now.term))
 }
 
-// A shipment stays on its route while that's unchanged, or is the only one that was edited.
-// Otherwise it keeps its ports, if any route has them.
-spec fn keeps_route(was: Route, old_desk: Desk, now: Route, desk: Desk) -> Bool {
+// A shipment stays on its route while that's unchanged, and keeps its ports if any route has them.
+// Otherwise it takes the route that has its number, or else the first.
+spec fn keeps_route(was: Route, now: Route, desk: Desk) -> Bool {
   if desk.routes.has(was) { return now == was }
-  others = old_desk.routes.filter(route => route.id != was.id)
-  if desk.routes.any(route => route.id == was.id)
-      and desk.routes.filter(route => route.id != was.id) == others {
-    return now.id == was.id
-  }
-
-  now.has_ports_of(was) or not desk.routes.any(route => route.has_ports_of(was))
+  if desk.routes.any(route => route.has_ports_of(was)) { return now.has_ports_of(was) }
+  now == desk.route(was.id)
 }
 
 // Carries a shipment over to new routes and a new reading of its term, apart from what the clerk
 // chose herself.
 pub fn under_new_rules(take shipment: Shipment, before: Desk, after: Desk) -> Shipment {
   claim keeps_pick(old shipment, before, result, after)
-  claim keeps_route(
-    before.route(old shipment.route_id),
-    before,
-    after.route(result.route_id),
-    after,
-  )
+  claim keeps_route(before.route(old shipment.route_id), after.route(result.route_id), after)
 
   // Handovers that were the term's own move with it, and those that she had moved stay put.
   spec were_usual = old shipment.handover == before.rule_for(old shipment.term).handover
@@ -237,12 +227,26 @@ pub fn under_new_rules(take shipment: Shipment, before: Desk, after: Desk) -> Sh
 
   claim result.is_otherwise(Shipment { ..old shipment, handover, route_id: result.route_id })
 
-  shipment.route_id = after.successor(before, before.route(shipment.route_id)).id
+  shipment.route_id = after.counterpart(before.route(shipment.route_id)).id
   (was, now) = (before.rule_for(shipment.term), after.rule_for(shipment.term))
   pick = shipment.clerks_pick(was)
   if shipment.handover == was.handover { shipment.handover = now.handover }
   shipment.insure_seller(pick, now)
   shipment
+}
+
+// An edit in Desk rules keeps the routes' numbers, as a file needn't. So the shipment stays on its
+// route, whatever the ports are now called.
+pub fn under_edit(shipment: Shipment, before: Desk, after: Desk) -> Shipment {
+  spec carried = under_new_rules(shipment, before, after)
+  spec was = before.route(shipment.route_id)
+  spec is_still_there = after.routes.any(route => route.id == was.id)
+  claim result == if is_still_there { Shipment { ..carried, route_id: was.id } } else { carried }
+
+  id = before.route(shipment.route_id).id
+  var edited = under_new_rules(shipment, before, after)
+  if after.route(id).id == id { edited.route_id = id }
+  edited
 }
 
 // Brings the seller's policy into line with the desk, for a shipment that was saved or set aside.

@@ -162,6 +162,12 @@ pub spec fn Shipment.honors(self, pick: Pick, rule: TermRule) -> Bool {
   }
 }
 
+// The pick, the rule and the handovers leave only one policy that the seller can have.
+pub proof fn one_policy_honors(one: Shipment, other: Shipment, pick: Pick, rule: TermRule) {
+  require one.honors(pick, rule) and other.honors(pick, rule) and one.handover == other.handover
+  claim one.seller_policy == other.seller_policy
+}
+
 // Everything but the seller's policy, and the record of who chose it, is as in the other shipment.
 pub spec fn Shipment.is_otherwise(self, other: Shipment) -> Bool {
   self == Shipment { ..other, seller_policy: @seller_policy, seller_pick: @seller_pick }
