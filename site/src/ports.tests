@@ -2,7 +2,9 @@
 import json
 import random { Rng }
 import test_tabs { BrowserTab, css }
-import ./helpers { colleagues_file, enter, load_text, open_rules, pick_route, shown_route, totals }
+import ./helpers {
+  add_route_to, colleagues_file, enter, load_text, open_rules, pick_route, shown_route, totals,
+}
 import ./rules/desk { Desk }
 import ./rules/route { Route }
 import ./rules/sample { sample_desk }
@@ -37,6 +39,51 @@ test "the samples keep her on ports that she typed over another route's" {
   tab.click("Restore the samples")
   tab.click("Replace them")
   expect_the_samples_jakarta(tab)
+}
+
+const sydney = "Singapore → Sydney, 14 days"
+
+test "removing her route gets a warning, which comes and goes with Undo and Redo" {
+  warning =
+    "These rules have no route Singapore → Sydney, so the shipment now goes Singapore → Rotterdam."
+  tab = open_rules("Routes")
+  tab.type("Route", sydney)
+  tab.click("Remove Singapore → Sydney")
+  expect tab.is_visible(warning) and tab.has_text(heading, "CIF Rotterdam")
+  tab.click("Undo")
+  expect tab.has_text(heading, "CIF Sydney") and warnings(tab) == []
+  expect totals(tab) == ["S$2,643.00", "S$9,295.00"]
+  tab.click("Desk rules")
+  tab.click("Redo")
+  expect warnings(tab) == [warning]
+  tab.type("Route", "Singapore → Dubai, 11 days")
+  expect warnings(tab) == []
+  tab.click("Routes")
+  tab.click("Remove Singapore → Jakarta")
+  tab.type("Route", "Singapore → Rotterdam, 26 days")
+  expect warnings(tab) == []
+}
+
+test "she's told when Undo takes away the route that she has picked" {
+  tab = open_rules("Routes")
+  tab.type("Route", sydney)
+  load_text(tab, colleagues_file(["Manila"]))
+  tab.type("Route", "Singapore → Manila, 26 days")
+  tab.click("Undo")
+  expect tab.has_text(heading, "CIF Rotterdam")
+  expect warnings(tab) == [
+    "These rules have no route Singapore → Manila, so the shipment now goes Singapore → Rotterdam.",
+  ]
+}
+
+test "a file's warning goes when Undo puts her back" {
+  tab = open_rules("Routes")
+  add_route_to(tab, "Chennai")
+  load_text(tab, colleagues_file(["Manila"]))
+  tab.click("Replace them")
+  expect warnings(tab).size == 1
+  tab.click("Undo")
+  expect tab.has_text(heading, "CIF Chennai") and warnings(tab) == []
 }
 
 // There are few numbers and few ports, so that two desks often share one and not the other.
