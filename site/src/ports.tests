@@ -3,7 +3,8 @@ import json
 import random { Rng }
 import test_tabs { BrowserTab, css }
 import ./helpers {
-  add_route_to, colleagues_file, enter, load_text, open_rules, pick_route, shown_route, totals,
+  add_route_to, colleagues_file, enter, load_text, open_rules, pick_route, saved_rules, shown_route,
+  totals,
 }
 import ./rules/desk { Desk }
 import ./rules/route { Route }
@@ -126,5 +127,89 @@ test "a file keeps her ports if any of its routes has them, and otherwise she's 
     now = choices.first_where(route => route.id == was.id) else choices[0]
     expect shown_route(tab) == now
     expect warnings(tab) == if alike.is_empty() { [lost(was, now)] } else { [] }
+  }
+}
+
+// A plain model of the warning. It keeps the turns of her edits, and of her last pick of a route.
+data Model {
+  told: (Route, Route)? = none,
+  picked: Int = 0,
+  done: List<Int> = [],
+  undone: List<Int> = [],
+}
+
+fn goes_to(desk: Desk, route: Route) -> Bool {
+  desk.routes.any(other => other.destination == route.destination)
+}
+
+// Returns whether she'd have to be told, if the edit left no route between her ports.
+fn make_an_edit(tab: BrowserTab, turn: Int, edit rng: Rng) -> Bool {
+  routes = saved_rules(tab).routes
+  at = if rng.chance(0.7) { routes.find(shown_route(tab)) else 0 } else { rng.below(routes.size) }
+  row = "tbody tr:nth-child({at + 1})"
+  match rng.below(5) {
+    0 => {
+      tab.click("Add a route")
+      false
+    }
+    1 => {
+      others = ports.filter(port => port != routes[at].destination)
+      tab.type(css("{row} td:nth-child(2) input"), others[rng.below(others.size)])
+      tab.press("enter")
+      false
+    }
+    2..=3 if routes.size > 1 => {
+      tab.click(css("{row} button"))
+      true
+    }
+    else => {
+      var file = draw_desk(edit rng)
+      file.tariff.free_days = 10 + turn
+      load_text(tab, json.encode(file))
+      tab.click("Replace them")
+      true
+    }
+  }
+}
+
+// Returns what `make_an_edit` does.
+fn Model.make_a_move(edit self, tab: BrowserTab, turn: Int, edit rng: Rng) -> Bool {
+  kind = rng.below(10)
+  others = saved_rules(tab).routes.filter(route => route != shown_route(tab))
+  if kind < 3 and @done.pop() is some(edited) {
+    tab.click("Undo")
+    @undone.push(edited)
+    @picked > edited
+  } else if kind < 5 and @undone.pop() is some(edited) {
+    tab.click("Redo")
+    @done.push(edited)
+    true
+  } else if kind >= 8 and not others.is_empty() {
+    pick_route(tab, others[rng.below(others.size)])
+    @picked = turn
+    false
+  } else {
+    @done.push(turn)
+    @undone.clear()
+    make_an_edit(tab, turn, edit rng)
+  }
+}
+
+test "whatever happens to the routes, she's told when hers is lost, for as long as that's true" {
+  set_time_limit(240s)
+  var rng = random.new(each(0..4)), model = Model {}
+  tab = open_rules("Routes")
+  tab.store(:local, "desk", json.encode(draw_desk(edit rng)))
+  for turn in 1..=30 {
+    was = shown_route(tab)
+    must_tell = model.make_a_move(tab, turn, edit rng)
+    (now, rules) = (shown_route(tab), saved_rules(tab))
+    if must_tell and not goes_to(rules, was) { model.told = (was, now) }
+    if model.told is some((gone, taken))
+        and (goes_to(rules, gone) or taken.destination != now.destination) {
+      model.told = none
+    }
+
+    expect warnings(tab) == if model.told is some((gone, taken)) { [lost(gone, taken)] } else { [] }
   }
 }
