@@ -98,6 +98,18 @@ to another shipment.
 - **The cost and the risk count separately.** If an edit moved the cost and she has since moved only
   the risk, Undo moves the cost back.
 
+## When the routes change
+
+- **After a file or the samples, the shipment keeps its two ports** if any of the new routes has
+  them. Otherwise it takes the route that has its number, or else the first.
+- **Retyping a port takes the shipment along,** and "Add a route" moves it to the new one. Neither
+  gets a warning.
+- **A warning names the route that she lost, and the new one,** whenever a file, the samples,
+  removing a route, Undo, Redo or "Go back" leaves no route between her ports. So redoing a retyped
+  port gets one. An Undo that just gives back the route from before the edit doesn't.
+- **The warning goes for good** when she dismisses it, when the shipment is no longer between the
+  ports that it names as new, or when the rules have the lost ports again.
+
 ## The desk's saved rules
 
 They're never replaced as a whole unless the clerk has agreed or nothing would be lost.
@@ -180,15 +192,14 @@ in plan.stet, and effect.stet) or the desk's rules.
 | No change of term, handover or desk rule takes any reach or clause from the clerk's policy. | A policy is in force exactly as she picks it. Each of those changes, and "Buy that policy", remembers her pick and leaves the seller with all of it. | |
 | A term that requires no cover shows exactly her policy. | That holds however many terms she has tried, and after each of the changes in the row above. | The rows of "Compare terms". |
 | A term widens her policy just enough. | The seller has the smallest policy that has all of hers and meets the term, unless hers is being left short as she picked it. To meet the term, a policy has to be on the required clauses or wider, and run over each leg that the seller pays for at the buyer's risk. Where there are such legs, no more is asked. A policy that falls short always gets a notice. | That it's left short just when she picked it short. What's asked where there are no such legs. |
-| Under new rules, the shipment keeps its route if it can. | After a file or the samples, it stays on its route if that's unchanged, and keeps its two ports if any route has them. Otherwise it takes the route with its number, or else the first. An edit in Desk rules does the same, except that it stays on a route whose ports are retyped. | Which names count as the same port, and all of this for a shipment that's set aside. The warning when it changes ports. |
+| Under new rules, the shipment keeps its route if it can. | After a file or the samples, it stays on its route if that's unchanged, and keeps its two ports if any route has them. Otherwise it takes the route with its number, or else the first. An edit in Desk rules does the same, except that it stays on a route whose ports are retyped. | Which names count as the same port, and all of this for a shipment that's set aside. When the warning of a lost route comes and goes. |
 | Undo gives the shipment back. | Taking back an edit straight away leaves exactly the shipment that there was before it, but for the edit's mark, which the page doesn't show (sources.stet). | Several steps of Undo and Redo. |
 | Undo and Redo leave what she has picked since. | A route or handover that she has just picked stays through the Undo or Redo of any edit, and so does one of hers that lacks that edit's mark. For a route, that's while the rules have it unchanged. Handovers that a term has just set follow the desk's rule for it. | That no two edits have the same mark, which is drawn at random. That it holds through later edits, cases, "Go back" and other tabs. |
 | A shipment that was saved with no record of the clerk's policy opens as it was. | Working out which policy is hers changes nothing else in it. | Reading it, and whether its policy counts as hers. |
 | An edit to the desk changes just what was edited. | That holds for setting a term's rule, adding or changing a charge, and setting a step's days or waits. | The other edits, undoing them, and saving and loading a file. |
 
-So an edit can still change the shipment's ports. "Add a route" moves it to the new one, and removing
-the only route between its ports moves it to the first. Neither gets a warning, though a file or the
-samples do. Nor does the proof bring back a route that she had before the rules became unreadable.
+So an edit can still change the shipment's ports, as "When the routes change" says. Nor does the
+proof bring back a route that she had before the rules became unreadable.
 
 Saved data and loaded files are checked at run time, as they're read, against the limits that the
 proofs rely on.
@@ -213,8 +224,8 @@ Nothing else about the page is proved. These page tests cover it.
   and that Undo and Redo show the shipment as it was (editor/editor.tests).
 - Drawn runs of edits, picks and cases compare each Undo and Redo with a diary of what she chose, and
   when (site/src/undo.tests).
-- Drawn files are loaded over drawn desks, and the shipment's route and the warning are read back
-  (site/src/ports.tests).
+- Drawn files are loaded over drawn desks, and the shipment's route and the warning are read back.
+  Drawn runs of changes to the routes compare that warning with a plain model (site/src/ports.tests).
 - Drawn runs of edits, Undo, loads and restores, among another tab's good and damaged saves, compare
   the saved rules, the question, the warning and the quote with a plain model
   (editor/transfer.tests).

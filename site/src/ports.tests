@@ -1,7 +1,7 @@
 // Which ports the shipment has after the routes change, and what the clerk is told.
 import json
 import random { Rng }
-import test_tabs { BrowserTab, css }
+import test_tabs { BrowserTab, css, open_tab, role, wait }
 import ./helpers {
   add_route_to, colleagues_file, enter, load_text, open_rules, pick_route, saved_rules, shown_route,
   totals,
@@ -87,6 +87,35 @@ test "a file's warning goes when Undo puts her back" {
   expect tab.has_text(heading, "CIF Chennai") and warnings(tab) == []
 }
 
+test "the warning stays until she dismisses it, and comes again if the route is lost again" {
+  tab = open_rules("Routes")
+  tab.click("Remove Singapore → Rotterdam")
+  wait(5m)
+  expect warnings(tab).size == 1
+  tab.click(each("OK", "Dismiss"))
+  expect warnings(tab) == []
+  tab.click("Undo")
+  tab.click("Redo")
+  expect warnings(tab).size == 1
+}
+
+test "the warning goes when another tab picks a route, or gives the rules the lost one" {
+  first = open_rules("Routes")
+  second = open_tab("/")
+  first.click("Remove Singapore → Rotterdam")
+  expect warnings(first).size == 1
+  if each(true, false) {
+    second.type("Route", sydney)
+  } else {
+    second.click("Desk rules")
+    second.click("Restore the samples")
+    second.click("Replace them")
+    expect first.has_text(heading, "CIF Jakarta")
+  }
+
+  expect warnings(first) == []
+}
+
 // There are few numbers and few ports, so that two desks often share one and not the other.
 const ports: List<Text> = ["Busan", "Chennai", "Manila"]
 
@@ -142,6 +171,9 @@ fn goes_to(desk: Desk, route: Route) -> Bool {
   desk.routes.any(other => other.destination == route.destination)
 }
 
+// A short list of routes is at the foot of the page, under the toasts, so she uses the keyboard.
+fn push(tab: BrowserTab, button: Str) { tab.press_in(button, "enter") }
+
 // Returns whether she'd have to be told, if the edit left no route between her ports.
 fn make_an_edit(tab: BrowserTab, turn: Int, edit rng: Rng) -> Bool {
   routes = saved_rules(tab).routes
@@ -149,7 +181,7 @@ fn make_an_edit(tab: BrowserTab, turn: Int, edit rng: Rng) -> Bool {
   row = "tbody tr:nth-child({at + 1})"
   match rng.below(5) {
     0 => {
-      tab.click("Add a route")
+      push(tab, role(:button, "Add a route"))
       false
     }
     1 => {
@@ -159,7 +191,7 @@ fn make_an_edit(tab: BrowserTab, turn: Int, edit rng: Rng) -> Bool {
       false
     }
     2..=3 if routes.size > 1 => {
-      tab.click(css("{row} button"))
+      push(tab, css("{row} button"))
       true
     }
     else => {
@@ -177,11 +209,11 @@ fn Model.make_a_move(edit self, tab: BrowserTab, turn: Int, edit rng: Rng) -> Bo
   kind = rng.below(10)
   others = saved_rules(tab).routes.filter(route => route != shown_route(tab))
   if kind < 3 and @done.pop() is some(edited) {
-    tab.click("Undo")
+    push(tab, role(:button, "Undo"))
     @undone.push(edited)
     @picked > edited
   } else if kind < 5 and @undone.pop() is some(edited) {
-    tab.click("Redo")
+    push(tab, role(:button, "Redo"))
     @done.push(edited)
     true
   } else if kind >= 8 and not others.is_empty() {

@@ -97,13 +97,35 @@ pub fn go_back() {
   warn_if_taken_off(hers.route)
 }
 
+// The shipment lost its route, and went to another. This lasts as long as the warning of it.
+data Detour { lost: Route, taken: Route }
+
+var detour: Detour? = none
+
 fn warn_if_taken_off(route: Route) {
-  if @current.route.has_ports_of(route) { return }
-  toasts.show(
-    "These rules have no route {route.title()}, so the shipment now goes {@current.route.title()}.",
+  if not @rules.serves(route) { @detour = Detour { lost: route, taken: @current.route } }
+}
+
+// Only a toast that has a button can be taken down again, by stopping the task that waits for it.
+task warn_of_detour {
+  restart on @detour
+
+  Detour { lost, taken } = @detour else return
+  _ = await toasts.show_with_button(
+    "These rules have no route {lost.title()}, so the shipment now goes {taken.title()}.",
+    "OK",
     kind: :warning,
     duration: 0s,
   )
+
+  @detour = none
+}
+
+// The warning goes once either half of it is false, whichever change or tab made it so.
+task forget_detour {
+  run while @detour is some(told) and (@rules.serves(told.lost) or not @current.route.has_ports_of(told.taken))
+
+  @detour = none
 }
 
 pub fn discard_set_aside() { @set_aside.set([]) }
@@ -191,6 +213,13 @@ pub fn add_route() {
   record(edited, Shipment { ..@chosen, route_id: edited.routes[0].id })
 }
 
+pub fn remove_route(id: Int) {
+  if not catch_up() { return }
+  route = copy @current.route
+  edit_rules(it => it.remove_route(id))
+  warn_if_taken_off(route)
+}
+
 fn record(edited: Desk, shipment: Shipment) {
   if edited == @rules { return }
   @history.record(Version { desk: @rules, effect: @last_effect })
@@ -204,7 +233,10 @@ pub fn undo_edit() {
   if not catch_up() { return }
   var version = Version { desk: @rules, effect: @last_effect }
   if @last_effect is some(effect) and @history.undo(edit version) {
-    adopt(version, effect.reversed().replay(@chosen, @rules, version.desk))
+    (route, undoing) = (copy @current.route, effect.reversed())
+    gives_route_back = undoing.decides_route(@chosen)
+    adopt(version, undoing.replay(@chosen, @rules, version.desk))
+    if not gives_route_back { warn_if_taken_off(route) }
   }
 }
 
@@ -212,7 +244,9 @@ pub fn redo_edit() {
   if not catch_up() { return }
   var version = Version { desk: @rules, effect: @last_effect }
   if @history.redo(edit version) and version.effect is some(effect) {
+    route = copy @current.route
     adopt(version, effect.replay(@chosen, @rules, version.desk))
+    warn_if_taken_off(route)
   }
 }
 

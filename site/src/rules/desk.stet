@@ -25,6 +25,8 @@ pub fn Desk.route(self, id: Int) -> Route {
   @routes.first_where(route => route.id == id) else @routes[0]
 }
 
+pub fn Desk.serves(self, other: Route) -> Bool { @routes.any(route => route.has_ports_of(other)) }
+
 // Finds a route that came from other rules: by its ports if it can, and otherwise by its number.
 pub fn Desk.counterpart(self, other: Route) -> Route {
   claim @routes.has(result)

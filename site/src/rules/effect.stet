@@ -17,7 +17,7 @@ pub fn Effect.new(from: Shipment, to: Shipment, mark: Int) -> Effect {
 pub fn Effect.reversed(self) -> Effect { Effect { from: @to, to: @from } }
 
 // Whether this is the shipment that the edit found, with no route picked for it since.
-fn Effect.decides_route(self, shipment: Shipment) -> Bool {
+pub fn Effect.decides_route(self, shipment: Shipment) -> Bool {
   shipment.sources.route.is_still(@from.sources.route) and shipment.route_id == @from.route_id
 }
 
