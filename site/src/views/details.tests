@@ -106,10 +106,23 @@ fn check_comparison(tab: BrowserTab, now: Plan, desk: Desk) {
   })
 }
 
-// After its opening lines, the email has each notice and each holder of the papers that the page
-// has, and then both parties' lists.
+// Each piece of the cover band has a tip that gives its words and then its two points.
+fn cover_lines(tab: BrowserTab) -> List<Text> {
+  pieces = "ol[aria-label=Cover] li"
+  List.filled_by(tab.count(css(pieces)), at => {
+    tip = tab.attribute(css("{pieces}:nth-of-type({at + 1})"), "data-tip")
+      else panic("it has a tip")
+    (cover, points) = tip.cut_text(": ")
+    "- {points else panic("it has points")}: {cover}".replace(",", "")
+  })
+}
+
+// After its opening lines, the email has each notice, each stretch of cover and each holder of the
+// papers that the page has, and then both parties' lists.
 fn check_explanation(tab: BrowserTab, plan: Plan) {
   var lines = figures(tab, ".notices p").map(notice => "- {notice}")
+  lines.append(["", "How the cargo is insured:"])
+  lines.append(cover_lines(tab))
   lines.append(["", "Who holds the papers:"])
   lines.append(figures(tab, ".holders li").map(holder => "- {holder}"))
   for party in Party.all {
