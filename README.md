@@ -24,6 +24,8 @@ written in Stet, whose pages are experimental.
   run to the end, and after you pick a stage.
 - **The list under the papers band** names each holder, with the first and last date. It's on the
   printout and in the copied explanation too.
+- **The cover band is in the copied explanation too,** under "How the cargo is insured:", with a line
+  for each stretch that gives its two points and the band's words.
 - **Read the notices.** Most have a button that makes a change which would help.
 - **The tabs** have the charges and documents, a timeline of every step, and the eleven terms side
   by side. Copy the explanation into an email, or print the page with the tab that's open.

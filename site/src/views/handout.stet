@@ -9,6 +9,11 @@ import ../store
 import ../words
 import ./notices
 
+fn cover_lines(plan: Plan) -> List<Text> {
+  ["", "How the cargo is insured:"]
+    + plan.cover.map(it => "- {words.span(it.start, it.end)}: {words.cover(it.value)}")
+}
+
 fn holder_lines(plan: Plan) -> List<Text> {
   ["", "Who holds the papers:"]
     + plan.papers.map(spell => "- {spell.value.label}, {words.spell_dates(plan, spell)}")
@@ -34,6 +39,7 @@ fn explanation(plan: Plan) -> Text {
     lines.push("- {notices.title(notice, plan)} {notices.detail(notice, plan)}")
   }
 
+  lines.append(cover_lines(plan))
   lines.append(holder_lines(plan))
   for party in Party.all { lines.append(party_lines(plan, party)) }
   lines.join("\n")

@@ -20,24 +20,24 @@ test "the copied explanation has the terms, the warnings and both parties' lists
   expect copied.ends_with("- Import permit: 14 Mar\n- Delivery order: 23 Mar")
 }
 
-fn cover_lines(tab: BrowserTab) -> List<Text> {
+fn copied_cover(tab: BrowserTab) -> List<Text> {
   rest = copied(tab).cut_text("\n\nHow the cargo is insured:\n").1 else return []
   rest.cut_text("\n\nWho holds the papers:\n").0.lines().map(line => Text(line))
 }
 
 test "the copied explanation says what each stretch is insured against" {
   tab = open_with(on_1_march)
-  expect cover_lines(tab) == [
+  expect copied_cover(tab) == [
     "- Seller's door to Alongside: Uninsured",
     "- Alongside to Landed: Major accidents (C), seller's policy",
     "- Landed to Unloaded: Uninsured",
   ]
 
   tab.click("Insure the seller door to door")
-  expect cover_lines(tab) == ["- Seller's door to Unloaded: Major accidents (C), seller's policy"]
+  expect copied_cover(tab) == ["- Seller's door to Unloaded: Major accidents (C), seller's policy"]
   expect totals(tab)[0] == "S$3,583.40"
   tab.type("Seller's clauses", "All risks")
-  expect cover_lines(tab) == ["- Seller's door to Unloaded: All risks (A), seller's policy"]
+  expect copied_cover(tab) == ["- Seller's door to Unloaded: All risks (A), seller's policy"]
   expect totals(tab)[0] == "S$3,715.40"
 }
 
