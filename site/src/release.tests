@@ -319,6 +319,21 @@ test "the late warning offers each answer that would release the cargo sooner" {
   expect tab.is_checked(tick) and release_date(tab) == "14 Mar"
 }
 
+test "an electronic release says so if it would leave the cargo unpaid" {
+  tab = open_jakarta()
+  tab.click(tick)
+  tab.click("Telex release")
+  expect tab.texts(offers) == [
+    "Release electronically: 9 days late, unpaid",
+    "Cash in advance, electronic release: 2 days late",
+    "Sea waybill: cargo released 14 Mar, unpaid",
+  ]
+
+  on_account = open_jakarta()
+  on_account.type("Payment", "Open account")
+  expect on_account.texts(offers)[0] == "Release electronically: 2 days late, unpaid"
+}
+
 test "no answer is offered where it wouldn't help" {
   tab = open_jakarta()
   tab.type("Payment", "Bank collection")

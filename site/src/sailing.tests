@@ -239,3 +239,18 @@ test "the timeline fits a phone, however long the wait" {
     }
   }
 }
+
+test "a button for late papers says so if it would lose a sailing that the cargo now makes" {
+  tab = open_sailing("2027-03-10")
+  tab.type("Route", "Singapore → Jakarta, 2 days")
+  tab.click("Desk rules")
+  tab.click("Timings")
+  enter(tab, "Proof of payment: days", "5")
+  offers = css(".urgent button")
+  expect tab.texts(offers)[1] == "Cash in advance, electronic release: 2 days late, misses the ship"
+  expect tab.texts(offers).count(offer => offer.contains("ship")) == 1
+  enter(tab, field, "2027-03-12")
+  expect tab.texts(offers)[1] == "Cash in advance, electronic release: 2 days late"
+  enter(tab, field, "2027-03-09")
+  expect tab.texts(offers).size == 4 and not tab.texts(offers).any(offer => offer.contains("ship"))
+}
