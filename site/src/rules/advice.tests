@@ -1,3 +1,4 @@
+import time
 import ./sample { sample_desk }
 import ./steps { Timings }
 
@@ -71,5 +72,37 @@ test "an answer's button has the date and the risk of the shipment that it leads
     risk = if notices(after).any(notice => notice is :unpaid(_)) { ", unpaid" } else { "" }
     expect remedy.label
       == "{answer}: cargo released {words.date(after, after.days.day(:released))}{risk}"
+  }
+}
+
+fn misses_ship(shipment: Shipment, desk: Desk) -> Bool {
+  notices(Plan(shipment, desk)).any(notice => notice is :sailing_missed(_))
+}
+
+// The sailing is close to the cargo's first day on board, so that a slow payment can lose it.
+test "every button for late papers ends with just the warnings that pressing it would bring" (
+  drawn: Shipment,
+  timings: Timings,
+  days_to_pay: u8,
+) {
+  var desk = Desk { ..sample_desk(), timings }
+  expect desk.timings.set_days(:prepayment, days_to_pay)
+  agreed_on = time.Date { year: 2027, month: 3, day: 1 }
+  unbooked = Shipment { ..drawn, agreed_on, route_id: 2, sails_on: none }
+  ready = Plan(unbooked, desk).days.day(:on_board)
+  slack: Int? = each(none, some(-1), some(0), some(3))
+  sails_on = if slack is some(days) { agreed_on.plus_days(ready + days) } else { none }
+  now = Shipment { ..unbooked, sails_on }
+
+  notice = notices(Plan(now, desk))[0]
+  for remedy in remedies(notice, now, desk) {
+    var caveats = List<Text>()
+    if notices(Plan(remedy.shipment, desk)).any(it => it is :unpaid(_)) { caveats.push("unpaid") }
+    if slack is some(days) and days >= 0 and misses_ship(remedy.shipment, desk) {
+      caveats.push("misses the ship")
+    }
+
+    outcome = remedy.label.cut_text(": ").1 else panic("a button gives its outcome")
+    expect outcome.split_text(", ").list()[1..].map(part => Text(part)) == caveats
   }
 }
