@@ -79,8 +79,10 @@ date and no charge.
   used, whatever the dates. The buyer's bank stands to lose under a credit, and otherwise the
   seller.
 - **The late warning** gives each party's daily fees, if any. It offers each answer that would
-  release the cargo sooner with nothing else changed. The button gives the release date, and says
-  "unpaid" if that shipment would have the warning above.
+  release the cargo sooner with nothing else changed. The button gives the release date.
+- **Every button in the late warning says what it would cost her.** It adds ", unpaid" exactly when
+  its shipment would have the warning above. After that, it adds ", misses the ship" exactly when the
+  cargo makes its sailing now and wouldn't then.
 - **Each answer has its days and waits in the desk's rules, and is a condition for charges.** Rules
   that were saved earlier gain no charges. While an answer is in use and no charge has its
   condition, a notice says that it isn't priced.
@@ -182,7 +184,7 @@ Three things are only tested, for all of these rules:
 | A step takes the days that the desk gives it, or else its usual days. | Those are the days from the step's start to its date. The voyage and the courier take the route's days. | |
 | Each document is on exactly one party's list. | Each document that the shipment calls for is listed once, and no other is listed. A permit is with whoever clears that customs, and the booking with whoever pays for the voyage. | Which party gets each of the others. |
 | Late papers get a warning. | The first notice is a warning exactly when the buyer gets the papers on a later day than the ship arrives, and has the number of days between. A telex release or a waybill counts in their place, and a letter of indemnity never removes the warning. The cargo counts as held on every day from arrival to release that isn't spent handling it. | That the held days get into a notice, and at whose risk. Which ways to speed up the papers are offered, and that they help. |
-| A telex release, waybill or letter is offered if it would release the cargo sooner. | The list of those offers (`sooner_releases` in advice.stet) has exactly the ones that would, with nothing else changed. | That the late warning has that list, and each button's date and "unpaid". |
+| A telex release, waybill or letter is offered if it would release the cargo sooner. | The list of those offers (`sooner_releases` in advice.stet) has exactly the ones that would, with nothing else changed. | That the late warning has that list, each button's date, and "unpaid" and "misses the ship" on any of the warning's buttons. |
 | The bill of lading has one holder on each day. | It has one until the cargo is unloaded or, with a letter of indemnity, until the bill is surrendered if that's later. Nobody has it before it's issued, and the buyer doesn't before it has come. With the letter, it's surrendered on the day it comes. Under telex release, the seller has it until the release. Once a waybill is issued, no original is needed. | Who has it on the way, and where the band stops. |
 
 The second table is proved of the functions that change a shipment (`under_term` and those below it

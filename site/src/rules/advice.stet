@@ -288,18 +288,27 @@ fn insure(party: Party, now: Shipment, desk: Desk) -> Remedy {
   }
 }
 
+// What a button for late papers has to own up to, since it would lead from one plan to the other.
+fn caveats(now: Plan, trial: Plan) -> Text {
+  risk = if unpaid_creditor(trial) is none { "" } else { ", unpaid" }
+  loses_sailing = now.missed_sailing() is none and trial.missed_sailing() is not none
+  if loses_sailing { "{risk}, misses the ship" } else { risk }
+}
+
 // Tries the mildest change first, and offers each only if it gains on the one before.
 fn faster_papers(now: Shipment, days_late: Int, desk: Desk) -> List<Remedy> {
   online = Shipment { ..now, release: :electronic }
   prepaid = Shipment { ..online, payment: :advance }
   trials = [("Release electronically", online), ("Cash in advance, electronic release", prepaid)]
 
+  as_it_is = Plan(now, desk)
   var found = List<Remedy>(), best = days_late
   for (change, shipment) in trials {
-    late = Plan(shipment, desk).days.days_late(shipment)
+    trial = Plan(shipment, desk)
+    late = trial.days.days_late(shipment)
     if best <= 0 or late >= best { continue }
     outcome = if late <= 0 { "in time" } else { "{late.with_noun("day", "days")} late" }
-    found.push(Remedy { label: "{change}: {outcome}", shipment })
+    found.push(Remedy { label: "{change}: {outcome}{caveats(as_it_is, trial)}", shipment })
     best = late
   }
 
@@ -320,15 +329,14 @@ fn sooner_releases(now: Shipment, desk: Desk) -> List<Remedy> {
     ("Letter of indemnity", Shipment { ..now, wants_letter: true }),
   ]
 
-  as_it_is = Plan(now, desk).days.day(:released)
+  as_it_is = Plan(now, desk)
   var found = List<Remedy>()
   for (answer, shipment) in trials {
     trial = Plan(shipment, desk)
     day = trial.days.day(:released)
-    if day >= as_it_is { continue }
-    risk = if unpaid_creditor(trial) is none { "" } else { ", unpaid" }
+    if day >= as_it_is.days.day(:released) { continue }
     found.push(Remedy {
-      label: "{answer}: cargo released {words.date(trial, day)}{risk}",
+      label: "{answer}: cargo released {words.date(trial, day)}{caveats(as_it_is, trial)}",
       shipment,
     })
   }
