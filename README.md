@@ -16,7 +16,8 @@ written in Stet, whose pages are experimental.
 
 - **Pick a term**, and choose the route, container, insurance, payment and release in the form. Or
   open one of the cases under it. That sets your shipment aside until you go back or discard it. If
-  you change a case and open another, the changed one is set aside too.
+  you change a case and open another, the changed one is set aside too, unless all that you changed
+  was the date of the sale.
 - **Drag the two knobs**, or use the arrow keys, to move where the cost and the risk pass. The page
   says which standard terms those points would fit.
 - **Pick a stage** in the picture, or press play, to see who pays, who would lose and who holds the
@@ -42,8 +43,7 @@ written in Stet, whose pages are experimental.
   stretch that it falls in. On the timeline, it's the gap before Alongside.
 - **A date that the cargo can't make moves nothing,** since no step may come before one that it
   needs. The date stays in the field, and the page shows the earliest dates. A warning says so, with
-  the first day that the cargo could be on board, on screen, in print and in the email. The ticket
-  leaves this case open, so the owner may want to confirm it.
+  the first day that the cargo could be on board, on screen, in print and in the email.
 - **The line of facts gives the date** with its year, and says if the cargo can't make it.
 - **The date belongs to the shipment.** It stays whatever else she changes, and giving or clearing
   it changes none of her other choices. A case, or a shipment that was saved earlier, has none.
@@ -252,6 +252,9 @@ The brief leaves these open, and the owner has accepted these readings.
   rule later asks for more. Only one that she picked short is left short.
 - Opening a case replaces her policy with the case's, and "Go back" restores hers. It brings back
   her handovers as she left them, and drops any changes to the case that's open.
+- A case in which only the date of the sale was changed isn't set aside, since the next case keeps
+  that date.
+- A sailing that the cargo can't make stays in the field, moves nothing and gets a warning.
 - Ports match whatever their case or the spaces around them. Where new rules have several routes
   between a shipment's ports, it takes the one with its old number, or else the first.
 - A wait that the desk adds is ignored for a shipment that doesn't have the step it waits for.

@@ -65,6 +65,20 @@ test "what's set aside is named, and stays until she discards it" {
   expect tab.is_visible("Your CIF shipment, Singapore → Jakarta, was set aside for a case.")
 }
 
+test "a case with only its date of sale changed isn't set aside, and the next has that date" {
+  tab = open_with(on_1_march)
+  tab.click("The ship beats its papers")
+  enter(tab, "Sale agreed", "2027-03-04")
+
+  // Nor does an edit's mark make it her work.
+  tab.click("Desk rules")
+  tab.type("FOB clears export", "Buyer")
+  tab.click("Nothing left to chance")
+  expect tab.value("Sale agreed") == "2027-03-04"
+  tab.click("Go back")
+  expect tab.has_text(css(".headline h2"), "CIF Rotterdam") and not tab.is_visible("Go back")
+}
+
 test "two tabs set work aside in turn, and either can go back through it" {
   (first, second) = (open_with(on_1_march), open_tab("/"))
   first.click("DDP")
