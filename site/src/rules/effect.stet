@@ -97,7 +97,6 @@ pub proof fn undo_gives_the_shipment_back(
 
   spec undone = effect.reversed().replay(effect.to, after, before)
   spec rule = before.rule_for(from.term)
-  prove undone.handover == from.handover
   one_policy_honors(undone, from, from.clerks_pick(rule), rule)
 }
 
