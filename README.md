@@ -192,7 +192,7 @@ in plan.stet, and effect.stet) or the desk's rules.
 
 | Rule | What's proved | What else is only tested |
 |-|-|-|
-| A change of term, handover or seller's policy leaves the rest of the shipment alone. | Choosing a term changes only the term, the handovers and the seller's policy. The handovers become the desk's for that term, unless she has moved them to points that fit this term and not the old one. Moving a handover, or an edit to the desk that leaves the routes alone, changes at most the handovers and that policy. Picking the seller's policy changes only that. A notice's button changes only the part that the notice is about, which for late papers is the release, the letter and the payment. | That a notice's button deals with the notice, as by closing an uninsured gap. |
+| A change of term, handover or seller's policy leaves the rest of the shipment alone. | Choosing a term changes only the term, the handovers and the seller's policy. The handovers become the desk's for that term, unless she has moved them to points that fit this term and not the old one. Moving a handover, or an edit to the desk that leaves the routes alone, changes at most the handovers and that policy. Picking the seller's policy changes only that. A notice's button changes only the part that the notice is about, which for late papers is the release, the letter and the payment. The record of where the handovers came from may change with them. | That a notice's button deals with the notice, as by closing an uninsured gap. |
 | No change of term, handover or desk rule takes any reach or clause from the clerk's policy. | A policy is in force exactly as she picks it. Each of those changes, and "Buy that policy", remembers her pick and leaves the seller with all of it. | |
 | A term that requires no cover shows exactly her policy. | That holds however many terms she has tried, and after each of the changes in the row above. | The rows of "Compare terms". |
 | A term widens her policy just enough. | The seller has the smallest policy that has all of hers and meets the term, unless hers is being left short as she picked it. To meet the term, a policy has to be on the required clauses or wider, and run over each leg that the seller pays for at the buyer's risk. Where there are such legs, no more is asked. A policy that falls short always gets a notice. | That it's left short just when she picked it short. What's asked where there are no such legs. |

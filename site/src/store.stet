@@ -123,7 +123,8 @@ task warn_of_detour {
 
 // The warning goes once either half of it is false, whichever change or tab made it so.
 task forget_detour {
-  run while @detour is some(told) and (@rules.serves(told.lost) or not @current.route.has_ports_of(told.taken))
+  run while @detour is some(told)
+    and (@rules.serves(told.lost) or not @current.route.has_ports_of(told.taken))
 
   @detour = none
 }

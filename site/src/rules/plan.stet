@@ -280,11 +280,19 @@ pub fn with_route(shipment: Shipment, route_id: Int) -> Shipment {
 }
 
 pub fn with_cost_at(take shipment: Shipment, cost: Point, desk: Desk) -> Shipment {
+  spec handover = Handover { ..old shipment.handover, cost }
+  claim result.is_otherwise(Shipment { ..old shipment, handover, sources: result.sources })
+  claim keeps_pick(old shipment, desk, result, desk)
+
   shipment.sources.cost = Source {}
   with_handover(shipment, Handover { ..shipment.handover, cost }, desk)
 }
 
 pub fn with_risk_at(take shipment: Shipment, risk: Point, desk: Desk) -> Shipment {
+  spec handover = Handover { ..old shipment.handover, risk }
+  claim result.is_otherwise(Shipment { ..old shipment, handover, sources: result.sources })
+  claim keeps_pick(old shipment, desk, result, desk)
+
   shipment.sources.risk = Source {}
   with_handover(shipment, Handover { ..shipment.handover, risk }, desk)
 }
