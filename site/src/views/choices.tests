@@ -3,6 +3,7 @@ import test_tabs { BrowserTab, css, open_tab }
 import time
 import ../helpers { band, enter, on_1_march, open_with }
 import ../rules/shipment { Pick }
+import ../rules/sources { Source, Sources }
 
 with test_tabs
 
@@ -89,6 +90,7 @@ test "a date can be typed a key at a time" {
 }
 
 const her_policy = Policy { reach: :port_to_door, clause: :basic }
+const marked = Source { mark: 7 }
 
 // Nothing here is as the page first has it, so a field that's reset would show.
 const unusual = Shipment {
@@ -106,6 +108,7 @@ const unusual = Shipment {
   buyer_policy: Policy { reach: :door_to_port, clause: :basic },
   payment: :collection,
   release: :electronic,
+  sources: Sources { route: marked, cost: marked, risk: marked },
 }
 
 // Uses one control on the unusual shipment, and gives the shipment that's then saved.
@@ -121,15 +124,32 @@ fn with_hers(policy: Policy) -> Shipment {
 
 test "a term, a handover or the seller's policy is changed alone" {
   tab = open_with(unusual)
-  fob = Shipment { ..unusual, term: :fob, handover: Handover { cost: :on_board, risk: :on_board } }
+  by_term = Source { is_by_term: true }
+  fob = Shipment {
+    ..unusual,
+    term: :fob,
+    handover: Handover { cost: :on_board, risk: :on_board },
+    sources: Sources { route: marked, cost: by_term, risk: by_term },
+  }
+
   expect saved_after(tab, () => tab.click("FOB")) == fob
   tab.click("Compare terms")
   expect saved_after(tab, () => tab.click("FOB Free on Board")) == fob
 
-  cost_moved = Shipment { ..unusual, handover: Handover { cost: :landed, risk: :arrived } }
+  cost_moved = Shipment {
+    ..unusual,
+    handover: Handover { cost: :landed, risk: :arrived },
+    sources: Sources { route: marked, risk: marked },
+  }
+
   expect saved_after(tab, () => tab.type("Cost passes", "Landed")) == cost_moved
   expect saved_after(tab, () => tab.press_in("Cost handover", "right")) == cost_moved
-  risk_moved = Shipment { ..unusual, handover: Handover { cost: :arrived, risk: :on_board } }
+  risk_moved = Shipment {
+    ..unusual,
+    handover: Handover { cost: :arrived, risk: :on_board },
+    sources: Sources { route: marked, cost: marked },
+  }
+
   expect saved_after(tab, () => tab.type("Risk passes", "On board")) == risk_moved
   expect saved_after(tab, () => tab.press_in("Risk handover", "left")) == risk_moved
 
@@ -143,7 +163,7 @@ test "a term, a handover or the seller's policy is changed alone" {
 test "every other control changes just its own field" {
   tab = open_with(unusual)
   expect saved_after(tab, () => tab.type("Route", "Singapore → Sydney, 14 days"))
-    == Shipment { ..unusual, route_id: 5 }
+    == Shipment { ..unusual, route_id: 5, sources: Sources { cost: marked, risk: marked } }
   expect saved_after(tab, () => enter(tab, "Volume in m³", "9"))
     == Shipment { ..unusual, cubic_meters: 9 }
   expect saved_after(tab, () => enter(tab, "Value in S$", "70"))
