@@ -1,9 +1,37 @@
 import test_tabs { css, open_tab }
 import time
-import ./helpers { band, on_1_march, open_with }
+import ./helpers { band, copied, enter, on_1_march, open_with, totals }
 import ./rules/shipment { Shipment }
 
 with test_tabs
+
+test "a quote for Dubai, from the first screen to the copied explanation" {
+  tab = open_tab("/")
+  enter(tab, "Sale agreed", "2027-03-01")
+  tab.type("Route", "Singapore → Dubai, 11 days")
+  expect tab.is_visible("The papers would arrive 2 days after the cargo.")
+  expect tab.texts(css(".urgent button")) == [
+    "Release electronically: in time",
+    "Telex release: cargo released 24 Mar",
+    "Sea waybill: cargo released 23 Mar, unpaid",
+    "Letter of indemnity: cargo released 24 Mar, unpaid",
+  ]
+
+  tab.click("Release electronically: in time")
+  expect tab.is_visible("The papers arrive on the same day as the cargo.")
+  expect totals(tab) == ["S$2,253.00", "S$9,295.00"]
+  expect copied(tab).lines()[..9] == [
+    "CIF Dubai (Cost, Insurance and Freight)",
+    "Singapore → Dubai · 1 container (FCL) · Goods worth S$80,000.00 · Letter of credit · Electronic release · Agreed 1 Mar 2027",
+    "",
+    "The seller pays until the cargo is on the ship at its berth in Dubai. But the risk passes to the buyer 11 days earlier, once it's on board in Singapore.",
+    "",
+    "- The papers arrive on the same day as the cargo. The ship is in on 21 Mar, and the buyer has the bill of lading on 21 Mar.",
+    "- Uninsured: Seller's door to Alongside. For 4 days, the seller stands to lose S$80,000.00.",
+    "- Uninsured: Landed to Unloaded. For 3 days, the buyer stands to lose S$80,000.00.",
+    "- CIP suits a container better. Under CIF, the seller still bears the risk after handing the cargo in at the depot.",
+  ]
+}
 
 test "every tab fits a phone" {
   set_time_limit(120s)

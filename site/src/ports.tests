@@ -65,6 +65,29 @@ test "removing her route gets a warning, which comes and goes with Undo and Redo
   expect warnings(tab) == []
 }
 
+test "retyping her port gets no warning, and nor does Undo, but Redo does" {
+  tab = open_rules("Routes")
+  enter(tab, "Singapore → Rotterdam: to", "Antwerp")
+  expect tab.has_text(heading, "CIF Antwerp") and warnings(tab) == []
+  tab.click("Undo")
+  expect tab.has_text(heading, "CIF Rotterdam") and warnings(tab) == []
+  tab.click("Redo")
+  expect tab.has_text(heading, "CIF Antwerp")
+  expect warnings(tab) == [
+    "These rules have no route Singapore → Rotterdam, so the shipment now goes Singapore → Antwerp.",
+  ]
+}
+
+test "the warning of a second lost route takes the place of the first" {
+  tab = open_rules("Routes")
+  tab.type("Route", sydney)
+  tab.click("Remove Singapore → Sydney")
+  tab.click("Remove Singapore → Rotterdam")
+  expect warnings(tab) == [
+    "These rules have no route Singapore → Rotterdam, so the shipment now goes Singapore → Jakarta.",
+  ]
+}
+
 test "she's told when Undo takes away the route that she has picked" {
   tab = open_rules("Routes")
   tab.type("Route", sydney)

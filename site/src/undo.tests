@@ -69,6 +69,39 @@ test "Undo leaves a handover that she has moved away and back" {
   expect totals(tab) == ["S$3,588.00", "S$18,020.00"]
 }
 
+// The window is tall enough to have both the strip and the desk's rules in sight.
+fn drag_cost_to_released(tab: BrowserTab) {
+  tab.resize(1280, 2000)
+  tab.point_at("Cost handover", 10.0, 10.0)
+  tab.pointer_down()
+  point_along_strip(tab, 0.82)
+  expect tab.value("Cost passes") == "released"
+}
+
+fn point_along_strip(tab: BrowserTab, share: F64) {
+  tab.point_at(css("#strip"), tab.bounding_box(css("#strip")).width * share, 50.0)
+}
+
+test "a drag that's called off isn't a pick, so Undo moves the handover back" {
+  tab = open_desk("Terms")
+  tab.type("CIF cost passes", "Landed")
+  drag_cost_to_released(tab)
+  tab.press("escape")
+  tab.pointer_up()
+  tab.click("Undo")
+  expect tab.value("Cost passes") == "arrived"
+}
+
+test "a drag that ends where it began is a pick, so Undo leaves the handover" {
+  tab = open_desk("Terms")
+  tab.type("CIF cost passes", "Landed")
+  drag_cost_to_released(tab)
+  point_along_strip(tab, 0.725)
+  tab.pointer_up()
+  tab.click("Undo")
+  expect tab.value("CIF cost passes") == "arrived" and tab.value("Cost passes") == "landed"
+}
+
 test "handovers that came from choosing a term follow its rule through Undo and Redo" {
   tab = open_desk("Terms")
   choose_term(tab, "FOB")

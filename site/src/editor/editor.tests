@@ -53,7 +53,7 @@ test "choosing a term sets the desk's handovers, if she hasn't moved them hersel
   tab.click("Compare terms")
   expect tab.texts(css(".compare tr:nth-child(7) td"))[2] == "S$3,500.00"
   tab.click(css(".terms button", text: "CPT"))
-  expect tab.value("Cost passes") == "landed"
+  expect tab.value("Cost passes") == "landed" and totals(tab) == ["S$3,500.00", "S$18,020.00"]
 }
 
 test "a notice's switch to a term that fits the desk's handovers keeps them" {
@@ -61,6 +61,7 @@ test "a notice's switch to a term that fits the desk's handovers keeps them" {
   tab.type("CIF risk passes", "Origin depot")
   tab.click("Switch to CPT")
   expect tab.has_text(heading, "CPT") and tab.value("Cost passes") == "arrived"
+  expect totals(tab) == ["S$3,425.00", "S$18,095.00"]
 }
 
 test "going back to the usual handovers is offered only once she has left them" {

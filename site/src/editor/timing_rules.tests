@@ -46,6 +46,20 @@ test "a step can't be made to wait for a later one" {
   expect tab.is_visible("No earlier step has that name.")
 }
 
+test "the delivery order waits for one of four papers, and only the bill can be added to that" {
+  tab = open_rules("Timings")
+  expect tab.texts(css("tr:has([aria-label='Delivery order: days']) small")) == [
+    "Arrival notice, and one of: Buyer has the papers, Sea waybill, Telex release, Letter of indemnity",
+  ]
+
+  tab.type("Delivery order: also waits for", "Buyer has")
+  expect tab.texts(css("[role=option]")) == ["Buyer has the papers"]
+  for paper in ["Telex", "Sea waybill", "Letter of indemnity"] {
+    tab.type("Delivery order: also waits for", paper)
+    expect tab.is_visible("No earlier step has that name.")
+  }
+}
+
 test "cargo that isn't unpacked until the papers come is held up by them" {
   tab = open_rules("Timings")
   tab.type("Route", "Singapore → Jakarta, 2 days")

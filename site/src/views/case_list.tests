@@ -1,6 +1,6 @@
 import random
 import test_tabs { css, open_tab, role, wait }
-import ../helpers { band, enter, on_1_march, open_with, shown_shipment }
+import ../helpers { band, enter, on_1_march, open_rules, open_with, shown_shipment, totals }
 import ../rules/terms { Term }
 
 with test_tabs
@@ -19,6 +19,21 @@ test "each case shows what its title says" {
 
   // However many cases are opened, there's one offer to go back.
   expect tab.count(role(:button, "Go back")) == 1
+}
+
+test "the case of late papers takes the desk's shortest route, and the higher of two that tie" {
+  tab = open_rules("Routes")
+  enter(tab, "Singapore → Dubai: days at sea", "1")
+  tab.click("The ship beats its papers")
+  expect tab.has_text(css(".headline h2"), "CIF Dubai")
+  expect tab.is_visible("The papers would arrive 12 days after the cargo.")
+  expect totals(tab) == ["S$2,413.00", "S$10,175.00"]
+
+  tab.click("Desk rules")
+  tab.click("Routes")
+  enter(tab, "Singapore → Dubai: days at sea", "2")
+  tab.click("The ship beats its papers")
+  expect tab.has_text(css(".headline h2"), "CIF Jakarta")
 }
 
 test "the clerk can have her own shipment back" {
