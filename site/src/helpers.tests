@@ -1,19 +1,41 @@
 // What the page tests share.
 import json
-import test_tabs { BrowserTab, css, open_blank_tab }
+import test_tabs { BrowserTab, css, open_blank_tab, open_tab }
 import time
 import ./rules/desk { Desk }
 import ./rules/route { Route }
 import ./rules/sample { sample_desk }
 import ./rules/shipment { Shipment }
 
-// The page's first shipment, but agreed on a day that the tests can count from.
+// The page's first shipment, but agreed on a day that the tests can count from. It has no record of
+// the clerk's policy, or of where its handovers came from.
 pub const on_1_march = Shipment { agreed_on: time.Date { year: 2027, month: 3, day: 1 } }
+
+pub const headline = css(".headline h2")
+
+// These are options of the Route field.
+pub const rotterdam = "Singapore → Rotterdam, 26 days"
+pub const jakarta = "Singapore → Jakarta, 2 days"
+pub const sydney = "Singapore → Sydney, 14 days"
 
 pub fn open_with(shipment: Shipment) -> BrowserTab {
   tab = open_blank_tab()
   tab.visit("/")
   tab.store(:local, "shipment", json.encode(shipment))
+  tab
+}
+
+pub fn open_jakarta() -> BrowserTab {
+  tab = open_with(on_1_march)
+  tab.type("Route", jakarta)
+  tab
+}
+
+// With nothing saved, the page starts from its own first shipment, whose handovers are its term's.
+pub fn open_rules(part: Str, saved: Shipment? = on_1_march) -> BrowserTab {
+  tab = if saved is some(shipment) { open_with(shipment) } else { open_tab("/") }
+  tab.click("Desk rules")
+  tab.click(part)
   tab
 }
 
@@ -34,13 +56,6 @@ pub fn band(tab: BrowserTab, name: Str) -> List<Text> {
   pieces = "ol[aria-label='{name}'] li"
   texts = tab.texts(css(pieces))
   List.filled_by(texts.size, i => "{texts[i]} {place(tab, "{pieces}:nth-of-type({i + 1})")}")
-}
-
-pub fn open_rules(part: Str) -> BrowserTab {
-  tab = open_with(on_1_march)
-  tab.click("Desk rules")
-  tab.click(part)
-  tab
 }
 
 pub fn enter(tab: BrowserTab, field: Str, text: Str) {

@@ -3,8 +3,8 @@ import json
 import random { Rng }
 import test_tabs { BrowserTab, css, open_tab, role, wait }
 import ./helpers {
-  add_route_to, colleagues_file, enter, load_text, open_rules, pick_route, saved_rules, shown_route,
-  totals,
+  add_route_to, colleagues_file, enter, headline, load_text, open_rules, pick_route, rotterdam,
+  saved_rules, shown_route, sydney, totals,
 }
 import ./rules/desk { Desk }
 import ./rules/route { Route }
@@ -12,15 +12,15 @@ import ./rules/sample { sample_desk }
 
 with test_tabs
 
-const heading = css(".headline h2")
-
 // Each warning's sentence, without the buttons that follow it.
-fn warnings(tab: BrowserTab) -> List<Text> {
+fn route_warnings(tab: BrowserTab) -> List<Text> {
   tab.texts(css("[data-kind=warning]")).map(text => "{text.cut('.').0}.")
 }
 
 fn expect_the_samples_jakarta(tab: BrowserTab) {
-  expect tab.has_text(heading, "CIF Jakarta") and tab.value("Route") == "2" and warnings(tab) == []
+  expect tab.has_text(headline, "CIF Jakarta")
+    and tab.value("Route") == "2"
+    and route_warnings(tab) == []
   expect totals(tab) == ["S$1,543.00", "S$10,755.00"]
 }
 
@@ -42,38 +42,36 @@ test "the samples keep her on ports that she typed over another route's" {
   expect_the_samples_jakarta(tab)
 }
 
-const sydney = "Singapore → Sydney, 14 days"
-
 test "removing her route gets a warning, which comes and goes with Undo and Redo" {
   warning =
     "These rules have no route Singapore → Sydney, so the shipment now goes Singapore → Rotterdam."
   tab = open_rules("Routes")
   tab.type("Route", sydney)
   tab.click("Remove Singapore → Sydney")
-  expect tab.is_visible(warning) and tab.has_text(heading, "CIF Rotterdam")
+  expect tab.is_visible(warning) and tab.has_text(headline, "CIF Rotterdam")
   tab.click("Undo")
-  expect tab.has_text(heading, "CIF Sydney") and warnings(tab) == []
+  expect tab.has_text(headline, "CIF Sydney") and route_warnings(tab) == []
   expect totals(tab) == ["S$2,643.00", "S$9,295.00"]
   tab.click("Desk rules")
   tab.click("Redo")
-  expect warnings(tab) == [warning]
+  expect route_warnings(tab) == [warning]
   tab.type("Route", "Singapore → Dubai, 11 days")
-  expect warnings(tab) == []
+  expect route_warnings(tab) == []
   tab.click("Routes")
   tab.click("Remove Singapore → Jakarta")
-  tab.type("Route", "Singapore → Rotterdam, 26 days")
-  expect warnings(tab) == []
+  tab.type("Route", rotterdam)
+  expect route_warnings(tab) == []
 }
 
 test "retyping her port gets no warning, and nor does Undo, but Redo does" {
   tab = open_rules("Routes")
   enter(tab, "Singapore → Rotterdam: to", "Antwerp")
-  expect tab.has_text(heading, "CIF Antwerp") and warnings(tab) == []
+  expect tab.has_text(headline, "CIF Antwerp") and route_warnings(tab) == []
   tab.click("Undo")
-  expect tab.has_text(heading, "CIF Rotterdam") and warnings(tab) == []
+  expect tab.has_text(headline, "CIF Rotterdam") and route_warnings(tab) == []
   tab.click("Redo")
-  expect tab.has_text(heading, "CIF Antwerp")
-  expect warnings(tab) == [
+  expect tab.has_text(headline, "CIF Antwerp")
+  expect route_warnings(tab) == [
     "These rules have no route Singapore → Rotterdam, so the shipment now goes Singapore → Antwerp.",
   ]
 }
@@ -83,7 +81,7 @@ test "the warning of a second lost route takes the place of the first" {
   tab.type("Route", sydney)
   tab.click("Remove Singapore → Sydney")
   tab.click("Remove Singapore → Rotterdam")
-  expect warnings(tab) == [
+  expect route_warnings(tab) == [
     "These rules have no route Singapore → Rotterdam, so the shipment now goes Singapore → Jakarta.",
   ]
 }
@@ -94,8 +92,8 @@ test "she's told when Undo takes away the route that she has picked" {
   load_text(tab, colleagues_file(["Manila"]))
   tab.type("Route", "Singapore → Manila, 26 days")
   tab.click("Undo")
-  expect tab.has_text(heading, "CIF Rotterdam")
-  expect warnings(tab) == [
+  expect tab.has_text(headline, "CIF Rotterdam")
+  expect route_warnings(tab) == [
     "These rules have no route Singapore → Manila, so the shipment now goes Singapore → Rotterdam.",
   ]
 }
@@ -105,44 +103,44 @@ test "a file's warning goes when Undo puts her back" {
   add_route_to(tab, "Chennai")
   load_text(tab, colleagues_file(["Manila"]))
   tab.click("Replace them")
-  expect warnings(tab).size == 1
+  expect route_warnings(tab).size == 1
   tab.click("Undo")
-  expect tab.has_text(heading, "CIF Chennai") and warnings(tab) == []
+  expect tab.has_text(headline, "CIF Chennai") and route_warnings(tab) == []
 }
 
 test "the warning stays until she dismisses it, and comes again if the route is lost again" {
   tab = open_rules("Routes")
   tab.click("Remove Singapore → Rotterdam")
   wait(5m)
-  expect warnings(tab).size == 1
+  expect route_warnings(tab).size == 1
   tab.click(each("OK", "Dismiss"))
-  expect warnings(tab) == []
+  expect route_warnings(tab) == []
   tab.click("Undo")
   tab.click("Redo")
-  expect warnings(tab).size == 1
+  expect route_warnings(tab).size == 1
 }
 
 test "the warning goes when another tab picks a route, or gives the rules the lost one" {
   first = open_rules("Routes")
   second = open_tab("/")
   first.click("Remove Singapore → Rotterdam")
-  expect warnings(first).size == 1
+  expect route_warnings(first).size == 1
   if each(true, false) {
     second.type("Route", sydney)
   } else {
     second.click("Desk rules")
     second.click("Restore the samples")
     second.click("Replace them")
-    expect first.has_text(heading, "CIF Jakarta")
+    expect first.has_text(headline, "CIF Jakarta")
   }
 
-  expect warnings(first) == []
+  expect route_warnings(first) == []
 }
 
 // There are few numbers and few ports, so that two desks often share one and not the other.
 const ports: List<Text> = ["Busan", "Chennai", "Manila"]
 
-fn draw_desk(edit rng: Rng) -> Desk {
+fn draw_three_routes(edit rng: Rng) -> Desk {
   var routes = List<Route>()
   for id in rng.sample([1, 2, 3, 4], 3) {
     routes.push(Route { ..sample_desk().routes[0], id, destination: ports[rng.below(ports.size)] })
@@ -160,7 +158,7 @@ test "a file keeps her ports if any of its routes has them, and otherwise she's 
   var rng = random.new(each(0..2))
   tab = open_rules("Routes")
   for _ in 0..10 {
-    hers = draw_desk(edit rng)
+    hers = draw_three_routes(edit rng)
     was = hers.routes[rng.below(hers.routes.size)]
     tab.store(:local, "desk", json.encode(hers))
     tab.reload()
@@ -168,7 +166,7 @@ test "a file keeps her ports if any of its routes has them, and otherwise she's 
     pick_route(tab, was)
 
     // Half of the files have just her routes, but for the ports under her number.
-    var file = if rng.chance(0.5) { copy hers } else { draw_desk(edit rng) }
+    var file = if rng.chance(0.5) { copy hers } else { draw_three_routes(edit rng) }
     file.set_route(Route { ..was, destination: ports[rng.below(ports.size)], sea_days: 5 })
     file.tariff.free_days = 9
     load_text(tab, json.encode(file))
@@ -178,7 +176,7 @@ test "a file keeps her ports if any of its routes has them, and otherwise she's 
     choices = if alike.is_empty() { file.routes } else { alike }
     now = choices.first_where(route => route.id == was.id) else choices[0]
     expect shown_route(tab) == now
-    expect warnings(tab) == if alike.is_empty() { [lost(was, now)] } else { [] }
+    expect route_warnings(tab) == if alike.is_empty() { [lost(was, now)] } else { [] }
   }
 }
 
@@ -218,7 +216,7 @@ fn make_an_edit(tab: BrowserTab, turn: Int, edit rng: Rng) -> Bool {
       true
     }
     else => {
-      var file = draw_desk(edit rng)
+      var file = draw_three_routes(edit rng)
       file.tariff.free_days = 10 + turn
       load_text(tab, json.encode(file))
       tab.click("Replace them")
@@ -254,7 +252,7 @@ test "whatever happens to the routes, she's told when hers is lost, for as long 
   set_time_limit(240s)
   var rng = random.new(each(0..4)), model = Model {}
   tab = open_rules("Routes")
-  tab.store(:local, "desk", json.encode(draw_desk(edit rng)))
+  tab.store(:local, "desk", json.encode(draw_three_routes(edit rng)))
   for turn in 1..=30 {
     was = shown_route(tab)
     must_tell = model.make_a_move(tab, turn, edit rng)
@@ -265,6 +263,7 @@ test "whatever happens to the routes, she's told when hers is lost, for as long 
       model.told = none
     }
 
-    expect warnings(tab) == if model.told is some((gone, taken)) { [lost(gone, taken)] } else { [] }
+    expect route_warnings(tab)
+      == if model.told is some((gone, taken)) { [lost(gone, taken)] } else { [] }
   }
 }

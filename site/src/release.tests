@@ -1,7 +1,9 @@
 // Releasing the cargo without the original bill. The dates and totals were worked out by hand.
 import json
 import test_tabs { BrowserTab, css }
-import ./helpers { add_wait, band, copied, enter, on_1_march, open_with, place, totals }
+import ./helpers {
+  add_wait, band, copied, enter, on_1_march, open_jakarta, open_with, place, totals,
+}
 import ./rules/desk { Desk }
 import ./rules/sample { sample_desk }
 import ./rules/tariff { Fee }
@@ -12,12 +14,6 @@ const holders = css(".holders li")
 const offers = css(".urgent button")
 const tick = "Letter of indemnity if needed"
 const not_needed = "The letter isn't needed, since the papers would come no later."
-
-fn open_jakarta() -> BrowserTab {
-  tab = open_with(on_1_march)
-  tab.type("Route", "Singapore → Jakarta, 2 days")
-  tab
-}
 
 // Each of a party's documents, as in "Import permit After: Arrival notice 6 Apr".
 fn documents(tab: BrowserTab, party: Str) -> List<Text> {

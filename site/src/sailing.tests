@@ -179,7 +179,7 @@ test "the ship can sail any time after the sale" {
   expect tab.count(css(".compare tbody tr")) == 11
 }
 
-fn warnings(tab: BrowserTab) -> List<Text> { tab.texts(css(".notices [role=alert]")) }
+fn urgent_notices(tab: BrowserTab) -> List<Text> { tab.texts(css(".notices [role=alert]")) }
 
 fn missed(sailing: Str, ready: Str) -> Text {
   "The cargo can't make the sailing on {sailing}. It can't be on board until {ready}, so the dates here are for a ship that sails then."
@@ -191,7 +191,7 @@ test "a sailing that the cargo can't make moves nothing, and gets a warning" {
   warning = missed(written, "10 Mar 2027")
   expect tab.value(field) == typed and cargo_dates(tab) == with_no_date
   expect totals(tab) == ["S$3,513.00", "S$18,095.00"]
-  expect warnings(tab) == [warning] and tab.is_visible("Misses the ship")
+  expect urgent_notices(tab) == [warning] and tab.is_visible("Misses the ship")
   expect copied(tab).contains("\n- {warning}\n")
   tab.set_printing(true)
   expect tab.is_visible("The cargo can't make the sailing on {written}.")
@@ -199,16 +199,16 @@ test "a sailing that the cargo can't make moves nothing, and gets a warning" {
 
 test "a sailing that the cargo just makes is missed after a later sale or slower rules" {
   tab = open_sailing("2027-03-10")
-  expect warnings(tab) == [] and not tab.is_visible("Misses the ship")
+  expect urgent_notices(tab) == [] and not tab.is_visible("Misses the ship")
   enter(tab, "Sale agreed", "2027-03-02")
-  expect warnings(tab) == [missed("10 Mar 2027", "11 Mar 2027")]
+  expect urgent_notices(tab) == [missed("10 Mar 2027", "11 Mar 2027")]
   enter(tab, "Sale agreed", "2027-03-01")
   tab.click("Desk rules")
   tab.click("Timings")
   enter(tab, "On board: days", "3")
-  expect warnings(tab) == [missed("10 Mar 2027", "12 Mar 2027")]
+  expect urgent_notices(tab) == [missed("10 Mar 2027", "12 Mar 2027")]
   tab.click("Undo")
-  expect warnings(tab) == [] and tab.value(field) == "2027-03-10"
+  expect urgent_notices(tab) == [] and tab.value(field) == "2027-03-10"
 }
 
 test "the line of facts gives any sailing date with its year, in the email and in print" {

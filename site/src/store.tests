@@ -2,7 +2,7 @@
 import json
 import random
 import test_tabs { BrowserTab, css, in_row, open_tab, role }
-import ./helpers { seller_fields, totals }
+import ./helpers { headline, seller_fields, totals }
 import ./rules/cover { Clause, Policy, Reach }
 import ./rules/journey { Point }
 import ./rules/terms { Term }
@@ -11,8 +11,8 @@ with test_tabs
 
 const short_of_cip = "The seller's policy falls short of CIP."
 
-// The seller's premium and total.
-fn seller_pays(tab: BrowserTab) -> List<Text> {
+// These are the seller's.
+fn premium_and_total(tab: BrowserTab) -> List<Text> {
   total = totals(tab)[0]
   tab.texts(css("article[aria-label=Seller] tbody tr:last-child td:last-child")) + [total]
 }
@@ -26,10 +26,10 @@ test "a door-to-door policy outlasts CIP, CIF and FOB" {
   tab.click("Insure the seller door to door")
   tab.click("Switch to CIP")
   expect seller_fields(tab) == "door_to_door, all_risks" and gaps(tab) == []
-  expect seller_pays(tab) == ["290.40", "S$3,790.40"]
+  expect premium_and_total(tab) == ["290.40", "S$3,790.40"]
   tab.click("CIF")
   expect seller_fields(tab) == "door_to_door, basic"
-  expect seller_pays(tab) == ["158.40", "S$3,583.40"]
+  expect premium_and_total(tab) == ["158.40", "S$3,583.40"]
   tab.click("FOB")
   expect seller_fields(tab) == "door_to_door, basic"
   expect gaps(tab) == ["Uninsured: On board to Unloaded."]
@@ -51,16 +51,16 @@ test "a policy that happens to be CIP's least is still hers, even after a reload
   tab.reload()
   tab.click("DAP")
   expect seller_fields(tab) == "door_to_port, all_risks"
-  expect seller_pays(tab) == ["255.20", "S$4,425.20"]
+  expect premium_and_total(tab) == ["255.20", "S$4,425.20"]
 }
 
 test "her clauses stay when CIP's longer reach goes" {
   tab = open_tab("/")
   tab.type("Seller's clauses", "All risks")
   tab.click("CIP")
-  expect seller_fields(tab) == "door_to_port, all_risks" and seller_pays(tab)[0] == "255.20"
+  expect seller_fields(tab) == "door_to_port, all_risks" and premium_and_total(tab)[0] == "255.20"
   tab.click("CIF")
-  expect seller_fields(tab) == "port_to_port, all_risks" and seller_pays(tab)[0] == "220.00"
+  expect seller_fields(tab) == "port_to_port, all_risks" and premium_and_total(tab)[0] == "220.00"
 }
 
 test "CIP adds the end that her policy lacks, and keeps the one that it has" {
@@ -71,7 +71,7 @@ test "CIP adds the end that her policy lacks, and keeps the one that it has" {
   tab.click("CIP")
   expect seller_fields(tab) == "door_to_door, all_risks"
   tab.click("FOB")
-  expect seller_fields(tab) == "port_to_door, basic" and seller_pays(tab)[0] == "123.20"
+  expect seller_fields(tab) == "port_to_door, basic" and premium_and_total(tab)[0] == "123.20"
 }
 
 test "buying the required policy widens hers, for as long as the term lasts" {
@@ -83,7 +83,7 @@ test "buying the required policy widens hers, for as long as the term lasts" {
   tab.click("Buy that policy")
   expect seller_fields(tab) == "door_to_door, all_risks" and not tab.is_visible(short_of_cip)
   tab.click("CPT")
-  expect seller_fields(tab) == "door_to_door, basic" and seller_pays(tab)[1] == "S$3,658.40"
+  expect seller_fields(tab) == "door_to_door, basic" and premium_and_total(tab)[1] == "S$3,658.40"
 }
 
 test "if she has chosen none, the least policy follows the handovers and goes with the term" {
@@ -123,7 +123,7 @@ test "a shipment that she goes back to follows the rules as they now are" {
   tab.click("Paid for, but not at risk")
   tab.type("CIF required cover", "No")
   tab.click("Go back")
-  expect tab.has_text(css(".headline h2"), "CIF") and tab.value("Seller's policy") == "nowhere"
+  expect tab.has_text(headline, "CIF") and tab.value("Seller's policy") == "nowhere"
 }
 
 test "a policy that she picked short stays as picked until she chooses a term" {

@@ -1,42 +1,34 @@
 // What Undo and Redo do to the shipment, once the clerk has gone on working since the edit.
 import random { Rng }
 import test_tabs { BrowserTab, css, open_tab }
-import ./helpers { enter, pick_route, saved_rules, shown_route, totals }
+import ./helpers {
+  enter, headline, jakarta, open_rules, pick_route, rotterdam, saved_rules, shown_route, sydney,
+  totals,
+}
 import ./rules/journey { Point }
 import ./rules/route { Route }
 
 with test_tabs
 
-const heading = css(".headline h2")
 const short_hop = "The ship beats its papers"
-const rotterdam = "Singapore → Rotterdam, 26 days"
-const jakarta = "Singapore → Jakarta, 2 days"
-const sydney = "Singapore → Sydney, 14 days"
-
-fn open_desk(part: Str) -> BrowserTab {
-  tab = open_tab("/")
-  tab.click("Desk rules")
-  tab.click(part)
-  tab
-}
 
 fn choose_term(tab: BrowserTab, code: Str) { tab.click(css(".terms button", text: code)) }
 
 test "undoing an edit that moved a case leaves her own shipment on its route" {
-  tab = open_desk("Routes")
+  tab = open_rules("Routes", saved: none)
   tab.click(short_hop)
   tab.click("Remove Singapore → Jakarta")
   tab.click("Go back")
   tab.click("Undo")
-  expect tab.is_visible("Remove Singapore → Jakarta") and tab.has_text(heading, "CIF Rotterdam")
+  expect tab.is_visible("Remove Singapore → Jakarta") and tab.has_text(headline, "CIF Rotterdam")
   expect totals(tab) == ["S$3,513.00", "S$18,095.00"]
   tab.reload()
-  expect tab.has_text(heading, "CIF Rotterdam") and totals(tab) == ["S$3,513.00", "S$18,095.00"]
+  expect tab.has_text(headline, "CIF Rotterdam") and totals(tab) == ["S$3,513.00", "S$18,095.00"]
 }
 
 test "Undo gives back a route that was removed, unless she has picked one since" {
   has_picked = each(true, false)
-  tab = open_desk("Routes")
+  tab = open_rules("Routes", saved: none)
   tab.type("Route", jakarta)
   tab.click("Remove Singapore → Jakarta")
   if has_picked {
@@ -45,11 +37,11 @@ test "Undo gives back a route that was removed, unless she has picked one since"
   }
 
   tab.click("Undo")
-  expect tab.has_text(heading, if has_picked { "CIF Rotterdam" } else { "CIF Jakarta" })
+  expect tab.has_text(headline, if has_picked { "CIF Rotterdam" } else { "CIF Jakarta" })
 }
 
 test "undoing an edit that moved a case leaves her own handover" {
-  tab = open_desk("Terms")
+  tab = open_rules("Terms", saved: none)
   tab.type("Cost passes", "Landed")
   tab.click(short_hop)
   tab.type("CIF cost passes", "Landed")
@@ -60,7 +52,7 @@ test "undoing an edit that moved a case leaves her own handover" {
 }
 
 test "Undo leaves a handover that she has moved away and back" {
-  tab = open_desk("Terms")
+  tab = open_rules("Terms", saved: none)
   tab.type("CIF cost passes", "Landed")
   tab.type("Cost passes", "Released")
   tab.type("Cost passes", "Landed")
@@ -83,7 +75,7 @@ fn point_along_strip(tab: BrowserTab, share: F64) {
 }
 
 test "a drag that's called off isn't a pick, so Undo moves the handover back" {
-  tab = open_desk("Terms")
+  tab = open_rules("Terms", saved: none)
   tab.type("CIF cost passes", "Landed")
   drag_cost_to_released(tab)
   tab.press("escape")
@@ -93,7 +85,7 @@ test "a drag that's called off isn't a pick, so Undo moves the handover back" {
 }
 
 test "a drag that ends where it began is a pick, so Undo leaves the handover" {
-  tab = open_desk("Terms")
+  tab = open_rules("Terms", saved: none)
   tab.type("CIF cost passes", "Landed")
   drag_cost_to_released(tab)
   point_along_strip(tab, 0.725)
@@ -103,7 +95,7 @@ test "a drag that ends where it began is a pick, so Undo leaves the handover" {
 }
 
 test "handovers that came from choosing a term follow its rule through Undo and Redo" {
-  tab = open_desk("Terms")
+  tab = open_rules("Terms", saved: none)
   choose_term(tab, "FOB")
   tab.type("CIF cost passes", "Landed")
   choose_term(tab, "CIF")
@@ -114,7 +106,7 @@ test "handovers that came from choosing a term follow its rule through Undo and 
 }
 
 test "moving the risk doesn't stop Undo from taking back what the edit did to the cost" {
-  tab = open_desk("Terms")
+  tab = open_rules("Terms", saved: none)
   tab.type("CIF cost passes", "Landed")
   tab.press_in("Risk handover", "left")
   tab.click("Undo")
@@ -123,18 +115,18 @@ test "moving the risk doesn't stop Undo from taking back what the edit did to th
 
 test "handovers that she moved into another term are still hers once she has switched to it" {
   button = each("CPT", "Switch to CPT")
-  tab = open_desk("Terms")
+  tab = open_rules("Terms", saved: none)
   tab.type("CPT cost passes", "Released")
   tab.type("Cost passes", "Released")
   tab.type("Risk passes", "Origin depot")
   tab.click(css("button:not(.row-link)", text: button))
   tab.click("Undo")
-  expect tab.has_text(heading, "CPT") and tab.value("Cost passes") == "released"
+  expect tab.has_text(headline, "CPT") and tab.value("Cost passes") == "released"
 }
 
 test "Undo leaves a route that she has picked in another tab, even if this one missed that" {
   is_heard = each(true, false)
-  first = open_desk("Routes")
+  first = open_rules("Routes", saved: none)
   first.click("Remove Singapore → Rotterdam")
   before = first.stored(:local, "shipment")
   second = open_tab("/")
@@ -147,30 +139,30 @@ test "Undo leaves a route that she has picked in another tab, even if this one m
   }
 
   first.click("Undo")
-  expect first.has_text(heading, "CIF Jakarta") and second.has_text(heading, "CIF Jakarta")
+  expect first.has_text(headline, "CIF Jakarta") and second.has_text(headline, "CIF Jakarta")
 }
 
 test "an edit that a full browser couldn't save is made to her latest shipment, and undone" {
-  tab = open_desk("Routes")
+  tab = open_rules("Routes", saved: none)
   tab.type("Route", jakarta)
   tab.set_storage_full(true)
   tab.type("Route", sydney)
   tab.click("Add a route")
   tab.click("Undo")
-  expect tab.has_text(heading, "CIF Sydney")
+  expect tab.has_text(headline, "CIF Sydney")
 }
 
 test "undoing a retyped port leaves her on the ports that she has picked since" {
-  tab = open_desk("Routes")
+  tab = open_rules("Routes", saved: none)
   enter(tab, "Singapore → Rotterdam: to", "Jakarta")
   tab.type("Route", sydney)
   tab.type("Route", "Singapore → Jakarta, 26 days")
   tab.click("Undo")
-  expect tab.has_text(heading, "CIF Jakarta") and tab.value("Route") == "2"
+  expect tab.has_text(headline, "CIF Jakarta") and tab.value("Route") == "2"
 }
 
 test "a handover that an earlier version saved counts as hers" {
-  tab = open_desk("Terms")
+  tab = open_rules("Terms", saved: none)
   tab.store(
     :local,
     "shipment",
@@ -294,7 +286,7 @@ fn Diary.press(self, tab: BrowserTab, button: Str, step: Edit) {
 test "whatever she does in between, Undo and Redo move only what the edit or the term decides" {
   set_time_limit(240s)
   var rng = random.new(each(0..8)), diary = Diary { quote: new_quote(0) }
-  tab = open_desk("Terms")
+  tab = open_rules("Terms", saved: none)
   for turn in 1..=30 {
     kind = rng.below(10)
     if kind < 3 and diary.done.pop() is some(step) {

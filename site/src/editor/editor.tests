@@ -1,13 +1,11 @@
 import json
 import random
 import test_tabs { BrowserTab, css, open_tab }
-import ../helpers { enter, open_rules, shown_shipment, totals }
+import ../helpers { enter, headline, jakarta, open_rules, shown_shipment, sydney, totals }
 import ../rules/journey { Point }
 import ../rules/sample { sample_desk }
 
 with test_tabs
-
-const heading = css(".headline h2")
 
 test "a shipment on a term's own handovers moves with the rule, and back with Undo" {
   tab = open_rules("Terms")
@@ -38,12 +36,12 @@ test "Undo gives back her own handover, which the term's rule had met" {
 
 test "Undo puts the shipment back on the route that it left for a new one" {
   tab = open_rules("Routes")
-  tab.type("Route", "Singapore → Sydney, 14 days")
+  tab.type("Route", sydney)
   tab.click("Add a route")
   tab.click("Undo")
-  expect tab.has_text(heading, "CIF Sydney")
+  expect tab.has_text(headline, "CIF Sydney")
   tab.click("Redo")
-  expect tab.has_text(heading, "CIF New port")
+  expect tab.has_text(headline, "CIF New port")
 }
 
 // The desk's CIF now has handovers that would fit CPT, but its CPT pays for lifting off too.
@@ -60,7 +58,7 @@ test "a notice's switch to a term that fits the desk's handovers keeps them" {
   tab = open_rules("Terms")
   tab.type("CIF risk passes", "Origin depot")
   tab.click("Switch to CPT")
-  expect tab.has_text(heading, "CPT") and tab.value("Cost passes") == "arrived"
+  expect tab.has_text(headline, "CPT") and tab.value("Cost passes") == "arrived"
   expect totals(tab) == ["S$3,425.00", "S$18,095.00"]
 }
 
@@ -93,7 +91,7 @@ test "a new route is taken at once, and its figures are used" {
   enter(tab, "Singapore → Busan: days by courier", "2")
   enter(tab, "Singapore → Busan: a container", "850.5")
   enter(tab, "Singapore → Busan: duty and tax", "10")
-  expect tab.has_text(heading, "CIF Busan")
+  expect tab.has_text(headline, "CIF Busan")
   expect tab.is_visible("The papers would arrive 6 days after the cargo.")
   expect totals(tab) == ["S$2,013.50", "S$9,515.00"]
 }
@@ -114,13 +112,13 @@ test "a shipment stays on a route that's renamed, though another has its old por
   enter(tab, "Singapore → New port: to", "Sydney")
   tab.type(css("tbody tr:first-child td:nth-child(2) input"), "Brisbane")
   tab.press("enter")
-  expect tab.has_text(heading, "CIF Brisbane")
+  expect tab.has_text(headline, "CIF Brisbane")
 }
 
 test "removing the route in use falls back to the first, and the last one stays" {
   tab = open_rules("Routes")
   tab.click("Remove Singapore → Rotterdam")
-  expect tab.has_text(heading, "CIF Jakarta") and tab.value("Route") == "2"
+  expect tab.has_text(headline, "CIF Jakarta") and tab.value("Route") == "2"
   for _ in 0..6 { tab.click(css("tbody tr:first-child button")) }
   expect tab.is_disabled("Remove Hamburg → Singapore")
   tab.click("Restore the samples")
@@ -170,7 +168,7 @@ test "Undo and Redo show the shipment just as it was on either side of each edit
   set_time_limit(240s)
   var rng = random.new(each(0..6))
   tab = open_rules("Terms")
-  tab.type("Route", "Singapore → Jakarta, 2 days")
+  tab.type("Route", jakarta)
   move_point(tab, "Cost passes", edit rng)
   var seen = List.filled(1, shown_shipment(tab))
   for _ in 0..6 {
@@ -194,10 +192,10 @@ test "Undo leaves a route or a handover that she has chosen since the edit" {
   tab.type("CIF cost passes", "Landed")
   tab.click("Routes")
   tab.click("Add a route")
-  tab.type("Route", "Singapore → Sydney, 14 days")
+  tab.type("Route", sydney)
   tab.type("Cost passes", "Released")
   for button in ["Undo", "Undo", "Redo", "Redo"] {
     tab.click(button)
-    expect tab.has_text(heading, "CIF Sydney") and tab.value("Cost passes") == "released"
+    expect tab.has_text(headline, "CIF Sydney") and tab.value("Cost passes") == "released"
   }
 }

@@ -2,7 +2,8 @@ import json
 import random { Rng }
 import test_tabs { BrowserTab, css, open_tab, role }
 import ../helpers {
-  add_route_to, colleagues_file, enter, load_text, on_1_march, open_rules, open_with, totals,
+  add_route_to, colleagues_file, enter, headline, load_text, on_1_march, open_rules, open_with,
+  totals,
 }
 import ../rules/route { Price, Route }
 import ../rules/sample { sample_desk }
@@ -28,14 +29,12 @@ test "rules that one clerk saves can be loaded by another, and undone" {
   expect totals(second) == ["S$3,513.00", "S$18,095.00"]
 }
 
-const heading = css(".headline h2")
-
 test "a shipment keeps its ports when a colleague's rules are loaded" {
   tab = open_rules("Routes")
   add_route_to(tab, "Busan")
   load_text(tab, colleagues_file(["Chennai", "Busan"]))
   tab.click("Replace them")
-  expect tab.has_text(heading, "CIF Busan") and tab.count(css("[data-kind=warning]")) == 0
+  expect tab.has_text(headline, "CIF Busan") and tab.count(css("[data-kind=warning]")) == 0
 }
 
 test "a shipment that's set aside keeps its ports too" {
@@ -45,7 +44,7 @@ test "a shipment that's set aside keeps its ports too" {
   load_text(tab, colleagues_file(["Chennai", "Busan"]))
   tab.click("Replace them")
   tab.click("Go back")
-  expect tab.has_text(heading, "CIF Busan")
+  expect tab.has_text(headline, "CIF Busan")
 }
 
 test "she's told when one that's set aside has lost its route" {
@@ -63,7 +62,7 @@ test "a shipment keeps its ports when the samples are restored" {
   add_route_to(tab, "sydney ")
   tab.click("Restore the samples")
   tab.click("Replace them")
-  expect tab.has_text(heading, "CIF Sydney")
+  expect tab.has_text(headline, "CIF Sydney")
 }
 
 test "she's told when the new rules have no route between its ports" {
@@ -110,7 +109,7 @@ fn rules_at(per_container: Price) -> Text {
 fn is_asking(tab: BrowserTab) -> Bool { tab.is_visible("Replace all of the desk's rules?") }
 
 // Reads the seller's total, and goes back to the rules.
-fn seller_pays(tab: BrowserTab) -> Text {
+fn sellers_total(tab: BrowserTab) -> Text {
   total = totals(tab)[0]
   tab.click("Desk rules")
   total
@@ -129,22 +128,22 @@ test "restoring the samples asks first, and she can cancel, save her rules or re
   tab.press("escape")
   expect not is_asking(tab)
   tab.reload()
-  expect seller_pays(tab) == "S$4,163.00"
+  expect sellers_total(tab) == "S$4,163.00"
 
   tab.click("Restore the samples")
   tab.click("Save the present ones")
   expect json.encode(json.decode<Desk>(last_download(tab))) == rules_at(3000) and is_asking(tab)
   tab.click("Replace them")
-  expect seller_pays(tab) == "S$3,513.00"
+  expect sellers_total(tab) == "S$3,513.00"
   tab.click("Undo")
-  expect seller_pays(tab) == "S$4,163.00"
+  expect sellers_total(tab) == "S$4,163.00"
 }
 
 test "loading a file asks only if rules would be lost" {
   tab = open_rules("Terms")
   for _ in 0..2 {
     load_text(tab, rules_at(3000))
-    expect not is_asking(tab) and seller_pays(tab) == "S$4,163.00"
+    expect not is_asking(tab) and sellers_total(tab) == "S$4,163.00"
   }
 
   load_text(tab, "hello")
@@ -153,7 +152,7 @@ test "loading a file asks only if rules would be lost" {
   load_text(tab, rules_at(2500))
   expect tab.has_text(css("dialog"), "will be replaced with those in the file.")
   tab.click("Replace them")
-  expect seller_pays(tab) == "S$3,663.00"
+  expect sellers_total(tab) == "S$3,663.00"
 }
 
 test "cancelling changes nothing, and doesn't say that the file was loaded" {
@@ -178,7 +177,7 @@ test "she's asked about rules that another tab has saved, even if this one misse
   tab.store(:local, "desk", rules_at(4000), is_heard: false)
   tab.click("Replace them")
   tab.click("Undo")
-  expect seller_pays(tab) == "S$5,163.00"
+  expect sellers_total(tab) == "S$5,163.00"
 }
 
 const warning = "The desk's saved rules can't be read, so the prices and dates here are samples."
@@ -195,7 +194,7 @@ fn cut_short(text: Str) -> Text { text.first_bytes(text.size - 1) }
 test "rules that can't be read get a warning everywhere, and are kept as they are" {
   damaged = cut_short(rules_at(3000))
   tab = open_on(damaged)
-  expect tab.is_visible(warning) and seller_pays(tab) == "S$3,513.00"
+  expect tab.is_visible(warning) and sellers_total(tab) == "S$3,513.00"
   expect tab.texts(css(".unreadable button"))
     == ["Save the unreadable text", "Load a file", "Restore the samples"]
   tab.set_printing(true)
@@ -207,7 +206,7 @@ test "rules that can't be read get a warning everywhere, and are kept as they ar
   tab.click("FOB")
   tab.reload()
   tab.click("Desk rules")
-  expect tab.has_text(heading, "FOB") and tab.is_visible(warning)
+  expect tab.has_text(headline, "FOB") and tab.is_visible(warning)
   expect tab.count(css(".details :is(input, select, [role=tabpanel] button)")) == 0
   expect tab.stored(:local, "desk") == damaged
   tab.click("Save the unreadable text")
@@ -223,12 +222,12 @@ test "a file replaces rules that can't be read only once she agrees" {
   expect tab.is_visible(warning) and tab.stored(:local, "desk") == damaged
   load_text(tab, rules_at(3000))
   tab.click("Replace them")
-  expect not tab.is_visible(warning) and seller_pays(tab) == "S$4,163.00"
+  expect not tab.is_visible(warning) and sellers_total(tab) == "S$4,163.00"
 
   // The samples only stood in for her rules, so they aren't something to go back to.
   expect tab.is_disabled("Undo")
   tab.reload()
-  expect not tab.is_visible(warning) and seller_pays(tab) == "S$4,163.00"
+  expect not tab.is_visible(warning) and sellers_total(tab) == "S$4,163.00"
 }
 
 test "any unreadable text can be saved from the question, and replaced with the samples" {
@@ -239,7 +238,7 @@ test "any unreadable text can be saved from the question, and replaced with the 
   expect tab.downloads()[0].body == damaged.bytes
   tab.click("Replace them")
   tab.reload()
-  expect not tab.is_visible(warning) and seller_pays(tab) == "S$3,513.00"
+  expect not tab.is_visible(warning) and sellers_total(tab) == "S$3,513.00"
 }
 
 test "the warning comes and goes with another tab's saves, and having no rules gets none" {
@@ -248,18 +247,18 @@ test "the warning comes and goes with another tab's saves, and having no rules g
   enter(first, "Singapore → Rotterdam: a container", "3000")
   second = open_tab("/")
   second.store(:local, "desk", cut_short(rules_at(3000)))
-  expect first.is_visible(warning) and seller_pays(first) == "S$3,513.00"
+  expect first.is_visible(warning) and sellers_total(first) == "S$3,513.00"
 
   load_text(second, rules_at(3000))
   second.click("Replace them")
-  expect not first.is_visible(warning) and seller_pays(first) == "S$4,163.00"
+  expect not first.is_visible(warning) and sellers_total(first) == "S$4,163.00"
   first.click("Routes")
   enter(first, "Singapore → Rotterdam: a container", "2500")
-  expect seller_pays(second) == "S$3,663.00"
+  expect sellers_total(second) == "S$3,663.00"
 
   second.store(:local, "desk", "hello")
   second.store(:local, "desk", none)
-  expect not first.is_visible(warning) and seller_pays(first) == "S$3,513.00"
+  expect not first.is_visible(warning) and sellers_total(first) == "S$3,513.00"
 }
 
 test "unreadable rules and their warning stay if there's no room for the new ones" {
@@ -288,7 +287,7 @@ test "damage is noticed by a tab whose last edit couldn't be saved" {
   expect tab.is_visible(warning)
   load_text(tab, rules_at(3000))
   tab.click("Replace them")
-  expect seller_pays(tab) == "S$4,163.00" and tab.stored(:local, "desk") == rules_at(3000)
+  expect sellers_total(tab) == "S$4,163.00" and tab.stored(:local, "desk") == rules_at(3000)
 }
 
 test "a tab whose last edit couldn't be saved doesn't write over what another has saved since" {
@@ -302,7 +301,7 @@ test "a tab whose last edit couldn't be saved doesn't write over what another ha
   if was_damaged { tab.store(:local, "desk", "hello", is_heard: is_heard) }
   tab.store(:local, "desk", rules_at(3000), is_heard: is_heard)
   enter(tab, "Free days", "7")
-  expect seller_pays(tab) == "S$4,163.00"
+  expect sellers_total(tab) == "S$4,163.00"
   tab.click("Undo")
   expect tab.stored(:local, "desk") == rules_at(3000) and tab.is_disabled("Undo")
 }
@@ -412,7 +411,7 @@ test "whatever happens in either tab, no rules go unasked, and no samples stand 
     expect saved_in(tab) == model.saved
 
     quoted = if model.saved is :rules(desk) { desk } else { sample_desk() }
-    expect seller_pays(tab).replace(",", "") == "S${quoted.routes[0].per_container + 1163}"
+    expect sellers_total(tab).replace(",", "") == "S${quoted.routes[0].per_container + 1163}"
     expect tab.is_visible(warning) == (model.saved is :damaged(_))
     expect can_press(tab, "Rates") == (model.saved is :rules(_))
     expect can_press(tab, "Undo") == not model.earlier.is_empty()

@@ -1,6 +1,8 @@
 import random
 import test_tabs { css, open_tab, role, wait }
-import ../helpers { band, enter, on_1_march, open_rules, open_with, shown_shipment, totals }
+import ../helpers {
+  band, enter, headline, on_1_march, open_rules, open_with, shown_shipment, totals,
+}
 import ../rules/terms { Term }
 
 with test_tabs
@@ -25,7 +27,7 @@ test "the case of late papers takes the desk's shortest route, and the higher of
   tab = open_rules("Routes")
   enter(tab, "Singapore → Dubai: days at sea", "1")
   tab.click("The ship beats its papers")
-  expect tab.has_text(css(".headline h2"), "CIF Dubai")
+  expect tab.has_text(headline, "CIF Dubai")
   expect tab.is_visible("The papers would arrive 12 days after the cargo.")
   expect totals(tab) == ["S$2,413.00", "S$10,175.00"]
 
@@ -33,7 +35,7 @@ test "the case of late papers takes the desk's shortest route, and the higher of
   tab.click("Routes")
   enter(tab, "Singapore → Dubai: days at sea", "2")
   tab.click("The ship beats its papers")
-  expect tab.has_text(css(".headline h2"), "CIF Jakarta")
+  expect tab.has_text(headline, "CIF Jakarta")
 }
 
 test "the clerk can have her own shipment back" {
@@ -41,7 +43,7 @@ test "the clerk can have her own shipment back" {
   tab.click("DDP")
   tab.click("The ship beats its papers")
   tab.click("Go back")
-  expect tab.texts(css(".headline h2")) == ["DDP Rotterdam Delivered Duty Paid"]
+  expect tab.texts(headline) == ["DDP Rotterdam Delivered Duty Paid"]
 }
 
 test "her shipment outlasts a second case" {
@@ -51,7 +53,7 @@ test "her shipment outlasts a second case" {
   tab.click("The ship beats its papers")
   tab.click("Nothing left to chance")
   tab.click("Go back")
-  expect tab.texts(css(".headline h2")) == ["DDP Rotterdam Delivered Duty Paid"]
+  expect tab.texts(headline) == ["DDP Rotterdam Delivered Duty Paid"]
   expect tab.value("Value in S$") == "123456.00"
 }
 
@@ -63,7 +65,7 @@ test "her shipment outlasts the time that a case takes to explain, and a reload"
   expect tab.is_visible("Go back")
   tab.reload()
   tab.click("Go back")
-  expect tab.texts(css(".headline h2")) == ["DDP Rotterdam Delivered Duty Paid"]
+  expect tab.texts(headline) == ["DDP Rotterdam Delivered Duty Paid"]
 }
 
 test "what's set aside is named, and stays until she discards it" {
@@ -73,7 +75,7 @@ test "what's set aside is named, and stays until she discards it" {
   expect tab.is_visible("Your DDP shipment, Singapore → Rotterdam, was set aside for a case.")
   tab.click("Discard what's set aside")
   tab.reload()
-  expect tab.has_text(css(".headline h2"), "CIF Jakarta") and not tab.is_visible("Go back")
+  expect tab.has_text(headline, "CIF Jakarta") and not tab.is_visible("Go back")
 
   // The case that she kept is now her shipment.
   tab.click("Nothing left to chance")
@@ -91,7 +93,7 @@ test "a case with only its date of sale changed isn't set aside, and the next ha
   tab.click("Nothing left to chance")
   expect tab.value("Sale agreed") == "2027-03-04"
   tab.click("Go back")
-  expect tab.has_text(css(".headline h2"), "CIF Rotterdam") and not tab.is_visible("Go back")
+  expect tab.has_text(headline, "CIF Rotterdam") and not tab.is_visible("Go back")
 }
 
 test "two tabs set work aside in turn, and either can go back through it" {
@@ -101,9 +103,9 @@ test "two tabs set work aside in turn, and either can go back through it" {
   second.click("FOB")
   second.click("Nothing left to chance")
   first.click("Go back")
-  expect second.has_text(css(".headline h2"), "FOB Singapore")
+  expect second.has_text(headline, "FOB Singapore")
   second.click("Go back")
-  expect first.has_text(css(".headline h2"), "DDP Rotterdam") and not first.is_visible("Go back")
+  expect first.has_text(headline, "DDP Rotterdam") and not first.is_visible("Go back")
 }
 
 // Her work is any shipment but a case that she hasn't touched. Each gets a value of its own.

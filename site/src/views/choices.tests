@@ -1,7 +1,7 @@
 import json
 import test_tabs { BrowserTab, css, open_tab }
 import time
-import ../helpers { band, enter, on_1_march, open_with }
+import ../helpers { band, enter, headline, on_1_march, open_with }
 import ../rules/shipment { Pick }
 import ../rules/sources { Source, Sources }
 
@@ -12,7 +12,7 @@ test "the route and the day of the sale set the dates" {
   tab.type("Route", "Shanghai → Singapore, 6 days")
   tab.type("Sale agreed", "2027-12-20")
   tab.press("tab")
-  expect tab.texts(css(".headline h2")) == ["CIF Singapore Cost, Insurance and Freight Papers late"]
+  expect tab.texts(headline) == ["CIF Singapore Cost, Insurance and Freight Papers late"]
   expect tab.texts(css(".ruler small"))[4..6] == ["29 Dec", "4 Jan"]
 }
 

@@ -1,5 +1,5 @@
 import test_tabs { css }
-import ../helpers { band, on_1_march, open_with }
+import ../helpers { band, headline, on_1_march, open_with }
 import ../rules/shipment { Shipment }
 
 with test_tabs
@@ -43,7 +43,7 @@ test "each point has its date" {
 test "another term redraws the strip" {
   tab = open_with(on_1_march)
   tab.click("EXW")
-  expect tab.texts(css(".headline h2")) == ["EXW Singapore Ex Works"]
+  expect tab.texts(headline) == ["EXW Singapore Ex Works"]
   expect band(tab, "Cost") == ["Buyer pays 0% +100%"]
     and band(tab, "Risk") == ["Buyer's risk 0% +100%"]
   expect band(tab, "Cover") == ["Uninsured 0% +100%"]

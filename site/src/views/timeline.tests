@@ -1,18 +1,12 @@
-import test_tabs { BrowserTab, css }
-import ../helpers { on_1_march, open_with, place }
-import ../rules/shipment { Shipment }
+import test_tabs { css }
+import ../helpers { open_jakarta, place }
 
 with test_tabs
 
 // This shipment takes 25 days, so each day is 4% of the chart.
-fn open_jakarta() -> BrowserTab {
-  tab = open_with(Shipment { ..on_1_march, route_id: 2 })
-  tab.click("Timeline")
-  tab
-}
-
 test "the steps are listed by date, and drawn to scale" {
   tab = open_jakarta()
+  tab.click("Timeline")
   expect tab.texts(css(".chart li"))[11..] == [
     "On board 10 Mar",
     "Bill of lading 12 Mar",
@@ -40,6 +34,7 @@ test "the steps are listed by date, and drawn to scale" {
 
 test "the margin runs between the ship's day and the papers' day" {
   tab = open_jakarta()
+  tab.click("Timeline")
   expect tab.is_visible("Papers 10 days late") and place(tab, ".margin") == "44% +40%"
   tab.type("Route", "Singapore → Rotterdam, 26 days")
   expect tab.is_visible("12 days to spare") and place(tab, ".margin") == "59% +30.8%"
@@ -47,6 +42,7 @@ test "the margin runs between the ship's day and the papers' day" {
 
 test "picking a step lights up what it waits for, as long as it's on the chart" {
   tab = open_jakarta()
+  tab.click("Timeline")
   expect tab.texts(css(".needed .name")) == ["On board"]
   tab.click("Buyer pays the bank 22 Mar")
   expect tab.texts(css(".needed .name")) == ["Courier delivers them", "Buyer's bank checks them"]
