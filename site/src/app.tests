@@ -62,7 +62,7 @@ test "the points' labels never run into each other" {
   }
 }
 
-test "saved text that can't be read gives way to the samples" {
+test "the page still gives a quote when neither the saved rules nor the shipment can be read" {
   tab = open_tab("/")
   tab.store(:local, "desk", `{"routes": [], "tariff": {"fees": []}}`)
   tab.store(:local, "shipment", "not JSON")

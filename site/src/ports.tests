@@ -17,6 +17,41 @@ fn route_warnings(tab: BrowserTab) -> List<Text> {
   tab.texts(css("[data-kind=warning]")).map(text => "{text.cut('.').0}.")
 }
 
+test "a shipment keeps its ports when a colleague's rules are loaded" {
+  tab = open_rules("Routes")
+  add_route_to(tab, "Busan")
+  load_text(tab, colleagues_file(["Chennai", "Busan"]))
+  tab.click("Replace them")
+  expect tab.has_text(headline, "CIF Busan") and tab.count(css("[data-kind=warning]")) == 0
+}
+
+test "a shipment keeps its ports when the samples are restored" {
+  tab = open_rules("Routes")
+  add_route_to(tab, "sydney ")
+  tab.click("Restore the samples")
+  tab.click("Replace them")
+  expect tab.has_text(headline, "CIF Sydney")
+}
+
+test "a shipment that's set aside keeps its ports too" {
+  tab = open_rules("Routes")
+  add_route_to(tab, "Busan")
+  tab.click("The ship beats its papers")
+  load_text(tab, colleagues_file(["Chennai", "Busan"]))
+  tab.click("Replace them")
+  tab.click("Go back")
+  expect tab.has_text(headline, "CIF Busan")
+}
+
+test "a shipment stays on a route that's renamed, though another has its old ports" {
+  tab = open_rules("Routes")
+  tab.click("Add a route")
+  enter(tab, "Singapore → New port: to", "Sydney")
+  tab.type(css("tbody tr:first-child td:nth-child(2) input"), "Brisbane")
+  tab.press("enter")
+  expect tab.has_text(headline, "CIF Brisbane")
+}
+
 fn expect_the_samples_jakarta(tab: BrowserTab) {
   expect tab.has_text(headline, "CIF Jakarta")
     and tab.value("Route") == "2"
@@ -40,6 +75,43 @@ test "the samples keep her on ports that she typed over another route's" {
   tab.click("Restore the samples")
   tab.click("Replace them")
   expect_the_samples_jakarta(tab)
+}
+
+test "removing the route in use falls back to the first, and the last one stays" {
+  tab = open_rules("Routes")
+  tab.click("Remove Singapore → Rotterdam")
+  expect tab.has_text(headline, "CIF Jakarta") and tab.value("Route") == "2"
+  for _ in 0..6 { tab.click(css("tbody tr:first-child button")) }
+  expect tab.is_disabled("Remove Hamburg → Singapore")
+  tab.click("Restore the samples")
+  tab.click("Replace them")
+  expect tab.count(css("tbody tr")) == 8 and tab.value("Route") == "8"
+}
+
+test "she's told when the new rules have no route between its ports" {
+  tab = open_rules("Routes")
+  add_route_to(tab, "Busan")
+  load_text(tab, colleagues_file(["Chennai"]))
+  tab.click("Replace them")
+  expect tab.is_visible(
+    "These rules have no route Singapore → Busan, so the shipment now goes Singapore → Chennai."
+  )
+  tab.click("Undo")
+  tab.click("Restore the samples")
+  tab.click("Replace them")
+  expect tab.is_visible(
+    "These rules have no route Singapore → Busan, so the shipment now goes Singapore → Rotterdam."
+  )
+}
+
+test "she's told when one that's set aside has lost its route" {
+  tab = open_rules("Routes")
+  tab.click("The ship beats its papers")
+  tab.click("Remove Singapore → Rotterdam")
+  tab.click("Go back")
+  expect tab.is_visible(
+    "These rules have no route Singapore → Rotterdam, so the shipment now goes Singapore → Jakarta."
+  )
 }
 
 test "removing her route gets a warning, which comes and goes with Undo and Redo" {

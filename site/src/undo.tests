@@ -1,9 +1,10 @@
-// What Undo and Redo do to the shipment, once the clerk has gone on working since the edit.
+// What Undo and Redo do to the shipment, both straight after an edit and once the clerk has gone on
+// working.
 import random { Rng }
 import test_tabs { BrowserTab, css, open_tab }
 import ./helpers {
-  enter, headline, jakarta, open_rules, pick_route, rotterdam, saved_rules, shown_route, sydney,
-  totals,
+  enter, headline, jakarta, open_rules, pick_route, rotterdam, saved_rules, shown_route,
+  shown_shipment, sydney, totals,
 }
 import ./rules/journey { Point }
 import ./rules/route { Route }
@@ -13,6 +14,49 @@ with test_tabs
 const short_hop = "The ship beats its papers"
 
 fn choose_term(tab: BrowserTab, code: Str) { tab.click(css(".terms button", text: code)) }
+
+test "a shipment on a term's own handovers moves with the rule, and back with Undo" {
+  tab = open_rules("Terms")
+  expect tab.is_disabled("Undo") and tab.is_disabled("Restore the samples")
+  tab.type("CIF cost passes", "Landed")
+  expect tab.value("Cost passes") == "landed"
+  tab.click("Undo")
+  expect tab.value("Cost passes") == "arrived" and tab.value("CIF cost passes") == "arrived"
+  tab.click("Redo")
+  tab.reload()
+  expect totals(tab) == ["S$3,588.00", "S$18,020.00"]
+}
+
+test "Undo gives back her own handover, which the term's rule had met" {
+  tab = open_rules("Terms")
+  tab.type("Cost passes", "Landed")
+  tab.type("CIF cost passes", "Landed")
+  tab.click("Undo")
+  expect tab.value("Cost passes") == "landed" and tab.value("CIF cost passes") == "arrived"
+}
+
+test "Undo puts the shipment back on the route that it left for a new one" {
+  tab = open_rules("Routes")
+  tab.type("Route", sydney)
+  tab.click("Add a route")
+  tab.click("Undo")
+  expect tab.has_text(headline, "CIF Sydney")
+  tab.click("Redo")
+  expect tab.has_text(headline, "CIF New port")
+}
+
+test "Undo leaves a route or a handover that she has chosen since the edit" {
+  tab = open_rules("Terms")
+  tab.type("CIF cost passes", "Landed")
+  tab.click("Routes")
+  tab.click("Add a route")
+  tab.type("Route", sydney)
+  tab.type("Cost passes", "Released")
+  for button in ["Undo", "Undo", "Redo", "Redo"] {
+    tab.click(button)
+    expect tab.has_text(headline, "CIF Sydney") and tab.value("Cost passes") == "released"
+  }
+}
 
 test "undoing an edit that moved a case leaves her own shipment on its route" {
   tab = open_rules("Routes", saved: none)
@@ -142,6 +186,16 @@ test "Undo leaves a route that she has picked in another tab, even if this one m
   expect first.has_text(headline, "CIF Jakarta") and second.has_text(headline, "CIF Jakarta")
 }
 
+test "an edit in one tab reaches another, whose Undo can't then erase it" {
+  first = open_rules("Terms")
+  first.type("FOB clears export", "Buyer")
+  second = open_tab("/")
+  second.click("Desk rules")
+  second.type("DAP clears import", "Seller")
+  expect first.value("DAP clears import") == "seller" and first.is_disabled("Undo")
+  expect second.value("FOB clears export") == "buyer"
+}
+
 test "an edit that a full browser couldn't save is made to her latest shipment, and undone" {
   tab = open_rules("Routes", saved: none)
   tab.type("Route", jakarta)
@@ -174,6 +228,46 @@ test "a handover that an earlier version saved counts as hers" {
   tab.click("Go back")
   tab.click("Undo")
   expect totals(tab) == ["S$3,588.00", "S$18,020.00"]
+}
+
+// There are few points to draw from, so that the rule's often meet the clerk's own.
+fn move_point(tab: BrowserTab, field: Str, edit rng: Rng) {
+  others = [Point.on_board, Point.arrived, Point.landed].filter(it => it.name != tab.value(field))
+  tab.type(field, others[rng.below(others.size)].label)
+}
+
+fn edit_at_random(tab: BrowserTab, edit rng: Rng) {
+  kind = rng.below(6)
+  tab.click(if kind < 4 { "Terms" } else { "Routes" })
+  match kind {
+    0..=2 => move_point(tab, "CIF cost passes", edit rng)
+    3 => move_point(tab, "CIF risk passes", edit rng)
+    4 => tab.click("Add a route")
+    else => tab.click(css("tbody tr:nth-child({rng.between(1, 2)}) button"))
+  }
+}
+
+test "Undo and Redo show the shipment just as it was on either side of each edit" {
+  set_time_limit(240s)
+  var rng = random.new(each(0..6))
+  tab = open_rules("Terms")
+  tab.type("Route", jakarta)
+  move_point(tab, "Cost passes", edit rng)
+  var seen = List.filled(1, shown_shipment(tab))
+  for _ in 0..6 {
+    edit_at_random(tab, edit rng)
+    seen.push(shown_shipment(tab))
+  }
+
+  for before in seen[..6].reversed() {
+    tab.click("Undo")
+    expect shown_shipment(tab) == before
+  }
+
+  for after in seen[1..] {
+    tab.click("Redo")
+    expect shown_shipment(tab) == after
+  }
 }
 
 // A plain model of who decided what. It keeps a diary of the clerk's turns, which the page doesn't.

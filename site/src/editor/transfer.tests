@@ -1,9 +1,9 @@
+// Saving, loading and replacing the desk's rules, and saved rules that can't be read.
 import json
 import random { Rng }
 import test_tabs { BrowserTab, css, open_tab, role }
 import ../helpers {
-  add_route_to, colleagues_file, enter, headline, load_text, on_1_march, open_rules, open_with,
-  totals,
+  add_route_to, enter, headline, load_text, on_1_march, open_rules, open_with, totals,
 }
 import ../rules/route { Price, Route }
 import ../rules/sample { sample_desk }
@@ -27,58 +27,6 @@ test "rules that one clerk saves can be loaded by another, and undone" {
   second.click("Desk rules")
   second.click("Undo")
   expect totals(second) == ["S$3,513.00", "S$18,095.00"]
-}
-
-test "a shipment keeps its ports when a colleague's rules are loaded" {
-  tab = open_rules("Routes")
-  add_route_to(tab, "Busan")
-  load_text(tab, colleagues_file(["Chennai", "Busan"]))
-  tab.click("Replace them")
-  expect tab.has_text(headline, "CIF Busan") and tab.count(css("[data-kind=warning]")) == 0
-}
-
-test "a shipment that's set aside keeps its ports too" {
-  tab = open_rules("Routes")
-  add_route_to(tab, "Busan")
-  tab.click("The ship beats its papers")
-  load_text(tab, colleagues_file(["Chennai", "Busan"]))
-  tab.click("Replace them")
-  tab.click("Go back")
-  expect tab.has_text(headline, "CIF Busan")
-}
-
-test "she's told when one that's set aside has lost its route" {
-  tab = open_rules("Routes")
-  tab.click("The ship beats its papers")
-  tab.click("Remove Singapore → Rotterdam")
-  tab.click("Go back")
-  expect tab.is_visible(
-    "These rules have no route Singapore → Rotterdam, so the shipment now goes Singapore → Jakarta."
-  )
-}
-
-test "a shipment keeps its ports when the samples are restored" {
-  tab = open_rules("Routes")
-  add_route_to(tab, "sydney ")
-  tab.click("Restore the samples")
-  tab.click("Replace them")
-  expect tab.has_text(headline, "CIF Sydney")
-}
-
-test "she's told when the new rules have no route between its ports" {
-  tab = open_rules("Routes")
-  add_route_to(tab, "Busan")
-  load_text(tab, colleagues_file(["Chennai"]))
-  tab.click("Replace them")
-  expect tab.is_visible(
-    "These rules have no route Singapore → Busan, so the shipment now goes Singapore → Chennai."
-  )
-  tab.click("Undo")
-  tab.click("Restore the samples")
-  tab.click("Replace them")
-  expect tab.is_visible(
-    "These rules have no route Singapore → Busan, so the shipment now goes Singapore → Rotterdam."
-  )
 }
 
 test "a file that would break a rule is refused" {
