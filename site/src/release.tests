@@ -1,6 +1,7 @@
 // Releasing the cargo without the original bill. The dates and totals were worked out by hand.
 import json
 import test_tabs { BrowserTab, css }
+import ./earlier { earlier_desk, earlier_shipment }
 import ./helpers {
   add_wait, band, copied, enter, on_1_march, open_jakarta, open_with, place, totals,
 }
@@ -344,15 +345,11 @@ test "no answer is offered where it wouldn't help" {
   expect not tab.texts(offers).any(offer => offer.contains("cargo released"))
 }
 
-// These are as the page saved them before it had the three answers. The desk has the samples of
-// that time, with Rotterdam at S$3,000 a container.
-const earlier_desk: Str = embed "earlier_desk.json"
-const earlier_shipment = `{"agreed_on":"2027-03-01","route_id":1,"load":"full","containers":1,"cubic_meters":6,"value":80000.00,"term":"cif","handover":{"cost":"arrived","risk":"on_board"},"seller_policy":{"reach":"port_to_port","clause":"basic"},"buyer_policy":{"reach":"nowhere","clause":"all_risks"},"payment":"credit","release":"paper"}`
-
+// Opens what the page saved before it had the three answers.
 fn open_earlier() -> BrowserTab {
   tab = open_with(on_1_march)
   tab.store(:local, "desk", earlier_desk)
-  tab.store(:local, "shipment", earlier_shipment)
+  tab.store(:local, "shipment", earlier_shipment())
   tab.reload()
   tab
 }

@@ -1,5 +1,6 @@
 // Planning around the ship's sailing date. The dates and totals were worked out by hand.
 import test_tabs { BrowserTab, css, open_tab }
+import ./earlier { earlier_shipment }
 import ./helpers { copied, enter, on_1_march, open_with, totals }
 
 with test_tabs
@@ -35,12 +36,7 @@ fn press_keys(tab: BrowserTab, keys: Str) {
 test "a new shipment has no sailing date, and nor has one that was saved earlier" {
   tab = open_tab("/")
   expect tab.value(field) == ""
-  tab.store(
-    :local,
-    "shipment",
-    `{"agreed_on":"2027-03-01","route_id":1,"load":"full","containers":1,"cubic_meters":7,"value":80000.00,"term":"cif","handover":{"cost":"arrived","risk":"on_board"},"seller_policy":{"reach":"port_to_port","clause":"basic"},"buyer_policy":{"reach":"nowhere","clause":"all_risks"},"payment":"credit","release":"paper","wants_letter":false}`,
-  )
-
+  tab.store(:local, "shipment", earlier_shipment(cubic_meters: 7, has_letter_field: true))
   tab.reload()
   expect tab.value(field) == "" and cargo_dates(tab) == with_no_date
   expect totals(tab) == ["S$3,513.00", "S$18,095.00"]

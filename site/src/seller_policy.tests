@@ -1,7 +1,7 @@
 // What becomes of the seller's policy as the clerk tries other terms, handovers and rules.
-import json
 import random
 import test_tabs { BrowserTab, css, in_row, open_tab, role }
+import ./earlier { earlier_shipment }
 import ./helpers { headline, seller_fields, totals }
 import ./rules/cover { Clause, Policy, Reach }
 import ./rules/journey { Point }
@@ -163,13 +163,7 @@ test "a case's policy is hers, and going back restores her own" {
 
 // Puts a shipment in storage as the page wrote it before it kept the clerk's pick.
 fn save_without_pick(tab: BrowserTab, term: Str, reach: Str, clause: Str) {
-  saved = json.fill(
-    `{"agreed_on":"2027-03-01","route_id":1,"load":"full","containers":1,"cubic_meters":6,"value":80000.00,"term":?,"handover":{"cost":"arrived","risk":"on_board"},"seller_policy":{"reach":?,"clause":?},"buyer_policy":{"reach":"nowhere","clause":"all_risks"},"payment":"credit","release":"paper"}`,
-    term,
-    reach,
-    clause,
-  )
-  tab.store(:local, "shipment", saved)
+  tab.store(:local, "shipment", earlier_shipment(term: term, reach: reach, clause: clause))
   tab.reload()
 }
 

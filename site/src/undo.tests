@@ -2,6 +2,7 @@
 // working.
 import random { Rng }
 import test_tabs { BrowserTab, css, open_tab }
+import ./earlier { earlier_shipment }
 import ./helpers {
   enter, headline, jakarta, open_rules, pick_route, rotterdam, saved_rules, shown_route,
   shown_shipment, sydney, totals,
@@ -217,12 +218,7 @@ test "undoing a retyped port leaves her on the ports that she has picked since" 
 
 test "a handover that an earlier version saved counts as hers" {
   tab = open_rules("Terms", saved: none)
-  tab.store(
-    :local,
-    "shipment",
-    `{"agreed_on":"2027-03-01","route_id":1,"load":"full","containers":1,"cubic_meters":6,"value":80000.00,"term":"cif","handover":{"cost":"landed","risk":"on_board"},"seller_policy":{"reach":"port_to_port","clause":"basic"},"buyer_policy":{"reach":"nowhere","clause":"all_risks"},"payment":"credit","release":"paper","wants_letter":false}`,
-  )
-
+  tab.store(:local, "shipment", earlier_shipment(cost: "landed", has_letter_field: true))
   tab.click(short_hop)
   tab.type("CIF cost passes", "Landed")
   tab.click("Go back")
