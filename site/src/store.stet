@@ -7,14 +7,15 @@ import time
 import extra/undo
 import widgets/toasts
 import ./rules/cases { Case, SetAside }
+import ./rules/changes {
+  under_edit, under_new_rules, under_rules, under_term, with_cost_at, with_handover, with_risk_at,
+  with_route, with_seller_policy,
+}
 import ./rules/cover { Policy }
 import ./rules/desk { Desk }
 import ./rules/effect { Effect }
 import ./rules/journey { Handover, Point }
-import ./rules/plan {
-  Plan, under_edit, under_new_rules, under_rules, under_term, with_cost_at, with_handover,
-  with_risk_at, with_route, with_seller_policy,
-}
+import ./rules/plan { Plan }
 import ./rules/route { Route }
 import ./rules/sample { sample_desk }
 import ./rules/shipment { Pick, Shipment }

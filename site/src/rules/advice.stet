@@ -1,6 +1,7 @@
 // What the clerk should point out about a plan, and the changes that would help.
 import ../words
 import ./bands { Stretch }
+import ./changes
 import ./cover { Clause, Policy }
 import ./desk { Desk }
 import ./journey { Leg, Party, Point }
@@ -245,7 +246,7 @@ pub fn remedies(notice: Notice, now: Shipment, desk: Desk) -> List<Remedy> {
     :papers_late(days) => faster_papers(now, days, desk) + sooner_releases(now, desk)
     :varied => ways_out_of_varied(now, desk)
     :duty_unmet(_) => [
-      Remedy { label: "Buy that policy", shipment: plan.with_required_cover(now, desk) },
+      Remedy { label: "Buy that policy", shipment: changes.with_required_cover(now, desk) },
     ]
     :uninsured(gap) => [insure(gap.party, now, desk)]
     :better_for_containers(term) => [switch_to(term, now, desk)]
@@ -263,14 +264,14 @@ fn ways_out_of_varied(now: Shipment, desk: Desk) -> List<Remedy> {
 fn switch_to(term: Term, now: Shipment, desk: Desk) -> Remedy {
   Remedy {
     label: if term == now.term { "Back to the usual {term.code}" } else { "Switch to {term.code}" },
-    shipment: plan.under_term(now, term, desk),
+    shipment: changes.under_term(now, term, desk),
   }
 }
 
 // The handovers already fit this term, so they stay, even where the desk has others for it.
 fn rename_to(term: Term, now: Shipment, desk: Desk) -> Remedy {
   switched = switch_to(term, now, desk)
-  kept = plan.with_handover(switched.shipment, now.handover, desk)
+  kept = changes.with_handover(switched.shipment, now.handover, desk)
   Remedy { ..switched, shipment: Shipment { ..kept, sources: now.sources } }
 }
 
@@ -279,7 +280,7 @@ fn insure(party: Party, now: Shipment, desk: Desk) -> Remedy {
     label: "Insure the {party.name} door to door",
     shipment: match party {
       :seller =>
-        plan.with_seller_policy(now, Policy { ..now.seller_policy, reach: :door_to_door }, desk)
+        changes.with_seller_policy(now, Policy { ..now.seller_policy, reach: :door_to_door }, desk)
       :buyer => Shipment {
         ..now,
         buyer_policy: Policy { ..now.buyer_policy, reach: :door_to_door },

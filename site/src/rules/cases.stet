@@ -1,9 +1,9 @@
 // Shipments that each make one point well, for a clerk to open in front of a customer.
 import json { Json }
 import time
+import ./changes { under_rules, under_term }
 import ./cover { Policy }
 import ./desk { Desk }
-import ./plan { under_rules, under_term }
 import ./route { Route }
 import ./shipment { Pick, Shipment }
 

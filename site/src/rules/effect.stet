@@ -1,7 +1,7 @@
 // What an edit to the desk did to the shipment, which Undo has to take back and Redo to repeat.
+import ./changes { under_new_rules, under_rules, with_cost_at, with_handover, with_risk_at }
 import ./desk { Desk }
 import ./journey { Handover, Point }
-import ./plan { under_new_rules, under_rules, with_cost_at, with_handover, with_risk_at }
 import ./shipment { Shipment, one_policy_honors }
 import ./sources { Source }
 import ./terms { Term }
@@ -54,7 +54,7 @@ fn Effect.point_for(
 // if they're the ones that the edit found. Otherwise only a term's own handover moves, with its
 // rule.
 pub fn Effect.replay(self, shipment: Shipment, before: Desk, after: Desk) -> Shipment {
-  claim plan.keeps_pick(shipment, before, result, after)
+  claim changes.keeps_pick(shipment, before, result, after)
   claim result.is_otherwise(Shipment {
     ..shipment,
     route_id: result.route_id,
@@ -110,7 +110,7 @@ pub proof fn her_pick_stays(
   route_id: Int,
   point: Point,
 ) {
-  spec rerouted = effect.replay(plan.with_route(shipment, route_id), before, after)
+  spec rerouted = effect.replay(changes.with_route(shipment, route_id), before, after)
   claim if after.routes.has(before.route(route_id)) {
     after.route(rerouted.route_id) == before.route(route_id)
   }
@@ -127,8 +127,8 @@ pub proof fn a_term_follows_its_rule(
   before: Desk,
   after: Desk,
 ) {
-  claim if not plan.were_moved_into(term, shipment, before) {
-    effect.replay(plan.under_term(shipment, term, before), before, after).handover
+  claim if not changes.were_moved_into(term, shipment, before) {
+    effect.replay(changes.under_term(shipment, term, before), before, after).handover
       == after.rule_for(term).handover
   }
 }

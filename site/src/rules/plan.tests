@@ -1,4 +1,5 @@
 import time
+import ./changes { under_term }
 import ./sample { sample_desk }
 import ./shipment { Release }
 import ./tariff { Tariff }

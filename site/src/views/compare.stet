@@ -1,10 +1,11 @@
 // The same shipment under each of the eleven terms.
 import fields
 import extra/data_table { column }
+import ../rules/changes { under_term }
 import ../rules/charges
 import ../rules/desk { Desk }
 import ../rules/journey { Point }
-import ../rules/plan { Plan, under_term }
+import ../rules/plan { Plan }
 import ../rules/shipment { Sgd }
 import ../rules/terms { Term }
 import ../store

@@ -2,9 +2,9 @@
 // and dates are proved, so this checks that all of them are shown, and in the right place.
 import test_tabs { BrowserTab, css }
 import ../drawn { date_of, has_letter, show_each }
+import ../rules/changes { under_term }
 import ../rules/desk { Desk }
 import ../rules/journey { Leg, Party, Point }
-import ../rules/plan { under_term }
 import ../rules/steps { Step }
 import ../rules/terms { Term }
 
