@@ -8,8 +8,9 @@ import extra/undo
 import widgets/toasts
 import ./rules/cases { Case, SetAside }
 import ./rules/changes {
-  under_edit, under_new_rules, under_rules, under_term, with_cost_at, with_handover, with_risk_at,
-  with_route, with_seller_policy,
+  carried_over_by_route_number, carried_over_by_ports, with_policy_up_to_date, under_term,
+  with_cost_picked, with_handover_but_no_pick, with_risk_picked, with_route_picked,
+  with_seller_policy,
 }
 import ./rules/cover { Policy }
 import ./rules/desk { Desk }
@@ -52,13 +53,13 @@ pub var history = undo.History<Version>.new()
 var last_effect: Effect? = none
 
 pub live rules: Desk = if @unreadable is none { @saved_desk.value } else { sample_desk() }
-pub live chosen: Shipment = under_rules(@saved_shipment.value, @rules)
+pub live chosen: Shipment = with_policy_up_to_date(@saved_shipment.value, @rules)
 
 // A drag is drawn as it goes, but isn't saved until it's dropped.
 var dragged: Handover? = none
 
 live drawn = if @dragged is some(handover) {
-  with_handover(@chosen, handover, @rules)
+  with_handover_but_no_pick(@chosen, handover, @rules)
 } else {
   @chosen
 }
@@ -76,11 +77,11 @@ pub fn pick_seller_policy(policy: Policy) { choose(with_seller_policy(@chosen, p
 
 pub fn preview_handover(handover: Handover?) { @dragged = handover }
 
-pub fn pick_route(id: Int) { choose(with_route(@chosen, id)) }
+pub fn pick_route(id: Int) { choose(with_route_picked(@chosen, id)) }
 
-pub fn move_cost(point: Point) { choose(with_cost_at(@chosen, point, @rules)) }
+pub fn move_cost(point: Point) { choose(with_cost_picked(@chosen, point, @rules)) }
 
-pub fn move_risk(point: Point) { choose(with_risk_at(@chosen, point, @rules)) }
+pub fn move_risk(point: Point) { choose(with_risk_picked(@chosen, point, @rules)) }
 
 pub fn open_case(case: Case) {
   shown = SetAside { shipment: @chosen, route: @current.route }
@@ -155,7 +156,7 @@ pub fn edit_rules(change: fn(edit Desk)) {
   if not catch_up() { return }
   var edited = copy @rules
   change(edit edited)
-  record(edited, under_edit(@chosen, @rules, edited))
+  record(edited, carried_over_by_route_number(@chosen, @rules, edited))
 }
 
 // Rules to take the place of all of the desk's. They're either a file's or the samples.
@@ -182,7 +183,7 @@ pub fn cancel_proposal() { @proposed = none }
 
 fn replace_rules(replacement: Replacement) {
   route = copy @current.route
-  record(replacement.desk, under_new_rules(@chosen, @rules, replacement.desk))
+  record(replacement.desk, carried_over_by_ports(@chosen, @rules, replacement.desk))
   announce(replacement, route)
 }
 
@@ -190,7 +191,7 @@ fn replace_rules(replacement: Replacement) {
 // saving the value that it already has, even over text that it can't read.
 fn replace_unreadable(replacement: Replacement) {
   route = copy @current.route
-  shipment = under_new_rules(@chosen, @rules, replacement.desk)
+  shipment = carried_over_by_ports(@chosen, @rules, replacement.desk)
   if Storage.set(:local, "desk", json.encode(replacement.desk)) and catch_up() {
     @history.clear()
     adopt(Version { desk: replacement.desk, effect: none }, shipment)

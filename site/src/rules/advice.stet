@@ -271,7 +271,7 @@ fn switch_to(term: Term, now: Shipment, desk: Desk) -> Remedy {
 // The handovers already fit this term, so they stay, even where the desk has others for it.
 fn rename_to(term: Term, now: Shipment, desk: Desk) -> Remedy {
   switched = switch_to(term, now, desk)
-  kept = changes.with_handover(switched.shipment, now.handover, desk)
+  kept = changes.with_handover_but_no_pick(switched.shipment, now.handover, desk)
   Remedy { ..switched, shipment: Shipment { ..kept, sources: now.sources } }
 }
 

@@ -45,7 +45,7 @@ test "on any desk, each remedy deals with its notice or returns to the desk's ha
   var desk = sample_desk()
   desk.set_rule(saved.term, rule)
   handover = if is_unmoved { rule.handover } else { saved.handover }
-  shipment = changes.with_handover(saved, handover, desk)
+  shipment = changes.with_handover_but_no_pick(saved, handover, desk)
   for notice in notices(Plan(shipment, desk)) {
     for remedy in remedies(notice, shipment, desk) {
       has_returned = handover != rule.handover and remedy.shipment.handover == rule.handover

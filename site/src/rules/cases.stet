@@ -1,7 +1,7 @@
 // Shipments that each make one point well, for a clerk to open in front of a customer.
 import json { Json }
 import time
-import ./changes { under_rules, under_term }
+import ./changes { with_policy_up_to_date, under_term }
 import ./cover { Policy }
 import ./desk { Desk }
 import ./route { Route }
@@ -46,5 +46,5 @@ pub data SetAside { shipment: Shipment, route: Route }
 pub SetAside is Json
 
 pub fn SetAside.restored(self, desk: Desk) -> Shipment {
-  under_rules(Shipment { ..@shipment, route_id: desk.counterpart(@route).id }, desk)
+  with_policy_up_to_date(Shipment { ..@shipment, route_id: desk.counterpart(@route).id }, desk)
 }

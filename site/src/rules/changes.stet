@@ -64,8 +64,8 @@ spec fn keeps_route(was: Route, now: Route, desk: Desk) -> Bool {
 }
 
 // Carries a shipment over to new routes and a new reading of its term, apart from what the clerk
-// chose herself.
-pub fn under_new_rules(take shipment: Shipment, before: Desk, after: Desk) -> Shipment {
+// chose herself. A file or the samples may number the routes otherwise, so it goes by the ports.
+pub fn carried_over_by_ports(take shipment: Shipment, before: Desk, after: Desk) -> Shipment {
   claim keeps_pick(old shipment, before, result, after)
   claim keeps_route(before.route(old shipment.route_id), after.route(result.route_id), after)
 
@@ -89,20 +89,20 @@ pub fn under_new_rules(take shipment: Shipment, before: Desk, after: Desk) -> Sh
 
 // An edit in Desk rules keeps the routes' numbers, as a file needn't. So the shipment stays on its
 // route, whatever the ports are now called.
-pub fn under_edit(shipment: Shipment, before: Desk, after: Desk) -> Shipment {
-  spec carried = under_new_rules(shipment, before, after)
+pub fn carried_over_by_route_number(shipment: Shipment, before: Desk, after: Desk) -> Shipment {
+  spec carried = carried_over_by_ports(shipment, before, after)
   spec was = before.route(shipment.route_id)
   spec is_still_there = after.routes.any(route => route.id == was.id)
   claim result == if is_still_there { Shipment { ..carried, route_id: was.id } } else { carried }
 
   id = before.route(shipment.route_id).id
-  var edited = under_new_rules(shipment, before, after)
+  var edited = carried_over_by_ports(shipment, before, after)
   if after.route(id).id == id { edited.route_id = id }
   edited
 }
 
 // Brings the seller's policy into line with the desk, for a shipment that was saved or set aside.
-pub fn under_rules(take shipment: Shipment, desk: Desk) -> Shipment {
+pub fn with_policy_up_to_date(take shipment: Shipment, desk: Desk) -> Shipment {
   claim keeps_pick(old shipment, desk, result, desk) and result.is_otherwise(old shipment)
 
   // One that was saved without a pick opens as it was.
@@ -115,7 +115,12 @@ pub fn under_rules(take shipment: Shipment, desk: Desk) -> Shipment {
   shipment
 }
 
-pub fn with_handover(take shipment: Shipment, handover: Handover, desk: Desk) -> Shipment {
+// Moves the handovers without counting that as the clerk's pick, as while she's still dragging one.
+pub fn with_handover_but_no_pick(
+  take shipment: Shipment,
+  handover: Handover,
+  desk: Desk,
+) -> Shipment {
   claim result.handover == handover and keeps_pick(old shipment, desk, result, desk)
   claim result.is_otherwise(Shipment { ..old shipment, handover })
 
@@ -126,27 +131,28 @@ pub fn with_handover(take shipment: Shipment, handover: Handover, desk: Desk) ->
   shipment
 }
 
-// The clerk picks the route or a handover. That's a new choice, even if it's the same as before.
-pub fn with_route(shipment: Shipment, route_id: Int) -> Shipment {
+// The clerk picks the route or a handover. That's a new choice, even if it's the same as before, so
+// it gets a new source, and Undo leaves it alone.
+pub fn with_route_picked(shipment: Shipment, route_id: Int) -> Shipment {
   Shipment { ..shipment, route_id, sources: Sources { ..shipment.sources, route: Source {} } }
 }
 
-pub fn with_cost_at(take shipment: Shipment, cost: Point, desk: Desk) -> Shipment {
+pub fn with_cost_picked(take shipment: Shipment, cost: Point, desk: Desk) -> Shipment {
   spec handover = Handover { ..old shipment.handover, cost }
   claim result.is_otherwise(Shipment { ..old shipment, handover, sources: result.sources })
   claim keeps_pick(old shipment, desk, result, desk)
 
   shipment.sources.cost = Source {}
-  with_handover(shipment, Handover { ..shipment.handover, cost }, desk)
+  with_handover_but_no_pick(shipment, Handover { ..shipment.handover, cost }, desk)
 }
 
-pub fn with_risk_at(take shipment: Shipment, risk: Point, desk: Desk) -> Shipment {
+pub fn with_risk_picked(take shipment: Shipment, risk: Point, desk: Desk) -> Shipment {
   spec handover = Handover { ..old shipment.handover, risk }
   claim result.is_otherwise(Shipment { ..old shipment, handover, sources: result.sources })
   claim keeps_pick(old shipment, desk, result, desk)
 
   shipment.sources.risk = Source {}
-  with_handover(shipment, Handover { ..shipment.handover, risk }, desk)
+  with_handover_but_no_pick(shipment, Handover { ..shipment.handover, risk }, desk)
 }
 
 // The clerk picks the seller's policy, which may fall short of the term.

@@ -1,5 +1,8 @@
 // What an edit to the desk did to the shipment, which Undo has to take back and Redo to repeat.
-import ./changes { under_new_rules, under_rules, with_cost_at, with_handover, with_risk_at }
+import ./changes {
+  carried_over_by_ports, with_policy_up_to_date, with_cost_picked, with_handover_but_no_pick,
+  with_risk_picked,
+}
 import ./desk { Desk }
 import ./journey { Handover, Point }
 import ./shipment { Shipment, one_policy_honors }
@@ -74,11 +77,11 @@ pub fn Effect.replay(self, shipment: Shipment, before: Desk, after: Desk) -> Shi
     }
   }
 
-  var carried = under_new_rules(shipment, before, after)
+  var carried = carried_over_by_ports(shipment, before, after)
   if @decides_route(shipment) { carried.route_id = @to.route_id }
   cost = @point_for(:cost, shipment, before, after)
   risk = @point_for(:risk, shipment, before, after)
-  with_handover(carried, Handover { cost, risk }, after)
+  with_handover_but_no_pick(carried, Handover { cost, risk }, after)
 }
 
 // Whatever the edit was, and whichever route it put the shipment on, Undo leaves no trace of it but
@@ -90,8 +93,9 @@ pub proof fn undo_gives_the_shipment_back(
   route_id: Int,
   mark: Int,
 ) {
-  spec from = under_rules(saved, before)
-  spec effect = Effect(from, Shipment { ..under_new_rules(from, before, after), route_id }, mark)
+  spec from = with_policy_up_to_date(saved, before)
+  spec effect =
+    Effect(from, Shipment { ..carried_over_by_ports(from, before, after), route_id }, mark)
   claim effect.reversed().replay(effect.to, after, before)
     == Shipment { ..from, sources: from.sources.marked(mark) }
 
@@ -110,13 +114,15 @@ pub proof fn her_pick_stays(
   route_id: Int,
   point: Point,
 ) {
-  spec rerouted = effect.replay(changes.with_route(shipment, route_id), before, after)
+  spec rerouted = effect.replay(changes.with_route_picked(shipment, route_id), before, after)
   claim if after.routes.has(before.route(route_id)) {
     after.route(rerouted.route_id) == before.route(route_id)
   }
 
-  claim effect.replay(with_cost_at(shipment, point, before), before, after).handover.cost == point
-  claim effect.replay(with_risk_at(shipment, point, before), before, after).handover.risk == point
+  claim effect.replay(with_cost_picked(shipment, point, before), before, after).handover.cost
+    == point
+  claim effect.replay(with_risk_picked(shipment, point, before), before, after).handover.risk
+    == point
 }
 
 // Handovers that came from choosing a term follow the desk's rule for it.
