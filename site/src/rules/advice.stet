@@ -268,11 +268,13 @@ fn switch_to(term: Term, now: Shipment, desk: Desk) -> Remedy {
   }
 }
 
-// The handovers already fit this term, so they stay, even where the desk has others for it.
+// The notice has just said that the handovers fit this term, so its button keeps them, even if the
+// desk set them. Choosing the term would keep only those that the clerk had moved.
 fn rename_to(term: Term, now: Shipment, desk: Desk) -> Remedy {
-  switched = switch_to(term, now, desk)
-  kept = changes.with_handover_but_no_pick(switched.shipment, now.handover, desk)
-  Remedy { ..switched, shipment: Shipment { ..kept, sources: now.sources } }
+  Remedy {
+    label: "Switch to {term.code}",
+    shipment: changes.under_term_keeping_handovers(now, term, desk),
+  }
 }
 
 fn insure(party: Party, now: Shipment, desk: Desk) -> Remedy {

@@ -15,8 +15,8 @@ pub fn were_moved_into(term: Term, shipment: Shipment, desk: Desk) -> Bool {
     and not shipment.term.allows(points)
 }
 
-// The same shipment as it would be if the clerk chose this term. Handovers that she has moved into
-// it stay where she put them.
+// The same shipment as it would be if the clerk chose this term from among the eleven. That asks
+// for the desk's handovers, so the present ones stay only if she has moved them into it herself.
 pub fn under_term(take shipment: Shipment, term: Term, desk: Desk) -> Shipment {
   spec hers = (old shipment).clerks_pick(desk.rule_for(old shipment.term)).policy
   claim result.term == term and result.honors(Pick { policy: hers }, desk.rule_for(term))
@@ -38,14 +38,25 @@ pub fn under_term(take shipment: Shipment, term: Term, desk: Desk) -> Shipment {
     result.handover == desk.rule_for(term).handover
   }
 
-  var rule = desk.rule_for(term)
   if were_moved_into(term, shipment, desk) {
-    rule.handover = shipment.handover
-  } else {
-    shipment.sources = shipment.sources.after_term()
+    return under_term_keeping_handovers(shipment, term, desk)
   }
 
-  shipment.change_term(term, desk.rule_for(shipment.term), rule)
+  rule = desk.rule_for(term)
+  shipment.change_term(term, rule.handover, desk.rule_for(shipment.term), rule)
+  shipment.sources = shipment.sources.after_term()
+  shipment
+}
+
+// The handovers stay, whoever set them. They didn't come from this term and she hasn't picked them
+// anew, so their sources stay too, and Undo treats them as it would have before.
+pub fn under_term_keeping_handovers(take shipment: Shipment, term: Term, desk: Desk) -> Shipment {
+  spec hers = (old shipment).clerks_pick(desk.rule_for(old shipment.term)).policy
+  claim result.honors(Pick { policy: hers }, desk.rule_for(term))
+  claim result.is_otherwise(Shipment { ..old shipment, term })
+
+  handover = shipment.handover
+  shipment.change_term(term, handover, desk.rule_for(shipment.term), desk.rule_for(term))
   shipment
 }
 

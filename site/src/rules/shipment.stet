@@ -185,14 +185,19 @@ pub fn Shipment.insure_seller(edit self, pick: Pick, rule: TermRule) {
   }
 }
 
-// Moves the handovers to the new term's points, and widens the clerk's policy as far as it
-// requires.
-pub fn Shipment.change_term(edit self, term: Term, from: TermRule, to: TermRule) {
-  claim @is_otherwise(Shipment { ..old self, term, handover: to.handover })
+// Takes the new term with these handovers, and widens the clerk's policy as far as it requires.
+pub fn Shipment.change_term(
+  edit self,
+  term: Term,
+  handover: Handover,
+  from: TermRule,
+  to: TermRule,
+) {
+  claim @is_otherwise(Shipment { ..old self, term, handover })
   claim if to.required_cover is some(clause) { meets_duty(@seller_policy, @handover, clause) }
 
   hers = @clerks_pick(from).policy
   @term = term
-  @handover = to.handover
+  @handover = handover
   @insure_seller(Pick { policy: hers }, to)
 }

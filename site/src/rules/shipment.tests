@@ -1,7 +1,8 @@
 const monday = time.Date { year: 2027, month: 3, day: 1 }
 
 fn after_choosing(take shipment: Shipment, term: Term) -> Shipment {
-  shipment.change_term(term, shipment.term.standard_rule(), term.standard_rule())
+  rule = term.standard_rule()
+  shipment.change_term(term, rule.handover, shipment.term.standard_rule(), rule)
   shipment
 }
 
