@@ -3,6 +3,7 @@ import icons { Icon }
 import ../rules/advice { Creditor, Gap, Notice }
 import ../rules/journey { Leg, Party }
 import ../rules/plan { Plan }
+import ../rules/remedies
 import ../rules/steps { Step }
 import ../rules/terms
 import ../store
@@ -19,7 +20,7 @@ pub view Notices(plan: Plan) {
           <b>{title(notice, plan)}</b>" "<span>{detail(notice, plan)}</span>
         </p>
         <div class="remedies">
-          for remedy in advice.remedies(notice, plan.shipment, store.rules) key remedy.label {
+          for remedy in remedies.for_notice(notice, plan.shipment, store.rules) key remedy.label {
             <button class="small" on.click={store.choose(remedy.shipment)}>{remedy.label}</button>
           }
         </div>
