@@ -40,7 +40,8 @@ pub fn for_notice(notice: Notice, now: Shipment, desk: Desk) -> List<Remedy> {
   claim every remedy in result { keeps_to(notice, now, remedy.shipment) }
 
   match notice {
-    :papers_late(days) => faster_papers(now, days, desk) + sooner_releases(now, desk)
+    :papers_late(days) =>
+      papers_sooner_than_best_offer(now, days, desk) + release_sooner_than_present_plan(now, desk)
     :varied => ways_out_of_varied(now, desk)
     :duty_unmet(_) => [
       Remedy { label: "Buy that policy", shipment: changes.with_required_cover(now, desk) },
@@ -88,27 +89,39 @@ fn insure(party: Party, now: Shipment, desk: Desk) -> Remedy {
   }
 }
 
-// What a button for late papers has to own up to, since it would lead from one plan to the other.
-fn caveats(now: Plan, trial: Plan) -> Text {
-  risk = if unpaid_creditor(trial) is none { "" } else { ", unpaid" }
-  loses_sailing = now.missed_sailing() is none and trial.missed_sailing() is not none
-  if loses_sailing { "{risk}, misses the ship" } else { risk }
+// A change that might help with late papers, and the plan that it would lead to.
+data Trial { change: Str, plan: Plan }
+
+fn Trial.new(change: Str, shipment: Shipment, desk: Desk) -> Trial {
+  Trial { change, plan: Plan(shipment, desk) }
 }
 
-// Tries the mildest change first, and offers each only if it gains on the one before.
-fn faster_papers(now: Shipment, days_late: Int, desk: Desk) -> List<Remedy> {
+// Its button says what it would gain, and owns up to what it would cost her.
+fn Trial.offer(self, gain: Str, present: Plan) -> Remedy {
+  var label = "{@change}: {gain}"
+  if unpaid_creditor(@plan) is not none { label.add(", unpaid") }
+  if present.missed_sailing() is none and @plan.missed_sailing() is not none {
+    label.add(", misses the ship")
+  }
+
+  Remedy { label, shipment: @plan.shipment }
+}
+
+// The mildest change comes first, and none is needed after one that gets the papers there in time.
+fn papers_sooner_than_best_offer(now: Shipment, days_late: Int, desk: Desk) -> List<Remedy> {
   online = Shipment { ..now, release: :electronic }
   prepaid = Shipment { ..online, payment: :advance }
-  trials = [("Release electronically", online), ("Cash in advance, electronic release", prepaid)]
+  trials = [
+    Trial("Release electronically", online, desk),
+    Trial("Cash in advance, electronic release", prepaid, desk),
+  ]
 
-  as_it_is = Plan(now, desk)
+  present = Plan(now, desk)
   var found = List<Remedy>(), best = days_late
-  for (change, shipment) in trials {
-    trial = Plan(shipment, desk)
-    late = trial.days.days_late(shipment)
+  for trial in trials {
+    late = trial.plan.days.days_late(trial.plan.shipment)
     if best <= 0 or late >= best { continue }
-    outcome = if late <= 0 { "in time" } else { "{late.with_noun("day", "days")} late" }
-    found.push(Remedy { label: "{change}: {outcome}{caveats(as_it_is, trial)}", shipment })
+    found.push(trial.offer(if late <= 0 { "in time" } else { "{words.days(late)} late" }, present))
     best = late
   }
 
@@ -116,7 +129,7 @@ fn faster_papers(now: Shipment, days_late: Int, desk: Desk) -> List<Remedy> {
 }
 
 // Offers each of the three answers that would release the cargo sooner with nothing else changed.
-fn sooner_releases(now: Shipment, desk: Desk) -> List<Remedy> {
+fn release_sooner_than_present_plan(now: Shipment, desk: Desk) -> List<Remedy> {
   claim every other: Shipment {
     result.any(remedy => remedy.shipment == other)
       == (is_one_answer_from(now, other)
@@ -124,24 +137,17 @@ fn sooner_releases(now: Shipment, desk: Desk) -> List<Remedy> {
   }
 
   trials = [
-    ("Telex release", Shipment { ..now, release: :telex }),
-    ("Sea waybill", Shipment { ..now, release: :waybill }),
-    ("Letter of indemnity", Shipment { ..now, wants_letter: true }),
+    Trial("Telex release", Shipment { ..now, release: :telex }, desk),
+    Trial("Sea waybill", Shipment { ..now, release: :waybill }, desk),
+    Trial("Letter of indemnity", Shipment { ..now, wants_letter: true }, desk),
   ]
 
-  as_it_is = Plan(now, desk)
-  var found = List<Remedy>()
-  for (answer, shipment) in trials {
-    trial = Plan(shipment, desk)
-    day = trial.days.day(:released)
-    if day >= as_it_is.days.day(:released) { continue }
-    found.push(Remedy {
-      label: "{answer}: cargo released {words.date(trial, day)}{caveats(as_it_is, trial)}",
-      shipment,
-    })
-  }
-
-  found
+  present = Plan(now, desk)
+  trials.filter_map(trial => {
+    day = trial.plan.days.day(:released)
+    if day >= present.days.day(:released) { return none }
+    trial.offer("cargo released {words.date(trial.plan, day)}", present)
+  })
 }
 
 spec fn is_one_answer_from(now: Shipment, other: Shipment) -> Bool {

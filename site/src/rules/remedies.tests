@@ -45,7 +45,7 @@ test "an answer's button has the date and the risk of the shipment that it leads
   timings: Timings,
 ) {
   desk = Desk { ..sample_desk(), timings }
-  for remedy in sooner_releases(Shipment { ..drawn, route_id: 2 }, desk) {
+  for remedy in release_sooner_than_present_plan(Shipment { ..drawn, route_id: 2 }, desk) {
     after = Plan(remedy.shipment, desk)
     answer = if after.days.uses_letter {
       "Letter of indemnity"
