@@ -5,7 +5,7 @@ import extra/data_table { column }
 import widgets/combobox { MultiSelect, Option }
 import widgets/toasts
 import ../rules/route { Days }
-import ../rules/steps { Kind, Step, always_needs }
+import ../rules/steps { Kind, Step, accepted_papers, always_needs, is_wait_built_in }
 import ../store
 
 data StepRow { step: Step }
@@ -45,12 +45,12 @@ view StepTable(kind: Kind, title: Str) {
 }
 
 fn fixed_needs(step: Step) -> Text {
+  var parts = Step.all.filter(earlier => always_needs(step, earlier)).map(it => Text(it.label))
   if step == :delivery_order {
-    return "Arrival notice, and one of: Buyer has the papers, Sea waybill, Telex release, Letter of indemnity"
+    parts.push("and one of: {accepted_papers.map(paper => paper.label).join(", ")}")
   }
 
-  labels = Step.all.filter(earlier => always_needs(step, earlier)).map(earlier => earlier.label)
-  if labels.is_empty() { "The sale" } else { labels.join(", ") }
+  if parts.is_empty() { "The sale" } else { parts.join(", ") }
 }
 
 fn set_days(step: Step, days: Days) {
@@ -78,7 +78,7 @@ fn option(step: Step) -> Option { Option { value: step.name, label: step.label }
 
 view WaitsField(step: Step) {
   var typed = ""
-  live candidates = Step.all[..Int(step)].filter(earlier => not always_needs(step, earlier))
+  live candidates = Step.all[..Int(step)].filter(earlier => not is_wait_built_in(step, earlier))
 
   if not @candidates.is_empty() {
     <MultiSelect

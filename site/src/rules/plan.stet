@@ -86,7 +86,8 @@ pub fn Plan.new(shipment: Shipment, desk: Desk) -> Plan {
   // Nothing is dated before something that it needs.
   claim every step: Step {
     every earlier: Step {
-      if result.has(earlier) and desk.timings.needs(step, earlier) {
+      if result.has(earlier)
+          and (steps.is_wait_built_in(step, earlier) or desk.timings.needs(step, earlier)) {
         result.days.day(earlier) <= result.days.day(step)
       }
     }
@@ -207,6 +208,14 @@ pub fn Plan.steps(self) -> List<Step> {
   prove every step: Step { Step.all.count_of(step) == 1 }
   happening = Step.all.filter(step => @has(step))
   prove every step: Step { happening.count_of(step) == Int(@has(step)) }
+  prove every step: Step {
+    every earlier: Step {
+      if @waits_for(step, earlier) {
+        Int(earlier) < Int(step) and @days.day(earlier) <= @days.day(step)
+      }
+    }
+  }
+
   happening.sorted_by(step => (@days.day(step), Int(step)))
 }
 

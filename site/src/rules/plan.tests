@@ -50,6 +50,7 @@ test "any shipment can be planned on any desk" (shipment: Shipment, desk: Desk) 
   listed = plan.steps()
   for at, step in listed {
     expect not listed[at..].any(later => desk.timings.needs(step, later))
+    expect not listed[at..].any(later => steps.is_wait_built_in(step, later))
   }
 }
 

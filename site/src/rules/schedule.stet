@@ -37,7 +37,7 @@ pub fn waits_for(
   uses_letter: Bool,
   timings: Timings,
 ) -> Bool {
-  if step == :delivery_order and earlier == steps.accepted_paper(shipment.release, uses_letter) {
+  if step == :delivery_order and earlier == steps.accepted_paper(shipment, uses_letter) {
     return true
   }
 

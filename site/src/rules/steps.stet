@@ -53,7 +53,7 @@ pub table Step   | kind: Kind | usual_days: Days | label: Str {
 pub Step is Json
 
 // What a step needs on any desk. It names all of them, as the ones between may not happen. The
-// delivery order's wait for the buyer's bill is in `waits_for`, since other papers can replace it.
+// delivery order also needs one of the `accepted_papers`.
 pub table always_needs(step: Step, earlier: Step) -> Bool {
   :prepayment or :seller_cover or :buyer_cover | :invoice               => true
   :seller_cover or :buyer_cover | :booking                              => true
@@ -81,7 +81,6 @@ pub table always_needs(step: Step, earlier: Step) -> Bool {
   :unpacked                     | :landed                               => true
   :import_permit                | :invoice or :origin_proof or :arrival_notice => true
   :indemnity                    | :bill or :arrival_notice              => true
-  :delivery_order               | :waybill or :telex or :indemnity      => true
   :delivery_order               | :arrival_notice                       => true
   :released                     | :landed or :unpacked                  => true
   :released                     | :import_permit or :delivery_order     => true
@@ -94,6 +93,24 @@ claim every step: Step {
   every earlier: Step {
     if always_needs(step, earlier) { Int(earlier) < Int(step) }
   }
+}
+
+// The papers that the carrier accepts for a delivery order. The first is the bill in the buyer's
+// hands, and each of the others takes its place in a shipment that has it.
+pub const accepted_papers: List<Step> = [:received, :waybill, :telex, :indemnity]
+
+claim every paper in accepted_papers { Int(paper) < Int(Step.delivery_order) }
+
+// The one that this shipment's delivery order waits for.
+pub fn accepted_paper(shipment: Shipment, uses_letter: Bool) -> Step {
+  accepted_papers[1..].first_where(paper => paper.happens_in(shipment, uses_letter))
+    else accepted_papers[0]
+}
+
+// Whether the step already waits for the earlier one whenever that happens, so that a desk would
+// gain nothing by adding the wait.
+pub fn is_wait_built_in(step: Step, earlier: Step) -> Bool {
+  always_needs(step, earlier) or (step == :delivery_order and accepted_papers[1..].has(earlier))
 }
 
 // Whether the letter of indemnity is used depends on the dates, so the schedule decides that.
@@ -125,11 +142,6 @@ pub table papers_step(release: Release) -> Step {
   :paper or :electronic => :received
   :telex                => :telex
   :waybill              => :waybill
-}
-
-// The paper that the carrier accepts for a delivery order.
-pub fn accepted_paper(release: Release, uses_letter: Bool) -> Step {
-  if uses_letter { :indemnity } else { papers_step(release) }
 }
 
 // Each move of the cargo gets at least a day, so that a date belongs to just one leg.

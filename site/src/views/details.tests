@@ -55,7 +55,8 @@ fn documents_of(plan: Plan, party: Party) -> List<Step> {
 fn is_needed(plan: Plan, step: Step, earlier: Step) -> Bool {
   is_replaced = plan.shipment.release is not :paper | :electronic or has_letter(plan)
   if (step, earlier) == (Step.delivery_order, Step.received) and not is_replaced { return true }
-  plan.has(earlier) and plan.timings.needs(step, earlier)
+  replaces_it = step == :delivery_order and earlier is :waybill | :telex | :indemnity
+  plan.has(earlier) and (replaces_it or plan.timings.needs(step, earlier))
 }
 
 fn check_party(tab: BrowserTab, plan: Plan, party: Party) {
