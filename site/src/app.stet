@@ -23,19 +23,19 @@ view Page() {
       <h1><Icon name={icons.ship}/>"Shipment Terms and Papers"</h1>
       <HandoutButtons/>
     </header>
-    <aside aria-label="The shipment"><Choices plan={store.current}/><CaseList/></aside>
+    <aside aria-label="The shipment"><Choices plan={store.drawn_plan}/><CaseList/></aside>
     <main>
       <section class="sheet journey" id="journey" aria-label="The journey" tabindex="-1">
         <UnreadableWarning/>
         <WayBack/>
-        <TermPicker plan={store.current}/>
-        <p class="facts">{words.facts(store.current)}</p>
-        <Headline plan={store.current}/>
-        <Strip plan={store.current}/>
-        <Stage plan={store.current}/>
+        <TermPicker plan={store.drawn_plan}/>
+        <p class="facts">{words.facts(store.drawn_plan)}</p>
+        <Headline plan={store.drawn_plan}/>
+        <Strip plan={store.drawn_plan}/>
+        <Stage plan={store.drawn_plan}/>
       </section>
-      <Notices plan={store.current}/>
-      <Details plan={store.current}/>
+      <Notices plan={store.drawn_plan}/>
+      <Details plan={store.drawn_plan}/>
     </main>
     <ReplaceQuestion/>
     <toasts.ToastList/>

@@ -53,43 +53,47 @@ pub var history = undo.History<Version>.new()
 var last_effect: Effect? = none
 
 pub live rules: Desk = if @unreadable is none { @saved_desk.value } else { sample_desk() }
-pub live chosen: Shipment = with_policy_up_to_date(@saved_shipment.value, @rules)
+pub live chosen_shipment: Shipment = with_policy_up_to_date(@saved_shipment.value, @rules)
 
 // A drag is drawn as it goes, but isn't saved until it's dropped.
 var dragged: Handover? = none
 
-live drawn = if @dragged is some(handover) {
-  with_handover_but_no_pick(@chosen, handover, @rules)
+live drawn_shipment = if @dragged is some(handover) {
+  with_handover_but_no_pick(@chosen_shipment, handover, @rules)
 } else {
-  @chosen
+  @chosen_shipment
 }
 
-pub live current = Plan(@drawn, @rules)
+pub live drawn_plan = Plan(@drawn_shipment, @rules)
 
 // The shipment that "Go back" would bring back.
 pub live previous: SetAside? = @set_aside.value.last()
 
-pub fn choose_term(term: Term) { @saved_shipment.set(under_term(@chosen, term, @rules)) }
+pub fn choose_term(term: Term) {
+  @saved_shipment.set(under_term(@chosen_shipment, term, @rules))
+}
 
 pub fn choose(shipment: Shipment) { @saved_shipment.set(shipment) }
 
-pub fn pick_seller_policy(policy: Policy) { choose(with_seller_policy(@chosen, policy, @rules)) }
+pub fn pick_seller_policy(policy: Policy) {
+  choose(with_seller_policy(@chosen_shipment, policy, @rules))
+}
 
 pub fn preview_handover(handover: Handover?) { @dragged = handover }
 
-pub fn pick_route(id: Int) { choose(with_route_picked(@chosen, id)) }
+pub fn pick_route(id: Int) { choose(with_route_picked(@chosen_shipment, id)) }
 
-pub fn move_cost(point: Point) { choose(with_cost_picked(@chosen, point, @rules)) }
+pub fn move_cost(point: Point) { choose(with_cost_picked(@chosen_shipment, point, @rules)) }
 
-pub fn move_risk(point: Point) { choose(with_risk_picked(@chosen, point, @rules)) }
+pub fn move_risk(point: Point) { choose(with_risk_picked(@chosen_shipment, point, @rules)) }
 
 pub fn open_case(case: Case) {
-  shown = SetAside { shipment: @chosen, route: @current.route }
-  if @previous is none or not cases.is_untouched(@chosen, @rules) {
+  shown = SetAside { shipment: @chosen_shipment, route: @drawn_plan.route }
+  if @previous is none or not cases.is_untouched(@chosen_shipment, @rules) {
     @set_aside.change(it => it.push(shown))
   }
 
-  choose(case.shipment(@rules, @chosen.agreed_on))
+  choose(case.shipment(@rules, @chosen_shipment.agreed_on))
 }
 
 pub fn go_back() {
@@ -105,7 +109,7 @@ data Detour { lost: Route, taken: Route }
 var detour: Detour? = none
 
 fn warn_if_taken_off(route: Route) {
-  if not @rules.serves(route) { @detour = Detour { lost: route, taken: @current.route } }
+  if not @rules.serves(route) { @detour = Detour { lost: route, taken: @drawn_plan.route } }
 }
 
 // Only a toast that has a button can be taken down again, by stopping the task that waits for it.
@@ -126,7 +130,7 @@ task warn_of_detour {
 // The warning goes once either half of it is false, whichever change or tab made it so.
 task forget_detour {
   run while @detour is some(told)
-    and (@rules.serves(told.lost) or not @current.route.has_ports_of(told.taken))
+    and (@rules.serves(told.lost) or not @drawn_plan.route.has_ports_of(told.taken))
 
   @detour = none
 }
@@ -156,7 +160,7 @@ pub fn edit_rules(change: fn(edit Desk)) {
   if not catch_up() { return }
   var edited = copy @rules
   change(edit edited)
-  record(edited, carried_over_by_route_number(@chosen, @rules, edited))
+  record(edited, carried_over_by_route_number(@chosen_shipment, @rules, edited))
 }
 
 // Rules to take the place of all of the desk's. They're either a file's or the samples.
@@ -182,16 +186,16 @@ pub fn accept_proposal() {
 pub fn cancel_proposal() { @proposed = none }
 
 fn replace_rules(replacement: Replacement) {
-  route = copy @current.route
-  record(replacement.desk, carried_over_by_ports(@chosen, @rules, replacement.desk))
+  route = copy @drawn_plan.route
+  record(replacement.desk, carried_over_by_ports(@chosen_shipment, @rules, replacement.desk))
   announce(replacement, route)
 }
 
 // This leaves nothing for Undo to go back to. It writes the text itself, since the slot skips
 // saving the value that it already has, even over text that it can't read.
 fn replace_unreadable(replacement: Replacement) {
-  route = copy @current.route
-  shipment = carried_over_by_ports(@chosen, @rules, replacement.desk)
+  route = copy @drawn_plan.route
+  shipment = carried_over_by_ports(@chosen_shipment, @rules, replacement.desk)
   if Storage.set(:local, "desk", json.encode(replacement.desk)) and catch_up() {
     @history.clear()
     adopt(Version { desk: replacement.desk, effect: none }, shipment)
@@ -213,12 +217,12 @@ pub fn add_route() {
   if not catch_up() { return }
   var edited = copy @rules
   edited.add_route()
-  record(edited, Shipment { ..@chosen, route_id: edited.routes[0].id })
+  record(edited, Shipment { ..@chosen_shipment, route_id: edited.routes[0].id })
 }
 
 pub fn remove_route(id: Int) {
   if not catch_up() { return }
-  route = copy @current.route
+  route = copy @drawn_plan.route
   edit_rules(it => it.remove_route(id))
   warn_if_taken_off(route)
 }
@@ -228,7 +232,7 @@ fn record(edited: Desk, shipment: Shipment) {
   @history.record(Version { desk: @rules, effect: @last_effect })
 
   // Marks are saved with the shipment, and other tabs make them too, so a count wouldn't do.
-  effect = Effect(@chosen, shipment, Random.below(1 << 52))
+  effect = Effect(@chosen_shipment, shipment, Random.below(1 << 52))
   adopt(Version { desk: edited, effect }, effect.to)
 }
 
@@ -236,9 +240,9 @@ pub fn undo_edit() {
   if not catch_up() { return }
   var version = Version { desk: @rules, effect: @last_effect }
   if @last_effect is some(effect) and @history.undo(edit version) {
-    (route, undoing) = (copy @current.route, effect.reversed())
-    gives_route_back = undoing.decides_route(@chosen)
-    adopt(version, undoing.replay(@chosen, @rules, version.desk))
+    (route, undoing) = (copy @drawn_plan.route, effect.reversed())
+    gives_route_back = undoing.decides_route(@chosen_shipment)
+    adopt(version, undoing.replay(@chosen_shipment, @rules, version.desk))
     if not gives_route_back { warn_if_taken_off(route) }
   }
 }
@@ -247,8 +251,8 @@ pub fn redo_edit() {
   if not catch_up() { return }
   var version = Version { desk: @rules, effect: @last_effect }
   if @history.redo(edit version) and version.effect is some(effect) {
-    route = copy @current.route
-    adopt(version, effect.replay(@chosen, @rules, version.desk))
+    route = copy @drawn_plan.route
+    adopt(version, effect.replay(@chosen_shipment, @rules, version.desk))
     warn_if_taken_off(route)
   }
 }

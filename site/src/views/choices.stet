@@ -30,7 +30,7 @@ view Cargo(shipment: Shipment, route_id: Int) {
       for load in Load.all {
         <button
           aria-pressed={load == shipment.load}
-          on.click={choose(Shipment { ..store.chosen, load })}
+          on.click={choose(Shipment { ..store.chosen_shipment, load })}
         >
           {load.label}
         </button>
@@ -42,7 +42,7 @@ view Cargo(shipment: Shipment, route_id: Int) {
       <input
         inputmode="decimal"
         value={shipment.value}
-        on.change={choose(Shipment { ..store.chosen, value })}
+        on.change={choose(Shipment { ..store.chosen_shipment, value })}
       />
     </label>
     <label>
@@ -50,7 +50,7 @@ view Cargo(shipment: Shipment, route_id: Int) {
       <input
         type="date"
         value={shipment.agreed_on}
-        on.change={choose(Shipment { ..store.chosen, agreed_on: value })}
+        on.change={choose(Shipment { ..store.chosen_shipment, agreed_on: value })}
       />
     </label>
     <label>
@@ -59,7 +59,7 @@ view Cargo(shipment: Shipment, route_id: Int) {
         type="date"
         max="9999-12-31"
         value={shipment.sails_on}
-        on.change={choose(Shipment { ..store.chosen, sails_on: value })}
+        on.change={choose(Shipment { ..store.chosen_shipment, sails_on: value })}
       />
     </label>
   </fieldset>
@@ -72,7 +72,7 @@ view Quantity(shipment: Shipment) {
       <input
         inputmode="numeric"
         value={shipment.containers}
-        on.change={choose(Shipment { ..store.chosen, containers: value })}
+        on.change={choose(Shipment { ..store.chosen_shipment, containers: value })}
       />
     </label>
     :shared => <label>
@@ -80,7 +80,7 @@ view Quantity(shipment: Shipment) {
       <input
         inputmode="numeric"
         value={shipment.cubic_meters}
-        on.change={choose(Shipment { ..store.chosen, cubic_meters: value })}
+        on.change={choose(Shipment { ..store.chosen_shipment, cubic_meters: value })}
       />
     </label>
   }
@@ -117,7 +117,7 @@ view Policies(shipment: Shipment) {
     <PolicyFields
       holder="Buyer"
       policy={shipment.buyer_policy}
-      on.pick={choose(Shipment { ..store.chosen, buyer_policy: value })}
+      on.pick={choose(Shipment { ..store.chosen_shipment, buyer_policy: value })}
     />
   </fieldset>
 }
@@ -148,7 +148,7 @@ view Settlement(shipment: Shipment, uses_letter: Bool) {
       class="whole"
       aria-label="Payment"
       value={shipment.payment}
-      on.change={choose(Shipment { ..store.chosen, payment: value })}
+      on.change={choose(Shipment { ..store.chosen_shipment, payment: value })}
     >
       for payment in Payment.all { <option value={payment.name}>{payment.label}</option> }
     </select>
@@ -156,7 +156,7 @@ view Settlement(shipment: Shipment, uses_letter: Bool) {
       for release in Release.all {
         <button
           aria-pressed={release == shipment.release}
-          on.click={choose(Shipment { ..store.chosen, release })}
+          on.click={choose(Shipment { ..store.chosen_shipment, release })}
         >
           {release.label}
         </button>
@@ -168,7 +168,7 @@ view Settlement(shipment: Shipment, uses_letter: Bool) {
         type="checkbox"
         disabled={not shipment.release.sends_the_bill()}
         checked={shipment.wants_letter}
-        on.change={choose(Shipment { ..store.chosen, wants_letter: checked })}
+        on.change={choose(Shipment { ..store.chosen_shipment, wants_letter: checked })}
       />
       "Letter of indemnity if needed"
     </label>

@@ -49,7 +49,7 @@ action copy_explanation() {
   skip if running
 
   warning = if store.unreadable is none { "" } else { "{words.samples_warning}\n\n" }
-  if await Clipboard.write(warning + explanation(store.current)) {
+  if await Clipboard.write(warning + explanation(store.drawn_plan)) {
     toasts.show("Copied, and ready to paste into an email.", kind: :success)
   } else {
     toasts.show("This browser wouldn't copy it.", kind: :error)

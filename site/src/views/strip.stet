@@ -20,7 +20,7 @@ pub view Strip(plan: Plan) {
         label="Cost handover"
         point={plan.shipment.handover.cost}
         on.preview={store.preview_handover(value.map(cost => Handover {
-          ..store.chosen.handover,
+          ..store.chosen_shipment.handover,
           cost,
         }))}
         on.pick={store.move_cost(value)}
@@ -33,7 +33,7 @@ pub view Strip(plan: Plan) {
         label="Risk handover"
         point={plan.shipment.handover.risk}
         on.preview={store.preview_handover(value.map(risk => Handover {
-          ..store.chosen.handover,
+          ..store.chosen_shipment.handover,
           risk,
         }))}
         on.pick={store.move_risk(value)}
