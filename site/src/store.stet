@@ -54,6 +54,7 @@ var last_effect: Effect? = none
 
 pub live rules: Desk = if @unreadable is none { @saved_desk.value } else { sample_desk() }
 pub live chosen_shipment: Shipment = with_policy_up_to_date(@saved_shipment.value, @rules)
+live chosen_route: Route = @rules.route(@chosen_shipment.route_id)
 
 // A drag is drawn as it goes, but isn't saved until it's dropped.
 var dragged: Handover? = none
@@ -88,7 +89,7 @@ pub fn move_cost(point: Point) { choose(with_cost_picked(@chosen_shipment, point
 pub fn move_risk(point: Point) { choose(with_risk_picked(@chosen_shipment, point, @rules)) }
 
 pub fn open_case(case: Case) {
-  shown = SetAside { shipment: @chosen_shipment, route: @drawn_plan.route }
+  shown = SetAside { shipment: @chosen_shipment, route: @chosen_route }
   if @previous is none or not cases.is_untouched(@chosen_shipment, @rules) {
     @set_aside.change(it => it.push(shown))
   }
@@ -109,7 +110,7 @@ data Detour { lost: Route, taken: Route }
 var detour: Detour? = none
 
 fn warn_if_taken_off(route: Route) {
-  if not @rules.serves(route) { @detour = Detour { lost: route, taken: @drawn_plan.route } }
+  if not @rules.serves(route) { @detour = Detour { lost: route, taken: @chosen_route } }
 }
 
 // Only a toast that has a button can be taken down again, by stopping the task that waits for it.
@@ -130,7 +131,7 @@ task warn_of_detour {
 // The warning goes once either half of it is false, whichever change or tab made it so.
 task forget_detour {
   run while @detour is some(told)
-    and (@rules.serves(told.lost) or not @drawn_plan.route.has_ports_of(told.taken))
+    and (@rules.serves(told.lost) or not @chosen_route.has_ports_of(told.taken))
 
   @detour = none
 }
@@ -156,13 +157,6 @@ pub fn catch_up() -> ignorable Bool {
   @unreadable is none
 }
 
-pub fn edit_rules(change: fn(edit Desk)) {
-  if not catch_up() { return }
-  var edited = copy @rules
-  change(edit edited)
-  record(edited, carried_over_by_route_number(@chosen_shipment, @rules, edited))
-}
-
 // Rules to take the place of all of the desk's. They're either a file's or the samples.
 pub data Replacement { desk: Desk, is_from_file: Bool }
 
@@ -186,80 +180,94 @@ pub fn accept_proposal() {
 pub fn cancel_proposal() { @proposed = none }
 
 fn replace_rules(replacement: Replacement) {
-  route = copy @drawn_plan.route
   record(replacement.desk, carried_over_by_ports(@chosen_shipment, @rules, replacement.desk))
-  announce(replacement, route)
+  announce(replacement)
 }
 
 // This leaves nothing for Undo to go back to. It writes the text itself, since the slot skips
 // saving the value that it already has, even over text that it can't read.
 fn replace_unreadable(replacement: Replacement) {
-  route = copy @drawn_plan.route
-  shipment = carried_over_by_ports(@chosen_shipment, @rules, replacement.desk)
-  if Storage.set(:local, "desk", json.encode(replacement.desk)) and catch_up() {
+  desk = replacement.desk
+  change = change_to(desk, carried_over_by_ports(@chosen_shipment, @rules, desk))
+  if Storage.set(:local, "desk", json.encode(desk)) and catch_up() {
     @history.clear()
-    adopt(Version { desk: replacement.desk, effect: none }, shipment)
-    announce(replacement, route)
+    @last_effect = none
+    adopt(change)
+    announce(replacement)
   } else {
     toasts.show("This browser wouldn't save the new rules, so nothing was changed.", kind: :error)
   }
 }
 
-fn announce(replacement: Replacement, old_route: Route) {
-  warn_if_taken_off(old_route)
+fn announce(replacement: Replacement) {
   if replacement.is_from_file {
     toasts.show("Loaded the rules from that file.", kind: :success)
   }
 }
 
+// New rules, and the shipment as it will be under them. She's warned if they lose `old_route`.
+data Change { desk: Desk, shipment: Shipment, old_route: Route? }
+
+// A move that she expects, as when she retypes a port, gets no warning.
+fn change_to(desk: Desk, shipment: Shipment, expects_move: Bool = false) -> Change {
+  Change { desk, shipment, old_route: if expects_move { none } else { @chosen_route } }
+}
+
+fn adopt(change: Change) {
+  if @unreadable is not none { panic("an edit must never replace rules that can't be read") }
+  choose(change.shipment)
+  @saved_desk.set(change.desk)
+  if change.old_route is some(route) { warn_if_taken_off(route) }
+}
+
+pub fn edit_rules(change: fn(edit Desk)) {
+  make_edit(change, edited => carried_over_by_route_number(@chosen_shipment, @rules, edited))
+}
+
 // The shipment takes the new route, so that the strip shows it as it's filled in.
 pub fn add_route() {
+  make_edit(it => it.add_route(), it => Shipment { ..@chosen_shipment, route_id: it.routes[0].id })
+}
+
+fn make_edit(change: fn(edit Desk), shipment_under: fn(Desk) -> Shipment) {
   if not catch_up() { return }
   var edited = copy @rules
-  edited.add_route()
-  record(edited, Shipment { ..@chosen_shipment, route_id: edited.routes[0].id })
+  change(edit edited)
+
+  // A route that still has its number wasn't lost, whatever its ports are now called.
+  id = @chosen_route.id
+  record(edited, shipment_under(edited), expects_move: edited.route(id).id == id)
 }
 
-pub fn remove_route(id: Int) {
-  if not catch_up() { return }
-  route = copy @drawn_plan.route
-  edit_rules(it => it.remove_route(id))
-  warn_if_taken_off(route)
-}
-
-fn record(edited: Desk, shipment: Shipment) {
-  if edited == @rules { return }
-  @history.record(Version { desk: @rules, effect: @last_effect })
+fn record(desk: Desk, shipment: Shipment, expects_move: Bool = false) {
+  if desk == @rules { return }
 
   // Marks are saved with the shipment, and other tabs make them too, so a count wouldn't do.
   effect = Effect(@chosen_shipment, shipment, Random.below(1 << 52))
-  adopt(Version { desk: edited, effect }, effect.to)
+  @history.record(Version { desk: @rules, effect: @last_effect })
+  @last_effect = effect
+  adopt(change_to(desk, effect.to, expects_move: expects_move))
 }
 
-pub fn undo_edit() {
-  if not catch_up() { return }
+pub type Direction = undo | redo
+
+// Moves one step through the history. It gives the rules there, and the effect that leads to them.
+fn step(direction: Direction) -> (Desk, Effect)? {
   var version = Version { desk: @rules, effect: @last_effect }
-  if @last_effect is some(effect) and @history.undo(edit version) {
-    (route, undoing) = (copy @drawn_plan.route, effect.reversed())
-    gives_route_back = undoing.decides_route(@chosen_shipment)
-    adopt(version, undoing.replay(@chosen_shipment, @rules, version.desk))
-    if not gives_route_back { warn_if_taken_off(route) }
+  effect = match direction {
+    :undo if @history.undo(edit version) => @last_effect?.reversed()
+    :redo if @history.redo(edit version) => copy version.effect
+    else => return none
   }
-}
 
-pub fn redo_edit() {
-  if not catch_up() { return }
-  var version = Version { desk: @rules, effect: @last_effect }
-  if @history.redo(edit version) and version.effect is some(effect) {
-    route = copy @drawn_plan.route
-    adopt(version, effect.replay(@chosen_shipment, @rules, version.desk))
-    warn_if_taken_off(route)
-  }
-}
-
-fn adopt(version: Version, shipment: Shipment) {
-  if @unreadable is not none { panic("an edit must never replace rules that can't be read") }
-  choose(shipment)
-  @saved_desk.set(version.desk)
   @last_effect = version.effect
+  (version.desk, effect else panic("every version but the first came from an edit"))
+}
+
+pub fn retrace(direction: Direction) {
+  if not catch_up() { return }
+  (desk, effect) = step(direction) else return
+  gives_route_back = direction == :undo and effect.decides_route(@chosen_shipment)
+  shipment = effect.replay(@chosen_shipment, @rules, desk)
+  adopt(change_to(desk, shipment, expects_move: gives_route_back))
 }

@@ -50,14 +50,14 @@ view Tools() {
     <button
       class="ghost small"
       disabled={not store.history.can_undo()}
-      on.click={store.undo_edit()}
+      on.click={store.retrace(:undo)}
     >
       <Icon name={icons.undo_2}/>"Undo"
     </button>
     <button
       class="ghost small"
       disabled={not store.history.can_redo()}
-      on.click={store.redo_edit()}
+      on.click={store.retrace(:redo)}
     >
       <Icon name={icons.redo_2}/>"Redo"
     </button>

@@ -80,7 +80,7 @@ view RouteCell(route: Route, field: Str) {
       class="ghost icon"
       aria-label="Remove {name}"
       disabled={store.rules.routes.size == 1}
-      on.click={store.remove_route(route.id)}
+      on.click={store.edit_rules(it => it.remove_route(route.id))}
     >
       <Icon name={icons.trash_2}/>
     </button>
