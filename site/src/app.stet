@@ -3,7 +3,10 @@ import icons { Icon }
 import widgets/toasts
 import widgets/tooltips
 import ./editor/transfer { ReplaceQuestion, UnreadableWarning }
-import ./store
+import ./state/edits
+import ./state/proposal
+import ./state/quote
+import ./state/store
 import ./views/case_list { CaseList, WayBack }
 import ./views/choices { Choices }
 import ./views/details { Details }
@@ -15,7 +18,10 @@ import ./views/strip { Strip }
 import ./words
 
 // Only the question's "Replace them" can lead to this, whatever handlers are added later.
-claim never uses store.replace_unreadable except [store.accept_proposal]
+claim never uses store.overwrite_unreadable except [proposal.accept]
+
+// Nor can a change to the rules go around the function that warns of a lost route.
+claim never uses store.save_rules except [edits.adopt]
 
 view Page() {
   <div class="app">
@@ -23,19 +29,19 @@ view Page() {
       <h1><Icon name={icons.ship}/>"Shipment Terms and Papers"</h1>
       <HandoutButtons/>
     </header>
-    <aside aria-label="The shipment"><Choices plan={store.drawn_plan}/><CaseList/></aside>
+    <aside aria-label="The shipment"><Choices plan={quote.drawn_plan}/><CaseList/></aside>
     <main>
       <section class="sheet journey" id="journey" aria-label="The journey" tabindex="-1">
         <UnreadableWarning/>
         <WayBack/>
-        <TermPicker plan={store.drawn_plan}/>
-        <p class="facts">{words.facts(store.drawn_plan)}</p>
-        <Headline plan={store.drawn_plan}/>
-        <Strip plan={store.drawn_plan}/>
-        <Stage plan={store.drawn_plan}/>
+        <TermPicker plan={quote.drawn_plan}/>
+        <p class="facts">{words.facts(quote.drawn_plan)}</p>
+        <Headline plan={quote.drawn_plan}/>
+        <Strip plan={quote.drawn_plan}/>
+        <Stage plan={quote.drawn_plan}/>
       </section>
-      <Notices plan={store.drawn_plan}/>
-      <Details plan={store.drawn_plan}/>
+      <Notices plan={quote.drawn_plan}/>
+      <Details plan={quote.drawn_plan}/>
     </main>
     <ReplaceQuestion/>
     <toasts.ToastList/>

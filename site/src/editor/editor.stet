@@ -1,6 +1,8 @@
 // Where the clerk edits the desk's rules. Each change is saved, and redraws the page, at once.
 import icons { Icon }
-import ../store
+import ../state/edits
+import ../state/history
+import ../state/store
 import ./route_rules { RouteRules }
 import ./tariff_rules { FeeRules, RateRules }
 import ./term_rules { TermRules }
@@ -47,18 +49,10 @@ pub view Editor() {
 
 view Tools() {
   <div class="row end tools">
-    <button
-      class="ghost small"
-      disabled={not store.history.can_undo()}
-      on.click={store.retrace(:undo)}
-    >
+    <button class="ghost small" disabled={not history.can_undo} on.click={edits.retrace(:undo)}>
       <Icon name={icons.undo_2}/>"Undo"
     </button>
-    <button
-      class="ghost small"
-      disabled={not store.history.can_redo()}
-      on.click={store.retrace(:redo)}
-    >
+    <button class="ghost small" disabled={not history.can_redo} on.click={edits.retrace(:redo)}>
       <Icon name={icons.redo_2}/>"Redo"
     </button>
     <TransferButtons/>

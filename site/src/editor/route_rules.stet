@@ -2,7 +2,8 @@
 import icons { Icon }
 import extra/data_table { column }
 import ../rules/route { Route }
-import ../store
+import ../state/edits
+import ../state/store
 
 pub view RouteRules() {
   live columns = [
@@ -14,7 +15,7 @@ pub view RouteRules() {
   live table = data_table.table(store.rules.routes, route => "{route.id}", @columns)
 
   fn add_route() {
-    store.add_route()
+    edits.add_route()
     @table.show(data_table.Query {})
   }
 
@@ -31,7 +32,7 @@ pub view RouteRules() {
 }
 
 view RouteCell(route: Route, field: Str) {
-  fn save(changed: Route) { store.edit_rules(it => it.set_route(changed)) }
+  fn save(changed: Route) { edits.edit_rules(it => it.set_route(changed)) }
 
   name = route.title()
 
@@ -80,7 +81,7 @@ view RouteCell(route: Route, field: Str) {
       class="ghost icon"
       aria-label="Remove {name}"
       disabled={store.rules.routes.size == 1}
-      on.click={store.edit_rules(it => it.remove_route(route.id))}
+      on.click={edits.edit_rules(it => it.remove_route(route.id))}
     >
       <Icon name={icons.trash_2}/>
     </button>

@@ -3,7 +3,8 @@ import icons { Icon }
 import extra/data_table { column }
 import ../rules/route { Percent }
 import ../rules/tariff { Basis, Condition, Fee, all_follows }
-import ../store { edit_rules }
+import ../state/edits { edit_rules }
+import ../state/store
 
 // A page has room for all the sample charges, and for some of the desk's own.
 const first_page = data_table.Query { page_size: 50 }

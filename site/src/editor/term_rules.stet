@@ -4,7 +4,8 @@ import extra/data_table { column }
 import ../rules/cover { Clause }
 import ../rules/journey { Handover, Party }
 import ../rules/terms { Term, TermRule }
-import ../store
+import ../state/edits
+import ../state/store
 import ../views/choices { PointSelect }
 
 data TermRow { term: Term }
@@ -34,7 +35,7 @@ pub view TermRules() {
 }
 
 view TermCell(term: Term, rule: TermRule, field: Str) {
-  fn save(changed: TermRule) { store.edit_rules(it => it.set_rule(term, changed)) }
+  fn save(changed: TermRule) { edits.edit_rules(it => it.set_rule(term, changed)) }
 
   match field {
     "term" => <b data-tip={term.title}>{term.code}</b>

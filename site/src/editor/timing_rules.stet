@@ -6,7 +6,8 @@ import widgets/combobox { MultiSelect, Option }
 import widgets/toasts
 import ../rules/route { Days }
 import ../rules/steps { Kind, Step, accepted_papers, always_needs, is_wait_built_in }
-import ../store
+import ../state/edits
+import ../state/store
 
 data StepRow { step: Step }
 
@@ -54,7 +55,7 @@ fn fixed_needs(step: Step) -> Text {
 }
 
 fn set_days(step: Step, days: Days) {
-  store.edit_rules(it => {
+  edits.edit_rules(it => {
     if not it.timings.set_days(step, days) {
       toasts.show("Each move of the cargo takes at least a day.", kind: :warning)
     }
@@ -90,7 +91,7 @@ view WaitsField(step: Step) {
       placeholder="Add a step"
       no_options="No earlier step has that name."
       on.search={@typed = value}
-      on.change={store.edit_rules(
+      on.change={edits.edit_rules(
         it => it.timings.set_waits(step, value.filter_map(chip => Step.from_name(chip.value)))
       )}
     />

@@ -7,7 +7,8 @@ import widgets/dialog
 import widgets/toasts
 import ../rules/desk { Desk }
 import ../rules/sample { sample_desk }
-import ../store { Replacement }
+import ../state/proposal { Replacement }
+import ../state/store
 import ../words
 
 fn download() {
@@ -24,7 +25,7 @@ action load(file: File) {
 
   text = await Files.read_text(file)
   if text is some(written) and json.try_decode<Desk>(written) is some(loaded) {
-    store.propose(Replacement { desk: loaded, is_from_file: true })
+    proposal.propose(Replacement { desk: loaded, is_from_file: true })
   } else {
     toasts.show("That isn't a file of desk rules, so nothing was changed.", kind: :error)
   }
@@ -46,7 +47,7 @@ pub view TransferButtons() {
   <button
     class="ghost small"
     disabled={store.unreadable is none and store.rules == sample_desk()}
-    on.click={store.propose(Replacement { desk: sample_desk(), is_from_file: false })}
+    on.click={proposal.propose(Replacement { desk: sample_desk(), is_from_file: false })}
   >
     <Icon name={icons.rotate_ccw}/>"Restore the samples"
   </button>
@@ -62,13 +63,13 @@ pub view UnreadableWarning() {
 }
 
 pub view ReplaceQuestion() {
-  if store.proposed is some(replacement) {
+  if proposal.pending is some(replacement) {
     source = if replacement.is_from_file { "those in the file" } else { "the samples" }
     <dialog.AlertDialog
       class="confirm"
       aria-labelledby="replace-title"
       aria-describedby="replace-detail"
-      on.close={store.cancel_proposal()}
+      on.close={proposal.cancel()}
     >
       <h2 id="replace-title">"Replace all of the desk's rules?"</h2>
       <p id="replace-detail">
@@ -77,8 +78,8 @@ pub view ReplaceQuestion() {
       </p>
       <div class="confirm-buttons">
         <button on.click={download()}>"Save the present ones"</button>
-        <button autofocus on.click={store.cancel_proposal()}>"Cancel"</button>
-        <button class="danger" on.click={store.accept_proposal()}>"Replace them"</button>
+        <button autofocus on.click={proposal.cancel()}>"Cancel"</button>
+        <button class="danger" on.click={proposal.accept()}>"Replace them"</button>
       </div>
     </dialog.AlertDialog>
   }

@@ -1,9 +1,9 @@
 // The ready-made cases under the form, and the way back from them.
 import ../rules/cases { Case }
-import ../store
+import ../state/set_aside
 
 fn open(case: Case) {
-  store.open_case(case)
+  set_aside.open_case(case)
   Window.scroll_into_view("journey")
 }
 
@@ -22,13 +22,13 @@ pub view CaseList() {
 
 // A case replaces all of the clerk's choices, so she's offered them back until she says otherwise.
 pub view WayBack() {
-  if store.previous is some(hers) {
+  if set_aside.latest is some(hers) {
     <div class="way-back">
       <p role="status">
         "Your {hers.shipment.term.code} shipment, {hers.route.title()}, was set aside for a case."
       </p>
-      <button class="small" on.click={store.go_back()}>"Go back"</button>
-      <button class="ghost small" on.click={store.discard_set_aside()}>
+      <button class="small" on.click={set_aside.go_back()}>"Go back"</button>
+      <button class="ghost small" on.click={set_aside.discard_all()}>
         "Discard what's set aside"
       </button>
     </div>

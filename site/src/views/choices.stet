@@ -3,7 +3,8 @@ import ../rules/cover { Clause, Policy, Reach }
 import ../rules/journey { Handover, Point }
 import ../rules/plan { Plan }
 import ../rules/shipment { Load, Payment, Release, Shipment }
-import ../store { choose }
+import ../state/quote
+import ../state/store { choose }
 import ../words
 
 pub view Choices(plan: Plan) {
@@ -20,7 +21,7 @@ view Cargo(shipment: Shipment, route_id: Int) {
     <legend>"Cargo"</legend>
     <label class="whole">
       "Route"
-      <select value={route_id} on.change={store.pick_route(value)}>
+      <select value={route_id} on.change={quote.pick_route(value)}>
         for route in store.rules.routes {
           <option value={route.id}>"{route.title()}, {words.days(route.sea_days)}"</option>
         }
@@ -91,11 +92,11 @@ view Handovers(handover: Handover) {
     <legend>"Handover points"</legend>
     <label>
       "Cost passes"
-      <PointSelect point={handover.cost} on.pick={store.move_cost(value)}/>
+      <PointSelect point={handover.cost} on.pick={quote.pick_cost(value)}/>
     </label>
     <label>
       "Risk passes"
-      <PointSelect point={handover.risk} on.pick={store.move_risk(value)}/>
+      <PointSelect point={handover.risk} on.pick={quote.pick_risk(value)}/>
     </label>
   </fieldset>
 }
@@ -112,7 +113,7 @@ view Policies(shipment: Shipment) {
     <PolicyFields
       holder="Seller"
       policy={shipment.seller_policy}
-      on.pick={store.pick_seller_policy(value)}
+      on.pick={quote.pick_seller_policy(value)}
     />
     <PolicyFields
       holder="Buyer"

@@ -8,7 +8,8 @@ import ../rules/journey { Point }
 import ../rules/plan { Plan }
 import ../rules/shipment { Sgd }
 import ../rules/terms { Term }
-import ../store
+import ../state/quote
+import ../state/store
 import ../words
 import ./scale
 
@@ -63,7 +64,7 @@ view TermButton(term: Term, is_chosen: Bool) {
   <button
     class="plain row-link"
     aria-current={if is_chosen { "true" }}
-    on.click={if not is_chosen { store.choose_term(term) }}
+    on.click={if not is_chosen { quote.choose_term(term) }}
   >
     <b>{term.code}</b>" "<small>{term.title}</small>
   </button>

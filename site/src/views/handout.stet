@@ -5,7 +5,8 @@ import ../rules/advice
 import ../rules/charges
 import ../rules/journey { Party }
 import ../rules/plan { Plan }
-import ../store
+import ../state/quote
+import ../state/store
 import ../words
 import ./notices
 
@@ -49,7 +50,7 @@ action copy_explanation() {
   skip if running
 
   warning = if store.unreadable is none { "" } else { "{words.samples_warning}\n\n" }
-  if await Clipboard.write(warning + explanation(store.drawn_plan)) {
+  if await Clipboard.write(warning + explanation(quote.drawn_plan)) {
     toasts.show("Copied, and ready to paste into an email.", kind: :success)
   } else {
     toasts.show("This browser wouldn't copy it.", kind: :error)

@@ -1,7 +1,7 @@
 // The choice of term, and what it comes to in a sentence or two.
 import ../rules/plan { Plan }
 import ../rules/terms { Term }
-import ../store
+import ../state/quote
 import ../words
 
 pub view TermPicker(plan: Plan) {
@@ -11,7 +11,7 @@ pub view TermPicker(plan: Plan) {
         aria-pressed={term == plan.shipment.term}
         class.fits={plan.is_varied() and term.allows(plan.shipment.handover)}
         data-tip={term.title}
-        on.click={store.choose_term(term)}
+        on.click={quote.choose_term(term)}
       >
         {term.code}
       </button>

@@ -6,7 +6,7 @@ import ../rules/plan { Plan }
 import ../rules/remedies
 import ../rules/steps { Step }
 import ../rules/terms
-import ../store
+import ../state/store
 import ../words
 
 pub view Notices(plan: Plan) {

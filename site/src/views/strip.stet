@@ -1,7 +1,8 @@
 // The journey strip, with its points along the top and a band for each question.
 import ../rules/journey { Handover, Point }
 import ../rules/plan { Plan }
-import ../store
+import ../state/quote
+import ../state/store
 import ../words
 import ./band { CoverBand, HolderList, PapersBand, PartyBand }
 import ./handle { Handle }
@@ -19,11 +20,11 @@ pub view Strip(plan: Plan) {
       <Handle
         label="Cost handover"
         point={plan.shipment.handover.cost}
-        on.preview={store.preview_handover(value.map(cost => Handover {
+        on.preview={quote.preview_handover(value.map(cost => Handover {
           ..store.chosen_shipment.handover,
           cost,
         }))}
-        on.pick={store.move_cost(value)}
+        on.pick={quote.pick_cost(value)}
       />
     </Row>
     <Split plan={plan}/>
@@ -32,11 +33,11 @@ pub view Strip(plan: Plan) {
       <Handle
         label="Risk handover"
         point={plan.shipment.handover.risk}
-        on.preview={store.preview_handover(value.map(risk => Handover {
+        on.preview={quote.preview_handover(value.map(risk => Handover {
           ..store.chosen_shipment.handover,
           risk,
         }))}
-        on.pick={store.move_risk(value)}
+        on.pick={quote.pick_risk(value)}
       />
     </Row>
     <Row title="Cover" hint="Who insures"><CoverBand stretches={plan.cover}/></Row>
