@@ -5,6 +5,7 @@ import ./rules/shipment { Shipment }
 
 with test_tabs
 
+// This is the example in README.md.
 test "a quote for Dubai, from the first screen to the copied explanation" {
   tab = open_tab("/")
   enter(tab, "Sale agreed", "2027-03-01")
